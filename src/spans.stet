@@ -1,0 +1,52 @@
+// Stretches of time, and the gaps that they leave.
+
+// A span includes its start and not its end, so two that touch don't overlap.
+pub data Span { start: Moment, end: Moment } where start < end
+
+// Returns none if there's no time from `start` to `end`.
+pub fn Span.between(start: Moment, end: Moment) -> Span? {
+  if start < end { Span { start, end } } else { none }
+}
+
+pub fn Span.length(self) -> Duration { @end - @start }
+
+pub fn Span.contains(self, inner: Span) -> Bool { @start <= inner.start and inner.end <= @end }
+
+pub fn Span.overlap(self, other: Span) -> Span? {
+  Span.between(max(@start, other.start), min(@end, other.end))
+}
+
+pub spec fn Span.has(self, moment: Moment) -> Bool { @start <= moment < @end }
+
+pub spec fn is_in_any(spans: [Span], moment: Moment) -> Bool {
+  any span in spans { span.has(moment) }
+}
+
+// Returns the parts of `period` that none of `covers` has. Those may overlap, in any order.
+pub fn gaps(period: Span, covers: [Span]) -> List<Span> {
+  claim every moment: Moment {
+    is_in_any(result, moment) == (period.has(moment) and not is_in_any(covers, moment))
+  }
+
+  // The gaps are in order, and none is reported in two pieces.
+  claim every i in 1..result.size { result[i - 1].end < result[i].start }
+
+  in_order = covers.sorted_by(cover => cover.start)
+  var found = List<Span>(), reached = period.start
+  for at, cover in in_order {
+    invariant period.start <= reached
+    invariant every done in in_order[..at] { done.end <= reached }
+    invariant every gap in found { gap.end < reached }
+    invariant every i in 1..found.size { found[i - 1].end < found[i].start }
+    invariant every moment: Moment {
+      is_in_any(found, moment)
+        == (period.has(moment) and moment < reached and not is_in_any(in_order, moment))
+    }
+
+    if Span.between(reached, min(cover.start, period.end)) is some(gap) { found.push(gap) }
+    reached = max(reached, cover.end)
+  }
+
+  if Span.between(reached, period.end) is some(gap) { found.push(gap) }
+  found
+}

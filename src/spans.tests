@@ -1,0 +1,19 @@
+import ./helpers { SmallSpan, span }
+
+test "with no cover, the whole period is one gap" { expect gaps(span(0, 9), []) == [span(0, 9)] }
+
+test "covers that touch leave no gap" { expect gaps(span(0, 9), [span(4, 9), span(0, 4)]) == [] }
+
+test "covers may be unsorted, nested or outside the period" {
+  covers = [span(50, 60), span(14, 15), span(0, 11), span(13, 17)]
+  expect gaps(span(10, 20), covers) == [span(11, 13), span(17, 20)]
+}
+
+test "two spans overlap in the seconds that both have" (a: SmallSpan, b: SmallSpan) {
+  common = a.span().overlap(b.span())
+  for start in 0..90 {
+    second = span(start, start + 1)
+    expect (common is some(both) and both.contains(second))
+      == (a.span().contains(second) and b.span().contains(second))
+  }
+}
