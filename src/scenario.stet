@@ -1,0 +1,43 @@
+// What a run is given: the fleet, the antennas, the passes and the schedules to upload.
+import ./spans { Span }
+
+// Each id is a position in one of the Scenario's lists.
+pub type AntennaId = Size
+pub type SatelliteId = Size
+pub type PassId = Size
+pub type UploadId = Size
+
+pub type Count = Size where it >= 1
+pub type TurnTime = Duration where it >= 0s
+pub type ExchangeTime = Duration where it > 0s
+
+pub data Scenario {
+  period: Span,
+  link: LinkSettings,
+  antennas: List<Antenna>,
+  satellites: List<Satellite>,
+  passes: List<Pass>,
+  uploads: List<Upload>,
+}
+
+// An exchange is one request and the wait for its reply.
+pub data LinkSettings { block_bytes: Count, exchange_time: ExchangeTime }
+
+pub data Antenna { name: Text, turn_time: TurnTime }
+
+// `covered_until` is when the schedule that it has now ends.
+pub data Satellite { name: Text, covered_until: Moment }
+
+pub data Pass { id: PassId, satellite: SatelliteId, antenna: AntennaId, span: Span }
+
+pub data Upload { name: Text, satellite: SatelliteId, covers: Span, contents: List<u8> }
+
+pub fn Scenario.block_count(self, upload: UploadId) -> Size {
+  @uploads[upload].contents.size.ceil_div(@link.block_bytes)
+}
+
+// Returns the time from which the satellite needs this schedule.
+pub fn Scenario.due(self, id: UploadId) -> Moment {
+  upload = @uploads[id]
+  max(upload.covers.start, @satellites[upload.satellite].covered_until)
+}

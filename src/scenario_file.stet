@@ -1,0 +1,121 @@
+// Reads a scenario from JSON, checks it, and turns its names into ids.
+import json { Json }
+import time
+import ./scenario { Antenna, Count, LinkSettings, Pass, Satellite, Scenario, Upload }
+import ./spans { Span }
+
+pub data Invalid { message: Text }
+
+type Name = Text where is_word(it), "must be one word"
+type Instructions = Text where not it.is_empty(), "can't be empty"
+type TurnSeconds = time.Seconds where it >= 0s, "can't be negative"
+type ExchangeSeconds = time.Seconds where it > 0s, "must be more than 0"
+
+data File is Json {
+  start: Moment,
+  end: Moment,
+  link: LinkEntry,
+  antennas: List<AntennaEntry>,
+  satellites: List<SatelliteEntry>,
+  passes: List<PassEntry>,
+  uploads: List<UploadEntry>,
+}
+
+data LinkEntry { block_bytes: Count, exchange_seconds: ExchangeSeconds }
+data AntennaEntry { name: Name, turn_seconds: TurnSeconds }
+data SatelliteEntry { name: Name, covered_until: Moment }
+data PassEntry { satellite: Name, antenna: Name, start: Moment, end: Moment }
+
+data UploadEntry {
+  name: Name,
+  satellite: Name,
+  start: Moment,
+  end: Moment,
+  instructions: Instructions,
+}
+
+fn is_word(text: Str) -> Bool {
+  not text.is_empty() and text.chars.all(c => not c.is_space() and not c.is_unsafe_to_print())
+}
+
+// The ids of the antennas, or of the satellites, by name.
+type Directory { kind: Text, ids: Map<Text, Size> }
+
+fn Directory.new(kind: Str, names: [Name]) -> Directory {
+  var ids = Map<Text, Size>()
+  for id, name in names {
+    if ids.has(name) { fail Invalid { message: "two {kind}s are named {name}" } }
+    ids[name] = id
+  }
+
+  Directory { kind, ids }
+}
+
+// `place` says where in the file the name is used.
+fn Directory.id(self, name: Str, place: Str) -> Size {
+  @ids.get(name) else fail Invalid { message: "{place}: there's no {@kind} named {name}" }
+}
+
+fn read_span(start: Moment, end: Moment, place: Str) -> Span {
+  Span.between(start, end) else fail Invalid { message: "{place}: the end must be after the start" }
+}
+
+// Only the part of a pass that's inside the period is kept.
+fn read_passes(
+  entries: [PassEntry],
+  period: Span,
+  satellites: Directory,
+  antennas: Directory,
+) -> List<Pass> {
+  var passes = List<Pass>()
+  for index, entry in entries {
+    place = "passes[{index}]"
+    satellite = satellites.id(entry.satellite, place)
+    antenna = antennas.id(entry.antenna, place)
+    if read_span(entry.start, entry.end, place).overlap(period) is some(span) {
+      passes.push(Pass { id: passes.size, satellite, antenna, span })
+    }
+  }
+
+  passes
+}
+
+fn read_uploads(entries: [UploadEntry], satellites: Directory) -> List<Upload> {
+  var uploads = List<Upload>(), seen = Set<(Size, Text)>()
+  for index, entry in entries {
+    place = "uploads[{index}]"
+    satellite = satellites.id(entry.satellite, place)
+    if not seen.add((satellite, entry.name)) {
+      fail Invalid { message: "two uploads for {entry.satellite} are named {entry.name}" }
+    }
+
+    covers = read_span(entry.start, entry.end, place)
+    uploads.push(Upload { name: entry.name, satellite, covers, contents: entry.instructions.bytes })
+  }
+
+  uploads
+}
+
+pub fn parse(source: [u8]) -> Scenario {
+  file = json.decode_strict<File>(source) catch e { fail Invalid { message: "{e}" } }
+  period = read_span(file.start, file.end, "the scenario")
+  antennas = Directory("antenna", file.antennas.map(entry => entry.name))
+  satellites = Directory("satellite", file.satellites.map(entry => entry.name))
+  Scenario {
+    period,
+    link: LinkSettings {
+      block_bytes: file.link.block_bytes,
+      exchange_time: file.link.exchange_seconds,
+    },
+    antennas: file.antennas.map(entry => Antenna {
+      name: entry.name,
+      turn_time: entry.turn_seconds,
+    }),
+    satellites: file.satellites.map(entry => Satellite {
+      name: entry.name,
+      covered_until: entry.covered_until,
+    }),
+    passes: read_passes(file.passes, period, satellites, antennas),
+    uploads: read_uploads(file.uploads, satellites),
+  }
+}
