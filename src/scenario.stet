@@ -32,10 +32,6 @@ pub data Pass { id: PassId, satellite: SatelliteId, antenna: AntennaId, span: Sp
 
 pub data Upload { name: Text, satellite: SatelliteId, covers: Span, contents: List<u8> }
 
-pub fn Scenario.block_count(self, upload: UploadId) -> Size {
-  @uploads[upload].contents.size.ceil_div(@link.block_bytes)
-}
-
 // Returns the time from which the satellite needs this schedule.
 pub fn Scenario.due(self, id: UploadId) -> Moment {
   upload = @uploads[id]

@@ -8,11 +8,11 @@ fn complaint(before: Str, after: Str) -> Text {
   "accepted"
 }
 
-test "names become ids, and the instructions are counted in blocks" {
+test "names become ids, and seconds become durations" {
   parsed = parse(sample)
   expect parsed.passes == [Pass { id: 0, satellite: 1, antenna: 0, span: span(600, 900) }]
   expect parsed.antennas[0].turn_time == 30s and parsed.link.exchange_time == 10s
-  expect parsed.block_count(0) == 3
+  expect parsed.uploads[0].contents == "image Oslo".bytes
   expect parsed.due(0) == at(1800)
 }
 

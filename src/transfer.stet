@@ -1,0 +1,98 @@
+// The ground's side of one upload. It sends each block until the satellite confirms it, and then
+// asks for the schedule to be activated. Every request is safe to repeat, since a silence doesn't
+// say whether the request or its reply was lost.
+import crc
+import ./scenario { Count, UploadId }
+
+pub type Request = store(Block) | activate(Activation)
+
+pub data Block { upload: UploadId, index: Size, bytes: List<u8> }
+
+// No other module can make one of these.
+pub type Activation {
+  pub readonly upload: UploadId,
+  pub readonly block_count: Size,
+  pub readonly checksum: u32,
+}
+
+pub type Reply =
+  | stored(upload: UploadId, index: Size)
+  | active(upload: UploadId, since: Moment)
+  | refused(upload: UploadId)  // The satellite's copy is incomplete or damaged.
+
+// While it's `activating`, the satellite may have activated the schedule, but hasn't said so.
+pub type Stage = sending | activating | active(since: Moment)
+
+pub type Transfer {
+  pub readonly upload: UploadId,
+  pub readonly blocks: List<List<u8>>,
+  checksum: u32,
+  pub readonly confirmed: Size = 0,
+  pub readonly stage: Stage = :sending,
+  pub readonly heard: ProofOnly<List<Reply>> = proof_only([]),
+}
+  claim @confirmed <= @blocks.size
+  claim every index in 0..@confirmed { @was_confirmed(index) }
+  claim @stage is :sending or @confirmed == @blocks.size
+  // A schedule counts as active only on the satellite's word.
+  claim if @stage is :active(since) { @heard.has(:active(@upload, since)) }
+
+pub spec fn Transfer.was_confirmed(self, index: Int) -> Bool {
+  any reply in @heard {
+    reply is :stored(upload, stored) and upload == @upload and stored == index
+  }
+}
+
+pub fn Transfer.new(upload: UploadId, contents: [u8], block_bytes: Count) -> Transfer {
+  claim result.heard.size == 0
+
+  Transfer {
+    upload,
+    blocks: contents.chunks(block_bytes).map(block => copy block),
+    checksum: crc.crc32(0, contents),
+  }
+}
+
+// How many more exchanges it takes if none is lost: one for each block, and one to activate.
+pub fn Transfer.exchanges_left(self) -> Size {
+  if @stage is :active(_) { 0 } else { @blocks.size - @confirmed + 1 }
+}
+
+// Returns the request to send now.
+pub fn Transfer.next_request(edit self) -> Request {
+  require @stage is not :active(_)
+  claim (result is :activate(_)) == (@confirmed == @blocks.size)
+  claim if result is :activate(activation) {
+    activation.upload == @upload and every index in 0..@blocks.size { @was_confirmed(index) }
+  }
+
+  claim @heard == old @heard and @blocks == old @blocks and @confirmed == old @confirmed
+
+  if @confirmed < @blocks.size {
+    return :store(Block { upload: @upload, index: @confirmed, bytes: @blocks[@confirmed] })
+  }
+
+  @stage = :activating
+  :activate(Activation { upload: @upload, block_count: @blocks.size, checksum: @checksum })
+}
+
+// Takes in a reply. One that doesn't answer the latest request changes nothing.
+pub fn Transfer.hear(edit self, reply: Reply) {
+  claim @heard == old @heard + [reply] and @blocks == old @blocks
+
+  @heard = proof_only(@heard + [reply])
+  match reply {
+    :stored(upload, index) => if upload == @upload
+        and index == @confirmed
+        and index < @blocks.size {
+      @confirmed += 1
+    }
+    :active(upload, since) => if upload == @upload and @stage is :activating {
+      @stage = :active(since)
+    }
+    :refused(upload) => if upload == @upload and @stage is :activating {
+      @stage = :sending
+      @confirmed = 0
+    }
+  }
+}
