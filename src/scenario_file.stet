@@ -1,6 +1,7 @@
 // Reads a scenario from JSON, checks it, and turns its names into ids.
 import json { Json }
 import time
+import ./fleet { Direction, Faults, Outage, Percent }
 import ./scenario { Antenna, Count, LinkSettings, Pass, Satellite, Scenario, Upload }
 import ./spans { Span }
 
@@ -19,6 +20,7 @@ data File is Json {
   satellites: List<SatelliteEntry>,
   passes: List<PassEntry>,
   uploads: List<UploadEntry>,
+  faults: FaultsEntry = FaultsEntry {},
 }
 
 data LinkEntry { block_bytes: Count, exchange_seconds: ExchangeSeconds }
@@ -32,6 +34,16 @@ data UploadEntry {
   start: Moment,
   end: Moment,
   instructions: Instructions,
+}
+
+data FaultsEntry { seed: Int = 0, loss_percent: Percent = 0, outages: List<OutageEntry> = [] }
+
+data OutageEntry {
+  start: Moment,
+  end: Moment,
+  antenna: Name?,
+  satellite: Name?,
+  loses: Direction = :requests,
 }
 
 fn is_word(text: Str) -> Bool {
@@ -96,12 +108,26 @@ fn read_uploads(entries: [UploadEntry], satellites: Directory) -> List<Upload> {
   uploads
 }
 
-pub fn parse(source: [u8]) -> Scenario {
+fn read_faults(faults: FaultsEntry, satellites: Directory, antennas: Directory) -> Faults {
+  var outages = List<Outage>()
+  for index, entry in faults.outages {
+    place = "faults.outages[{index}]"
+    var outage = Outage { span: read_span(entry.start, entry.end, place), loses: entry.loses }
+    if entry.antenna is some(name) { outage.antenna = antennas.id(name, place) }
+    if entry.satellite is some(name) { outage.satellite = satellites.id(name, place) }
+    outages.push(outage)
+  }
+
+  Faults { seed: faults.seed, loss_percent: faults.loss_percent, outages }
+}
+
+// The faults are kept apart from the Scenario, so that the planner can't see them coming.
+pub fn parse(source: [u8]) -> (Scenario, Faults) {
   file = json.decode_strict<File>(source) catch e { fail Invalid { message: "{e}" } }
   period = read_span(file.start, file.end, "the scenario")
   antennas = Directory("antenna", file.antennas.map(entry => entry.name))
   satellites = Directory("satellite", file.satellites.map(entry => entry.name))
-  Scenario {
+  given = Scenario {
     period,
     link: LinkSettings {
       block_bytes: file.link.block_bytes,
@@ -118,4 +144,6 @@ pub fn parse(source: [u8]) -> Scenario {
     passes: read_passes(file.passes, period, satellites, antennas),
     uploads: read_uploads(file.uploads, satellites),
   }
+
+  (given, read_faults(file.faults, satellites, antennas))
 }

@@ -9,7 +9,7 @@ fn complaint(before: Str, after: Str) -> Text {
 }
 
 test "names become ids, and seconds become durations" {
-  parsed = parse(sample)
+  (parsed, _) = parse(sample)
   expect parsed.passes == [Pass { id: 0, satellite: 1, antenna: 0, span: span(600, 900) }]
   expect parsed.antennas[0].turn_time == 30s and parsed.link.exchange_time == 10s
   expect parsed.uploads[0].contents == "image Oslo".bytes
@@ -17,8 +17,21 @@ test "names become ids, and seconds become durations" {
 }
 
 test "only the part of a pass inside the period is kept" {
-  expect parse(sample.replace("T00:00:00Z", "T00:12:00Z")).passes[0].span == span(720, 900)
-  expect parse(sample.replace("T00:00:00Z", "T00:15:00Z")).passes.is_empty()
+  expect parse(sample.replace("T00:00:00Z", "T00:12:00Z")).0.passes[0].span == span(720, 900)
+  expect parse(sample.replace("T00:00:00Z", "T00:15:00Z")).0.passes.is_empty()
+}
+
+test "faults are optional" {
+  expect parse(sample).1 == Faults {}
+
+  times = `"start": "1970-01-01T00:00:01Z", "end": "1970-01-01T00:00:02Z"`
+  entry = `{"satellite": "wren", "loses": "replies", ` + times + "}"
+  faults = `"faults": {"seed": 3, "loss_percent": 5, "outages": [` + entry + `]}, "link"`
+  outage = Outage { span: span(1, 2), satellite: 1, loses: :replies }
+  expect parse(sample.replace(`"link"`, faults)).1
+    == Faults { seed: 3, loss_percent: 5, outages: [outage] }
+  expect complaint(`"link"`, faults.replace("satellite", "antenna"))
+    == "faults.outages[0]: there's no antenna named wren"
 }
 
 test "a mistake is refused, with its place" {
