@@ -1,4 +1,5 @@
 // What the tests share. They give times as seconds after midnight on 1970-01-01.
+import ./scenario { Antenna, LinkSettings, Pass, Satellite, Scenario, Upload }
 import ./spans { Span }
 
 pub fn at(second: Int) -> Moment { Moment.from_seconds(second) }
@@ -11,3 +12,32 @@ pub type Length = Int where 1 <= it <= 30
 pub data SmallSpan { start: Second, length: Length }
 
 pub fn SmallSpan.span(self) -> Span { span(@start, @start + @length) }
+
+// Two antennas that take 20 s to turn, and no satellites yet. An exchange takes 10 s.
+pub fn ground() -> Scenario {
+  Scenario {
+    period: span(0, 2000),
+    link: LinkSettings { block_bytes: 1, exchange_time: 10s },
+    antennas: ["north", "south"].map(name => Antenna { name, turn_time: 20s }),
+    satellites: [],
+    passes: [],
+    uploads: [],
+  }
+}
+
+// Adds a satellite that runs out at `due`, and an upload of two blocks that takes over then. Each
+// pass is an antenna, a start and an end.
+pub fn add_satellite(edit given: Scenario, name: Str, due: Int, passes: [(Size, Int, Int)]) {
+  satellite = given.satellites.size
+  given.satellites.push(Satellite { name, covered_until: at(due) })
+  given.uploads.push(Upload {
+    name: "next",
+    satellite,
+    covers: span(due, 2000),
+    contents: "ab".bytes,
+  })
+
+  for (antenna, start, end) in passes {
+    given.passes.push(Pass { id: given.passes.size, satellite, antenna, span: span(start, end) })
+  }
+}

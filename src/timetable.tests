@@ -1,0 +1,63 @@
+import ./helpers { SmallSpan, add_satellite, at, ground, span }
+
+// Two satellites, each in view of both antennas.
+fn crossing() -> Scenario {
+  var given = ground()
+  for name in ["wren", "lark"] {
+    add_satellite(edit given, name, 500, [(0, 0, 300), (1, 0, 300)])
+  }
+
+  given
+}
+
+test "a booking holds its satellite, and its antenna for a turn on each side" {
+  given = crossing()
+  var booked = Timetable(given)
+  booking = Booking { pass: given.passes[0], span: span(100, 130), upload: 0 }
+  booked.add(booking)
+  expect booked.first_opening(given.passes[2], span(0, 999), 10s) == span(0, 80)
+  expect booked.first_opening(given.passes[2], span(71, 999), 10s) == span(150, 300)
+  expect booked.first_opening(given.passes[each(0, 1)], span(91, 999), 10s) == span(130, 300)
+  expect booked.first_opening(given.passes[3], span(0, 999), 10s) == span(0, 300)
+  expect booked.next_booking(0, at(100)) == booking and booked.next_booking(0, at(101)) is none
+
+  booked.remove(booking)
+  expect booked == Timetable(given)
+}
+
+type AnyPass = Size where it < 4
+type Short = Int where 1 <= it <= 5
+data Wish { pass: AnyPass, window: SmallSpan, seconds: Short }
+
+fn is_free(bookings: [Booking], pass: Pass, wanted: Span, turn_time: Duration) -> Bool {
+  bookings.all(other => {
+    distance = max(wanted.start - other.span.end, other.span.start - wanted.end)
+    if other.pass.antenna == pass.antenna and other.pass != pass { return distance >= turn_time }
+    other.pass.satellite != pass.satellite or distance >= 0s
+  })
+}
+
+test "openings match a search of every second" (wishes: List<Wish>, turn: Short) {
+  var given = crossing()
+  turn_time = 1s * (turn - 1)
+  for edit antenna in given.antennas { antenna.turn_time = turn_time }
+  var booked = Timetable(given), bookings = List<Booking>()
+  for wish in wishes {
+    (pass, window, length) = (given.passes[wish.pass], wish.window.span(), 1s * wish.seconds)
+    var expected: Span? = none
+    for start in 0..90 {
+      wanted = span(start, start + wish.seconds)
+      if window.contains(wanted) and is_free(bookings, pass, wanted, turn_time) {
+        expected = Span { start: expected?.start else wanted.start, end: wanted.end }
+      } else if expected is not none {
+        break
+      }
+    }
+
+    expect booked.first_opening(pass, window, length) == expected
+    opening = expected else continue
+    booking = Booking { pass, span: Span { ..opening, end: opening.start + length }, upload: 0 }
+    booked.add(booking)
+    bookings.push(booking)
+  }
+}
