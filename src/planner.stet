@@ -1,0 +1,59 @@
+// Books antennas. Each upload in turn, most urgent first, takes the earliest time that's still
+// free, which leaves it the most passes to fall back on.
+import ./priority { Need, Policy, Standing, rank }
+import ./scenario { ExchangeTime }
+import ./spans { Span }
+import ./timetable { Booking, Timetable }
+
+type Planner { timetable: Timetable, exchange_time: ExchangeTime }
+
+// Returns the opening that starts first, on any of the need's passes, at `from` or later.
+fn Planner.earliest_opening(self, need: Need, from: Moment) -> Booking? {
+  window = try Span.between(from, need.window.end)
+  var earliest: Booking? = none
+  for pass in need.passes {
+    to_beat = earliest?.span.start else window.end
+    if pass.span.start >= to_beat { break }
+    if @timetable.first_opening(pass, window, @exchange_time) is some(span)
+        and span.start < to_beat {
+      earliest = Booking { pass, span, upload: need.upload }
+    }
+  }
+
+  earliest
+}
+
+// Returns the bookings that would finish the upload soonest. There are none if it can't be
+// finished, since part of a schedule is no use and the time may save another satellite.
+fn Planner.propose(self, need: Need) -> List<Booking> {
+  var bookings = List<Booking>(), left: Int = need.exchanges, from = need.window.start
+  while left > 0 {
+    opening = @earliest_opening(need, from) else return []
+    exchanges = min(left, opening.span.length() / @exchange_time)
+    left -= exchanges
+    from = opening.span.start + @exchange_time * exchanges
+    bookings.push(Booking { ..opening, span: Span { ..opening.span, end: from } })
+  }
+
+  bookings
+}
+
+fn Planner.book(edit self, need: Need) {
+  for booking in @propose(need) { @timetable.add(booking) }
+}
+
+// Adds bookings for the needs around those that are `fixed`.
+pub fn plan(
+  take fixed: Timetable,
+  needs: [Need],
+  policy: Policy,
+  exchange_time: ExchangeTime,
+) -> Timetable {
+  standings = List.filled_by(needs.size, at => {
+    Standing { need: at, due: needs[at].due, chances: needs[at].chances(exchange_time) }
+  })
+
+  var planner = Planner { timetable: fixed, exchange_time }
+  for standing in rank(standings, policy) { planner.book(needs[standing.need]) }
+  planner.timetable
+}

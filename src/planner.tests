@@ -1,0 +1,91 @@
+import ./helpers { add_satellite, ground }
+import ./scenario { Scenario }
+
+// Plans three exchanges for each upload, and returns the bookings in order.
+fn bookings_for(given: Scenario, policy: Policy) -> List<Booking> {
+  passes = given.uploads.map(upload => {
+    given.passes
+      .filter(pass => pass.satellite == upload.satellite)
+      .sorted_by(pass => pass.span.start)
+  })
+
+  var needs = List<Need>()
+  for upload in 0..given.uploads.size {
+    needs.push(Need {
+      upload,
+      exchanges: 3,
+      passes: passes[upload],
+      window: given.period,
+      due: given.due(upload),
+    })
+  }
+
+  planned = plan(Timetable(given), needs, policy, given.link.exchange_time)
+  var bookings = List<Booking>()
+  for antenna in 0..given.antennas.size {
+    var from = given.period.start
+    while planned.next_booking(antenna, from) is some(booking) {
+      bookings.push(booking)
+      from = booking.span.end
+    }
+  }
+
+  bookings.sorted_by(booking => booking.span.start)
+}
+
+fn summary(given: Scenario, policy: Policy = :nearest_to_running_out) -> Text {
+  parts = bookings_for(given, policy).map(booking => {
+    name = given.satellites[booking.pass.satellite].name
+    "{name} {booking.span.start.seconds()}-{booking.span.end.seconds()}"
+  })
+
+  parts.join(", ")
+}
+
+test "the satellite that runs out first goes first, and the next waits for the turn" {
+  var given = ground()
+  add_satellite(edit given, "wren", 900, [(0, 0, 80)])
+  add_satellite(edit given, "lark", 800, [(0, 0, 80)])
+  expect summary(given) == "lark 0-30, wren 50-80"
+}
+
+test "when there's time for only one, the satellite that runs out first gets it" {
+  var given = ground()
+  add_satellite(edit given, "wren", 900, [(0, 0, 79)])
+  add_satellite(edit given, "lark", 800, [(0, 0, 79)])
+  expect summary(given, each(Policy.all)) == "lark 0-30"
+}
+
+test "the policy decides between the nearest to running out and the fewest chances" {
+  var given = ground()
+  add_satellite(edit given, "wren", 900, [(0, 0, 80)])
+  add_satellite(edit given, "lark", 800, [(0, 0, 80), (0, 300, 400)])
+  expect summary(given, :nearest_to_running_out) == "lark 0-30, wren 50-80"
+  expect summary(given, :fewest_chances) == "wren 0-30, lark 50-80"
+}
+
+test "an upload is spread over passes, one antenna at a time" {
+  var given = ground()
+  add_satellite(edit given, "wren", 900, [(0, 0, 19), (1, 5, 25), (0, 50, 59), (0, 70, 99)])
+  expect summary(given) == "wren 0-10, wren 10-20, wren 70-80"
+}
+
+test "a pass that starts later is used if its antenna is free sooner" {
+  var given = ground()
+  add_satellite(edit given, "lark", 800, [(0, 0, 200)])
+  add_satellite(edit given, "wren", 900, [(0, 0, 200), (1, 15, 200)])
+  expect summary(given) == "lark 0-30, wren 15-45"
+}
+
+test "an upload that can't be finished takes no time from the others" {
+  var given = ground()
+  add_satellite(edit given, "lark", 800, [(0, 0, 29)])
+  add_satellite(edit given, "wren", 900, [(0, 0, 30)])
+  expect summary(given) == "wren 0-30"
+}
+
+test "an upload that will be late is still booked" {
+  var given = ground()
+  add_satellite(edit given, "lark", 50, [(0, 100, 200)])
+  expect summary(given) == "lark 100-130"
+}

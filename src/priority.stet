@@ -1,0 +1,47 @@
+// Who gets the first choice of antenna time.
+import ./scenario { Count, ExchangeTime, Pass, UploadId }
+import ./spans { Span }
+
+// What one upload still needs: this many exchanges, on these passes, inside `window`. The satellite
+// is left without instructions if they aren't done by `due`.
+pub data Need {
+  upload: UploadId,
+  exchanges: Count,
+  passes: [Pass],  // These are in order of their starts.
+  window: Span,
+  due: Moment,
+}
+
+pub type Policy = nearest_to_running_out | fewest_chances
+
+// A chance is a pass with room for an exchange before the upload is due.
+pub fn Need.chances(self, exchange_time: ExchangeTime) -> Size {
+  @passes.count(pass => {
+    start = max(pass.span.start, @window.start)
+    end = min(pass.span.end, min(@due, @window.end))
+    end - start >= exchange_time
+  })
+}
+
+// `need` is a position in the list of needs.
+pub data Standing { need: Size, due: Moment, chances: Size }
+
+spec fn may_precede(a: Standing, b: Standing, policy: Policy) -> Bool {
+  match policy {
+    :nearest_to_running_out => a.due < b.due or (a.due == b.due and a.chances <= b.chances)
+    :fewest_chances => a.chances < b.chances or (a.chances == b.chances and a.due <= b.due)
+  }
+}
+
+// Puts the most urgent first. A full tie stays in the order given.
+pub fn rank(standings: [Standing], policy: Policy) -> List<Standing> {
+  claim is_permutation(result, standings)
+  claim every later in 0..result.size {
+    every earlier in 0..later { may_precede(result[earlier], result[later], policy) }
+  }
+
+  match policy {
+    :nearest_to_running_out => standings.sorted_by(standing => (standing.due, standing.chances))
+    :fewest_chances => standings.sorted_by(standing => (standing.chances, standing.due))
+  }
+}
