@@ -23,23 +23,23 @@ fn Planner.earliest_opening(self, need: Need, from: Moment) -> Booking? {
   earliest
 }
 
-// Returns the bookings that would finish the upload soonest. There are none if it can't be
-// finished, since part of a schedule is no use and the time may save another satellite.
-fn Planner.propose(self, need: Need) -> List<Booking> {
+// Books the earliest openings until the upload fits. It books none if the upload can't be finished,
+// since part of a schedule is no use and the time may save another satellite.
+fn Planner.book(edit self, need: Need) {
   var bookings = List<Booking>(), left: Int = need.exchanges, from = need.window.start
   while left > 0 {
-    opening = @earliest_opening(need, from) else return []
+    opening = @earliest_opening(need, from) else {
+      for booking in bookings { @timetable.remove(booking) }
+      return
+    }
+
     exchanges = min(left, opening.span.length() / @exchange_time)
     left -= exchanges
     from = opening.span.start + @exchange_time * exchanges
-    bookings.push(Booking { ..opening, span: Span { ..opening.span, end: from } })
+    booking = Booking { ..opening, span: Span { ..opening.span, end: from } }
+    @timetable.add(booking)
+    bookings.push(booking)
   }
-
-  bookings
-}
-
-fn Planner.book(edit self, need: Need) {
-  for booking in @propose(need) { @timetable.add(booking) }
 }
 
 // Adds bookings for the needs around those that are `fixed`.

@@ -89,3 +89,9 @@ test "an upload that will be late is still booked" {
   add_satellite(edit given, "lark", 50, [(0, 100, 200)])
   expect summary(given) == "lark 100-130"
 }
+
+test "an antenna turns between two passes of the same satellite too" {
+  var given = ground()
+  add_satellite(edit given, "lark", 800, [(0, 0, 20), (0, 20, 100)])
+  expect summary(given) == "lark 0-20, lark 40-50"
+}
