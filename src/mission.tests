@@ -1,39 +1,6 @@
-import ./audit { SmallWorld, Transmission, expect_rules_hold }
-import ./fleet { Faults, Fleet }
+import ./audit { SmallWorld }
 import ./helpers { add_satellite, at, ground, span }
-
-data Run { mission: Mission, fleet: Fleet }
-
-// Runs a whole mission in one task, and audits its traffic.
-fn run(given: Scenario, faults: Faults = Faults {}) -> Run {
-  var mission = Mission(given), fleet = Fleet(given.satellites.size, faults)
-  var traffic = List<Transmission>()
-  loop {
-    for Exchange { slot, request } in mission.begin_exchanges() {
-      reply = fleet.exchange(slot, request)
-      traffic.push(Transmission { pass: slot.pass, span: slot.span, request, reply })
-    }
-
-    next = mission.next_moment() else break
-    expect next > mission.now
-    mission.advance(
-      next,
-      antenna => traffic.last_where(sent => sent.pass.antenna == antenna)?.reply,
-    )
-  }
-
-  expect_rules_hold(given, traffic)
-  Run { mission, fleet }
-}
-
-fn Run.contacts(self) -> Text {
-  parts = @mission.contacts().map(contact => {
-    name = @mission.given.satellites[contact.pass.satellite].name
-    "{name} {contact.span.start.seconds()}-{contact.span.end.seconds()}"
-  })
-
-  parts.join(", ")
-}
+import ./rehearsal { run }
 
 test "two antennas work at once, and a third satellite waits for a turn" {
   var given = ground()

@@ -1,0 +1,38 @@
+// Runs missions for the tests, with no tasks or ports.
+import ./audit { Transmission, expect_rules_hold }
+import ./fleet { Faults, Fleet }
+import ./mission { Exchange, Mission }
+import ./scenario { Scenario }
+
+pub data Run { mission: Mission, fleet: Fleet }
+
+// Runs a whole mission in one task, and audits its traffic.
+pub fn run(given: Scenario, faults: Faults = Faults {}) -> Run {
+  var mission = Mission(given), fleet = Fleet(given.satellites.size, faults)
+  var traffic = List<Transmission>()
+  loop {
+    for Exchange { slot, request } in mission.begin_exchanges() {
+      reply = fleet.exchange(slot, request)
+      traffic.push(Transmission { pass: slot.pass, span: slot.span, request, reply })
+    }
+
+    next = mission.next_moment() else break
+    expect next > mission.now
+    mission.advance(
+      next,
+      antenna => traffic.last_where(sent => sent.pass.antenna == antenna)?.reply,
+    )
+  }
+
+  expect_rules_hold(given, traffic)
+  Run { mission, fleet }
+}
+
+pub fn Run.contacts(self) -> Text {
+  parts = @mission.contacts().map(contact => {
+    name = @mission.given.satellites[contact.pass.satellite].name
+    "{name} {contact.span.start.seconds()}-{contact.span.end.seconds()}"
+  })
+
+  parts.join(", ")
+}

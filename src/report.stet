@@ -1,0 +1,123 @@
+// What a run achieved: its contacts, the schedules that were activated, and the time left
+// uncovered.
+import time { Timestamp }
+import unicode
+import ./mission { Event, Mission }
+import ./scenario { Pass, SatelliteId, Scenario, UploadId }
+import ./spans { Span, gaps, is_in_any }
+import ./transfer { Transfer }
+
+// Whether the upload gives the satellite its instructions at `moment`.
+spec fn instructs(
+  given: Scenario,
+  transfer: Transfer,
+  satellite: SatelliteId,
+  moment: Moment,
+) -> Bool {
+  given.uploads.get(transfer.upload) is some(upload)
+    and upload.satellite == satellite
+    and upload.covers.has(moment)
+    and transfer.stage is :active(since)
+    and since <= moment
+}
+
+// A schedule that's activated late covers only the time from then on.
+fn time_covered(given: Scenario, transfer: Transfer, satellite: SatelliteId) -> Span? {
+  upload = given.uploads[transfer.upload]
+  if upload.satellite != satellite { return none }
+  :active(since) = transfer.stage else return none
+  Span.between(max(since, upload.covers.start), upload.covers.end)
+}
+
+// Returns the parts of the period in which the satellite has no instructions.
+fn uncovered(given: Scenario, transfers: [Transfer], satellite: SatelliteId) -> List<Span> {
+  require satellite < given.satellites.size
+  claim every moment: Moment {
+    is_in_any(result, moment)
+      == (given.period.has(moment)
+        and moment >= given.satellites[satellite].covered_until
+        and not any transfer in transfers { instructs(given, transfer, satellite, moment) })
+  }
+
+  runs_out = max(given.satellites[satellite].covered_until, given.period.start)
+  at_risk = Span.between(runs_out, given.period.end) else return []
+  var covers = List<Span>()
+  for at, transfer in transfers {
+    invariant every moment: Moment {
+      is_in_any(covers, moment)
+        == any done in transfers[..at] { instructs(given, done, satellite, moment) }
+    }
+
+    if time_covered(given, transfer, satellite) is some(cover) { covers.push(cover) }
+  }
+
+  gaps(at_risk, covers)
+}
+
+// A run is a success if every schedule was activated and nothing was left uncovered.
+pub data Report { text: Text, is_success: Bool }
+
+pub fn Report.new(run: Mission) -> Report {
+  given = run.given
+  contact_rows = run.contacts().map(contact => {
+    antenna = given.antennas[contact.pass.antenna]
+    row_with_times([antenna.name, given.satellites[contact.pass.satellite].name], contact.span)
+  })
+
+  schedule_rows = run.transfers.map(transfer => schedule_row(given, transfer))
+  var gap_rows = List<Row>()
+  for id, satellite in given.satellites {
+    for gap in uncovered(given, run.transfers, id) {
+      gap_rows.push(row_with_times([satellite.name], gap))
+    }
+  }
+
+  active = run.transfers.count(transfer => transfer.stage is :active(_))
+  sections = [
+    section("Contacts: {contact_rows.size}", contact_rows),
+    section("Schedules activated: {active} of {schedule_rows.size}", schedule_rows),
+    section("Uncovered periods: {gap_rows.size}", gap_rows),
+  ]
+  Report {
+    text: sections.join("\n"),
+    is_success: active == schedule_rows.size and gap_rows.is_empty(),
+  }
+}
+
+type Row = List<Text>
+
+fn section(title: Str, rows: [Row]) -> Text { "{title}\n{unicode.format_table(rows, [])}" }
+
+fn row_with_times(take names: Row, span: Span) -> Row {
+  names + ["{Timestamp.of(span.start)} to {Timestamp.of(span.end)}", "{span.length()}"]
+}
+
+fn schedule_row(given: Scenario, transfer: Transfer) -> Row {
+  upload = given.uploads[transfer.upload]
+  outcome = match transfer.stage {
+    :active(since) => "activated at {Timestamp.of(since)}"
+    :activating => "unconfirmed: every block arrived, but the activation wasn't answered"
+    :sending => "not activated: {transfer.confirmed} of {transfer.blocks.size} blocks confirmed"
+  }
+
+  [given.satellites[upload.satellite].name, upload.name, outcome]
+}
+
+// Returns the log's line for something that has just happened.
+pub fn log_line(run: Mission, event: Event) -> Text {
+  given = run.given
+  what = match event {
+    :began(booking) =>
+      "{pass_name(given, booking.pass)}: sending {given.uploads[booking.upload].name}"
+    :activated(id) => {
+      upload = given.uploads[id]
+      "{given.satellites[upload.satellite].name} confirms that {upload.name} is active"
+    }
+  }
+
+  "{Timestamp.of(run.now)} {what}"
+}
+
+fn pass_name(given: Scenario, pass: Pass) -> Text {
+  "{given.satellites[pass.satellite].name} over {given.antennas[pass.antenna].name}"
+}
