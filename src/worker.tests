@@ -1,0 +1,73 @@
+import sim
+import ./audit { Transmission, expect_rules_hold }
+import ./dish { Slot }
+import ./fleet { Faults, Fleet }
+import ./helpers { add_satellite, ground }
+import ./link { Link }
+import ./rehearsal
+import ./report { Report }
+import ./scenario { Scenario }
+import ./transfer { Request }
+
+// Each exchange takes a second of real time.
+shared type SlowLink { fleet: Fleet }
+
+SlowLink is Link {
+  fn exchange(edit self, slot: Slot, request: Request) -> Link.exchange {
+    Sim.delay(1000)
+    if @fleet.exchange(slot, request) is some(reply) { :replied(reply) } else { :silent }
+  }
+}
+
+const quiet = Settings { is_quiet: true }
+
+// Four satellites compete for both antennas, twice.
+fn crowded() -> Scenario {
+  var given = ground()
+  for name in ["wren", "lark", "kite", "swan"] {
+    add_satellite(edit given, name, 900, [(0, 0, 120), (1, 0, 120), (0, 500, 800), (1, 500, 800)])
+  }
+
+  given
+}
+
+test "the antennas' exchanges overlap" with Link = SlowLink { fleet: Fleet(4, Faults {}) } {
+  var state = Mission(crowded())
+  started = Clock.monotonic()
+  run(edit state, quiet)
+  expect Link.exchange.calls.size == 12 and Report(state).is_success
+  expect 6s <= Clock.monotonic() - started < 7s
+}
+
+const noisy = Faults { seed: 1, loss_percent: 20 }
+
+test "the order of the tasks doesn't change the outcome"
+    with Link = SlowLink { fleet: Fleet(4, noisy) } {
+  var state = Mission(crowded())
+  simulate(only: [], () => run(edit state, quiet))
+  expect Report(state) == Report(rehearsal.run(crowded(), noisy).mission)
+}
+
+test "the rules hold when calls are lost, late or slow"
+    with Link = SlowLink { fleet: Fleet(4, Faults {}) } {
+  var state = Mission(crowded())
+  simulate(() => run(edit state, quiet))
+  traffic = Link.exchange.calls.map(call => Transmission {
+    pass: call.args.slot.pass,
+    span: call.args.slot.span,
+    request: call.args.request,
+    reply: if call.result is some(:replied(reply)) { reply } else { none },
+  })
+
+  expect_rules_hold(crowded(), traffic)
+  for id, transfer in state.transfers {
+    if transfer.stage is :active(since) { expect Link.fleet.active_since(id, id) == since }
+  }
+}
+
+test "a canceled run says so, and keeps what was confirmed"
+    with Link = SlowLink { fleet: Fleet(4, Faults {}) } {
+  var state = Mission(crowded())
+  expect tasks.limit_waits(1.5s, () => run(edit state, quiet)) fails Interrupted {}
+  expect state.transfers.map(transfer => transfer.confirmed) == [1, 1, 0, 0]
+}
