@@ -70,7 +70,7 @@ pub data SmallWorld {
 pub fn SmallWorld.scenario(self) -> Scenario {
   Scenario {
     period: span(0, 90),
-    link: LinkSettings { block_bytes: 2, exchange_time: 2s },
+    link: LinkSettings { block_bytes: 2, exchange_time: 2s, tries: 2 },
     antennas: List.filled_by(2, id => Antenna { name: "a{id}", turn_time: 1s * @turn_seconds[id] }),
     satellites: List.filled_by(3, id => Satellite {
       name: "s{id}",

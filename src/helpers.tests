@@ -17,7 +17,7 @@ pub fn SmallSpan.span(self) -> Span { span(@start, @start + @length) }
 pub fn ground() -> Scenario {
   Scenario {
     period: span(0, 2000),
-    link: LinkSettings { block_bytes: 1, exchange_time: 10s },
+    link: LinkSettings { block_bytes: 1, exchange_time: 10s, tries: 2 },
     antennas: ["north", "south"].map(name => Antenna { name, turn_time: 20s }),
     satellites: [],
     passes: [],

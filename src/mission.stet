@@ -10,12 +10,13 @@ import ./transfer { Reply, Request, Transfer }
 
 pub data Exchange { slot: Slot, request: Request }
 
-pub type Event = began(Booking) | activated(UploadId)
+pub type Event = began(Booking) | activated(UploadId) | lost(Pass) | fell_short(Booking)
 
 type Station {
   dish: Dish,
   booking: Booking? = none,    // The one that's under way, or else the latest.
   busy_until: Moment? = none,  // The end of the exchange that's under way.
+  is_behind: Bool = false,     // An exchange that the plan counts on has achieved nothing.
 }
 
 pub type Mission {
@@ -25,6 +26,8 @@ pub type Mission {
   stations: List<Station>,
   timetable: Timetable,
   passes_by_satellite: List<List<Pass>>,  // Each list is in order of the passes' starts.
+  silences: List<Size>,  // For each pass, how many exchanges in a row have gone unanswered.
+  is_plan_stale: Bool = false,
   events: List<Event> = [],
 }
 
@@ -42,6 +45,7 @@ pub fn Mission.new(take given: Scenario) -> Mission {
     stations: given.antennas.map(antenna => Station { dish: Dish(antenna.turn_time) }),
     timetable: Timetable(given),
     passes_by_satellite,
+    silences: List.filled(given.passes.size, 0),
     given,
   }
 
@@ -55,19 +59,38 @@ fn Mission.window(self, upload: UploadId, start: Moment) -> Span? {
   Span.between(start, @given.uploads[upload].covers.end - 1us)
 }
 
+fn Mission.is_lost(self, pass: Pass) -> Bool { @silences[pass.id] >= @given.link.tries }
+
+// Books all the time from now on afresh. Bookings that are under way run to their end.
 fn Mission.plan(edit self, policy: Policy) {
+  exchange_time = @given.link.exchange_time
+  var fixed = Timetable(@given), booked_until = List.filled(@transfers.size, @now)
+  for station in @stations {
+    // A booking that's over is kept too, since the antenna may still be turning from it.
+    booking = station.booking else continue
+    fixed.add(booking)
+    booked_until[booking.upload] = max(booked_until[booking.upload], booking.span.end)
+  }
+
+  usable_passes = @passes_by_satellite.map(passes => {
+    passes.filter(pass => @now < pass.span.end and not @is_lost(pass))
+  })
+
   var needs = List<Need>()
   for upload, transfer in @transfers {
+    booked = (booked_until[upload] - @now).round_up(exchange_time) / exchange_time
     needs.push(Need {
       upload,
-      exchanges: Count.of(transfer.exchanges_left()) else continue,
-      passes: @passes_by_satellite[@given.uploads[upload].satellite],
-      window: @window(upload, @now) else continue,
+      exchanges: Count.of(transfer.exchanges_left() - booked) else continue,
+      passes: usable_passes[@given.uploads[upload].satellite],
+      window: @window(upload, booked_until[upload]) else continue,
       due: @given.due(upload),
     })
   }
 
-  @timetable = planner.plan(Timetable(@given), needs, policy, @given.link.exchange_time)
+  @timetable = planner.plan(fixed, needs, policy, exchange_time)
+  @is_plan_stale = false
+  for edit station in @stations { station.is_behind = false }
 }
 
 // Returns the booking that the antenna should be working on now, and takes it up if it's new.
@@ -114,16 +137,44 @@ pub fn Mission.advance<E>(edit self, moment: Moment, reply_at: fn(AntennaId) -> 
   for antenna in 0..@stations.size {
     if @stations[antenna].busy_until == moment { @end_exchange(antenna, reply_at(antenna)) }
   }
+
+  if @is_plan_stale { @plan(:fewest_chances) }
 }
 
 fn Mission.end_exchange(edit self, antenna: AntennaId, reply: Reply?) {
-  edit station = @stations[antenna]
-  booking = station.booking else panic("an exchange is part of a booking")
-  station.busy_until = none
+  booking = @stations[antenna].booking else panic("an exchange is part of a booking")
+  left_before = @transfers[booking.upload].exchanges_left()
+  if reply is some(heard) { @note_reply(booking, heard) } else { @note_silence(booking) }
 
+  is_lost = @is_lost(booking.pass)
+  edit station = @stations[antenna]
+  station.busy_until = none
+  if is_lost { return }
+  if @transfers[booking.upload].exchanges_left() >= left_before { station.is_behind = true }
+  if station.is_behind and booking.span.end == @now {
+    @events.push(:fell_short(booking))
+    @is_plan_stale = true
+  }
+}
+
+fn Mission.note_reply(edit self, booking: Booking, reply: Reply) {
+  @silences[booking.pass.id] = 0
   edit transfer = @transfers[booking.upload]
-  if reply is some(heard) { transfer.hear(heard) }
+  transfer.hear(reply)
   if transfer.stage is :active(_) { @events.push(:activated(booking.upload)) }
+}
+
+// If the pass is now lost, its booking ends at once, which frees the antenna for others.
+fn Mission.note_silence(edit self, booking: Booking) {
+  @silences[booking.pass.id] += 1
+  if not @is_lost(booking.pass) { return }
+  @stations[booking.pass.antenna].booking = Booking {
+    ..booking,
+    span: Span { ..booking.span, end: @now },
+  }
+
+  @events.push(:lost(booking.pass))
+  @is_plan_stale = true
 }
 
 // Returns what has happened since the last call.

@@ -1,4 +1,5 @@
 import ./audit { SmallWorld }
+import ./fleet { Faults, Outage }
 import ./helpers { add_satellite, at, ground, span }
 import ./rehearsal { run }
 
@@ -29,6 +30,49 @@ test "a schedule that would be over by the time it arrives isn't sent" {
   add_satellite(edit given, "wren", 0, [(0, 100, 200)])
   given.uploads[0].covers = span(0, 130)
   expect run(given).contacts() == ""
+}
+
+fn outage(start: Int, end: Int) -> Faults {
+  Faults { outages: [Outage { span: span(start, end), antenna: 0 }] }
+}
+
+test "after a lost pass, the fewest chances go first, though another runs out sooner" {
+  var given = ground()
+  add_satellite(edit given, "wren", 900, [(0, 0, 30), (0, 200, 230)])
+  add_satellite(edit given, "lark", 600, [(0, 200, 230), (0, 400, 430)])
+  expect run(given).contacts() == "wren 0-30, lark 200-230"
+
+  // The block that was confirmed before the outage isn't sent again.
+  expect run(given, outage(10, 30)).contacts() == "wren 0-30, wren 200-220, lark 400-430"
+}
+
+test "the rest of a lost pass goes to another satellite, after a whole turn" {
+  var given = ground()
+  add_satellite(edit given, "wren", 500, [(0, 0, 70), (1, 300, 400)])
+  add_satellite(edit given, "lark", 600, [(0, 0, 80)])
+  expect run(given, outage(0, 20)).contacts() == "wren 0-20, lark 40-70, wren 300-330"
+}
+
+test "a contact on another antenna carries on through a new plan" {
+  var given = ground()
+  add_satellite(edit given, "wren", 500, [(0, 0, 30), (1, 20, 200)])
+  add_satellite(edit given, "lark", 600, [(1, 15, 200), (1, 300, 400)])
+  expect run(given, outage(10, 30)).contacts() == "wren 0-30, lark 15-45, wren 65-85"
+}
+
+test "a dropped block is made up in the same contact, and the next one moves" {
+  var given = ground()
+  add_satellite(edit given, "wren", 500, [(0, 0, 100)])
+  add_satellite(edit given, "lark", 600, [(0, 0, 100)])
+  expect run(given, outage(0, 10)).contacts() == "wren 0-40, lark 60-90"
+}
+
+test "an activation whose reply was lost is confirmed on a later pass, with its real time" {
+  var given = ground()
+  add_satellite(edit given, "wren", 100, [(0, 0, 39), (1, 300, 400)])
+  done = run(given, Faults { outages: [Outage { span: span(20, 30), loses: :replies }] })
+  expect done.contacts() == "wren 0-30, wren 300-310"
+  expect done.mission.transfers[0].stage == :active(at(30))
 }
 
 test "with no faults, every upload that's begun is activated" (world: SmallWorld) {

@@ -113,6 +113,9 @@ pub fn log_line(run: Mission, event: Event) -> Text {
       upload = given.uploads[id]
       "{given.satellites[upload.satellite].name} confirms that {upload.name} is active"
     }
+    :lost(pass) => "{pass_name(given, pass)}: pass lost, reassigning later contacts"
+    :fell_short(booking) =>
+      "{pass_name(given, booking.pass)}: fell short, reassigning later contacts"
   }
 
   "{Timestamp.of(run.now)} {what}"

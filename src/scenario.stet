@@ -20,8 +20,9 @@ pub data Scenario {
   uploads: List<Upload>,
 }
 
-// An exchange is one request and the wait for its reply.
-pub data LinkSettings { block_bytes: Count, exchange_time: ExchangeTime }
+// An exchange is one request and the wait for its reply. A pass is lost once `tries` exchanges in a
+// row have gone unanswered.
+pub data LinkSettings { block_bytes: Count, exchange_time: ExchangeTime, tries: Count }
 
 pub data Antenna { name: Text, turn_time: TurnTime }
 

@@ -23,7 +23,7 @@ data File is Json {
   faults: FaultsEntry = FaultsEntry {},
 }
 
-data LinkEntry { block_bytes: Count, exchange_seconds: ExchangeSeconds }
+data LinkEntry { block_bytes: Count, exchange_seconds: ExchangeSeconds, tries: Count = 3 }
 data AntennaEntry { name: Name, turn_seconds: TurnSeconds }
 data SatelliteEntry { name: Name, covered_until: Moment }
 data PassEntry { satellite: Name, antenna: Name, start: Moment, end: Moment }
@@ -132,6 +132,7 @@ pub fn parse(source: [u8]) -> (Scenario, Faults) {
     link: LinkSettings {
       block_bytes: file.link.block_bytes,
       exchange_time: file.link.exchange_seconds,
+      tries: file.link.tries,
     },
     antennas: file.antennas.map(entry => Antenna {
       name: entry.name,

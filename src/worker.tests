@@ -39,6 +39,17 @@ test "the antennas' exchanges overlap" with Link = SlowLink { fleet: Fleet(4, Fa
   expect 6s <= Clock.monotonic() - started < 7s
 }
 
+test "a refused schedule is sent again" with Link = SlowLink { fleet: Fleet(1, Faults {}) } {
+  var given = ground()
+  add_satellite(edit given, "wren", 900, [(0, 0, 100)])
+  Link.exchange.answer_next(:replied(:stored(0, 0)))
+  Link.exchange.answer_next(:replied(:stored(0, 1)))
+  Link.exchange.answer_next(:replied(:refused(0)))
+  var state = Mission(given)
+  run(edit state, quiet)
+  expect Link.exchange.calls.size == 6 and Report(state).is_success
+}
+
 const noisy = Faults { seed: 1, loss_percent: 20 }
 
 test "the order of the tasks doesn't change the outcome"
