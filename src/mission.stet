@@ -10,7 +10,12 @@ import ./transfer { Reply, Request, Transfer }
 
 pub data Exchange { slot: Slot, request: Request }
 
-pub type Event = began(Booking) | activated(UploadId) | lost(Pass) | fell_short(Booking)
+pub type Event =
+  | began(Booking)
+  | activated(UploadId)
+  | lost(Pass)
+  | regained(Pass)
+  | fell_short(Booking)
 
 type Station {
   dish: Dish,
@@ -69,6 +74,7 @@ fn Mission.plan(edit self, policy: Policy) {
     // A booking that's over is kept too, since the antenna may still be turning from it.
     booking = station.booking else continue
     fixed.add(booking)
+    if @is_lost(booking.pass) { continue }  // No plan counts on a probe's being answered.
     booked_until[booking.upload] = max(booked_until[booking.upload], booking.span.end)
   }
 
@@ -91,15 +97,47 @@ fn Mission.plan(edit self, policy: Policy) {
   @timetable = planner.plan(fixed, needs, policy, exchange_time)
   @is_plan_stale = false
   for edit station in @stations { station.is_behind = false }
+  for pass in @given.passes.filter(pass => @now < pass.span.end and @is_lost(pass)) {
+    @book_probe(pass)
+  }
+}
+
+// The link may come back, so a lost pass is still tried in time that nobody else has booked. A
+// probe is a booking of one exchange, and each that goes unanswered books the next.
+fn Mission.book_probe(edit self, pass: Pass) {
+  if @booking_under_way(pass.antenna)?.pass == pass { return }
+  var probes = List<Booking>()
+  for id, upload in @given.uploads {
+    if upload.satellite != pass.satellite or @transfers[id].stage is :active(_) { continue }
+    window = @window(id, @now) else continue
+    opening = @timetable.first_opening(pass, window, @given.link.exchange_time) else continue
+    span = Span { ..opening, end: opening.start + @given.link.exchange_time }
+    probes.push(Booking { pass, span, upload: id })
+  }
+
+  if probes.min_by(probe => @given.due(probe.upload)) is some(probe) { @timetable.add(probe) }
+}
+
+fn Mission.booking_under_way(self, antenna: AntennaId) -> Booking? {
+  latest = try @stations[antenna].booking
+  if @now < latest.span.end { latest } else { none }
 }
 
 // Returns the booking that the antenna should be working on now, and takes it up if it's new.
 fn Mission.current_booking(edit self, antenna: AntennaId) -> Booking? {
-  if @stations[antenna].booking is some(latest) and @now < latest.span.end { return latest }
+  if @booking_under_way(antenna) is some(booking) { return booking }
   next = try @timetable.next_booking(antenna, @now)
   if next.span.start != @now { return none }
+  is_probe = @is_lost(next.pass)
+  if is_probe and @transfers[next.upload].stage is :active(_) {
+    // Another antenna has finished this upload since the probe was booked.
+    @timetable.remove(next)
+    @book_probe(next.pass)
+    return @current_booking(antenna)
+  }
+
   @stations[antenna].booking = next
-  @events.push(:began(next))
+  if not is_probe { @events.push(:began(next)) }
   next
 }
 
@@ -158,6 +196,11 @@ fn Mission.end_exchange(edit self, antenna: AntennaId, reply: Reply?) {
 }
 
 fn Mission.note_reply(edit self, booking: Booking, reply: Reply) {
+  if @is_lost(booking.pass) {
+    @events.push(:regained(booking.pass))
+    @is_plan_stale = true
+  }
+
   @silences[booking.pass.id] = 0
   edit transfer = @transfers[booking.upload]
   transfer.hear(reply)
@@ -166,6 +209,7 @@ fn Mission.note_reply(edit self, booking: Booking, reply: Reply) {
 
 // If the pass is now lost, its booking ends at once, which frees the antenna for others.
 fn Mission.note_silence(edit self, booking: Booking) {
+  if @is_lost(booking.pass) { return @book_probe(booking.pass) }
   @silences[booking.pass.id] += 1
   if not @is_lost(booking.pass) { return }
   @stations[booking.pass.antenna].booking = Booking {

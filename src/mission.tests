@@ -75,6 +75,34 @@ test "an activation whose reply was lost is confirmed on a later pass, with its 
   expect done.mission.transfers[0].stage == :active(at(30))
 }
 
+test "an idle antenna keeps trying a lost pass, and uses it if the link comes back" {
+  var given = ground()
+  add_satellite(edit given, "wren", 500, [(0, 0, 200)])
+  expect run(given, outage(0, 100)).fleet.active_since(0, 0) == at(130)
+  expect run(given, outage(0, 999)).contacts() == "wren 0-200"
+}
+
+test "a lost pass is tried only around the other satellites' bookings" {
+  var given = ground()
+  add_satellite(edit given, "wren", 500, [(0, 0, 300)])
+  add_satellite(edit given, "lark", 600, [(0, 70, 100)])
+  expect run(given, outage(0, 60)).contacts() == "wren 0-50, lark 70-100, wren 120-150"
+}
+
+test "a plan that's made during a probe still books the whole upload" {
+  var given = ground()
+  add_satellite(edit given, "wren", 500, [(0, 0, 60), (1, 300, 400)])
+  add_satellite(edit given, "lark", 600, [(1, 15, 45)])
+  done = run(given, Faults { outages: [Outage { span: span(0, 100) }] })
+  expect done.contacts() == "wren 0-60, lark 15-45, wren 300-330"
+}
+
+test "a lost pass is left alone once another antenna has finished the upload" {
+  var given = ground()
+  add_satellite(edit given, "wren", 500, [(0, 0, 300), (1, 50, 100)])
+  expect run(given, outage(0, 999)).contacts() == "wren 0-50, wren 50-80"
+}
+
 test "with no faults, every upload that's begun is activated" (world: SmallWorld) {
   for transfer in run(world.scenario()).mission.transfers {
     expect transfer.confirmed == 0 or transfer.stage is :active(_)

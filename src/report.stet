@@ -114,6 +114,7 @@ pub fn log_line(run: Mission, event: Event) -> Text {
       "{given.satellites[upload.satellite].name} confirms that {upload.name} is active"
     }
     :lost(pass) => "{pass_name(given, pass)}: pass lost, reassigning later contacts"
+    :regained(pass) => "{pass_name(given, pass)}: pass regained, reassigning later contacts"
     :fell_short(booking) =>
       "{pass_name(given, booking.pass)}: fell short, reassigning later contacts"
   }
