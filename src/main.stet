@@ -1,19 +1,22 @@
-// uplink SCENARIO [--quiet]
+// uplink SCENARIO [--speed N] [--quiet]
 //
 // Uploads the scenario's schedules to simulated satellites, and prints a report.
 import cli
 import io
+import sockets
 import system
 import ./fleet { Fleet, SimulatedLink }
 import ./link { Link }
 import ./mission { Mission }
 import ./report { Report }
+import ./scenario { Count }
 import ./scenario_file
 import ./worker
 
 // Books antennas, uploads schedules to simulated satellites, and reports any time left uncovered.
 data Options {
   scenario: cli.FileOrDash,  // a JSON file of passes and uploads, or - for standard input
+  speed: Count?,             // run at N times real time, and not as fast as possible
   quiet: Bool,               // print only the report, and no log
 }
 
@@ -35,11 +38,21 @@ fn main() -> u8 {
   }
 
   var state = Mission(given)
-  with Link = SimulatedLink { fleet: Fleet(state.given.satellites.size, faults) } {
-    worker.run(edit state, worker.Settings { is_quiet: options.quiet })
-  }
+  settings = worker.Settings { is_quiet: options.quiet, speed: options.speed }
+  (is_finished, received) = sockets.until_signal([:int, :term, :hup], 5s, () => {
+    with Link = SimulatedLink { fleet: Fleet(state.given.satellites.size, faults) } {
+      worker.run(edit state, settings) catch worker.Interrupted(_) { return false }
+    }
 
-  outcome = Report(state)
+    true
+  })
+
+  exit_code = print_report(if is_finished { Report(state) } else { Report.interrupted(state) })
+  if received is some(signal) { Signals.exit_with_signal(signal) }
+  exit_code
+}
+
+fn print_report(outcome: Report) -> u8 {
   io.write_stdout(outcome.text) catch e {
     return io.report(exit_lost_output, "uplink: the report was lost: {e}")
   }

@@ -1,5 +1,5 @@
 // These tests run the real main on a simulated machine.
-import server/scenarios { CommandResult, run_command, start_command }
+import server/scenarios { CommandResult, run_command, start_command, wait }
 
 const sample: Str = embed "../test/one-pass.json"
 
@@ -27,6 +27,26 @@ test "a run logs its work and prints a report" with scenarios {
   with_tool(() => {
     expect run_command("in.json") == CommandResult { stdout: sample_report, stderr: log }
     expect run_command("-q -", input: sample) == CommandResult { stdout: sample_report }
+  })
+}
+
+test "--speed sets how long a run takes, and doesn't change its report" with scenarios {
+  with_tool(() => {
+    started = Clock.monotonic()
+    expect run_command("-q --speed 64 in.json") == CommandResult { stdout: sample_report }
+    expect 10s <= Clock.monotonic() - started < 11s
+    expect run_command("--speed 0 in.json").exit_code == 2
+  })
+}
+
+test "a signal stops the run, which reports how far it got" with scenarios {
+  with_tool(() => {
+    process = start_command("--speed 1 in.json")
+    wait(615s)
+    process.signal(:int)
+    expect process.wait_for_exit(1s) == 130
+    expect process.stdout().starts_with("Interrupted at 1970-01-01T00:10:10Z.")
+    expect process.stdout().contains("not activated: 1 of 3 blocks confirmed")
   })
 }
 

@@ -84,6 +84,11 @@ pub fn Report.new(run: Mission) -> Report {
   }
 }
 
+pub fn Report.interrupted(run: Mission) -> Report {
+  warning = "Interrupted at {Timestamp.of(run.now)}. This is the outcome if nothing more is sent."
+  Report { text: "{warning}\n\n{Report(run).text}", is_success: false }
+}
+
 type Row = List<Text>
 
 fn section(title: Str, rows: [Row]) -> Text { "{title}\n{unicode.format_table(rows, [])}" }

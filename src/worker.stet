@@ -8,7 +8,7 @@ import tasks
 import ./link
 import ./mission { Exchange, Mission }
 import ./report
-import ./scenario { AntennaId }
+import ./scenario { AntennaId, Count }
 import ./transfer { Reply }
 
 shared port Mailboxes = AntennaQueues { orders, results }
@@ -41,7 +41,8 @@ fn AntennaQueues.results(
   @result_queues[antenna].handle(request)
 }
 
-pub data Settings { is_quiet: Bool = false }
+// `speed` is how many seconds of mission time pass in a real one. With none, nothing waits for it.
+pub data Settings { is_quiet: Bool = false, speed: Count? = none }
 
 // The run was canceled. The Mission has all that was confirmed until then.
 pub data Interrupted {}
@@ -57,6 +58,7 @@ pub fn run(edit state: Mission, settings: Settings) {
 }
 
 fn direct(edit state: Mission, settings: Settings) {
+  started = Clock.monotonic()
   loop {
     for exchange in state.begin_exchanges() {
       antenna = exchange.slot.pass.antenna
@@ -69,8 +71,18 @@ fn direct(edit state: Mission, settings: Settings) {
       if not settings.is_quiet { io.print_error(report.log_line(state, event)) }
     }
 
-    state.advance(state.next_moment() else return, wait_for_reply)
+    next = state.next_moment() else return
+    if settings.speed is some(speed) {
+      wait_until(started + (next - state.given.period.start) / speed)
+    }
+
+    state.advance(next, wait_for_reply)
   }
+}
+
+fn wait_until(time: MonotonicTime) {
+  left = time - Clock.monotonic()
+  if left > 0s and tasks.sleep(left) is not :woke { fail Interrupted {} }
 }
 
 fn wait_for_reply(antenna: AntennaId) -> Reply? {
