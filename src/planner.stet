@@ -1,11 +1,21 @@
 // Books antennas. Each upload in turn, most urgent first, takes the earliest time that's still
-// free, which leaves it the most passes to fall back on.
+// free, which leaves it the most passes to fall back on. If that makes it late, a more urgent
+// one may move aside, but only at no cost to its own cover.
 import ./priority { Need, Policy, Standing, rank }
-import ./scenario { ExchangeTime }
+import ./scenario { ExchangeTime, UploadId }
 import ./spans { Span }
 import ./timetable { Booking, Timetable }
 
-type Planner { timetable: Timetable, exchange_time: ExchangeTime }
+// How many others a late upload asks to move. This keeps planning quick for an overloaded fleet.
+const max_rivals = 8
+
+type Planner {
+  timetable: Timetable,
+  exchange_time: ExchangeTime,
+  needs: [Need],
+  positions: Map<UploadId, Size>,  // Where each upload is in `needs`.
+  booked: Map<UploadId, List<Booking>> = Map(),
+}
 
 // Returns the opening that starts first, on any of the need's passes, at `from` or later.
 fn Planner.earliest_opening(self, need: Need, from: Moment) -> Booking? {
@@ -40,6 +50,64 @@ fn Planner.book(edit self, need: Need) {
     @timetable.add(booking)
     bookings.push(booking)
   }
+
+  @booked[need.upload] = bookings
+}
+
+fn Planner.release(edit self, need: Need) -> List<Booking> {
+  bookings = @booked.swap_remove(need.upload) else []
+  for booking in bookings { @timetable.remove(booking) }
+  bookings
+}
+
+fn Planner.restore(edit self, bookings: [Booking]) {
+  for booking in bookings {
+    @timetable.add(booking)
+    @booked.get_or_insert(booking.upload, []).push(booking)
+  }
+}
+
+fn Planner.lateness(self, need: Need) -> Duration {
+  final = @booked.get(need.upload)?.last() else return forever
+  max(final.span.end - need.due, 0s)
+}
+
+// Returns the first few uploads that this plan has put in the need's way.
+fn Planner.rivals(self, need: Need) -> List<UploadId> {
+  var rivals = List<UploadId>()
+  for pass in need.passes {
+    window = pass.span.overlap(need.window) else continue
+    for upload in @timetable.uploads_near(pass.antenna, window) {
+      if upload != need.upload and @booked.has(upload) { rivals.push_unique(upload) }
+      if rivals.size == max_rivals { return rivals }
+    }
+  }
+
+  rivals
+}
+
+// Lets `need` choose before `rival`, if that helps it and makes the rival no later.
+fn Planner.try_going_first(edit self, need: Need, rival: Need) {
+  (lateness, rival_lateness) = (@lateness(need), @lateness(rival))
+  before = @release(need) + @release(rival)
+  @book(need)
+  if @lateness(need) < lateness {
+    @book(rival)
+    if @lateness(rival) <= rival_lateness { return }
+    _ = @release(rival)
+  }
+
+  _ = @release(need)
+  @restore(before)
+}
+
+fn Planner.place(edit self, need: Need) {
+  @book(need)
+  if @lateness(need) == 0s { return }
+  for rival in @rivals(need) {
+    @try_going_first(need, @needs[@positions[rival]])
+    if @lateness(need) == 0s { return }
+  }
 }
 
 // Adds bookings for the needs around those that are `fixed`.
@@ -53,7 +121,8 @@ pub fn plan(
     Standing { need: at, due: needs[at].due, chances: needs[at].chances(exchange_time) }
   })
 
-  var planner = Planner { timetable: fixed, exchange_time }
-  for standing in rank(standings, policy) { planner.book(needs[standing.need]) }
+  positions = Map.of(standings, standing => (needs[standing.need].upload, standing.need))
+  var planner = Planner { timetable: fixed, exchange_time, needs, positions }
+  for standing in rank(standings, policy) { planner.place(needs[standing.need]) }
   planner.timetable
 }

@@ -1,4 +1,5 @@
-import ./helpers { add_satellite, ground }
+import ./audit { SmallWorld }
+import ./helpers { add_satellite, ground, span }
 import ./scenario { Scenario }
 
 // Plans three exchanges for each upload, and returns the bookings in order.
@@ -94,4 +95,35 @@ test "an antenna turns between two passes of the same satellite too" {
   var given = ground()
   add_satellite(edit given, "lark", 800, [(0, 0, 20), (0, 20, 100)])
   expect summary(given) == "lark 0-20, lark 40-50"
+}
+
+test "a more urgent satellite gives up another's only pass, if it's still on time itself" {
+  var given = ground()
+  add_satellite(edit given, "lark", 330, [(0, 0, 30), (0, 300, 330)])
+  add_satellite(edit given, "wren", 900, [(0, 0, 30)])
+  expect summary(given) == "wren 0-30, lark 300-330"
+}
+
+test "a more urgent satellite doesn't go uncovered for a second to help another" {
+  var given = ground()
+  add_satellite(edit given, "lark", 329, [(0, 0, 30), (0, 300, 330)])
+  add_satellite(edit given, "wren", 900, [(0, 0, 30), (0, 1000, 1030)])
+  expect summary(given) == "lark 0-30, wren 1000-1030"
+}
+
+// When the plan has the upload's schedule take over.
+fn takes_over(given: Scenario, upload: UploadId) -> Moment? {
+  bookings = bookings_for(given, :nearest_to_running_out)
+  final = try bookings.last_where(booking => booking.upload == upload)
+  max(final.span.end, given.due(upload))
+}
+
+test "the least urgent upload never costs another any cover" (world: SmallWorld) {
+  var with_it = world.scenario(), without_it = world.scenario()
+  with_it.uploads[3].covers = span(61, 90)
+  without_it.uploads.truncate(3)
+  for upload in 0..3 {
+    alone = takes_over(without_it, upload) else continue
+    expect takes_over(with_it, upload) is some(shared) and shared <= alone
+  }
 }

@@ -77,6 +77,11 @@ pub fn Timetable.remove(edit self, booking: Booking) {
   @satellites[booking.pass.satellite].remove(booking)
 }
 
+// Returns the uploads that hold the antenna in `window`, or within a turn of it.
+pub fn Timetable.uploads_near(self, antenna: AntennaId, window: Span) -> List<UploadId> {
+  @antennas[antenna].near(window).map(booking => booking.upload)
+}
+
 // Returns the antenna's first booking that starts at `moment` or later.
 pub fn Timetable.next_booking(self, antenna: AntennaId, moment: Moment) -> Booking? {
   lane = @antennas[antenna]
