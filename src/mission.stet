@@ -31,7 +31,9 @@ pub type Mission {
   stations: List<Station>,
   timetable: Timetable,
   passes_by_satellite: List<List<Pass>>,  // Each list is in order of the passes' starts.
+  uploads_by_satellite: List<List<UploadId>>,
   silences: List<Size>,  // For each pass, how many exchanges in a row have gone unanswered.
+  policy: Policy = :nearest_to_running_out,
   is_plan_stale: Bool = false,
   events: List<Event> = [],
 }
@@ -42,6 +44,9 @@ pub fn Mission.new(take given: Scenario) -> Mission {
     passes_by_satellite[pass.satellite].push(pass)
   }
 
+  var uploads_by_satellite = List.filled(given.satellites.size, List<UploadId>())
+  for id, upload in given.uploads { uploads_by_satellite[upload.satellite].push(id) }
+
   var mission = Mission {
     now: given.period.start,
     transfers: List.filled_by(given.uploads.size, upload => {
@@ -50,11 +55,12 @@ pub fn Mission.new(take given: Scenario) -> Mission {
     stations: given.antennas.map(antenna => Station { dish: Dish(antenna.turn_time) }),
     timetable: Timetable(given),
     passes_by_satellite,
+    uploads_by_satellite,
     silences: List.filled(given.passes.size, 0),
     given,
   }
 
-  mission.plan(:nearest_to_running_out)
+  mission.plan()
   mission
 }
 
@@ -64,10 +70,17 @@ fn Mission.window(self, upload: UploadId, start: Moment) -> Span? {
   Span.between(start, @given.uploads[upload].covers.end - 1us)
 }
 
+fn Mission.is_active(self, upload: UploadId) -> Bool { @transfers[upload].stage is :active(_) }
+
+fn Mission.due(self, upload: UploadId) -> Moment {
+  active = @uploads_by_satellite[@given.uploads[upload].satellite].filter(id => @is_active(id))
+  @given.due(upload, active.map(id => @given.uploads[id].covers))
+}
+
 fn Mission.is_lost(self, pass: Pass) -> Bool { @silences[pass.id] >= @given.link.tries }
 
 // Books all the time from now on afresh. Bookings that are under way run to their end.
-fn Mission.plan(edit self, policy: Policy) {
+fn Mission.plan(edit self) {
   exchange_time = @given.link.exchange_time
   var fixed = Timetable(@given), booked_until = List.filled(@transfers.size, @now)
   for station in @stations {
@@ -90,11 +103,11 @@ fn Mission.plan(edit self, policy: Policy) {
       exchanges: Count.of(transfer.exchanges_left() - booked) else continue,
       passes: usable_passes[@given.uploads[upload].satellite],
       window: @window(upload, booked_until[upload]) else continue,
-      due: @given.due(upload),
+      due: @due(upload),
     })
   }
 
-  @timetable = planner.plan(fixed, needs, policy, exchange_time)
+  @timetable = planner.plan(fixed, needs, @policy, exchange_time)
   @is_plan_stale = false
   for edit station in @stations { station.is_behind = false }
   for pass in @given.passes.filter(pass => @now < pass.span.end and @is_lost(pass)) {
@@ -107,15 +120,15 @@ fn Mission.plan(edit self, policy: Policy) {
 fn Mission.book_probe(edit self, pass: Pass) {
   if @booking_under_way(pass.antenna)?.pass == pass { return }
   var probes = List<Booking>()
-  for id, upload in @given.uploads {
-    if upload.satellite != pass.satellite or @transfers[id].stage is :active(_) { continue }
+  for id in @uploads_by_satellite[pass.satellite] {
+    if @is_active(id) { continue }
     window = @window(id, @now) else continue
     opening = @timetable.first_opening(pass, window, @given.link.exchange_time) else continue
     span = Span { ..opening, end: opening.start + @given.link.exchange_time }
     probes.push(Booking { pass, span, upload: id })
   }
 
-  if probes.min_by(probe => @given.due(probe.upload)) is some(probe) { @timetable.add(probe) }
+  if probes.min_by(probe => @due(probe.upload)) is some(probe) { @timetable.add(probe) }
 }
 
 fn Mission.booking_under_way(self, antenna: AntennaId) -> Booking? {
@@ -129,7 +142,7 @@ fn Mission.current_booking(edit self, antenna: AntennaId) -> Booking? {
   next = try @timetable.next_booking(antenna, @now)
   if next.span.start != @now { return none }
   is_probe = @is_lost(next.pass)
-  if is_probe and @transfers[next.upload].stage is :active(_) {
+  if is_probe and @is_active(next.upload) {
     // Another antenna has finished this upload since the probe was booked.
     @timetable.remove(next)
     @book_probe(next.pass)
@@ -176,7 +189,7 @@ pub fn Mission.advance<E>(edit self, moment: Moment, reply_at: fn(AntennaId) -> 
     if @stations[antenna].busy_until == moment { @end_exchange(antenna, reply_at(antenna)) }
   }
 
-  if @is_plan_stale { @plan(:fewest_chances) }
+  if @is_plan_stale { @plan() }
 }
 
 fn Mission.end_exchange(edit self, antenna: AntennaId, reply: Reply?) {
@@ -189,22 +202,32 @@ fn Mission.end_exchange(edit self, antenna: AntennaId, reply: Reply?) {
   station.busy_until = none
   if is_lost { return }
   if @transfers[booking.upload].exchanges_left() >= left_before { station.is_behind = true }
-  if station.is_behind and booking.span.end == @now {
-    @events.push(:fell_short(booking))
-    @is_plan_stale = true
-  }
+  if station.is_behind and booking.span.end == @now { @note_upset(:fell_short(booking)) }
+}
+
+// The link hasn't done what the plan expected, so the later contacts are reassigned.
+fn Mission.note_upset(edit self, event: Event) {
+  @events.push(event)
+  @policy = :fewest_chances
+  @is_plan_stale = true
 }
 
 fn Mission.note_reply(edit self, booking: Booking, reply: Reply) {
-  if @is_lost(booking.pass) {
-    @events.push(:regained(booking.pass))
-    @is_plan_stale = true
-  }
-
+  if @is_lost(booking.pass) { @note_upset(:regained(booking.pass)) }
   @silences[booking.pass.id] = 0
-  edit transfer = @transfers[booking.upload]
-  transfer.hear(reply)
-  if transfer.stage is :active(_) { @events.push(:activated(booking.upload)) }
+  @transfers[booking.upload].hear(reply)
+  if @is_active(booking.upload) { @note_activation(booking.upload) }
+}
+
+fn Mission.note_activation(edit self, id: UploadId) {
+  @events.push(:activated(id))
+
+  // A waiting schedule that overlaps this one may now be less urgent than the plan took it to be.
+  upload = @given.uploads[id]
+  for other in @uploads_by_satellite[upload.satellite] {
+    overlaps = @given.uploads[other].covers.overlap(upload.covers) is not none
+    if overlaps and not @is_active(other) { @is_plan_stale = true }
+  }
 }
 
 // If the pass is now lost, its booking ends at once, which frees the antenna for others.
@@ -217,8 +240,7 @@ fn Mission.note_silence(edit self, booking: Booking) {
     span: Span { ..booking.span, end: @now },
   }
 
-  @events.push(:lost(booking.pass))
-  @is_plan_stale = true
+  @note_upset(:lost(booking.pass))
 }
 
 // Returns what has happened since the last call.

@@ -2,6 +2,7 @@ import ./audit { SmallWorld }
 import ./fleet { Faults, Outage }
 import ./helpers { add_satellite, at, ground, span }
 import ./rehearsal { run }
+import ./scenario { Upload }
 
 test "two antennas work at once, and a third satellite waits for a turn" {
   var given = ground()
@@ -23,6 +24,15 @@ test "two uploads for one satellite share a contact, the earlier first" {
   done = run(given)
   expect done.contacts() == "wren 0-60"
   expect done.fleet.active_since(0, 1) == at(30) and done.fleet.active_since(0, 0) == at(60)
+}
+
+test "a schedule that overlaps an active one is due only when that ends" {
+  var given = ground()
+  add_satellite(edit given, "wren", 100, [(0, 0, 30), (0, 200, 230)])
+  add_satellite(edit given, "lark", 600, [(0, 200, 230)])
+  given.uploads.push(Upload { ..given.uploads[0], covers: span(500, 2000) })
+  given.uploads[0].covers = span(100, 1000)
+  expect run(given).contacts() == "wren 0-30, lark 200-230"
 }
 
 test "a schedule that would be over by the time it arrives isn't sent" {
@@ -103,8 +113,19 @@ test "a lost pass is left alone once another antenna has finished the upload" {
   expect run(given, outage(0, 999)).contacts() == "wren 0-50, wren 50-80"
 }
 
-test "with no faults, every upload that's begun is activated" (world: SmallWorld) {
-  for transfer in run(world.scenario()).mission.transfers {
+test "with no faults or overlaps, every upload that's begun is activated" (world: SmallWorld) {
+  var given = world.scenario()
+  _ = run(given)  // The audit applies with overlaps too.
+
+  for upload in replace(edit given.uploads, []) {
+    overlaps = given.uploads.any(kept => {
+      kept.satellite == upload.satellite and kept.covers.overlap(upload.covers) is not none
+    })
+
+    if not overlaps { given.uploads.push(upload) }
+  }
+
+  for transfer in run(given).mission.transfers {
     expect transfer.confirmed == 0 or transfer.stage is :active(_)
   }
 }

@@ -1,5 +1,5 @@
 // What a run is given: the fleet, the antennas, the passes and the schedules to upload.
-import ./spans { Span }
+import ./spans { Span, gaps }
 
 // Each id is a position in one of the Scenario's lists.
 pub type AntennaId = Size
@@ -33,8 +33,11 @@ pub data Pass { id: PassId, satellite: SatelliteId, antenna: AntennaId, span: Sp
 
 pub data Upload { name: Text, satellite: SatelliteId, covers: Span, contents: List<u8> }
 
-// Returns the time from which the satellite needs this schedule.
-pub fn Scenario.due(self, id: UploadId) -> Moment {
+// Returns when the satellite would run out without this schedule, if it has been given others that
+// cover the times in `active`.
+pub fn Scenario.due(self, id: UploadId, active: [Span] = []) -> Moment {
   upload = @uploads[id]
-  max(upload.covers.start, @satellites[upload.satellite].covered_until)
+  start = max(upload.covers.start, @satellites[upload.satellite].covered_until)
+  wanted = Span.between(start, upload.covers.end) else return start
+  gaps(wanted, active).first()?.start else wanted.end
 }
