@@ -6,8 +6,10 @@ import ./scenario { ExchangeTime, UploadId }
 import ./spans { Span }
 import ./timetable { Booking, Timetable }
 
-// How many others a late upload asks to move. This keeps planning quick for an overloaded fleet.
+// In an overloaded fleet nearly every upload is late and nearly none can move, so the search is cut
+// short. These limit how many others one upload asks to move, and how many refusals a plan takes.
 const max_rivals = 8
+const max_refusals = 200
 
 type Planner {
   timetable: Timetable,
@@ -15,6 +17,7 @@ type Planner {
   needs: [Need],
   positions: Map<UploadId, Size>,  // Where each upload is in `needs`.
   booked: Map<UploadId, List<Booking>> = Map(),
+  refusals: Size = 0,
 }
 
 // Returns the opening that starts first, on any of the need's passes, at `from` or later.
@@ -72,10 +75,11 @@ fn Planner.lateness(self, need: Need) -> Duration {
   max(final.span.end - need.due, 0s)
 }
 
-// Returns the first few uploads that this plan has put in the need's way.
+// Returns the first few uploads that this plan has put on the need's passes before it's due.
 fn Planner.rivals(self, need: Need) -> List<UploadId> {
   var rivals = List<UploadId>()
   for pass in need.passes {
+    if pass.span.start >= need.due { break }
     window = pass.span.overlap(need.window) else continue
     for upload in @timetable.uploads_near(pass.antenna, window) {
       if upload != need.upload and @booked.has(upload) { rivals.push_unique(upload) }
@@ -99,11 +103,12 @@ fn Planner.try_going_first(edit self, need: Need, rival: Need) {
 
   _ = @release(need)
   @restore(before)
+  @refusals += 1
 }
 
 fn Planner.place(edit self, need: Need) {
   @book(need)
-  if @lateness(need) == 0s { return }
+  if @lateness(need) == 0s or @refusals >= max_refusals { return }
   for rival in @rivals(need) {
     @try_going_first(need, @needs[@positions[rival]])
     if @lateness(need) == 0s { return }
