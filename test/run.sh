@@ -23,6 +23,10 @@ here=$(dirname "$0")
 expect_exit 0 "$PROGRAM" "$here/one-pass.json"
 expect_text out 'wren  next  activated at 1970-01-01T00:10:40Z'
 
+# The pass is ten minutes away, so the signal comes first.
+expect_exit 143 timeout --preserve-status 2 "$PROGRAM" --speed 1 "$here/one-pass.json"
+expect_text out 'Interrupted at 1970-01-01T00:00:00Z'
+
 expect_exit 2 "$PROGRAM" missing
 expect_text err 'no such file or folder'
 

@@ -1,0 +1,105 @@
+#!/usr/bin/env python3
+"""Runs a large, lossy constellation through $PROGRAM, and checks its report against the input.
+
+The arguments, which are optional, are the numbers of satellites, antennas and days.
+"""
+import json
+import os
+import random
+import subprocess
+import sys
+from collections import defaultdict
+from datetime import datetime, timedelta
+
+START = datetime(2027, 1, 8)
+TIME_FORMAT = "%Y-%m-%dT%H:%M:%SZ"
+DAY, ORBIT, TURN = 86400, 5700, 45
+
+
+def stamp(second):
+    return (START + timedelta(seconds=second)).strftime(TIME_FORMAT)
+
+
+def seconds(text):
+    return int((datetime.strptime(text, TIME_FORMAT) - START).total_seconds())
+
+
+def times(start, length):
+    return {"start": stamp(start), "end": stamp(start + length)}
+
+
+def make_scenario(satellite_count, antenna_count, days):
+    end = days * DAY
+    rng = random.Random(1)
+    antennas = [f"a{n}" for n in range(antenna_count)]
+    satellites, passes, uploads = [], [], []
+    for name in (f"s{n}" for n in range(satellite_count)):
+        runs_out = rng.randrange(ORBIT, DAY)
+        satellites.append({"name": name, "covered_until": stamp(runs_out)})
+        for start in range(rng.randrange(ORBIT), end, ORBIT):
+            window = times(start, rng.randrange(120, 600))
+            passes.append({"satellite": name, "antenna": rng.choice(antennas), **window})
+        for day in range(days):
+            covers = times(runs_out + day * DAY, DAY)
+            text = "x" * rng.randrange(1000, 4000)
+            uploads.append({"name": f"day{day}", "satellite": name, "instructions": text, **covers})
+    outages = [{"antenna": name, **times(rng.randrange(end), 7200)} for name in antennas]
+    return {
+        **times(0, end),
+        "link": {"block_bytes": 64, "exchange_seconds": 3},
+        "antennas": [{"name": name, "turn_seconds": TURN} for name in antennas],
+        "satellites": satellites,
+        "passes": passes,
+        "uploads": uploads,
+        "faults": {"loss_percent": 3, "outages": outages},
+    }
+
+
+def check_contacts(scenario, rows):
+    passes = defaultdict(list)
+    for each in scenario["passes"]:
+        passes[each["antenna"], each["satellite"]].append(each)
+    ready_at = defaultdict(int)
+    for antenna, satellite, start, _, end, _ in rows:
+        assert any(p["start"] <= start and end <= p["end"] for p in passes[antenna, satellite])
+        assert seconds(start) >= ready_at[antenna], f"{antenna} is still turning at {start}"
+        ready_at[antenna] = seconds(end) + TURN
+
+
+def check_gaps(scenario, schedule_rows, gap_rows):
+    """A satellite's schedules follow one another, so it's uncovered while one of them is late."""
+    end = seconds(scenario["end"])
+    expected, reported = defaultdict(int), defaultdict(int)
+    assert len(schedule_rows) == len(scenario["uploads"])
+    for upload, row in zip(scenario["uploads"], schedule_rows):
+        active_from = seconds(row[4]) if row[2] == "activated" else end
+        late = min(active_from, seconds(upload["end"]), end) - seconds(upload["start"])
+        if late > 0:
+            expected[upload["satellite"]] += late
+    for satellite, start, _, end, _ in gap_rows:
+        reported[satellite] += seconds(end) - seconds(start)
+    assert reported == expected
+
+
+def check_run(scenario):
+    """Returns the share of the schedules that were activated."""
+    command = [os.environ["PROGRAM"], "--quiet", "-"]
+    run = subprocess.run(command, input=json.dumps(scenario), capture_output=True, text=True)
+    assert run.stderr == "", run.stderr
+    contacts, schedules, gaps = (
+        [line.split() for line in section.splitlines()[1:]] for section in run.stdout.split("\n\n")
+    )
+    check_contacts(scenario, contacts)
+    check_gaps(scenario, schedules, gaps)
+    activated = sum(row[2] == "activated" for row in schedules)
+    assert run.returncode == (0 if activated == len(schedules) and not gaps else 1)
+    print(f"{len(scenario['passes'])} passes, {activated} of {len(schedules)} activated")
+    print(f"{len(contacts)} contacts, {len(gaps)} gaps")
+    return activated / len(schedules)
+
+
+if sys.argv[1:]:
+    check_run(make_scenario(*map(int, sys.argv[1:])))
+else:
+    assert check_run(make_scenario(200, 8, 2)) == 1, "there's antenna time for every upload"
+    assert 0.8 < check_run(make_scenario(450, 1, 2)) < 1, "there's time for about nine in ten"
