@@ -7,7 +7,7 @@ pub type SatelliteId = Size
 pub type PassId = Size
 pub type UploadId = Size
 
-pub type Count = Size where it >= 1
+pub type Count = Int where it >= 1
 pub type TurnTime = Duration where it >= 0s
 pub type ExchangeTime = Duration where it > 0s
 
