@@ -14,3 +14,23 @@
 4. A scarce antenna goes to the satellite nearest to running out, and after a lost pass to the one
    with the fewest chances left.
 5. The report never calls a satellite covered at a moment when it has no instructions.
+
+## Other rules
+- A satellite talks to one antenna at a time, and keeps its blocks from one pass to the next.
+- An upload is due at the first moment of its time that neither the satellite's current schedule nor
+  an activated one covers.
+- A chance is a pass that isn't lost and has room for an exchange before the upload is due. A full
+  tie goes to the upload that's listed first.
+- Each upload takes the earliest free time, over several passes if need be. A more urgent one may be
+  moved to let another through, but never so that it's planned to be uncovered for longer.
+- An upload that will be late is still sent, and covers only the time from its activation. One that
+  can't be finished before its own end isn't booked.
+- An antenna turns between any two passes, even of one satellite. It needs no turn before its first
+  contact, or while it stays on a pass.
+- A new plan lets the bookings that are under way run to their end, unless their pass is lost.
+- A lost pass is still tried while its antenna and satellite have nothing else booked. If the
+  satellite answers, the rest of the pass is booked again.
+- A schedule whose activation was never answered is reported as unconfirmed, and its time as
+  uncovered, though the satellite may be running it.
+- Only the part of a pass that's inside the scenario's period is used.
+- A scenario gives the same report on every run, at any speed.

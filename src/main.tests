@@ -2,6 +2,7 @@
 import server/scenarios { CommandResult, run_command, start_command, wait }
 
 const sample: Str = embed "../test/one-pass.json"
+const lost_pass: Str = embed "../examples/lost-pass.json"
 
 const sample_report = """
   Contacts: 1
@@ -55,6 +56,22 @@ test "a gap ends the run with 1" with scenarios {
     ended = run_command("-", input: sample.replace("00:15:00", "00:10:39"))
     expect ended.exit_code == 1
     expect ended.stdout.ends_with("wren  1970-01-01T00:30:00Z to 1970-01-01T01:00:00Z  1800s\n")
+  })
+}
+
+test "the README's example" with scenarios {
+  ending = """
+    Schedules activated: 3 of 3
+    wren  day-8  activated at 2027-01-08T01:47:00Z
+    lark  day-8  activated at 2027-01-08T02:36:30Z
+    kite  day-8  activated at 2027-01-08T01:47:00Z
+
+    Uncovered periods: 1
+    kite  2027-01-08T01:00:00Z to 2027-01-08T01:47:00Z  2820s
+
+    """
+  with_tool(() => {
+    expect run_command("-", input: lost_pass).stdout.ends_with(ending)
   })
 }
 
