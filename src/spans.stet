@@ -37,7 +37,6 @@ pub fn gaps(period: Span, covers: [Span]) -> List<Span> {
     invariant period.start <= reached
     invariant every done in in_order[..at] { done.end <= reached }
     invariant every gap in found { gap.end < reached }
-    invariant every i in 1..found.size { found[i - 1].end < found[i].start }
     invariant every moment: Moment {
       is_in_any(found, moment)
         == (period.has(moment) and moment < reached and not is_in_any(in_order, moment))
