@@ -1,8 +1,8 @@
-import ./audit { SmallWorld }
 import ./fleet { Faults, Outage }
 import ./helpers { add_satellite, at, ground, span }
 import ./rehearsal { run }
 import ./scenario { Upload }
+import ./worlds { World }
 
 test "two antennas work at once, and a third satellite waits for a turn" {
   var given = ground()
@@ -63,6 +63,16 @@ test "the rest of a lost pass goes to another satellite, after a whole turn" {
   expect run(given, outage(0, 20)).contacts() == "wren 0-20, lark 40-70, wren 300-330"
 }
 
+test "a pass is lost after just as many silences as the link has tries" {
+  (tries, contacts) =
+    each((1, "wren 0-10, lark 30-60, wren 300-330"), (3, "wren 0-30, lark 50-80, wren 300-330"))
+  var given = ground()
+  given.link.tries = tries
+  add_satellite(edit given, "wren", 500, [(0, 0, 70), (1, 300, 400)])
+  add_satellite(edit given, "lark", 600, [(0, 0, 80)])
+  expect run(given, outage(0, 30)).contacts() == contacts
+}
+
 test "a contact on another antenna carries on through a new plan" {
   var given = ground()
   add_satellite(edit given, "wren", 500, [(0, 0, 30), (1, 20, 200)])
@@ -113,7 +123,7 @@ test "a lost pass is left alone once another antenna has finished the upload" {
   expect run(given, outage(0, 999)).contacts() == "wren 0-50, wren 50-80"
 }
 
-test "with no faults or overlaps, every upload that's begun is activated" (world: SmallWorld) {
+test "with no faults or overlaps, every upload that's begun is activated" (world: World) {
   var given = world.scenario()
   _ = run(given)  // The audit applies with overlaps too.
 
@@ -130,7 +140,7 @@ test "with no faults or overlaps, every upload that's begun is activated" (world
   }
 }
 
-test "whatever is lost, the ground believes only in real activations" (world: SmallWorld) {
+test "whatever is lost, the ground believes only in real activations" (world: World) {
   given = world.scenario()
   done = run(given, world.faults())
   for id, upload in given.uploads {

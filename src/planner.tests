@@ -1,6 +1,6 @@
-import ./audit { SmallWorld }
 import ./helpers { add_satellite, ground, span }
 import ./scenario { Scenario }
+import ./worlds { World }
 
 // Plans three exchanges for each upload, and returns the bookings in order.
 fn bookings_for(given: Scenario, policy: Policy) -> List<Booking> {
@@ -111,19 +111,21 @@ test "a more urgent satellite doesn't go uncovered for a second to help another"
   expect summary(given) == "lark 0-30, wren 1000-1030"
 }
 
-// When the plan has the upload's schedule take over.
-fn takes_over(given: Scenario, upload: UploadId) -> Moment? {
-  bookings = bookings_for(given, :nearest_to_running_out)
+// When the bookings have the upload's schedule take over.
+fn takes_over(given: Scenario, bookings: [Booking], upload: UploadId) -> Moment? {
   final = try bookings.last_where(booking => booking.upload == upload)
   max(final.span.end, given.due(upload))
 }
 
-test "the least urgent upload never costs another any cover" (world: SmallWorld) {
+test "the least urgent upload never costs another any cover" (world: World) {
   var with_it = world.scenario(), without_it = world.scenario()
-  with_it.uploads[3].covers = span(61, 90)
-  without_it.uploads.truncate(3)
-  for upload in 0..3 {
-    alone = takes_over(without_it, upload) else continue
-    expect takes_over(with_it, upload) is some(shared) and shared <= alone
+  _ = without_it.uploads.pop() else return
+  due = if world is :small(_) { 61 } else { 251 }
+  with_it.uploads[without_it.uploads.size].covers = span(due, due + 29)
+  planned_with = bookings_for(with_it, :nearest_to_running_out)
+  planned_without = bookings_for(without_it, :nearest_to_running_out)
+  for upload in 0..without_it.uploads.size {
+    alone = takes_over(without_it, planned_without, upload) else continue
+    expect takes_over(with_it, planned_with, upload) is some(shared) and shared <= alone
   }
 }

@@ -1,0 +1,141 @@
+// Generated fleets. Their times are close together, so that they often tie, touch and overlap.
+import random
+import ./fleet { Direction, Faults, Outage }
+import ./helpers { Second, SmallSpan, at, span }
+import ./scenario { Antenna, LinkSettings, Pass, Satellite, Scenario, Upload }
+
+pub type OneToThree = Int where 1 <= it <= 3
+pub type OneToSix = Int where 1 <= it <= 6
+pub type Few = Size where it <= 6
+
+pub data SmallLink { block_bytes: OneToThree, exchange_seconds: OneToThree, tries: OneToThree }
+
+fn SmallLink.settings(self) -> LinkSettings {
+  LinkSettings { block_bytes: @block_bytes, exchange_time: 1s * @exchange_seconds, tries: @tries }
+}
+
+// These ids wrap around, so that they suit a fleet of any size.
+pub data SmallPass { satellite: Few, antenna: Few, time: SmallSpan }
+pub data SmallUpload { satellite: Few, start: Second, length: Second, extra_bytes: Few }
+pub data SmallOutage { antenna: Few?, satellite: Few?, time: SmallSpan, loses: Direction }
+
+// Up to six satellites, eight uploads and three antennas, over a minute and a half.
+pub data SmallWorld {
+  link: SmallLink,
+  antenna_count: OneToThree,
+  satellite_count: OneToSix,
+  turn_seconds: [Few; 3],
+  covered_until: [Second; 6],
+  passes: [SmallPass?; 16],
+  uploads: [SmallUpload?; 8],
+  outages: List<SmallOutage>,
+  loss_percent: Second,
+  seed: u8,
+}
+
+pub fn SmallWorld.scenario(self) -> Scenario {
+  passes = @passes.filter_map(pass => pass)
+  uploads = @uploads.filter_map(upload => upload)
+  Scenario {
+    period: span(0, 90),
+    link: @link.settings(),
+    antennas: List.filled_by(@antenna_count, id => {
+      Antenna { name: "a{id}", turn_time: 1s * @turn_seconds[id] }
+    }),
+    satellites: List.filled_by(@satellite_count, id => {
+      Satellite { name: "s{id}", covered_until: at(@covered_until[id]) }
+    }),
+    passes: List.filled_by(passes.size, id => Pass {
+      id,
+      satellite: passes[id].satellite % @satellite_count,
+      antenna: passes[id].antenna % @antenna_count,
+      span: passes[id].time.span(),
+    }),
+    uploads: List.filled_by(uploads.size, id => {
+      upload = uploads[id]
+      Upload {
+        name: "u{id}",
+        satellite: upload.satellite % @satellite_count,
+        covers: span(upload.start, upload.start + 20 + upload.length),
+        contents: "{id}abcdef".bytes[..1 + upload.extra_bytes],
+      }
+    }),
+  }
+}
+
+pub fn SmallWorld.faults(self) -> Faults {
+  outages = @outages.map(outage => Outage {
+    span: outage.time.span(),
+    antenna: outage.antenna.map(id => id % @antenna_count),
+    satellite: outage.satellite.map(id => id % @satellite_count),
+    loses: outage.loses,
+  })
+
+  Faults { seed: @seed, loss_percent: @loss_percent, outages }
+}
+
+pub type Crowd = Int where 2 <= it <= 24
+
+// A fleet that's drawn from a seed, with two uploads and three passes for each satellite in five
+// minutes. A large one overloads its antennas, so that a late upload has many rivals.
+pub data CrowdedWorld {
+  link: SmallLink,
+  antenna_count: OneToThree,
+  satellite_count: Crowd,
+  seed: u32,
+}
+
+pub fn CrowdedWorld.scenario(self) -> Scenario {
+  var rng = random.new(@seed)
+  Scenario {
+    period: span(0, 300),
+    link: @link.settings(),
+    antennas: List.filled_by(@antenna_count, id => {
+      Antenna { name: "a{id}", turn_time: 1s * rng.below(4) }
+    }),
+    satellites: List.filled_by(@satellite_count, id => {
+      Satellite { name: "s{id}", covered_until: at(rng.below(150)) }
+    }),
+    passes: List.filled_by(3 * @satellite_count, id => {
+      start = rng.below(200)
+      Pass {
+        id,
+        satellite: id % @satellite_count,
+        antenna: rng.below(@antenna_count),
+        span: span(start, start + rng.between(1, if id % 2 == 0 { 100 } else { 20 })),
+      }
+    }),
+    uploads: List.filled_by(2 * @satellite_count, id => {
+      start = rng.below(250)
+      Upload {
+        name: "u{id}",
+        satellite: id % @satellite_count,
+        covers: span(start, start + rng.between(20, 200)),
+        contents: rng.bytes(rng.between(1, 5)),
+      }
+    }),
+  }
+}
+
+pub fn CrowdedWorld.faults(self) -> Faults {
+  var rng = random.stream(@seed, 1)
+  start = rng.below(100)
+  outage = Outage { span: span(start, start + 15), antenna: 0 }
+  Faults { seed: @seed, loss_percent: rng.below(5), outages: [outage] }
+}
+
+pub type World = small(SmallWorld) | crowded(CrowdedWorld)
+
+pub fn World.scenario(self) -> Scenario {
+  match self {
+    :small(world) => world.scenario()
+    :crowded(world) => world.scenario()
+  }
+}
+
+pub fn World.faults(self) -> Faults {
+  match self {
+    :small(world) => world.faults()
+    :crowded(world) => world.faults()
+  }
+}
