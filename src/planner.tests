@@ -111,6 +111,36 @@ test "a more urgent satellite doesn't go uncovered for a second to help another"
   expect summary(given) == "lark 0-30, wren 1000-1030"
 }
 
+test "a late upload asks eight rivals to move, and not a ninth" {
+  immovable = each(7, 8)
+  var given = ground()
+  for place in 0..immovable {
+    add_satellite(edit given, "kite", 700, [(0, 50 * place, 50 * place + 30)])
+  }
+
+  end = 50 * immovable + 30
+  add_satellite(edit given, "lark", 800, [(0, end - 30, end), (1, 600, 630)])
+  add_satellite(edit given, "wren", 900, [(0, 0, end)])
+  expect summary(given).contains("wren") == (immovable == 7)
+}
+
+test "a plan stops asking after 200 refusals, and still books the time that's free" {
+  refusals = each(199, 200)
+  var given = ground()
+
+  // The first of these gets the pass, and refuses each of the others.
+  for _ in 0..=refusals { add_satellite(edit given, "kite", 100, [(1, 5, 35)]) }
+  add_satellite(edit given, "lark", 330, [(0, 0, 30), (0, 300, 330)])
+  add_satellite(edit given, "wren", 900, [(0, 0, 30), (0, 1000, 1030)])
+  expected = if refusals == 199 {
+    "wren 0-30, kite 5-35, lark 300-330"
+  } else {
+    "lark 0-30, kite 5-35, wren 1000-1030"
+  }
+
+  expect summary(given) == expected
+}
+
 // When the bookings have the upload's schedule take over.
 fn takes_over(given: Scenario, bookings: [Booking], upload: UploadId) -> Moment? {
   final = try bookings.last_where(booking => booking.upload == upload)
