@@ -23,13 +23,16 @@
   tie goes to the upload that's listed first.
 - Each upload takes the earliest free time, over several passes if need be. A more urgent one may be
   moved to let another through, but never so that it's planned to be uncovered for longer.
+- A late upload asks at most eight others to move, and after 200 refusals no more uploads ask in
+  that plan.
 - An upload that will be late is still sent, and covers only the time from its activation. One that
   can't be finished before its own end isn't booked.
 - An antenna turns between any two passes, even of one satellite. It needs no turn before its first
   contact, or while it stays on a pass.
 - A new plan lets the bookings that are under way run to their end, unless their pass is lost.
 - A lost pass is still tried while its antenna and satellite have nothing else booked. If the
-  satellite answers, the rest of the pass is booked again.
+  satellite answers, the rest of the pass is booked again. Lost passes aren't ranked for these
+  tries: each takes the next free time, in the order listed.
 - A schedule whose activation was never answered is reported as unconfirmed, and its time as
   uncovered, though the satellite may be running it.
 - Only the part of a pass that's inside the scenario's period is used.

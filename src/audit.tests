@@ -1,10 +1,18 @@
 // Checks the spec's rules against a recording of the radio traffic. It's written from the spec, and
 // calls none of the code that it judges.
+import ./mission_model { expect_right_choices }
 import ./scenario { Pass, Scenario }
 import ./spans { Span }
 import ./transfer { Reply, Request }
 
 pub data Transmission { pass: Pass, span: Span, request: Request, reply: Reply? }
+
+pub fn Transmission.upload(self) -> Size {
+  match @request {
+    :store(block) => block.upload
+    :activate(request) => request.upload
+  }
+}
 
 pub fn expect_rules_hold(given: Scenario, traffic: [Transmission]) {
   in_order = traffic.sorted_by(sent => sent.span.start)
@@ -14,11 +22,7 @@ pub fn expect_rules_hold(given: Scenario, traffic: [Transmission]) {
     expect sent.pass.span.start <= sent.span.start and sent.span.end <= sent.pass.span.end
     for earlier in in_order[..position] { expect_apart(given, earlier, sent) }
 
-    id = match sent.request {
-      :store(block) => block.upload
-      :activate(request) => request.upload
-    }
-
+    id = sent.upload()
     expect given.uploads[id].satellite == sent.pass.satellite
     expect sent.span.end < given.uploads[id].covers.end
     if sent.request is :activate(_) {
@@ -26,6 +30,8 @@ pub fn expect_rules_hold(given: Scenario, traffic: [Transmission]) {
       expect confirmed_bytes(id, finished) == given.uploads[id].contents
     }
   }
+
+  expect_right_choices(given, traffic)
 }
 
 fn expect_apart(given: Scenario, earlier: Transmission, later: Transmission) {

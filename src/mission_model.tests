@@ -1,0 +1,181 @@
+// Says who should have had each antenna. It follows NOTES.md a second at a time, and knows only the
+// scenario and the replies that were heard. It calls none of the code that it judges.
+import ./audit { Transmission }
+import ./planner_model { Plan, Waiting }
+import ./scenario { Pass, Scenario }
+import ./spans { Span }
+import ./timetable { Booking }
+
+type Model {
+  given: Scenario,
+  now: Moment,
+  past: List<Transmission> = [],       // The exchanges that have ended.
+  latest: Map<Size, Booking> = Map(),  // The booking that each antenna last took up.
+  behind: Set<Size> = Set(),           // The antennas that have wasted an exchange of this plan.
+  plan: Plan = Plan {},
+  has_been_upset: Bool = false,
+}
+
+fn Model.exchanges_left(self, upload: Size) -> Int {
+  whole = @given.uploads[upload].contents.size.ceil_div(@given.link.block_bytes) + 1
+  var left = whole
+  for sent in @past {
+    if sent.upload() != upload { continue }
+    match sent.reply else continue {
+      :stored(_, _) | :active(_, _) => left -= 1
+      :refused(_) => left = whole
+    }
+  }
+
+  left
+}
+
+fn Model.is_lost(self, pass: Pass) -> Bool {
+  var silences = 0
+  for sent in @past {
+    if sent.pass == pass {
+      silences = if sent.reply is none { silences + 1 } else { 0 }
+    }
+  }
+
+  silences >= @given.link.tries
+}
+
+// Returns the satellite's uploads that are active, or those that aren't.
+fn Model.uploads(self, satellite: Size, are_active: Bool) -> List<Size> {
+  var found = List<Size>()
+  for id, upload in @given.uploads {
+    if upload.satellite == satellite and (@exchanges_left(id) == 0) == are_active { found.push(id) }
+  }
+
+  found
+}
+
+fn Model.due(self, id: Size) -> Moment {
+  upload = @given.uploads[id]
+  covers = @uploads(upload.satellite, are_active: true).map(other => @given.uploads[other].covers)
+  var due = max(upload.covers.start, @given.satellites[upload.satellite].covered_until)
+  while due < upload.covers.end and is_covered(covers, due) { due += 1s }
+  due
+}
+
+fn is_covered(covers: [Span], moment: Moment) -> Bool {
+  covers.any(cover => cover.start <= moment < cover.end)
+}
+
+// `from` is when the upload's booking that's under way ends, or else now.
+fn Model.waiting(self, id: Size, from: Moment) -> Waiting {
+  upload = @given.uploads[id]
+  under_way = (from - @now).seconds().ceil_div(@given.link.exchange_time.seconds())
+  passes = @given.passes.filter(pass => pass.satellite == upload.satellite and not @is_lost(pass))
+  Waiting {
+    upload: id,
+    exchanges: @exchanges_left(id) - under_way,
+    passes: passes.sorted_by(pass => pass.span.start),
+    from,
+    until: upload.covers.end - 1us,
+    due: @due(id),
+  }
+}
+
+// Returns the uploads that need booking, in the order that rule 4 gives them.
+fn Model.queue(self) -> List<Waiting> {
+  var queue = List<Waiting>()
+  for id in 0..@given.uploads.size {
+    under_way = @latest.values().first_where(booking => {
+      booking.upload == id and @now < booking.span.end and not @is_lost(booking.pass)
+    })
+
+    waiting = @waiting(id, under_way?.span.end else @now)
+    if waiting.exchanges > 0 { queue.push(waiting) }
+  }
+
+  if @has_been_upset {
+    queue.sorted_by(waiting => (waiting.chances(@given), waiting.due, waiting.upload))
+  } else {
+    queue.sorted_by(waiting => (waiting.due, waiting.chances(@given), waiting.upload))
+  }
+}
+
+fn Model.replan(edit self) {
+  @behind = Set()
+  @plan = Plan { kept: @latest.values() }
+  @plan.book_all(@given, @queue())
+  for pass in @given.passes.filter(pass => @is_lost(pass)) { @book_probe(pass) }
+}
+
+fn Model.book_probe(edit self, pass: Pass) {
+  if @latest.get(pass.antenna) is some(latest) and latest.pass == pass and @now < latest.span.end {
+    return
+  }
+
+  probes = @uploads(pass.satellite, are_active: false)
+    .filter_map(id => @plan.first_exchange(@given, @waiting(id, @now), pass, @now))
+  if probes.min_by(probe => @due(probe.upload)) is some(probe) { @plan.made.push(probe) }
+}
+
+// Returns the booking on which the antenna should begin an exchange now.
+fn Model.begin(edit self, antenna: Size) -> Booking? {
+  while @plan.made.find_where(next => next.pass.antenna == antenna and next.span.start == @now)
+      is some(at) {
+    if @exchanges_left(@plan.made[at].upload) > 0 {
+      @latest[antenna] = @plan.made[at]
+      break
+    }
+
+    // It's a probe for an upload that has been finished since.
+    @book_probe(@plan.made.remove(at).pass)
+  }
+
+  latest = try @latest.get(antenna)
+  is_between_exchanges = (@now - latest.span.start) % @given.link.exchange_time == 0s
+  if @now < latest.span.end and is_between_exchanges { latest } else { none }
+}
+
+// Takes in an exchange that ends now, and returns whether it calls for a new plan.
+fn Model.hear(edit self, sent: Transmission) -> Bool {
+  (id, antenna) = (sent.upload(), sent.pass.antenna)
+  (was_lost, was_left) = (@is_lost(sent.pass), @exchanges_left(id))
+  @past.push(sent)
+  (is_lost, left) = (@is_lost(sent.pass), @exchanges_left(id))
+  if was_lost and is_lost { @book_probe(sent.pass) }
+  if not is_lost and left >= was_left { @behind.add(antenna) }
+
+  edit booking = @latest[antenna]
+  if is_lost { booking.span.end = @now }
+  fell_short = @behind.has(antenna) and booking.span.end == @now
+  if was_lost != is_lost or fell_short {
+    @has_been_upset = true
+    return true
+  }
+
+  covers = @given.uploads[id].covers
+  left == 0 and @uploads(sent.pass.satellite, are_active: false).any(other => {
+    @given.uploads[other].covers.start < covers.end
+      and covers.start < @given.uploads[other].covers.end
+  })
+}
+
+// Expects each antenna to have served the right upload on the right pass at every second, and to
+// have stood idle only when it should.
+pub fn expect_right_choices(given: Scenario, traffic: [Transmission]) {
+  by_start = Map.of(traffic, sent => ((sent.span.start, sent.pass.antenna), sent))
+  var model = Model { given, now: given.period.start }
+  model.replan()
+  while model.now <= given.period.end {
+    var needs_plan = false
+    for antenna in 0..given.antennas.size {
+      ended = by_start.get((model.now - given.link.exchange_time, antenna)) else continue
+      if model.hear(ended) { needs_plan = true }
+    }
+
+    if needs_plan { model.replan() }
+    for antenna in 0..given.antennas.size {
+      deserved = model.begin(antenna).map(booking => (model.now, booking.pass, booking.upload))
+      got = by_start.get((model.now, antenna)).map(sent => (model.now, sent.pass, sent.upload()))
+      expect got == deserved
+    }
+
+    model.now += 1s
+  }
+}

@@ -1,0 +1,133 @@
+// A slow, plain planner that follows NOTES.md. It keeps its bookings in one list and tries each
+// second in turn, so all its times have to be whole seconds. It calls none of the code that it
+// judges.
+import ./scenario { Pass, Scenario }
+import ./spans { Span }
+import ./timetable { Booking }
+
+// An upload that's waiting for `exchanges` more exchanges, from `from` to `until`.
+pub data Waiting {
+  upload: Size,
+  exchanges: Int,
+  passes: List<Pass>,
+  from: Moment,
+  until: Moment,
+  due: Moment,
+}
+
+pub fn Waiting.chances(self, given: Scenario) -> Int {
+  @passes.count(pass => {
+    end = max(pass.span.start, @from) + given.link.exchange_time
+    end <= pass.span.end and end <= @due and end <= @until
+  })
+}
+
+// How far apart two spans are, which is negative if they overlap.
+fn distance(a: Span, b: Span) -> Duration { max(a.start - b.end, b.start - a.end) }
+
+// `kept` has the bookings from before this plan, which it can't move.
+pub data Plan { kept: List<Booking> = [], made: List<Booking> = [] }
+
+fn Plan.has_room(self, given: Scenario, waiting: Waiting, pass: Pass, wanted: Span) -> Bool {
+  wanted.end <= min(pass.span.end, waiting.until)
+    and not @kept.any(other => clashes(given, other, pass, wanted))
+    and not @made.any(other => clashes(given, other, pass, wanted))
+}
+
+fn clashes(given: Scenario, other: Booking, pass: Pass, wanted: Span) -> Bool {
+  if other.pass.antenna == pass.antenna and other.pass != pass {
+    return distance(other.span, wanted) < given.antennas[pass.antenna].turn_time
+  }
+
+  other.pass.satellite == pass.satellite and distance(other.span, wanted) < 0s
+}
+
+// Returns the first exchange that there's room for on this pass, at `from` or later.
+pub fn Plan.first_exchange(
+  self,
+  given: Scenario,
+  waiting: Waiting,
+  pass: Pass,
+  from: Moment,
+) -> Booking? {
+  var start = max(from, pass.span.start)
+  while start < pass.span.end {
+    span = Span { start, end: start + given.link.exchange_time }
+    if @has_room(given, waiting, pass, span) {
+      return Booking { pass, span, upload: waiting.upload }
+    }
+
+    start += 1s
+  }
+
+  none
+}
+
+// Takes the earliest exchange, and stays on its pass while there's room. It books all or nothing.
+fn Plan.book(edit self, given: Scenario, waiting: Waiting) {
+  var tried = copy self, from = waiting.from
+  for done in 0..waiting.exchanges {
+    next = Span { start: from, end: from + given.link.exchange_time }
+    last = tried.made.size - 1
+    if done > 0 and tried.has_room(given, waiting, tried.made[last].pass, next) {
+      tried.made[last].span.end = next.end
+    } else {
+      firsts = waiting.passes.filter_map(pass => tried.first_exchange(given, waiting, pass, from))
+      tried.made.push(firsts.min_by(first => first.span.start) else return)
+    }
+
+    from = tried.made[tried.made.size - 1].span.end
+  }
+
+  self = tried
+}
+
+fn Plan.lateness(self, waiting: Waiting) -> Duration {
+  ends = @made.filter(booking => booking.upload == waiting.upload).map(booking => booking.span.end)
+  if ends.max() is some(end) { max(end - waiting.due, 0s) } else { forever }
+}
+
+// Returns the uploads that are in the way on the passes that start before this one is due. One
+// that's in the way with a kept booking counts too, if it has another that can move.
+fn Plan.rivals(self, given: Scenario, waiting: Waiting) -> List<Size> {
+  var rivals = List<Size>()
+  for pass in waiting.passes.filter(pass => pass.span.start < waiting.due) {
+    (start, end) = (max(pass.span.start, waiting.from), min(pass.span.end, waiting.until))
+    if start >= end { continue }
+    in_the_way = (@kept + @made).filter(other => {
+      other.upload != waiting.upload
+        and @made.any(movable => movable.upload == other.upload)
+        and other.pass.antenna == pass.antenna
+        and distance(other.span, Span { start, end }) < given.antennas[pass.antenna].turn_time
+    })
+
+    for other in in_the_way.sorted_by(other => other.span.start) {
+      rivals.push_unique(other.upload)
+    }
+  }
+
+  rivals
+}
+
+// Books the uploads in `queue`, which has the most urgent first.
+pub fn Plan.book_all(edit self, given: Scenario, queue: [Waiting]) {
+  var refusals = 0
+  for waiting in queue {
+    @book(given, waiting)
+    if refusals >= 200 { continue }
+    for id in @rivals(given, waiting).first_items(8) {
+      if @lateness(waiting) == 0s { break }
+      rival = queue.first_where(other => other.upload == id) else panic("it was booked")
+      others = @made.filter(booking => booking.upload != id and booking.upload != waiting.upload)
+      var swapped = Plan { kept: @kept, made: others }
+      swapped.book(given, waiting)
+      swapped.book(given, rival)
+      helps = swapped.lateness(waiting) < @lateness(waiting)
+      if helps and swapped.lateness(rival) <= @lateness(rival) {
+        self = swapped
+      } else {
+        refusals += 1
+      }
+    }
+  }
+}
