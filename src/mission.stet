@@ -74,7 +74,7 @@ fn Mission.is_active(self, upload: UploadId) -> Bool { @transfers[upload].stage 
 
 fn Mission.due(self, upload: UploadId) -> Moment {
   active = @uploads_by_satellite[@given.uploads[upload].satellite].filter(id => @is_active(id))
-  @given.due(upload, active.map(id => @given.uploads[id].covers))
+  @given.due(upload, @now, active.map(id => @given.uploads[id].covers))
 }
 
 fn Mission.is_lost(self, pass: Pass) -> Bool { @silences[pass.id] >= @given.link.tries }
@@ -222,11 +222,14 @@ fn Mission.note_reply(edit self, booking: Booking, reply: Reply) {
 fn Mission.note_activation(edit self, id: UploadId) {
   @events.push(:activated(id))
 
-  // A waiting schedule that overlaps this one may now be less urgent than the plan took it to be.
+  // A waiting schedule may now be less urgent than the plan took it to be, if this one covers some
+  // of its time, or of the time until it's due.
   upload = @given.uploads[id]
   for other in @uploads_by_satellite[upload.satellite] {
-    overlaps = @given.uploads[other].covers.overlap(upload.covers) is not none
-    if overlaps and not @is_active(other) { @is_plan_stale = true }
+    if @is_active(other) { continue }
+    covers = @given.uploads[other].covers
+    reach = Span { ..covers, end: max(covers.end, @due(other)) }
+    if reach.overlap(upload.covers) is not none { @is_plan_stale = true }
   }
 }
 

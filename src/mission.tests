@@ -35,6 +35,35 @@ test "a schedule that overlaps an active one is due only when that ends" {
   expect run(given).contacts() == "wren 0-30, lark 200-230"
 }
 
+test "a satellite that's covered past a schedule's end doesn't run out when that ends" {
+  var given = ground()
+  add_satellite(edit given, "wren", 100, [(0, 0, 30), (0, 200, 230)])
+  add_satellite(edit given, "lark", 600, [(0, 200, 230)])
+  given.uploads.push(Upload { ..given.uploads[0], covers: span(300, 400) })
+  expect run(given).contacts() == "wren 0-30, lark 200-230"
+}
+
+test "a spare schedule becomes less urgent as its satellite's cover grows" {
+  var given = ground()
+  add_satellite(edit given, "wren", 100, [(0, 0, 30), (1, 50, 80), (0, 200, 240)])
+  add_satellite(edit given, "lark", 1500, [(0, 200, 230)])
+  given.uploads[0].covers = span(100, 1000)
+  given.uploads.push(Upload { ..given.uploads[0], covers: span(900, 2000) })
+  given.uploads.push(Upload { ..given.uploads[0], covers: span(300, 400) })
+  expect run(given).contacts() == "wren 0-30, wren 50-80, lark 200-230"
+}
+
+test "a gap that's over no longer makes a satellite urgent" {
+  var given = ground()
+  add_satellite(edit given, "wren", 0, [(0, 0, 260), (1, 50, 80)])
+  add_satellite(edit given, "lark", 600, [(0, 230, 260)])
+  given.uploads[0].covers = span(50, 2000)
+  given.uploads.push(Upload { ..given.uploads[0], covers: span(0, 1000), contents: "abcd".bytes })
+
+  // Wren's first pass comes back at 200, when it's covered to the end and lark isn't.
+  expect run(given, outage(0, 200)).fleet.active_since(1, 1) == at(260)
+}
+
 test "a schedule that would be over by the time it arrives isn't sent" {
   var given = ground()
   add_satellite(edit given, "wren", 0, [(0, 100, 200)])

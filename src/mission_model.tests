@@ -54,8 +54,10 @@ fn Model.uploads(self, satellite: Size, are_active: Bool) -> List<Size> {
 fn Model.due(self, id: Size) -> Moment {
   upload = @given.uploads[id]
   covers = @uploads(upload.satellite, are_active: true).map(other => @given.uploads[other].covers)
-  var due = max(upload.covers.start, @given.satellites[upload.satellite].covered_until)
-  while due < upload.covers.end and is_covered(covers, due) { due += 1s }
+  start = max(upload.covers.start, @given.satellites[upload.satellite].covered_until)
+  var due = max(start, @now)
+  while is_covered(covers, due) { due += 1s }
+  while due > start and not is_covered(covers, due - 1s) { due -= 1s }
   due
 }
 
@@ -152,7 +154,7 @@ fn Model.hear(edit self, sent: Transmission) -> Bool {
   covers = @given.uploads[id].covers
   left == 0 and @uploads(sent.pass.satellite, are_active: false).any(other => {
     @given.uploads[other].covers.start < covers.end
-      and covers.start < @given.uploads[other].covers.end
+      and covers.start < max(@given.uploads[other].covers.end, @due(other))
   })
 }
 

@@ -17,7 +17,7 @@ fn bookings_for(given: Scenario, policy: Policy) -> List<Booking> {
       exchanges: 3,
       passes: passes[upload],
       window: given.period,
-      due: given.due(upload),
+      due: given.due(upload, given.period.start),
     })
   }
 
@@ -144,7 +144,7 @@ test "a plan stops asking after 200 refusals, and still books the time that's fr
 // When the bookings have the upload's schedule take over.
 fn takes_over(given: Scenario, bookings: [Booking], upload: UploadId) -> Moment? {
   final = try bookings.last_where(booking => booking.upload == upload)
-  max(final.span.end, given.due(upload))
+  max(final.span.end, given.due(upload, given.period.start))
 }
 
 test "the least urgent upload never costs another any cover" (world: World) {

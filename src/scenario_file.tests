@@ -13,7 +13,7 @@ test "names become ids, and seconds become durations" {
   expect parsed.passes == [Pass { id: 0, satellite: 1, antenna: 0, span: span(600, 900) }]
   expect parsed.antennas[0].turn_time == 30s and parsed.link.exchange_time == 10s
   expect parsed.uploads[0].contents == "image Oslo".bytes
-  expect parsed.due(0) == at(1800)
+  expect parsed.due(0, at(0)) == at(1800)
 }
 
 test "only the part of a pass inside the period is kept" {
