@@ -6,8 +6,8 @@
   short, goes by who has the fewest chances. Each order breaks its ties by the other.
 - **Should a satellite that can't be reached in time give way to one that can?** It doesn't. With no
   chances left it goes first, so that its gap is short, even if that opens a gap for another.
-- **Should a schedule that would add no cover be sent at another satellite's cost?** It is, if its
-  satellite ranks first. The ranking asks who runs out, and not what the upload would gain.
+- **Should a schedule that would add no cover be sent at another satellite's cost?** It goes last
+  until a pass is lost or a contact falls short. After that it may be, if it has fewer chances.
 
 ## Rules that must always hold
 1. An antenna serves one satellite at a time, and always gets its turning time between contacts.
@@ -19,9 +19,9 @@
 
 ## Other rules
 - A satellite talks to one antenna at a time, and keeps its blocks from one pass to the next.
-- An upload is due when its satellite runs out: at the first moment from the upload's start on that
-  neither the current schedule nor an activated one covers. A gap that's over when the plan is made
-  doesn't count.
+- An upload is due at the first moment of its time that neither the satellite's current schedule nor
+  an activated one covers. A gap that's over when the plan is made doesn't count, and an upload with
+  no such moment is never due.
 - A chance is a pass that isn't lost and has room for an exchange before the upload is due. A full
   tie goes to the upload that's listed first.
 - Each upload takes the earliest free time, over several passes if need be. A more urgent one may be

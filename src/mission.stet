@@ -222,14 +222,11 @@ fn Mission.note_reply(edit self, booking: Booking, reply: Reply) {
 fn Mission.note_activation(edit self, id: UploadId) {
   @events.push(:activated(id))
 
-  // A waiting schedule may now be less urgent than the plan took it to be, if this one covers some
-  // of its time, or of the time until it's due.
+  // A waiting schedule that overlaps this one may now be less urgent than the plan took it to be.
   upload = @given.uploads[id]
   for other in @uploads_by_satellite[upload.satellite] {
-    if @is_active(other) { continue }
-    covers = @given.uploads[other].covers
-    reach = Span { ..covers, end: max(covers.end, @due(other)) }
-    if reach.overlap(upload.covers) is not none { @is_plan_stale = true }
+    overlaps = @given.uploads[other].covers.overlap(upload.covers) is not none
+    if overlaps and not @is_active(other) { @is_plan_stale = true }
   }
 }
 

@@ -2,7 +2,7 @@ import ./fleet { Faults, Outage }
 import ./helpers { add_satellite, at, ground, span }
 import ./rehearsal { run }
 import ./scenario { Upload }
-import ./worlds { World }
+import ./worlds { CrowdedWorld, SmallLink, World }
 
 test "two antennas work at once, and a third satellite waits for a turn" {
   var given = ground()
@@ -41,6 +41,15 @@ test "a satellite that's covered past a schedule's end doesn't run out when that
   add_satellite(edit given, "lark", 600, [(0, 200, 230)])
   given.uploads.push(Upload { ..given.uploads[0], covers: span(300, 400) })
   expect run(given).contacts() == "wren 0-30, lark 200-230"
+}
+
+test "a schedule that adds no cover waits for one that's due in a thousand years" {
+  var given = ground()
+  add_satellite(edit given, "wren", 100, [(0, 0, 30)])
+  add_satellite(edit given, "lark", 100, [(0, 0, 30)])
+  given.uploads[0].covers = span(0, 100)
+  given.uploads[1].covers = span(32_000_000_000, 32_000_000_100)
+  expect run(given).contacts() == "lark 0-30"
 }
 
 test "a spare schedule becomes less urgent as its satellite's cover grows" {
@@ -152,7 +161,7 @@ test "a lost pass is left alone once another antenna has finished the upload" {
   expect run(given, outage(0, 999)).contacts() == "wren 0-50, wren 50-80"
 }
 
-test "with no faults or overlaps, every upload that's begun is activated" (world: World) {
+fn expect_begun_uploads_are_activated(world: World) {
   var given = world.scenario()
   _ = run(given)  // The audit applies with overlaps too.
 
@@ -167,6 +176,16 @@ test "with no faults or overlaps, every upload that's begun is activated" (world
   for transfer in run(given).mission.transfers {
     expect transfer.confirmed == 0 or transfer.stage is :active(_)
   }
+}
+
+test "with no faults or overlaps, every upload that's begun is activated" (world: World) {
+  expect_begun_uploads_are_activated(world)
+}
+
+test "a schedule that adds no cover doesn't upset a plan that's going well" {
+  link = SmallLink { block_bytes: 2, exchange_seconds: 3, tries: 1 }
+  world = CrowdedWorld { link, antenna_count: 1, satellite_count: 17, seed: 14 }
+  expect_begun_uploads_are_activated(:crowded(world))
 }
 
 test "whatever is lost, the ground believes only in real activations" (world: World) {

@@ -6,6 +6,8 @@ import ./scenario { Pass, Scenario }
 import ./spans { Span }
 import ./timetable { Booking }
 
+const after_every_date = Moment.from_seconds(500_000_000_000)
+
 type Model {
   given: Scenario,
   now: Moment,
@@ -58,7 +60,7 @@ fn Model.due(self, id: Size) -> Moment {
   var due = max(start, @now)
   while is_covered(covers, due) { due += 1s }
   while due > start and not is_covered(covers, due - 1s) { due -= 1s }
-  due
+  if due < upload.covers.end { due } else { after_every_date }
 }
 
 fn is_covered(covers: [Span], moment: Moment) -> Bool {
@@ -154,7 +156,7 @@ fn Model.hear(edit self, sent: Transmission) -> Bool {
   covers = @given.uploads[id].covers
   left == 0 and @uploads(sent.pass.satellite, are_active: false).any(other => {
     @given.uploads[other].covers.start < covers.end
-      and covers.start < max(@given.uploads[other].covers.end, @due(other))
+      and covers.start < @given.uploads[other].covers.end
   })
 }
 

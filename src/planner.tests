@@ -1,5 +1,5 @@
 import ./helpers { add_satellite, ground, span }
-import ./scenario { Scenario }
+import ./scenario { Scenario, never_due }
 import ./worlds { World }
 
 // Plans three exchanges for each upload, and returns the bookings in order.
@@ -155,6 +155,8 @@ test "the least urgent upload never costs another any cover" (world: World) {
   planned_with = bookings_for(with_it, :nearest_to_running_out)
   planned_without = bookings_for(without_it, :nearest_to_running_out)
   for upload in 0..without_it.uploads.size {
+    // It's less urgent still.
+    if with_it.due(upload, with_it.period.start) == never_due { continue }
     alone = takes_over(without_it, planned_without, upload) else continue
     expect takes_over(with_it, planned_with, upload) is some(shared) and shared <= alone
   }

@@ -1,5 +1,5 @@
 // What a run is given: the fleet, the antennas, the passes and the schedules to upload.
-import ./spans { Span, is_in_any }
+import ./spans { Span, eternity, is_in_any }
 
 // Each id is a position in one of the Scenario's lists.
 pub type AntennaId = Size
@@ -33,29 +33,36 @@ pub data Pass { id: PassId, satellite: SatelliteId, antenna: AntennaId, span: Sp
 
 pub data Upload { name: Text, satellite: SatelliteId, covers: Span, contents: List<u8> }
 
-// Whether a satellite that has only the `active` schedules from `start` on next runs out at `due`.
-// If it has run out by `now`, that's when its present gap began.
-pub spec fn runs_out_at(due: Moment, start: Moment, active: [Span], now: Moment) -> Bool {
-  (due == start or (due > start and any cover in active { cover.end == due }))
-    and (every moment: Moment {
-      if max(start, now) <= moment < due { is_in_any(active, moment) }
-    })
-    and (every moment: Moment {
-      if due <= moment <= max(due, now) { not is_in_any(active, moment) }
-    })
+// An upload that would add no cover is due after every other.
+pub const never_due = Moment.epoch() + eternity
+
+// Whether `due` is when the satellite runs out without this upload, if it has been given others
+// that cover the times in `active`. If it's uncovered at `now`, that's when the present gap began.
+pub spec fn Scenario.is_due_at(
+  self,
+  id: UploadId,
+  now: Moment,
+  active: [Span],
+  due: Moment,
+) -> Bool {
+  upload = @uploads.get(id) else return false
+  satellite = @satellites.get(upload.satellite) else return false
+  start = max(upload.covers.start, satellite.covered_until)
+  is_covered_until_then = every moment: Moment {
+    if max(start, now) <= moment < min(due, upload.covers.end) { is_in_any(active, moment) }
+  }
+
+  is_where_cover_ends = due == start or any cover in active { cover.end == due }
+  is_uncovered_from_then = every moment: Moment {
+    if due <= moment <= max(due, now) { not is_in_any(active, moment) }
+  }
+
+  starts_a_gap = start <= due < upload.covers.end and is_where_cover_ends and is_uncovered_from_then
+  is_covered_until_then and (starts_a_gap or due == never_due)
 }
 
-// Returns when the satellite would run out without this schedule, if it has been given others that
-// cover the times in `active`. A gap that's over by `now`, or before the schedule starts, doesn't
-// count.
 pub fn Scenario.due(self, id: UploadId, now: Moment, active: [Span] = []) -> Moment {
-  require id < @uploads.size and @uploads[id].satellite < @satellites.size
-  claim runs_out_at(
-    result,
-    max(@uploads[id].covers.start, @satellites[@uploads[id].satellite].covered_until),
-    active,
-    now,
-  )
+  claim @is_due_at(id, now, active, result)
 
   upload = @uploads[id]
   start = max(upload.covers.start, @satellites[upload.satellite].covered_until)
@@ -73,5 +80,5 @@ pub fn Scenario.due(self, id: UploadId, now: Moment, active: [Span] = []) -> Mom
     due = max(due, cover.end)
   }
 
-  due
+  if due < upload.covers.end { due } else { never_due }
 }

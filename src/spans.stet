@@ -1,5 +1,8 @@
 // Stretches of time, and the gaps that they leave.
 
+// No two moments are further apart than this. The prelude's `forever` is only 32 years.
+pub const eternity = Duration.from_seconds(Int.max_value())
+
 // A span includes its start and not its end, so two that touch don't overlap.
 pub data Span { start: Moment, end: Moment } where start < end
 
