@@ -3,7 +3,7 @@
 // one may move aside, but only at no cost to its own cover.
 import ./priority { Need, Policy, Standing, rank }
 import ./scenario { ExchangeTime, UploadId }
-import ./spans { Span }
+import ./spans { Span, eternity }
 import ./timetable { Booking, Timetable }
 
 // In an overloaded fleet nearly every upload is late and nearly none can move, so the search is cut
@@ -71,7 +71,7 @@ fn Planner.restore(edit self, bookings: [Booking]) {
 }
 
 fn Planner.lateness(self, need: Need) -> Duration {
-  final = @booked.get(need.upload)?.last() else return forever
+  final = @booked.get(need.upload)?.last() else return eternity
   max(final.span.end - need.due, 0s)
 }
 

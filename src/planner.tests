@@ -111,6 +111,13 @@ test "a more urgent satellite doesn't go uncovered for a second to help another"
   expect summary(given) == "lark 0-30, wren 1000-1030"
 }
 
+test "a satellite that ran out decades ago doesn't give up its only pass" {
+  var given = ground()
+  add_satellite(edit given, "lark", -1_800_000_000, [(0, 0, 30)])
+  add_satellite(edit given, "wren", 900, [(0, 0, 30)])
+  expect summary(given) == "lark 0-30"
+}
+
 test "a late upload asks eight rivals to move, and not a ninth" {
   immovable = each(7, 8)
   var given = ground()

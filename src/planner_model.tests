@@ -5,6 +5,8 @@ import ./scenario { Pass, Scenario }
 import ./spans { Span }
 import ./timetable { Booking }
 
+const longer_than_any_delay = Duration.from_seconds(1_000_000_000_000)
+
 // An upload that's waiting for `exchanges` more exchanges, from `from` to `until`.
 pub data Waiting {
   upload: Size,
@@ -84,7 +86,7 @@ fn Plan.book(edit self, given: Scenario, waiting: Waiting) {
 
 fn Plan.lateness(self, waiting: Waiting) -> Duration {
   ends = @made.filter(booking => booking.upload == waiting.upload).map(booking => booking.span.end)
-  if ends.max() is some(end) { max(end - waiting.due, 0s) } else { forever }
+  if ends.max() is some(end) { max(end - waiting.due, 0s) } else { longer_than_any_delay }
 }
 
 // Returns the uploads that are in the way on the passes that start before this one is due. One
