@@ -37,6 +37,9 @@ pub type Mission {
   is_plan_stale: Bool = false,
   events: List<Event> = [],
 }
+  // Each upload has one transfer, whose blocks are its whole schedule.
+  claim @transfers.size == @given.uploads.size
+  claim every id, transfer in @transfers { transfer.carries(id, @given.uploads[id].contents) }
 
 pub fn Mission.new(take given: Scenario) -> Mission {
   var passes_by_satellite = List.filled(given.satellites.size, List<Pass>())

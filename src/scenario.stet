@@ -31,7 +31,9 @@ pub data Satellite { name: Text, covered_until: Moment }
 
 pub data Pass { id: PassId, satellite: SatelliteId, antenna: AntennaId, span: Span }
 
-pub data Upload { name: Text, satellite: SatelliteId, covers: Span, contents: List<u8> }
+pub type Contents = List<u8> where it.size > 0
+
+pub data Upload { name: Text, satellite: SatelliteId, covers: Span, contents: Contents }
 
 // An upload that would add no cover is due after every other.
 pub const never_due = Moment.epoch() + eternity

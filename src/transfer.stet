@@ -2,7 +2,7 @@
 // asks for the schedule to be activated. Every request is safe to repeat, since a silence doesn't
 // say whether the request or its reply was lost.
 import crc
-import ./scenario { Count, UploadId }
+import ./scenario { Contents, Count, UploadId }
 
 pub type Request = store(Block) | activate(Activation)
 
@@ -31,6 +31,8 @@ pub type Transfer {
   pub readonly stage: Stage = :sending,
   pub readonly heard: ProofOnly<List<Reply>> = proof_only([]),
 }
+  claim @blocks.size > 0
+  claim every method { @upload == old @upload and @blocks == old @blocks }
   claim @confirmed <= @blocks.size
   claim every index in 0..@confirmed { @was_confirmed(index) }
   claim @stage is :sending or @confirmed == @blocks.size
@@ -43,7 +45,27 @@ pub spec fn Transfer.was_confirmed(self, index: Int) -> Bool {
   }
 }
 
-pub fn Transfer.new(upload: UploadId, contents: [u8], block_bytes: Count) -> Transfer {
+// Whether its blocks, in order, are exactly this upload's contents.
+pub spec fn Transfer.carries(self, upload: Int, contents: [u8]) -> Bool {
+  @upload == upload and @blocks.flat_map(block => block) == contents
+}
+
+// Whether this is the request that's called for: the first block that isn't confirmed, or else the
+// activation of them all.
+pub spec fn Transfer.calls_for(self, request: Request) -> Bool {
+  match request {
+    :store(block) => block.upload == @upload
+      and block.index == @confirmed
+      and @blocks.get(block.index) == block.bytes
+    :activate(activation) => activation.upload == @upload
+      and activation.block_count == @blocks.size
+      and every index in 0..@blocks.size { @was_confirmed(index) }
+  }
+}
+
+pub fn Transfer.new(upload: UploadId, contents: Contents, block_bytes: Count) -> Transfer {
+  claim result.carries(upload, contents)
+  claim every block in result.blocks { 1 <= block.size <= block_bytes }
   claim result.heard.size == 0
 
   Transfer {
@@ -62,10 +84,7 @@ pub fn Transfer.exchanges_left(self) -> Size {
 pub fn Transfer.next_request(edit self) -> Request {
   require @stage is not :active(_)
   claim (result is :activate(_)) == (@confirmed == @blocks.size)
-  claim if result is :activate(activation) {
-    activation.upload == @upload and every index in 0..@blocks.size { @was_confirmed(index) }
-  }
-
+  claim @calls_for(result)
   claim @heard == old @heard and @blocks == old @blocks and @confirmed == old @confirmed
 
   if @confirmed < @blocks.size {
@@ -79,6 +98,12 @@ pub fn Transfer.next_request(edit self) -> Request {
 // Takes in a reply. One that doesn't answer the latest request changes nothing.
 pub fn Transfer.hear(edit self, reply: Reply) {
   claim @heard == old @heard + [reply] and @blocks == old @blocks
+
+  // Each block takes a confirmation of its own, and after a refusal each takes a new one.
+  claim (@confirmed > old @confirmed)
+    == (reply == :stored(@upload, old @confirmed) and old @confirmed < @blocks.size)
+  claim @confirmed <= old @confirmed + 1
+  claim if reply == :refused(@upload) and old @stage is :activating { @confirmed == 0 }
 
   @heard = proof_only(@heard + [reply])
   match reply {
