@@ -1,6 +1,6 @@
 // One antenna's record of its contacts. Every exchange needs a Slot, and only a Dish gives one out,
 // so the rules here hold whatever the planner has booked.
-import ./scenario { ExchangeTime, Pass, TurnTime }
+import ./scenario { AntennaId, ExchangeTime, Pass, TurnTime }
 import ./spans { Span }
 
 // Permission for one exchange.
@@ -10,7 +10,12 @@ pub type Slot { pub readonly pass: Pass, pub readonly span: Span }
 // The time that the antenna stayed on a pass, from its first exchange to the end of its last.
 pub data Contact { pass: Pass, span: Span }
 
-pub type Dish { pub readonly turn_time: TurnTime, pub readonly contacts: List<Contact> }
+pub type Dish {
+  pub readonly antenna: AntennaId,
+  pub readonly turn_time: TurnTime,
+  pub readonly contacts: List<Contact>,
+}
+  claim every contact in @contacts { contact.pass.antenna == @antenna }
   // No two contacts overlap, and the antenna has its turning time between them.
   claim every later in 0..@contacts.size {
     every earlier in 0..later {
@@ -18,7 +23,9 @@ pub type Dish { pub readonly turn_time: TurnTime, pub readonly contacts: List<Co
     }
   }
 
-pub fn Dish.new(turn_time: TurnTime) -> Dish { Dish { turn_time, contacts: [] } }
+pub fn Dish.new(antenna: AntennaId, turn_time: TurnTime) -> Dish {
+  Dish { antenna, turn_time, contacts: [] }
+}
 
 // Whether the antenna is free at `now`, and has had time to turn if it was on another pass.
 pub spec fn Dish.is_ready(self, pass: Pass, now: Moment) -> Bool {
@@ -34,10 +41,14 @@ pub spec fn Dish.has_recorded(self, pass: Pass, span: Span) -> Bool {
   }
 }
 
-// Begins an exchange. Returns none if it doesn't fit in the pass, or the antenna isn't ready.
+// Begins an exchange. Returns none if the pass is another antenna's, the exchange doesn't fit in
+// it, or the antenna isn't ready.
 pub fn Dish.begin(edit self, pass: Pass, now: Moment, length: ExchangeTime) -> Slot? {
   claim (result is not none)
-    == (pass.span.start <= now and length <= pass.span.end - now and (old self).is_ready(pass, now))
+    == (pass.antenna == @antenna
+      and pass.span.start <= now
+      and length <= pass.span.end - now
+      and (old self).is_ready(pass, now))
   claim if result is some(slot) {
     slot.pass == pass and slot.span.start == now and slot.span.end - now == length
   }
@@ -45,8 +56,9 @@ pub fn Dish.begin(edit self, pass: Pass, now: Moment, length: ExchangeTime) -> S
   // The contacts account for every slot that has been given out.
   claim if result is some(slot) { @has_recorded(pass, slot.span) }
   claim every contact in old @contacts { @has_recorded(contact.pass, contact.span) }
-  claim @turn_time == old @turn_time
+  claim @antenna == old @antenna and @turn_time == old @turn_time
 
+  if pass.antenna != @antenna { return none }
   if now < pass.span.start or pass.span.end - now < length { return none }
   span = Span { start: now, end: now + length }
   if edit @contacts.last() is some(latest) {

@@ -5,7 +5,7 @@ import ./transfer { Block, Transfer }
 
 // A ten-second slot between antenna 0 and satellite 0.
 fn slot_at(second: Int) -> Slot {
-  var antenna = Dish(0s)
+  var antenna = Dish(0, 0s)
   pass = Pass { id: 0, satellite: 0, antenna: 0, span: span(0, 1000) }
   antenna.begin(pass, at(second), 10s) else panic("it fits")
 }

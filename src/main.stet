@@ -5,12 +5,14 @@ import cli
 import io
 import sockets
 import system
+import ./dish
 import ./fleet { Fleet, SimulatedLink }
 import ./link { Link }
 import ./mission { Mission }
 import ./report { Report }
 import ./scenario { Count }
 import ./scenario_file
+import ./transfer
 import ./worker
 
 // Books antennas, uploads schedules to simulated satellites, and reports any time left uncovered.
@@ -22,12 +24,18 @@ data Options {
 
 Options is cli.Cli { scenario as "SCENARIO", quiet as "-q --quiet" }
 
+// Every Slot and every Activation comes from the one Mission, so its claims cover all that's sent.
+claim never uses dish.Dish.begin except [Mission.begin_exchanges]
+claim never uses transfer.Transfer.next_request except [Mission.begin_exchanges]
+
 const exit_success: u8 = 0
 const exit_incomplete: u8 = 1
 const exit_bad_input: u8 = 2
 const exit_lost_output: u8 = 3
 
 fn main() -> u8 {
+  claim Mission.new.calls.size <= 1
+
   options = cli.read<Options>("uplink") catch e { return cli.report(e) }
   source = io.reader_or_stdin(options.scenario.path()).read_all() catch e {
     return io.report(exit_bad_input, "uplink: {e}")

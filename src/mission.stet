@@ -40,8 +40,20 @@ pub type Mission {
   // Each upload has one transfer, whose blocks are its whole schedule.
   claim @transfers.size == @given.uploads.size
   claim every id, transfer in @transfers { transfer.carries(id, @given.uploads[id].contents) }
+  // Each antenna has one dish, which has that antenna's turning time.
+  claim @stations.size == @given.antennas.size
+  claim every antenna, station in @stations {
+    station.dish.antenna == antenna and station.dish.turn_time == @given.antennas[antenna].turn_time
+  }
+  // The scenario never changes, and a dish changes only when an exchange begins.
+  claim every method { @given == old @given }
+  claim every method except [begin_exchanges] {
+    every antenna, station in old @stations { @stations.get(antenna)?.dish == station.dish }
+  }
 
 pub fn Mission.new(take given: Scenario) -> Mission {
+  claim result.given == old given
+
   var passes_by_satellite = List.filled(given.satellites.size, List<Pass>())
   for pass in given.passes.sorted_by(pass => pass.span.start) {
     passes_by_satellite[pass.satellite].push(pass)
@@ -55,7 +67,9 @@ pub fn Mission.new(take given: Scenario) -> Mission {
     transfers: List.filled_by(given.uploads.size, upload => {
       Transfer(upload, given.uploads[upload].contents, given.link.block_bytes)
     }),
-    stations: given.antennas.map(antenna => Station { dish: Dish(antenna.turn_time) }),
+    stations: List.filled_by(given.antennas.size, antenna => {
+      Station { dish: Dish(antenna, given.antennas[antenna].turn_time) }
+    }),
     timetable: Timetable(given),
     passes_by_satellite,
     uploads_by_satellite,
@@ -157,10 +171,48 @@ fn Mission.current_booking(edit self, antenna: AntennaId) -> Booking? {
   next
 }
 
+spec fn Mission.may_begin(self, slot: Slot) -> Bool {
+  slot.span.start == @now
+    and slot.span.length() == @given.link.exchange_time
+    and @stations.get(slot.pass.antenna) is some(station)
+    and station.dish.is_ready(slot.pass, @now)
+}
+
+spec fn Mission.has_recorded(self, pass: Pass, span: Span) -> Bool {
+  @stations.get(pass.antenna) is some(station) and station.dish.has_recorded(pass, span)
+}
+
 // Returns the exchanges that begin now, at most one for each antenna.
 pub fn Mission.begin_exchanges(edit self) -> List<Exchange> {
+  // Each begins when its own antenna is free and has turned, and is recorded with that antenna's
+  // earlier contacts.
+  claim every exchange in result {
+    (old self).may_begin(exchange.slot) and @has_recorded(exchange.slot.pass, exchange.slot.span)
+  }
+
+  claim every station in old @stations {
+    every contact in station.dish.contacts { @has_recorded(contact.pass, contact.span) }
+  }
+
+  claim every later in 0..result.size {
+    every earlier in 0..later {
+      result[earlier].slot.pass.antenna < result[later].slot.pass.antenna
+    }
+  }
+
   var exchanges = List<Exchange>()
   for antenna in 0..@stations.size {
+    invariant @given == old @given and @now == old @now
+    invariant every other in antenna..@stations.size {
+      @stations[other].dish == (old @stations)[other].dish
+    }
+
+    invariant every exchange in exchanges {
+      exchange.slot.pass.antenna < antenna
+        and (old self).may_begin(exchange.slot)
+        and @has_recorded(exchange.slot.pass, exchange.slot.span)
+    }
+
     if @stations[antenna].busy_until is not none { continue }
     booking = @current_booking(antenna) else continue
     edit station = @stations[antenna]
