@@ -35,6 +35,11 @@ pub type Contents = List<u8> where it.size > 0
 
 pub data Upload { name: Text, satellite: SatelliteId, covers: Span, contents: Contents }
 
+// Whether this is one of the scenario's passes, and belongs to the upload's satellite.
+pub spec fn Scenario.can_send(self, upload: UploadId, pass: Pass) -> Bool {
+  @passes.has(pass) and @uploads.get(upload)?.satellite == pass.satellite
+}
+
 // An upload that would add no cover is due after every other.
 pub const never_due = Moment.epoch() + eternity
 

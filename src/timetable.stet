@@ -5,12 +5,42 @@ import ./spans { Span }
 // Part of a pass, set aside for a whole number of one upload's exchanges.
 pub data Booking { pass: Pass, span: Span, upload: UploadId }
 
+// Whether the booking is a whole number of exchanges, inside a pass of its upload's satellite.
+pub spec fn Booking.is_possible(self, given: Scenario) -> Bool {
+  given.can_send(@upload, @pass)
+    and @pass.span.contains(@span)
+    and @span.length() % given.link.exchange_time == 0s
+}
+
+// Whether `span` misses the booking, and leaves a turn between them if it's on another pass.
+pub spec fn Booking.is_clear_of(self, pass: Pass, span: Span, turn_time: TurnTime) -> Bool {
+  margin = if @pass == pass { 0s } else { turn_time }
+  span.start - @span.end >= margin or @span.start - span.end >= margin
+}
+
+// Whether the booking leaves both the antenna and the satellite free for `span` of this pass.
+pub spec fn Booking.leaves_room(self, pass: Pass, span: Span, given: Scenario) -> Bool {
+  antenna = given.antennas.get(pass.antenna) else return false
+  (@pass.antenna != pass.antenna or @is_clear_of(pass, span, antenna.turn_time))
+    and (@pass.satellite != pass.satellite or @is_clear_of(pass, span, 0s))
+}
+
 // The bookings of one antenna or one satellite, in order. A satellite needs no time to turn.
 type Lane { turn_time: TurnTime, bookings: List<Booking> = [] }
+  claim every later in 0..@bookings.size {
+    every earlier in 0..later {
+      @bookings[earlier].span.end <= @bookings[later].span.start
+        and @bookings[earlier].is_clear_of(@bookings[later].pass, @bookings[later].span, @turn_time)
+    }
+  }
+
+spec fn Lane.is_free(self, pass: Pass, span: Span) -> Bool {
+  every booking in @bookings { booking.is_clear_of(pass, span, @turn_time) }
+}
 
 // The time that has to be left between `booking` and a booking on `pass`.
 fn Lane.margin(self, booking: Booking, pass: Pass) -> Duration {
-  if booking.pass.id == pass.id { 0s } else { @turn_time }
+  if booking.pass == pass { 0s } else { @turn_time }
 }
 
 // The position of the first booking that starts at `moment` or later.
@@ -20,13 +50,27 @@ fn Lane.position(self, moment: Moment) -> Size {
 
 // The bookings that come within a turn of `window`.
 fn Lane.near(self, window: Span) -> [Booking] {
+  claim every booking in @bookings {
+    result.has(booking)
+      or booking.span.end + @turn_time <= window.start
+      or window.end + @turn_time <= booking.span.start
+  }
+
   first = @bookings.partition_point(booking => booking.span.end + @turn_time <= window.start)
   @bookings[first..@position(window.end + @turn_time)]
 }
 
 fn Lane.first_opening(self, pass: Pass, window: Span, length: ExchangeTime) -> Span? {
+  claim if result is some(span) {
+    window.contains(span) and span.length() >= length and @is_free(pass, span)
+  }
+
+  near = @near(window)
   var start = window.start
-  for booking in @near(window) {
+  for at, booking in near {
+    invariant window.start <= start
+    invariant every passed in near[..at] { passed.span.end + @margin(passed, pass) <= start }
+
     margin = @margin(booking, pass)
     end = min(window.end, booking.span.start - margin)
     if end - start >= length { return Span { start, end } }
@@ -37,18 +81,75 @@ fn Lane.first_opening(self, pass: Pass, window: Span, length: ExchangeTime) -> S
 }
 
 fn Lane.add(edit self, booking: Booking) {
+  proved require @is_free(booking.pass, booking.span)
+  claim every other: Booking {
+    @bookings.has(other) == ((old @bookings).has(other) or other == booking)
+  }
+
   @bookings.insert(@position(booking.span.start), booking)
 }
 
 fn Lane.remove(edit self, booking: Booking) {
+  claim (old @bookings).has(booking)
+  claim every other: Booking {
+    @bookings.has(other) == ((old @bookings).has(other) and other != booking)
+  }
+
   removed = @bookings.remove(@position(booking.span.start))
   if removed != booking { panic("only a booking that was added is removed") }
 }
 
-pub type Timetable { antennas: List<Lane>, satellites: List<Lane> }
+pub type Timetable {
+  pub readonly given: ProofOnly<Scenario>,
+  antennas: List<Lane>,
+  satellites: List<Lane>,
+}
+  claim @antennas.size == @given.antennas.size
+  claim every id, lane in @antennas { lane.turn_time == @given.antennas[id].turn_time }
+  claim every lane in @satellites { lane.turn_time == 0s }
+  // Each booking is in the lanes of its own antenna and its own satellite, and in no other.
+  claim every id, lane in @antennas {
+    every booking in lane.bookings {
+      booking.pass.antenna == id
+        and booking.is_possible(@given)
+        and @satellites.get(booking.pass.satellite) is some(other)
+        and other.bookings.has(booking)
+    }
+  }
+  claim every id, lane in @satellites {
+    every booking in lane.bookings { booking.pass.satellite == id and @has(booking) }
+  }
+
+pub spec fn Timetable.has(self, booking: Booking) -> Bool {
+  @antennas.get(booking.pass.antenna) is some(lane) and lane.bookings.has(booking)
+}
+
+pub spec fn Timetable.is_free(self, pass: Pass, span: Span) -> Bool {
+  every booking: Booking {
+    if @has(booking) { booking.leaves_room(pass, span, @given) }
+  }
+}
+
+// No two bookings share an antenna or a satellite, or cut into an antenna's turn.
+pub proof fn bookings_never_clash(timetable: Timetable) {
+  claim every a: Booking {
+    if timetable.has(a) { a.is_possible(timetable.given) }
+  }
+
+  claim every a: Booking {
+    every b: Booking {
+      if timetable.has(a) and timetable.has(b) and a != b {
+        a.leaves_room(b.pass, b.span, timetable.given)
+      }
+    }
+  }
+}
 
 pub fn Timetable.new(given: Scenario) -> Timetable {
+  claim result.given == given and every booking: Booking { not result.has(booking) }
+
   Timetable {
+    given: proof_only(given),
     antennas: given.antennas.map(antenna => Lane { turn_time: antenna.turn_time }),
     satellites: given.satellites.map(_ => Lane { turn_time: 0s }),
   }
@@ -57,8 +158,16 @@ pub fn Timetable.new(given: Scenario) -> Timetable {
 // Returns the first stretch of the pass, inside `window` and at least `length` long, in which both
 // the antenna and the satellite are free. It runs on for as long as they are.
 pub fn Timetable.first_opening(self, pass: Pass, window: Span, length: ExchangeTime) -> Span? {
+  claim if result is some(span) {
+    pass.span.contains(span) and window.contains(span) and span.length() >= length
+  }
+
+  claim if result is some(span) { @is_free(pass, span) }
+
   var rest = try pass.span.overlap(window)
   loop {
+    invariant pass.span.contains(rest) and window.contains(rest)
+
     antenna_free = try @antennas[pass.antenna].first_opening(pass, rest, length)
     both_free = @satellites[pass.satellite].first_opening(pass, antenna_free, length)
     if both_free is not none { return both_free }
@@ -66,13 +175,20 @@ pub fn Timetable.first_opening(self, pass: Pass, window: Span, length: ExchangeT
   }
 }
 
-// The booking has to be inside an opening.
 pub fn Timetable.add(edit self, booking: Booking) {
+  proved require booking.is_possible(@given)
+  proved require @is_free(booking.pass, booking.span)
+  claim @given == old @given
+  claim every other: Booking { @has(other) == ((old self).has(other) or other == booking) }
+
   @antennas[booking.pass.antenna].add(booking)
   @satellites[booking.pass.satellite].add(booking)
 }
 
 pub fn Timetable.remove(edit self, booking: Booking) {
+  claim @given == old @given
+  claim every other: Booking { @has(other) == ((old self).has(other) and other != booking) }
+
   @antennas[booking.pass.antenna].remove(booking)
   @satellites[booking.pass.satellite].remove(booking)
 }
@@ -84,6 +200,10 @@ pub fn Timetable.uploads_near(self, antenna: AntennaId, window: Span) -> List<Up
 
 // Returns the antenna's first booking that starts at `moment` or later.
 pub fn Timetable.next_booking(self, antenna: AntennaId, moment: Moment) -> Booking? {
+  claim if result is some(next) {
+    @has(next) and next.pass.antenna == antenna and moment <= next.span.start
+  }
+
   lane = @antennas[antenna]
   lane.bookings.get(lane.position(moment))
 }

@@ -22,7 +22,8 @@ test "a booking holds its satellite, and its antenna for a turn on each side" {
   expect booked.next_booking(0, at(100)) == booking and booked.next_booking(0, at(101)) is none
 
   booked.remove(booking)
-  expect booked == Timetable(given)
+  empty = Timetable(given)
+  expect booked.antennas == empty.antennas and booked.satellites == empty.satellites
 }
 
 type AnyPass = Size where it < 4
