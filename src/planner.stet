@@ -4,7 +4,7 @@
 import ./priority { Need, Policy, Standing, rank }
 import ./scenario { ExchangeTime, UploadId }
 import ./spans { Span, eternity }
-import ./timetable { Booking, Timetable }
+import ./timetable { Booking, Timetable, bookings_never_clash }
 
 // In an overloaded fleet nearly every upload is late and nearly none can move, so the search is cut
 // short. These limit how many others one upload asks to move, and how many refusals a plan takes.
@@ -13,22 +13,84 @@ const max_refusals = 200
 
 type Planner {
   timetable: Timetable,
+  fixed: ProofOnly<Timetable>,
   exchange_time: ExchangeTime,
   needs: [Need],
   positions: Map<UploadId, Size>,  // Where each upload is in `needs`.
   booked: Map<UploadId, List<Booking>> = Map(),
   refusals: Size = 0,
 }
+  claim @timetable.given == @fixed.given and @exchange_time == @fixed.given.link.exchange_time
+  claim every need in @needs { need.is_possible(@fixed.given) }
+  claim are_distinct(@needs)
+  claim every _, bookings in @booked { bookings.size > 0 }
+  claim every upload, at in @positions { @needs.get(at)?.upload == upload }
+  // The timetable has the fixed bookings and those in `booked`, and no others.
+  claim every booking: Booking {
+    @timetable.has(booking) == (@fixed.has(booking) or @bookings(booking.upload).has(booking))
+  }
+  claim every upload: UploadId {
+    every booking in @bookings(upload) { booking.upload == upload and not @fixed.has(booking) }
+  }
+  claim every upload: UploadId { are_in_order(@bookings(upload)) }
+
+spec fn Planner.bookings(self, upload: UploadId) -> [Booking] { @booked.get(upload) else [] }
+
+pub spec fn are_distinct(needs: [Need]) -> Bool {
+  every later in 0..needs.size {
+    every earlier in 0..later { needs[earlier].upload != needs[later].upload }
+  }
+}
+
+spec fn are_in_order(bookings: [Booking]) -> Bool {
+  every later in 0..bookings.size {
+    every earlier in 0..later { bookings[earlier].span.end <= bookings[later].span.start }
+  }
+}
+
+spec fn Planner.has_same_job(self, other: Planner) -> Bool {
+  identical(@fixed, other.fixed) and @needs == other.needs
+}
+
+spec fn Planner.differs_only_in(self, other: Planner, changed: UploadId) -> Bool {
+  @has_same_job(other) and every upload: UploadId {
+    upload == changed or @bookings(upload) == other.bookings(upload)
+  }
+}
+
+spec fn is_opening(
+  opening: Booking,
+  timetable: Timetable,
+  need: Need,
+  from: Moment,
+  length: ExchangeTime,
+) -> Bool {
+  Booking { pass, span, upload } = opening
+  upload == need.upload
+    and need.passes.has(pass)
+    and pass.span.contains(span)
+    and from <= span.start
+    and span.length() >= length
+    and timetable.is_free(pass, span)
+}
 
 // Returns the opening that starts first, on any of the need's passes, at `from` or later.
-fn Planner.earliest_opening(self, need: Need, from: Moment) -> Booking? {
+fn earliest_opening(
+  timetable: Timetable,
+  need: Need,
+  from: Moment,
+  length: ExchangeTime,
+) -> Booking? {
+  claim if result is some(opening) { is_opening(opening, timetable, need, from, length) }
+
   window = try Span.between(from, need.window.end)
   var earliest: Booking? = none
   for pass in need.passes {
+    invariant if earliest is some(opening) { is_opening(opening, timetable, need, from, length) }
+
     to_beat = earliest?.span.start else window.end
     if pass.span.start >= to_beat { break }
-    if @timetable.first_opening(pass, window, @exchange_time) is some(span)
-        and span.start < to_beat {
+    if timetable.first_opening(pass, window, length) is some(span) and span.start < to_beat {
       earliest = Booking { pass, span, upload: need.upload }
     }
   }
@@ -39,12 +101,25 @@ fn Planner.earliest_opening(self, need: Need, from: Moment) -> Booking? {
 // Books the earliest openings until the upload fits. It books none if the upload can't be finished,
 // since part of a schedule is no use and the time may save another satellite.
 fn Planner.book(edit self, need: Need) {
+  proved require need.is_possible(@fixed.given) and @bookings(need.upload).size == 0
+  claim @differs_only_in(old self, need.upload)
+
   var bookings = List<Booking>(), left: Int = need.exchanges, from = need.window.start
   while left > 0 {
-    opening = @earliest_opening(need, from) else {
-      for booking in bookings { @timetable.remove(booking) }
-      return
+    invariant @timetable.given == @fixed.given and are_in_order(bookings)
+    invariant left == need.exchanges or bookings.size > 0
+    invariant every booking: Booking {
+      @timetable.has(booking) == ((old @timetable).has(booking) or bookings.has(booking))
     }
+
+    invariant every booking in bookings {
+      booking.upload == need.upload
+        and booking.span.end <= from
+        and not (old @timetable).has(booking)
+    }
+
+    opening = earliest_opening(@timetable, need, from, @exchange_time)
+      else return @timetable.remove_all(bookings)
 
     exchanges = min(left, opening.span.length() / @exchange_time)
     left -= exchanges
@@ -58,16 +133,37 @@ fn Planner.book(edit self, need: Need) {
 }
 
 fn Planner.release(edit self, need: Need) -> List<Booking> {
+  claim @differs_only_in(old self, need.upload)
+  claim result == (old self).bookings(need.upload) and @bookings(need.upload).size == 0
+
   bookings = @booked.swap_remove(need.upload) else []
-  for booking in bookings { @timetable.remove(booking) }
+  @timetable.remove_all(bookings)
   bookings
 }
 
-fn Planner.restore(edit self, bookings: [Booking]) {
-  for booking in bookings {
-    @timetable.add(booking)
-    @booked.get_or_insert(booking.upload, []).push(booking)
+// Puts back what `release` took from the planner as it `was`.
+fn Planner.restore(edit self, need: Need, take bookings: List<Booking>, was: ProofOnly<Planner>) {
+  proved require @has_same_job(was)
+    and bookings == was.bookings(need.upload)
+    and @bookings(need.upload).size == 0
+  proved require every booking: Booking {
+    if @timetable.has(booking) { was.timetable.has(booking) }
   }
+
+  claim @differs_only_in(old self, need.upload)
+  claim @bookings(need.upload) == was.bookings(need.upload)
+
+  proof bookings_never_clash(was.timetable)
+  for at, booking in bookings {
+    invariant @timetable.given == @fixed.given
+    invariant every other: Booking {
+      @timetable.has(other) == ((old @timetable).has(other) or bookings[..at].has(other))
+    }
+
+    @timetable.add(booking)
+  }
+
+  if not bookings.is_empty() { @booked[need.upload] = bookings }
 }
 
 fn Planner.lateness(self, need: Need) -> Duration {
@@ -77,6 +173,8 @@ fn Planner.lateness(self, need: Need) -> Duration {
 
 // Returns the first few uploads that this plan has put on the need's passes before it's due.
 fn Planner.rivals(self, need: Need) -> List<UploadId> {
+  claim every rival in result { rival != need.upload and @booked.has(rival) }
+
   var rivals = List<UploadId>()
   for pass in need.passes {
     if pass.span.start >= need.due { break }
@@ -92,8 +190,19 @@ fn Planner.rivals(self, need: Need) -> List<UploadId> {
 
 // Lets `need` choose before `rival`, if that helps it and makes the rival no later.
 fn Planner.try_going_first(edit self, need: Need, rival: Need) {
+  proved require @needs.has(need) and @needs.has(rival) and need.upload != rival.upload
+  claim @has_same_job(old self)
+  claim @lateness(need) <= (old self).lateness(need)
+    and @lateness(rival) <= (old self).lateness(rival)
+  claim every upload: UploadId {
+    upload == need.upload
+      or upload == rival.upload
+      or @bookings(upload) == (old self).bookings(upload)
+  }
+
   (lateness, rival_lateness) = (@lateness(need), @lateness(rival))
-  before = @release(need) + @release(rival)
+  bookings = @release(need)
+  rival_bookings = @release(rival)
   @book(need)
   if @lateness(need) < lateness {
     @book(rival)
@@ -102,11 +211,21 @@ fn Planner.try_going_first(edit self, need: Need, rival: Need) {
   }
 
   _ = @release(need)
-  @restore(before)
+  @restore(need, bookings, proof_only(old self))
+  @restore(rival, rival_bookings, proof_only(old self))
   @refusals += 1
 }
 
 fn Planner.place(edit self, need: Need) {
+  proved require @needs.has(need) and @bookings(need.upload).size == 0
+  claim @has_same_job(old self)
+  claim every other in @needs { @lateness(other) <= (old self).lateness(other) }
+  claim every upload: UploadId {
+    if upload != need.upload and (old self).bookings(upload).size == 0 {
+      @bookings(upload).size == 0
+    }
+  }
+
   @book(need)
   if @lateness(need) == 0s or @refusals >= max_refusals { return }
   for rival in @rivals(need) {
@@ -122,12 +241,36 @@ pub fn plan(
   policy: Policy,
   exchange_time: ExchangeTime,
 ) -> Timetable {
+  proved require exchange_time == fixed.given.link.exchange_time
+  proved require every need in needs { need.is_possible(fixed.given) }
+  proved require are_distinct(needs)
+  claim result.given == (old fixed).given
+  claim every booking: Booking {
+    if (old fixed).has(booking) { result.has(booking) }
+  }
+
   standings = List.filled_by(needs.size, at => {
     Standing { need: at, due: needs[at].due, chances: needs[at].chances(exchange_time) }
   })
 
   positions = Map.of(standings, standing => (needs[standing.need].upload, standing.need))
-  var planner = Planner { timetable: fixed, exchange_time, needs, positions }
-  for standing in rank(standings, policy) { planner.place(needs[standing.need]) }
+  var planner = Planner {
+    fixed: proof_only(fixed),
+    timetable: fixed,
+    exchange_time,
+    needs,
+    positions,
+  }
+
+  ranked = rank(standings, policy)
+  for at, standing in ranked {
+    invariant identical(planner.fixed, old fixed) and planner.needs == needs
+    invariant every later in at..ranked.size {
+      planner.bookings(needs[ranked[later].need].upload).size == 0
+    }
+
+    planner.place(needs[standing.need])
+  }
+
   planner.timetable
 }

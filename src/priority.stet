@@ -1,5 +1,5 @@
 // Who gets the first choice of antenna time.
-import ./scenario { Count, ExchangeTime, Pass, UploadId }
+import ./scenario { Count, ExchangeTime, Pass, Scenario, UploadId }
 import ./spans { Span }
 
 // What one upload still needs: this many exchanges, on these passes, inside `window`. The satellite
@@ -10,6 +10,10 @@ pub data Need {
   passes: [Pass],  // These are in order of their starts.
   window: Span,
   due: Moment,
+}
+
+pub spec fn Need.is_possible(self, given: Scenario) -> Bool {
+  every pass in @passes { given.can_send(@upload, pass) }
 }
 
 pub type Policy = nearest_to_running_out | fewest_chances

@@ -193,6 +193,22 @@ pub fn Timetable.remove(edit self, booking: Booking) {
   @satellites[booking.pass.satellite].remove(booking)
 }
 
+pub fn Timetable.remove_all(edit self, bookings: [Booking]) {
+  claim @given == old @given
+  claim every other: Booking {
+    @has(other) == ((old self).has(other) and not bookings.has(other))
+  }
+
+  for at, booking in bookings {
+    invariant @given == old @given
+    invariant every other: Booking {
+      @has(other) == ((old self).has(other) and not bookings[..at].has(other))
+    }
+
+    @remove(booking)
+  }
+}
+
 // Returns the uploads that hold the antenna in `window`, or within a turn of it.
 pub fn Timetable.uploads_near(self, antenna: AntennaId, window: Span) -> List<UploadId> {
   @antennas[antenna].near(window).map(booking => booking.upload)
