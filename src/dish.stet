@@ -53,6 +53,8 @@ pub fn Dish.begin(edit self, pass: Pass, now: Moment, length: ExchangeTime) -> S
     slot.pass == pass and slot.span.start == now and slot.span.end - now == length
   }
 
+  claim if result is some(slot) { @is_ready(pass, slot.span.end) } else { self == old self }
+
   // The contacts account for every slot that has been given out.
   claim if result is some(slot) { @has_recorded(pass, slot.span) }
   claim every contact in old @contacts { @has_recorded(contact.pass, contact.span) }

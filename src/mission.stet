@@ -3,9 +3,9 @@
 import ./dish { Contact, Dish, Slot }
 import ./planner
 import ./priority { Need, Policy }
-import ./scenario { AntennaId, Count, Pass, Scenario, UploadId }
+import ./scenario { AntennaId, Count, ExchangeTime, Pass, Scenario, UploadId }
 import ./spans { Span }
-import ./timetable { Booking, Timetable }
+import ./timetable { Booking, Timetable, bookings_never_clash }
 import ./transfer { Reply, Request, Transfer }
 
 pub data Exchange { slot: Slot, request: Request }
@@ -22,6 +22,25 @@ type Station {
   booking: Booking? = none,    // The one that's under way, or else the latest.
   busy_until: Moment? = none,  // The end of the exchange that's under way.
   is_behind: Bool = false,     // An exchange that the plan counts on has achieved nothing.
+}
+
+// Whether the dish can give all that's left of its booking, and the timetable is holding that
+// booking.
+spec fn Station.is_in_step(self, timetable: Timetable, now: Moment) -> Bool {
+  booking = @booking else return @dish.contacts.size == 0 and @busy_until is none
+  free_at = @busy_until else min(now, booking.span.end)
+  timetable.has(booking)
+    and booking.pass.antenna == @dish.antenna
+    and booking.span.start <= now
+    and free_at <= booking.span.end
+    and (@busy_until is none or (now <= free_at and booking.span.start < free_at))
+    and (booking.span.end - free_at) % timetable.given.link.exchange_time == 0s
+    and @dish.is_ready(booking.pass, free_at)
+}
+
+// Whether it has a booking under way, and is between two of its exchanges.
+spec fn Station.is_waiting_to_begin(self, now: Moment) -> Bool {
+  @busy_until is none and @booking is some(booking) and now < booking.span.end
 }
 
 pub type Mission {
@@ -44,6 +63,16 @@ pub type Mission {
   claim @stations.size == @given.antennas.size
   claim every antenna, station in @stations {
     station.dish.antenna == antenna and station.dish.turn_time == @given.antennas[antenna].turn_time
+  }
+  // The timetable is for this scenario, and agrees with what each dish has done.
+  claim @timetable.given == @given
+  claim every station in @stations { station.is_in_step(@timetable, @now) }
+  // Each satellite's lists have only its own passes and uploads.
+  claim every satellite, passes in @passes_by_satellite {
+    every pass in passes { @given.passes.has(pass) and pass.satellite == satellite }
+  }
+  claim every satellite, ids in @uploads_by_satellite {
+    every id in ids { @given.uploads.get(id)?.satellite == satellite }
   }
   // The scenario never changes, and a dish changes only when an exchange begins.
   claim every method { @given == old @given }
@@ -100,7 +129,13 @@ fn Mission.is_lost(self, pass: Pass) -> Bool { @silences[pass.id] >= @given.link
 fn Mission.plan(edit self) {
   exchange_time = @given.link.exchange_time
   var fixed = Timetable(@given), booked_until = List.filled(@transfers.size, @now)
-  for station in @stations {
+  proof bookings_never_clash(@timetable)
+  for antenna, station in @stations {
+    invariant fixed.given == @given
+    invariant every booking: Booking {
+      fixed.has(booking) == any done in @stations[..antenna] { done.booking == booking }
+    }
+
     // A booking that's over is kept too, since the antenna may still be turning from it.
     booking = station.booking else continue
     fixed.add(booking)
@@ -114,6 +149,9 @@ fn Mission.plan(edit self) {
 
   var needs = List<Need>()
   for upload, transfer in @transfers {
+    invariant planner.are_distinct(needs)
+    invariant every need in needs { need.upload < upload and need.is_possible(@given) }
+
     booked = (booked_until[upload] - @now).round_up(exchange_time) / exchange_time
     needs.push(Need {
       upload,
@@ -135,9 +173,16 @@ fn Mission.plan(edit self) {
 // The link may come back, so a lost pass is still tried in time that nobody else has booked. A
 // probe is a booking of one exchange, and each that goes unanswered books the next.
 fn Mission.book_probe(edit self, pass: Pass) {
+  proved require @given.passes.has(pass)
+  claim identical(self, Mission { ..old self, timetable: @timetable })
+
   if @booking_under_way(pass.antenna)?.pass == pass { return }
   var probes = List<Booking>()
   for id in @uploads_by_satellite[pass.satellite] {
+    invariant every probe in probes {
+      probe.is_possible(@given) and @timetable.is_free(probe.pass, probe.span)
+    }
+
     if @is_active(id) { continue }
     window = @window(id, @now) else continue
     opening = @timetable.first_opening(pass, window, @given.link.exchange_time) else continue
@@ -155,6 +200,13 @@ fn Mission.booking_under_way(self, antenna: AntennaId) -> Booking? {
 
 // Returns the booking that the antenna should be working on now, and takes it up if it's new.
 fn Mission.current_booking(edit self, antenna: AntennaId) -> Booking? {
+  proved require @stations.get(antenna) is some(station) and station.busy_until is none
+  claim @now == old @now and @transfers == old @transfers
+  claim every other, station in old @stations { other == antenna or @stations[other] == station }
+  claim @stations[antenna].busy_until is none
+  claim (result is not none) == @stations[antenna].is_waiting_to_begin(@now)
+  claim result is none or result == @stations[antenna].booking
+
   if @booking_under_way(antenna) is some(booking) { return booking }
   next = try @timetable.next_booking(antenna, @now)
   if next.span.start != @now { return none }
@@ -166,9 +218,19 @@ fn Mission.current_booking(edit self, antenna: AntennaId) -> Booking? {
     return @current_booking(antenna)
   }
 
+  proof bookings_never_clash(@timetable)
   @stations[antenna].booking = next
   if not is_probe { @events.push(:began(next)) }
   next
+}
+
+pub spec fn Mission.has_begun_all(self) -> Bool {
+  every station in @stations { not station.is_waiting_to_begin(@now) }
+}
+
+// Whether `moment` is neither in the past nor after the end of an exchange that's under way.
+pub spec fn Mission.may_advance_to(self, moment: Moment) -> Bool {
+  @now <= moment and every station in @stations { moment <= (station.busy_until else moment) }
 }
 
 spec fn Mission.may_begin(self, slot: Slot) -> Bool {
@@ -180,6 +242,11 @@ spec fn Mission.may_begin(self, slot: Slot) -> Bool {
 
 spec fn Mission.has_recorded(self, pass: Pass, span: Span) -> Bool {
   @stations.get(pass.antenna) is some(station) and station.dish.has_recorded(pass, span)
+}
+
+proof fn one_exchange_less(time: Duration, exchange_time: ExchangeTime) {
+  require time > 0s and time % exchange_time == 0s
+  claim time >= exchange_time and (time - exchange_time) % exchange_time == 0s
 }
 
 // Returns the exchanges that begin now, at most one for each antenna.
@@ -200,9 +267,14 @@ pub fn Mission.begin_exchanges(edit self) -> List<Exchange> {
     }
   }
 
+  // No dish refuses what's booked, so every booking that's under way gets its exchange.
+  claim Dish.begin never returned none
+  claim @has_begun_all()
+
   var exchanges = List<Exchange>()
   for antenna in 0..@stations.size {
     invariant @given == old @given and @now == old @now
+    invariant every done in @stations[..antenna] { not done.is_waiting_to_begin(@now) }
     invariant every other in antenna..@stations.size {
       @stations[other].dish == (old @stations)[other].dish
     }
@@ -215,10 +287,13 @@ pub fn Mission.begin_exchanges(edit self) -> List<Exchange> {
 
     if @stations[antenna].busy_until is not none { continue }
     booking = @current_booking(antenna) else continue
+    proof one_exchange_less(booking.span.end - @now, @given.link.exchange_time)
     edit station = @stations[antenna]
     slot = station.dish.begin(booking.pass, @now, @given.link.exchange_time)
       else panic("the planner books only time that the antenna can give")
     station.busy_until = slot.span.end
+    prove booking.span.end - slot.span.end == booking.span.end - @now - @given.link.exchange_time
+    prove station.is_in_step(@timetable, @now)
     exchanges.push(Exchange { slot, request: @transfers[booking.upload].next_request() })
   }
 
@@ -227,8 +302,15 @@ pub fn Mission.begin_exchanges(edit self) -> List<Exchange> {
 
 // Returns when an exchange next ends or a booking next starts, or none if the run is over.
 pub fn Mission.next_moment(self) -> Moment? {
+  claim if result is some(moment) { @may_advance_to(moment) }
+
   var next: Moment? = none
   for antenna, station in @stations {
+    invariant @now <= (next else @now)
+    invariant every done in @stations[..antenna] {
+      if done.busy_until is some(end) { next is some(earliest) and earliest <= end }
+    }
+
     moment =
       station.busy_until else @timetable.next_booking(antenna, @now)?.span.start else continue
     next = min(moment, next else moment)
@@ -239,6 +321,8 @@ pub fn Mission.next_moment(self) -> Moment? {
 
 // Moves on to the next moment, and asks `reply_at` for the result of each exchange that ends then.
 pub fn Mission.advance<E>(edit self, moment: Moment, reply_at: fn(AntennaId) -> Reply? fails E) {
+  proved require @has_begun_all() and @may_advance_to(moment)
+
   @now = moment
   for antenna in 0..@stations.size {
     if @stations[antenna].busy_until == moment { @end_exchange(antenna, reply_at(antenna)) }
@@ -248,6 +332,9 @@ pub fn Mission.advance<E>(edit self, moment: Moment, reply_at: fn(AntennaId) -> 
 }
 
 fn Mission.end_exchange(edit self, antenna: AntennaId, reply: Reply?) {
+  proved require @stations.get(antenna)?.busy_until == @now
+  claim @now == old @now
+
   booking = @stations[antenna].booking else panic("an exchange is part of a booking")
   left_before = @transfers[booking.upload].exchanges_left()
   if reply is some(heard) { @note_reply(booking, heard) } else { @note_silence(booking) }
@@ -287,14 +374,15 @@ fn Mission.note_activation(edit self, id: UploadId) {
 
 // If the pass is now lost, its booking ends at once, which frees the antenna for others.
 fn Mission.note_silence(edit self, booking: Booking) {
+  proved require @stations.get(booking.pass.antenna) is some(station)
+    and station.booking == booking
+    and station.busy_until == @now
+  claim @now == old @now and @stations[booking.pass.antenna].busy_until == @now
+
   if @is_lost(booking.pass) { return @book_probe(booking.pass) }
   @silences[booking.pass.id] += 1
   if not @is_lost(booking.pass) { return }
-  @stations[booking.pass.antenna].booking = Booking {
-    ..booking,
-    span: Span { ..booking.span, end: @now },
-  }
-
+  @stations[booking.pass.antenna].booking = @timetable.cut_short(booking, @now)
   @note_upset(:lost(booking.pass))
 }
 

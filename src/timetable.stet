@@ -209,6 +209,23 @@ pub fn Timetable.remove_all(edit self, bookings: [Booking]) {
   }
 }
 
+// Ends a booking after one of its exchanges, and returns what's left of it.
+pub fn Timetable.cut_short(edit self, booking: Booking, end: Moment) -> Booking {
+  proved require @has(booking) and booking.span.start < end <= booking.span.end
+  proved require (booking.span.end - end) % @given.link.exchange_time == 0s
+  claim result == Booking { ..booking, span: Span { ..booking.span, end } }
+  claim @given == old @given
+  claim every other: Booking {
+    @has(other) == (other == result or ((old self).has(other) and other != booking))
+  }
+
+  proof bookings_never_clash(self)
+  shorter = Booking { ..booking, span: Span { ..booking.span, end } }
+  @remove(booking)
+  @add(shorter)
+  shorter
+}
+
 // Returns the uploads that hold the antenna in `window`, or within a turn of it.
 pub fn Timetable.uploads_near(self, antenna: AntennaId, window: Span) -> List<UploadId> {
   @antennas[antenna].near(window).map(booking => booking.upload)
