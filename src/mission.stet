@@ -244,6 +244,17 @@ spec fn Mission.has_recorded(self, pass: Pass, span: Span) -> Bool {
   @stations.get(pass.antenna) is some(station) and station.dish.has_recorded(pass, span)
 }
 
+spec fn Mission.calls_for(self, exchange: Exchange) -> Bool {
+  upload = match exchange.request {
+    :store(block) => block.upload
+    :activate(activation) => activation.upload
+  }
+
+  @given.can_send(upload, exchange.slot.pass)
+    and @transfers.get(upload) is some(transfer)
+    and transfer.calls_for(exchange.request)
+}
+
 proof fn one_exchange_less(time: Duration, exchange_time: ExchangeTime) {
   require time > 0s and time % exchange_time == 0s
   claim time >= exchange_time and (time - exchange_time) % exchange_time == 0s
@@ -267,6 +278,9 @@ pub fn Mission.begin_exchanges(edit self) -> List<Exchange> {
     }
   }
 
+  // Each carries the request that an upload calls for, on a pass of that upload's own satellite.
+  claim every exchange in result { @calls_for(exchange) }
+
   // No dish refuses what's booked, so every booking that's under way gets its exchange.
   claim Dish.begin never returned none
   claim @has_begun_all()
@@ -284,6 +298,8 @@ pub fn Mission.begin_exchanges(edit self) -> List<Exchange> {
         and (old self).may_begin(exchange.slot)
         and @has_recorded(exchange.slot.pass, exchange.slot.span)
     }
+
+    invariant every exchange in exchanges { @calls_for(exchange) }
 
     if @stations[antenna].busy_until is not none { continue }
     booking = @current_booking(antenna) else continue
