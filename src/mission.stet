@@ -67,12 +67,13 @@ pub type Mission {
   // The timetable is for this scenario, and agrees with what each dish has done.
   claim @timetable.given == @given
   claim every station in @stations { station.is_in_step(@timetable, @now) }
-  // Each satellite's lists have only its own passes and uploads.
-  claim every satellite, passes in @passes_by_satellite {
-    every pass in passes { @given.passes.has(pass) and pass.satellite == satellite }
-  }
-  claim every satellite, ids in @uploads_by_satellite {
-    every id in ids { @given.uploads.get(id)?.satellite == satellite }
+  // Each satellite's lists have all of its own passes and uploads, and no others.
+  claim every satellite, passes in @passes_by_satellite { passes == @given.passes_of(satellite) }
+  claim every satellite, ids in @uploads_by_satellite { ids == @given.uploads_of(satellite) }
+  // Once a pass is lost, every plan goes by the fewest chances.
+  claim @policy is :fewest_chances or every count in @silences { count < @given.link.tries }
+  claim every method {
+    old @policy is :nearest_to_running_out or @policy is :fewest_chances
   }
   // The scenario never changes, and a dish changes only when an exchange begins.
   claim every method { @given == old @given }
@@ -81,10 +82,15 @@ pub type Mission {
   }
 
 pub fn Mission.new(take given: Scenario) -> Mission {
-  claim result.given == old given
+  claim result.given == old given and result.policy is :nearest_to_running_out
 
   var passes_by_satellite = List.filled(given.satellites.size, List<Pass>())
-  for pass in given.passes.sorted_by(pass => pass.span.start) {
+  in_order = given.passes_in_order()
+  for at, pass in in_order {
+    invariant every satellite, passes in passes_by_satellite {
+      passes == in_order[..at].filter(done => done.satellite == satellite)
+    }
+
     passes_by_satellite[pass.satellite].push(pass)
   }
 
@@ -118,15 +124,40 @@ fn Mission.window(self, upload: UploadId, start: Moment) -> Span? {
 
 fn Mission.is_active(self, upload: UploadId) -> Bool { @transfers[upload].stage is :active(_) }
 
+// Whether the satellite runs out at `due`, counting each schedule that it has confirmed as active.
+spec fn Mission.is_due_at(self, id: UploadId, due: Moment) -> Bool {
+  upload = @given.uploads.get(id) else return false
+  active = @given.uploads_of(upload.satellite)
+    .filter(other => @transfers.get(other)?.stage is some(:active(_)))
+  @given.is_due_at(id, @now, active.map(other => @given.uploads[other].covers), due)
+}
+
 fn Mission.due(self, upload: UploadId) -> Moment {
+  claim @is_due_at(upload, result)
+
   active = @uploads_by_satellite[@given.uploads[upload].satellite].filter(id => @is_active(id))
   @given.due(upload, @now, active.map(id => @given.uploads[id].covers))
 }
 
 fn Mission.is_lost(self, pass: Pass) -> Bool { @silences[pass.id] >= @given.link.tries }
 
+// Whether the need has its upload's due time, and just those of its satellite's passes that aren't
+// over or lost.
+spec fn Mission.is_true_need(self, need: Need) -> Bool {
+  upload = @given.uploads.get(need.upload) else return false
+  usable = @given.passes_of(upload.satellite).filter(pass => {
+    @now < pass.span.end and (@silences.get(pass.id) else 0) < @given.link.tries
+  })
+
+  @is_due_at(need.upload, need.due) and need.passes == usable
+}
+
 // Books all the time from now on afresh. Bookings that are under way run to their end.
 fn Mission.plan(edit self) {
+  claim before planner.plan(_, needs, policy, _) {
+    policy == old @policy and every need in needs { (old self).is_true_need(need) }
+  }
+
   exchange_time = @given.link.exchange_time
   var fixed = Timetable(@given), booked_until = List.filled(@transfers.size, @now)
   proof bookings_never_clash(@timetable)
@@ -151,6 +182,7 @@ fn Mission.plan(edit self) {
   for upload, transfer in @transfers {
     invariant planner.are_distinct(needs)
     invariant every need in needs { need.upload < upload and need.is_possible(@given) }
+    invariant every need in needs { @is_true_need(need) }
 
     booked = (booked_until[upload] - @now).round_up(exchange_time) / exchange_time
     needs.push(Need {
@@ -396,10 +428,13 @@ fn Mission.note_silence(edit self, booking: Booking) {
   claim @now == old @now and @stations[booking.pass.antenna].busy_until == @now
 
   if @is_lost(booking.pass) { return @book_probe(booking.pass) }
-  @silences[booking.pass.id] += 1
-  if not @is_lost(booking.pass) { return }
-  @stations[booking.pass.antenna].booking = @timetable.cut_short(booking, @now)
-  @note_upset(:lost(booking.pass))
+  silences = @silences[booking.pass.id] + 1
+  if silences == @given.link.tries {
+    @stations[booking.pass.antenna].booking = @timetable.cut_short(booking, @now)
+    @note_upset(:lost(booking.pass))
+  }
+
+  @silences[booking.pass.id] = silences
 }
 
 // Returns what has happened since the last call.

@@ -40,6 +40,18 @@ pub spec fn Scenario.can_send(self, upload: UploadId, pass: Pass) -> Bool {
   @passes.has(pass) and @uploads.get(upload)?.satellite == pass.satellite
 }
 
+pub fn Scenario.passes_in_order(self) -> List<Pass> { @passes.sorted_by(pass => pass.span.start) }
+
+pub spec fn Scenario.passes_of(self, satellite: Int) -> [Pass] {
+  claim every pass in result { @passes.has(pass) and pass.satellite == satellite }
+
+  @passes_in_order().filter(pass => pass.satellite == satellite)
+}
+
+pub spec fn Scenario.uploads_of(self, satellite: Int) -> [Int] {
+  range_list(0, @uploads.size).filter(id => @uploads[id].satellite == satellite)
+}
+
 // An upload that would add no cover is due after every other.
 pub const never_due = Moment.epoch() + eternity
 
