@@ -249,6 +249,19 @@ pub fn plan(
     if (old fixed).has(booking) { result.has(booking) }
   }
 
+  // When an upload chooses its time, none that's less urgent has been given any.
+  claim before Planner.place(so_far, need) {
+    every other in needs {
+      if need.is_more_urgent(other, policy, exchange_time) {
+        so_far.bookings(other.upload).size == 0
+      }
+    }
+  }
+
+  claim every need in needs {
+    any Planner.place(_, placed) returned _ { placed == need }
+  }
+
   standings = List.filled_by(needs.size, at => {
     Standing { need: at, due: needs[at].due, chances: needs[at].chances(exchange_time) }
   })
@@ -265,6 +278,10 @@ pub fn plan(
   ranked = rank(standings, policy)
   for at, standing in ranked {
     invariant identical(planner.fixed, old fixed) and planner.needs == needs
+    invariant every done in ranked[..at] {
+      any Planner.place(_, placed) returned _ { placed == needs[done.need] }
+    }
+
     invariant every later in at..ranked.size {
       planner.bookings(needs[ranked[later].need].upload).size == 0
     }

@@ -19,7 +19,30 @@ pub spec fn Need.is_possible(self, given: Scenario) -> Bool {
 pub type Policy = nearest_to_running_out | fewest_chances
 
 // A chance is a pass with room for an exchange before the upload is due.
+spec fn Need.is_chance(self, pass: Pass, exchange_time: ExchangeTime) -> Bool {
+  start = max(pass.span.start, @window.start)
+  pass.span.end - start >= exchange_time
+    and @window.end - start >= exchange_time
+    and @due - start >= exchange_time
+}
+
+// Rule 4: whether this need has a better right to a scarce antenna than the other.
+pub spec fn Need.is_more_urgent(
+  self,
+  other: Need,
+  policy: Policy,
+  exchange_time: ExchangeTime,
+) -> Bool {
+  match policy {
+    :nearest_to_running_out => @due < other.due
+    :fewest_chances => @passes.count(pass => @is_chance(pass, exchange_time))
+      < other.passes.count(pass => other.is_chance(pass, exchange_time))
+  }
+}
+
 pub fn Need.chances(self, exchange_time: ExchangeTime) -> Size {
+  claim result == @passes.count(pass => @is_chance(pass, exchange_time))
+
   @passes.count(pass => {
     start = max(pass.span.start, @window.start)
     end = min(pass.span.end, min(@due, @window.end))
