@@ -33,6 +33,11 @@ type Planner {
     every booking in @bookings(upload) { booking.upload == upload and not @fixed.has(booking) }
   }
   claim every upload: UploadId { are_in_order(@bookings(upload)) }
+  // An upload has just the exchanges that it needs, or none.
+  claim every need in @needs {
+    @bookings(need.upload).size == 0
+      or exchanges_in(@bookings(need.upload), @exchange_time) == need.exchanges
+  }
 
 spec fn Planner.bookings(self, upload: UploadId) -> [Booking] { @booked.get(upload) else [] }
 
@@ -40,6 +45,10 @@ pub spec fn are_distinct(needs: [Need]) -> Bool {
   every later in 0..needs.size {
     every earlier in 0..later { needs[earlier].upload != needs[later].upload }
   }
+}
+
+spec fn exchanges_in(bookings: [Booking], exchange_time: ExchangeTime) -> Int {
+  bookings.sum(booking => booking.span.length() / exchange_time)
 }
 
 spec fn are_in_order(bookings: [Booking]) -> Bool {
@@ -58,20 +67,12 @@ spec fn Planner.differs_only_in(self, other: Planner, changed: UploadId) -> Bool
   }
 }
 
-spec fn is_opening(
-  opening: Booking,
-  timetable: Timetable,
-  need: Need,
-  from: Moment,
-  length: ExchangeTime,
-) -> Bool {
-  Booking { pass, span, upload } = opening
-  upload == need.upload
-    and need.passes.has(pass)
-    and pass.span.contains(span)
-    and from <= span.start
-    and span.length() >= length
-    and timetable.is_free(pass, span)
+// Whether the booking is time that the need could take, at `from` or later.
+spec fn is_opening(booking: Booking, timetable: Timetable, need: Need, from: Moment) -> Bool {
+  window = Span.between(from, need.window.end) else return false
+  booking.upload == need.upload
+    and need.passes.has(booking.pass)
+    and timetable.has_room(booking.pass, booking.span, window, timetable.given.link.exchange_time)
 }
 
 // Returns the opening that starts first, on any of the need's passes, at `from` or later.
@@ -81,12 +82,23 @@ fn earliest_opening(
   from: Moment,
   length: ExchangeTime,
 ) -> Booking? {
-  claim if result is some(opening) { is_opening(opening, timetable, need, from, length) }
+  proved require need.is_possible(timetable.given) and length == timetable.given.link.exchange_time
+  claim if result is some(opening) { is_opening(opening, timetable, need, from) }
+  claim every other: Booking {
+    if is_opening(other, timetable, need, from) {
+      result is some(first) and first.span.start <= other.span.start
+    }
+  }
 
   window = try Span.between(from, need.window.end)
   var earliest: Booking? = none
-  for pass in need.passes {
-    invariant if earliest is some(opening) { is_opening(opening, timetable, need, from, length) }
+  for at, pass in need.passes {
+    invariant if earliest is some(opening) { is_opening(opening, timetable, need, from) }
+    invariant every other: Booking {
+      if is_opening(other, timetable, need, from) and need.passes[..at].has(other.pass) {
+        earliest is some(first) and first.span.start <= other.span.start
+      }
+    }
 
     to_beat = earliest?.span.start else window.end
     if pass.span.start >= to_beat { break }
@@ -101,13 +113,13 @@ fn earliest_opening(
 // Books the earliest openings until the upload fits. It books none if the upload can't be finished,
 // since part of a schedule is no use and the time may save another satellite.
 fn Planner.book(edit self, need: Need) {
-  proved require need.is_possible(@fixed.given) and @bookings(need.upload).size == 0
+  proved require @needs.has(need) and @bookings(need.upload).size == 0
   claim @differs_only_in(old self, need.upload)
 
   var bookings = List<Booking>(), left: Int = need.exchanges, from = need.window.start
   while left > 0 {
     invariant @timetable.given == @fixed.given and are_in_order(bookings)
-    invariant left == need.exchanges or bookings.size > 0
+    invariant left >= 0 and exchanges_in(bookings, @exchange_time) + left == need.exchanges
     invariant every booking: Booking {
       @timetable.has(booking) == ((old @timetable).has(booking) or bookings.has(booking))
     }
@@ -167,6 +179,15 @@ fn Planner.restore(edit self, need: Need, take bookings: List<Booking>, was: Pro
 }
 
 fn Planner.lateness(self, need: Need) -> Duration {
+  claim if @bookings(need.upload).last() is some(final) {
+    result == max(final.span.end - need.due, 0s)
+  }
+
+  // Having no booking is worse than finishing at the last moment.
+  claim if @needs.has(need) and @bookings(need.upload).size == 0 {
+    result > max(need.window.end - need.due, 0s)
+  }
+
   final = @booked.get(need.upload)?.last() else return eternity
   max(final.span.end - need.due, 0s)
 }
@@ -219,6 +240,8 @@ fn Planner.try_going_first(edit self, need: Need, rival: Need) {
 fn Planner.place(edit self, need: Need) {
   proved require @needs.has(need) and @bookings(need.upload).size == 0
   claim @has_same_job(old self)
+
+  // No upload that has already chosen is made any later, and no other is booked.
   claim every other in @needs { @lateness(other) <= (old self).lateness(other) }
   claim every upload: UploadId {
     if upload != need.upload and (old self).bookings(upload).size == 0 {

@@ -1,5 +1,5 @@
 // Who gets the first choice of antenna time.
-import ./scenario { Count, ExchangeTime, Pass, Scenario, UploadId }
+import ./scenario { Count, ExchangeTime, Pass, Scenario, UploadId, start_in_order }
 import ./spans { Span }
 
 // What one upload still needs: this many exchanges, on these passes, inside `window`. The satellite
@@ -12,8 +12,13 @@ pub data Need {
   due: Moment,
 }
 
+// Whether its passes are its satellite's and in order, and its window ends before its schedule
+// does.
 pub spec fn Need.is_possible(self, given: Scenario) -> Bool {
-  every pass in @passes { given.can_send(@upload, pass) }
+  upload = given.uploads.get(@upload) else return false
+  @window.end < upload.covers.end
+    and start_in_order(@passes)
+    and every pass in @passes { given.can_send(@upload, pass) }
 }
 
 pub type Policy = nearest_to_running_out | fewest_chances

@@ -40,10 +40,17 @@ pub spec fn Scenario.can_send(self, upload: UploadId, pass: Pass) -> Bool {
   @passes.has(pass) and @uploads.get(upload)?.satellite == pass.satellite
 }
 
+pub spec fn start_in_order(passes: [Pass]) -> Bool {
+  every later in 0..passes.size {
+    every earlier in 0..later { passes[earlier].span.start <= passes[later].span.start }
+  }
+}
+
 pub fn Scenario.passes_in_order(self) -> List<Pass> { @passes.sorted_by(pass => pass.span.start) }
 
 pub spec fn Scenario.passes_of(self, satellite: Int) -> [Pass] {
   claim every pass in result { @passes.has(pass) and pass.satellite == satellite }
+  claim start_in_order(result)
 
   @passes_in_order().filter(pass => pass.satellite == satellite)
 }

@@ -65,11 +65,23 @@ fn Lane.first_opening(self, pass: Pass, window: Span, length: ExchangeTime) -> S
     window.contains(span) and span.length() >= length and @is_free(pass, span)
   }
 
+  // It passes over no time that's free, and runs on for as long as it can.
+  claim every wanted: Span {
+    if window.contains(wanted) and wanted.length() >= length and @is_free(pass, wanted) {
+      result is some(span) and (span.contains(wanted) or span.end <= wanted.start)
+    }
+  }
+
   near = @near(window)
   var start = window.start
   for at, booking in near {
     invariant window.start <= start
     invariant every passed in near[..at] { passed.span.end + @margin(passed, pass) <= start }
+    invariant every wanted: Span {
+      if window.contains(wanted) and wanted.length() >= length and @is_free(pass, wanted) {
+        start <= wanted.start
+      }
+    }
 
     margin = @margin(booking, pass)
     end = min(window.end, booking.span.start - margin)
@@ -130,6 +142,20 @@ pub spec fn Timetable.is_free(self, pass: Pass, span: Span) -> Bool {
   }
 }
 
+// Whether `span` is free, inside both the pass and the window, and at least `length` long.
+pub spec fn Timetable.has_room(
+  self,
+  pass: Pass,
+  span: Span,
+  window: Span,
+  length: ExchangeTime,
+) -> Bool {
+  pass.span.contains(span)
+    and window.contains(span)
+    and span.length() >= length
+    and @is_free(pass, span)
+}
+
 // No two bookings share an antenna or a satellite, or cut into an antenna's turn.
 pub proof fn bookings_never_clash(timetable: Timetable) {
   claim every a: Booking {
@@ -158,15 +184,21 @@ pub fn Timetable.new(given: Scenario) -> Timetable {
 // Returns the first stretch of the pass, inside `window` and at least `length` long, in which both
 // the antenna and the satellite are free. It runs on for as long as they are.
 pub fn Timetable.first_opening(self, pass: Pass, window: Span, length: ExchangeTime) -> Span? {
-  claim if result is some(span) {
-    pass.span.contains(span) and window.contains(span) and span.length() >= length
-  }
+  claim if result is some(span) { @has_room(pass, span, window, length) }
 
-  claim if result is some(span) { @is_free(pass, span) }
+  // It passes over no time that's free.
+  claim every wanted: Span {
+    if @has_room(pass, wanted, window, length) {
+      result is some(span) and span.start <= wanted.start
+    }
+  }
 
   var rest = try pass.span.overlap(window)
   loop {
     invariant pass.span.contains(rest) and window.contains(rest)
+    invariant every wanted: Span {
+      if @has_room(pass, wanted, window, length) { rest.contains(wanted) }
+    }
 
     antenna_free = try @antennas[pass.antenna].first_opening(pass, rest, length)
     both_free = @satellites[pass.satellite].first_opening(pass, antenna_free, length)
