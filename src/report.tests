@@ -1,6 +1,8 @@
+import time
 import ./fleet { Faults, Outage }
 import ./helpers { add_satellite, at, ground, span }
 import ./rehearsal
+import ./worlds { World }
 
 test "a late, an unconfirmed and an unsent schedule each leave a gap" {
   var given = ground()
@@ -38,4 +40,37 @@ test "success takes both every activation and no gap" {
   given.satellites[0].covered_until = given.period.end
   given.passes.clear()
   expect not Report(rehearsal.run(given).mission).is_success
+}
+
+fn read_time(text: Str) -> Moment { time.parse(text) else panic("a report's times are RFC 3339") }
+
+// Reads a satellite's uncovered periods back from the text.
+fn printed_gaps(text: Str, name: Str) -> List<Span> {
+  var found = List<Span>()
+  rows = text.cut_text("Uncovered periods").1 else panic("every report has that section")
+  for line in rows.lines() {
+    [satellite, start, "to", end, _] = line.words().list() else continue
+    if satellite == name {
+      found.push(Span { start: read_time(start), end: read_time(end) })
+    }
+  }
+
+  found
+}
+
+test "a satellite that the printed report calls covered really has instructions" (world: World) {
+  given = world.scenario()
+  done = rehearsal.run(given, world.faults())
+  text = Report(done.mission).text
+  for id, satellite in given.satellites {
+    var accounted_for = printed_gaps(text, satellite.name)
+    for upload_id, upload in given.uploads {
+      since = done.fleet.active_since(id, upload_id) else continue
+      accounted_for.push(Span { ..upload.covers, start: max(since, upload.covers.start) })
+    }
+
+    for second in satellite.covered_until.seconds()..given.period.end.seconds() {
+      expect accounted_for.any(known => known.start <= at(second) < known.end)
+    }
+  }
 }
