@@ -1,5 +1,7 @@
 // All that the ground knows and decides during a run. It uses no port and no clock. Its caller
 // carries out the exchanges that it asks for, and moves it from one moment to the next.
+part mission_terms
+
 import ./dish { Contact, Dish, Slot }
 import ./planner
 import ./priority { Need, Policy }
@@ -22,25 +24,6 @@ type Station {
   booking: Booking? = none,    // The one that's under way, or else the latest.
   busy_until: Moment? = none,  // The end of the exchange that's under way.
   is_behind: Bool = false,     // An exchange that the plan counts on has achieved nothing.
-}
-
-// Whether the dish can give all that's left of its booking, and the timetable is holding that
-// booking.
-spec fn Station.is_in_step(self, timetable: Timetable, now: Moment) -> Bool {
-  booking = @booking else return @dish.contacts.size == 0 and @busy_until is none
-  free_at = @busy_until else min(now, booking.span.end)
-  timetable.has(booking)
-    and booking.pass.antenna == @dish.antenna
-    and booking.span.start <= now
-    and free_at <= booking.span.end
-    and (@busy_until is none or (now <= free_at and booking.span.start < free_at))
-    and (booking.span.end - free_at) % timetable.given.link.exchange_time == 0s
-    and @dish.is_ready(booking.pass, free_at)
-}
-
-// Whether it has a booking under way, and is between two of its exchanges.
-spec fn Station.is_waiting_to_begin(self, now: Moment) -> Bool {
-  @busy_until is none and @booking is some(booking) and now < booking.span.end
 }
 
 pub type Mission {
@@ -124,14 +107,6 @@ fn Mission.window(self, upload: UploadId, start: Moment) -> Span? {
 
 fn Mission.is_active(self, upload: UploadId) -> Bool { @transfers[upload].stage is :active(_) }
 
-// Whether the satellite runs out at `due`, counting each schedule that it has confirmed as active.
-spec fn Mission.is_due_at(self, id: UploadId, due: Moment) -> Bool {
-  upload = @given.uploads.get(id) else return false
-  active = @given.uploads_of(upload.satellite)
-    .filter(other => @transfers.get(other)?.stage is some(:active(_)))
-  @given.is_due_at(id, @now, active.map(other => @given.uploads[other].covers), due)
-}
-
 fn Mission.due(self, upload: UploadId) -> Moment {
   claim @is_due_at(upload, result)
 
@@ -140,17 +115,6 @@ fn Mission.due(self, upload: UploadId) -> Moment {
 }
 
 fn Mission.is_lost(self, pass: Pass) -> Bool { @silences[pass.id] >= @given.link.tries }
-
-// Whether the need has its upload's due time, and just those of its satellite's passes that aren't
-// over or lost.
-spec fn Mission.is_true_need(self, need: Need) -> Bool {
-  upload = @given.uploads.get(need.upload) else return false
-  usable = @given.passes_of(upload.satellite).filter(pass => {
-    @now < pass.span.end and (@silences.get(pass.id) else 0) < @given.link.tries
-  })
-
-  @is_due_at(need.upload, need.due) and need.passes == usable
-}
 
 // Books all the time from now on afresh. Bookings that are under way run to their end.
 fn Mission.plan(edit self) {
@@ -254,42 +218,6 @@ fn Mission.current_booking(edit self, antenna: AntennaId) -> Booking? {
   @stations[antenna].booking = next
   if not is_probe { @events.push(:began(next)) }
   next
-}
-
-pub spec fn Mission.has_begun_all(self) -> Bool {
-  every station in @stations { not station.is_waiting_to_begin(@now) }
-}
-
-// Whether `moment` is neither in the past nor after the end of an exchange that's under way.
-pub spec fn Mission.may_advance_to(self, moment: Moment) -> Bool {
-  @now <= moment and every station in @stations { moment <= (station.busy_until else moment) }
-}
-
-spec fn Mission.may_begin(self, slot: Slot) -> Bool {
-  slot.span.start == @now
-    and slot.span.length() == @given.link.exchange_time
-    and @stations.get(slot.pass.antenna) is some(station)
-    and station.dish.is_ready(slot.pass, @now)
-}
-
-spec fn Mission.has_recorded(self, pass: Pass, span: Span) -> Bool {
-  @stations.get(pass.antenna) is some(station) and station.dish.has_recorded(pass, span)
-}
-
-spec fn Mission.calls_for(self, exchange: Exchange) -> Bool {
-  upload = match exchange.request {
-    :store(block) => block.upload
-    :activate(activation) => activation.upload
-  }
-
-  @given.can_send(upload, exchange.slot.pass)
-    and @transfers.get(upload) is some(transfer)
-    and transfer.calls_for(exchange.request)
-}
-
-proof fn one_exchange_less(time: Duration, exchange_time: ExchangeTime) {
-  require time > 0s and time % exchange_time == 0s
-  claim time >= exchange_time and (time - exchange_time) % exchange_time == 0s
 }
 
 // Returns the exchanges that begin now, at most one for each antenna.

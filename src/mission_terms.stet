@@ -1,0 +1,80 @@
+// The terms that the mission's claims are written in. None of this runs.
+part of mission
+
+// Whether the dish can give all that's left of its booking, and the timetable is holding that
+// booking.
+spec fn Station.is_in_step(self, timetable: Timetable, now: Moment) -> Bool {
+  booking = @booking else return @dish.contacts.size == 0 and @busy_until is none
+  free_at = @busy_until else min(now, booking.span.end)
+  timetable.has(booking)
+    and booking.pass.antenna == @dish.antenna
+    and booking.span.start <= now
+    and free_at <= booking.span.end
+    and (@busy_until is none or (now <= free_at and booking.span.start < free_at))
+    and (booking.span.end - free_at) % timetable.given.link.exchange_time == 0s
+    and @dish.is_ready(booking.pass, free_at)
+}
+
+// Whether it has a booking under way, and is between two of its exchanges.
+spec fn Station.is_waiting_to_begin(self, now: Moment) -> Bool {
+  @busy_until is none and @booking is some(booking) and now < booking.span.end
+}
+
+// Whether the satellite runs out at `due`, counting each schedule that it has confirmed as active.
+spec fn Mission.is_due_at(self, id: UploadId, due: Moment) -> Bool {
+  upload = @given.uploads.get(id) else return false
+  active = @given.uploads_of(upload.satellite)
+    .filter(other => @transfers.get(other)?.stage is some(:active(_)))
+  @given.is_due_at(id, @now, active.map(other => @given.uploads[other].covers), due)
+}
+
+// Whether the need has its upload's due time, and just those of its satellite's passes that aren't
+// over or lost.
+spec fn Mission.is_true_need(self, need: Need) -> Bool {
+  upload = @given.uploads.get(need.upload) else return false
+  usable = @given.passes_of(upload.satellite).filter(pass => {
+    @now < pass.span.end and (@silences.get(pass.id) else 0) < @given.link.tries
+  })
+
+  @is_due_at(need.upload, need.due) and need.passes == usable
+}
+
+// Whether each booking that's under way has an exchange under way.
+pub spec fn Mission.has_begun_all(self) -> Bool {
+  every station in @stations { not station.is_waiting_to_begin(@now) }
+}
+
+// Whether `moment` is neither in the past nor after the end of an exchange that's under way.
+pub spec fn Mission.may_advance_to(self, moment: Moment) -> Bool {
+  @now <= moment and every station in @stations { moment <= (station.busy_until else moment) }
+}
+
+// Whether the slot is one exchange from now, and the dish of its pass's own antenna is ready for
+// it.
+spec fn Mission.may_begin(self, slot: Slot) -> Bool {
+  slot.span.start == @now
+    and slot.span.length() == @given.link.exchange_time
+    and @stations.get(slot.pass.antenna) is some(station)
+    and station.dish.is_ready(slot.pass, @now)
+}
+
+spec fn Mission.has_recorded(self, pass: Pass, span: Span) -> Bool {
+  @stations.get(pass.antenna) is some(station) and station.dish.has_recorded(pass, span)
+}
+
+// Whether the request is the next one of its upload, and is going to that upload's satellite.
+spec fn Mission.calls_for(self, exchange: Exchange) -> Bool {
+  upload = match exchange.request {
+    :store(block) => block.upload
+    :activate(activation) => activation.upload
+  }
+
+  @given.can_send(upload, exchange.slot.pass)
+    and @transfers.get(upload) is some(transfer)
+    and transfer.calls_for(exchange.request)
+}
+
+proof fn one_exchange_less(time: Duration, exchange_time: ExchangeTime) {
+  require time > 0s and time % exchange_time == 0s
+  claim time >= exchange_time and (time - exchange_time) % exchange_time == 0s
+}
