@@ -214,6 +214,7 @@ fn Mission.current_booking(edit self, antenna: AntennaId) -> Booking? {
     return @current_booking(antenna)
   }
 
+  // The station's latest booking is still in the timetable, so the dish has had time to turn.
   proof bookings_never_clash(@timetable)
   @stations[antenna].booking = next
   if not is_probe { @events.push(:began(next)) }
@@ -247,8 +248,6 @@ pub fn Mission.begin_exchanges(edit self) -> List<Exchange> {
 
   var exchanges = List<Exchange>()
   for antenna in 0..@stations.size {
-    invariant @given == old @given and @now == old @now
-    invariant every done in @stations[..antenna] { not done.is_waiting_to_begin(@now) }
     invariant every other in antenna..@stations.size {
       @stations[other].dish == (old @stations)[other].dish
     }

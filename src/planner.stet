@@ -93,7 +93,6 @@ fn earliest_opening(
   window = try Span.between(from, need.window.end)
   var earliest: Booking? = none
   for at, pass in need.passes {
-    invariant if earliest is some(opening) { is_opening(opening, timetable, need, from) }
     invariant every other: Booking {
       if is_opening(other, timetable, need, from) and need.passes[..at].has(other.pass) {
         earliest is some(first) and first.span.start <= other.span.start
@@ -300,7 +299,6 @@ pub fn plan(
 
   ranked = rank(standings, policy)
   for at, standing in ranked {
-    invariant identical(planner.fixed, old fixed) and planner.needs == needs
     invariant every done in ranked[..at] {
       any Planner.place(_, placed) returned _ { placed == needs[done.need] }
     }

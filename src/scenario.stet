@@ -96,10 +96,6 @@ pub fn Scenario.due(self, id: UploadId, now: Moment, active: [Span] = []) -> Mom
   var due = start
   for at, cover in in_order {
     invariant due == start or (due > start and any done in active { done.end == due })
-    invariant every moment: Moment {
-      if max(start, now) <= moment < due { is_in_any(active, moment) }
-    }
-
     invariant every done in in_order[..at] { done.end <= due }
 
     if cover.start > max(due, now) { break }

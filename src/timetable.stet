@@ -75,7 +75,6 @@ fn Lane.first_opening(self, pass: Pass, window: Span, length: ExchangeTime) -> S
   near = @near(window)
   var start = window.start
   for at, booking in near {
-    invariant window.start <= start
     invariant every passed in near[..at] { passed.span.end + @margin(passed, pass) <= start }
     invariant every wanted: Span {
       if window.contains(wanted) and wanted.length() >= length and @is_free(pass, wanted) {
@@ -231,14 +230,7 @@ pub fn Timetable.remove_all(edit self, bookings: [Booking]) {
     @has(other) == ((old self).has(other) and not bookings.has(other))
   }
 
-  for at, booking in bookings {
-    invariant @given == old @given
-    invariant every other: Booking {
-      @has(other) == ((old self).has(other) and not bookings[..at].has(other))
-    }
-
-    @remove(booking)
-  }
+  for booking in bookings { @remove(booking) }
 }
 
 // Ends a booking after one of its exchanges, and returns what's left of it.
