@@ -74,10 +74,10 @@ pub fn SmallWorld.faults(self) -> Faults {
   Faults { seed: @seed, loss_percent: @loss_percent, outages }
 }
 
-pub type Crowd = Int where 2 <= it <= 24
+pub type Crowd = Int where 2 <= it <= 60
 
 // A fleet that's drawn from a seed, with two uploads and three passes for each satellite in five
-// minutes. A large one overloads its antennas, so that a late upload has many rivals.
+// minutes. A large one overloads its antennas, enough to reach both of the planner's limits.
 pub data CrowdedWorld {
   link: SmallLink,
   antenna_count: OneToThree,
