@@ -32,7 +32,8 @@
   can't be finished before its own end isn't booked.
 - An antenna turns between any two passes, even of one satellite. It needs no turn before its first
   contact, or while it stays on a pass.
-- A new plan lets the bookings that are under way run to their end, unless their pass is lost.
+- A new plan lets the bookings that are under way run to their end, unless their pass is lost. It
+  books the rest afresh, so an upload that's partly sent has no claim to its later passes.
 - A lost pass is still tried while its antenna and satellite have nothing else booked. If the
   satellite answers, the rest of the pass is booked again. Lost passes aren't ranked for these
   tries: each takes the next free time, in the order listed.

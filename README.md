@@ -44,24 +44,54 @@ An upload takes one exchange for each block, and one more to activate it.
 
 ## What's proved
 
-- An exchange begins only if it fits in what remains of its pass, and the antenna is free and has had
-  its turning time (src/dish.stet). That the planner books only such time isn't proved. It's tested,
-  and checked on every exchange: a bad booking would stop the program before anything was sent.
-- Activation is asked for only once the satellite has confirmed every block, and a schedule counts as
-  active only once the satellite has said so (src/transfer.stet). Cutting a schedule into blocks is
-  only tested.
-- Uploads are ranked by who runs out first, or by who has the fewest chances (src/priority.stet).
-  Working out those times and counts, choosing between the two orders and booking by rank are only
-  tested.
-- A satellite's uncovered periods are exactly the times in the period when neither its current
-  schedule nor one that it has confirmed as active applies (src/report.stet). Printing them is only
-  tested.
+The proofs start from the scenario once it's read. They end at the exchanges that the ground asks
+for, and at the list of uncovered periods.
+
+- **Antennas and passes** (src/dish.stet, src/mission.stet). An exchange begins only if it fits in
+  what remains of its pass, and that pass's own antenna is free and has had its own turning time.
+- **Bookings** (src/timetable.stet, src/mission.stet). No two bookings hold an antenna or a satellite
+  at once, or cut into a turn. An antenna never refuses an exchange that's booked. That every booking
+  is taken up when its time comes is only tested.
+- **Activation** (src/transfer.stet, src/mission.stet). An upload's blocks are its whole schedule, in
+  order. A request to store carries the first block that isn't confirmed, on a pass of that upload's
+  satellite. Activation is asked for only once the satellite has confirmed every block, and a
+  schedule counts as active only once the satellite has said so. Bringing each reply from the radio
+  to its upload is only tested, and so is the checksum.
+- **Who gets a scarce antenna** (src/scenario.stet, src/priority.stet, src/planner.stet,
+  src/mission.stet). The first plan goes by who runs out first, and every plan after a lost pass by
+  who has the fewest chances. Those times count every schedule that's confirmed as active, and those
+  chances leave out the passes that are lost or over. Each upload in a plan chooses before any less
+  urgent one is booked, and nothing later in that plan makes it more overdue. It gets all the
+  exchanges that it asks for or none, and a search for free time finds the earliest. These parts are
+  only tested:
+  - deciding that a pass is lost, and when to plan again
+  - which uploads a plan takes in, and how many exchanges each asks for, between what times
+  - that an upload takes all the free time that's found until it fits
+  - which others are asked to move aside, and the tries on a lost pass
+- **The report** (src/report.stet). A satellite's uncovered periods are exactly the times in the
+  period when neither its current schedule nor one that it has confirmed as active applies. Printing
+  them is only tested.
+
+## What's checked at run time
+
+No request is made for a schedule that's already active, only a booking that's in the timetable is
+removed from it, and each id is in range. These are tested but not proved. If one failed, the program
+would stop with no report.
 
 ## What's only tested
 
-Generated fleets are run with noise and outages, and their radio traffic is audited against the
-spec's rules (src/audit.tests). The antennas' tasks are run in many orders, and with lost and late
-calls. Reading the scenario, the simulated satellites and the command line have example tests.
+Generated fleets of 1 to 60 satellites are run with varied links, noise and outages
+(src/worlds.tests). The largest reach both of the planner's limits. Their times are whole seconds.
+
+- Their radio traffic is audited against the spec's rules (src/audit.tests).
+- At every second, each antenna has to serve the upload that a slow model chooses
+  (src/mission_model.tests, src/planner_model.tests).
+- Taking the less urgent satellites away must not help the others, in the first plan or after a lost
+  pass (src/priority.tests).
+- A satellite that the printed report calls covered must really have instructions (src/report.tests).
+
+The antennas' tasks are run in many orders, and with lost and late calls. Reading the scenario, the
+simulated satellites and the command line have example tests.
 
 The planner is greedy, so it may leave a gap that a perfect plan would avoid. test/large.py tries
 large fleets. A week of 500 satellites and 53,000 passes takes about 10 seconds, and two days of
