@@ -66,7 +66,8 @@ for, and at the list of uncovered periods.
   only tested:
   - deciding that a pass is lost, and when to plan again
   - which uploads a plan takes in, and how many exchanges each asks for, between what times
-  - that an upload takes all the free time that's found until it fits
+  - that an upload takes all the free time that's found until it fits, and that the finished plan
+    is the one that's carried out
   - which others are asked to move aside, and the tries on a lost pass
 - **The report** (src/report.stet). A satellite's uncovered periods are exactly the times in the
   period when neither its current schedule nor one that it has confirmed as active applies. Printing

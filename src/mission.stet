@@ -245,6 +245,7 @@ pub fn Mission.begin_exchanges(edit self) -> List<Exchange> {
   // No dish refuses what's booked, so every booking that's under way gets its exchange.
   claim Dish.begin never returned none
   claim @has_begun_all()
+  claim result.size == Dish.begin.calls.size
 
   var exchanges = List<Exchange>()
   for antenna in 0..@stations.size {

@@ -284,6 +284,9 @@ pub fn plan(
     any Planner.place(_, placed) returned _ { placed == need }
   }
 
+  // Only `place` takes time back, and it makes no upload later.
+  claim never uses Timetable.remove except [Planner.place]
+
   standings = List.filled_by(needs.size, at => {
     Standing { need: at, due: needs[at].due, chances: needs[at].chances(exchange_time) }
   })
