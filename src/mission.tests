@@ -125,6 +125,14 @@ test "a dropped block is made up in the same contact, and the next one moves" {
   expect run(given, outage(0, 10)).contacts() == "wren 0-40, lark 60-90"
 }
 
+test "a dropped block doesn't take an antenna from the satellite that's nearest to running out" {
+  var given = ground()
+  add_satellite(edit given, "kite", 50, [(0, 0, 100)])
+  add_satellite(edit given, "wren", 400, [(1, 200, 220), (1, 300, 310)])
+  add_satellite(edit given, "lark", 1900, [(1, 200, 230)])
+  expect run(given, outage(0, 10)).contacts() == "kite 0-40, wren 200-220, wren 300-310"
+}
+
 test "an activation whose reply was lost is confirmed on a later pass, with its real time" {
   var given = ground()
   add_satellite(edit given, "wren", 100, [(0, 0, 39), (1, 300, 400)])
