@@ -58,6 +58,11 @@ pub type Mission {
   claim every method {
     old @policy is :nearest_to_running_out or @policy is :fewest_chances
   }
+  // Nothing but a lost pass ends the priority of those nearest to running out. `advance` is
+  // covered by each of its steps.
+  claim every method except [advance] {
+    @policy == old @policy or any count in @silences { count >= @given.link.tries }
+  }
   // The scenario never changes, and a dish changes only when an exchange begins.
   claim every method { @given == old @given }
   claim every method except [begin_exchanges] {

@@ -82,6 +82,19 @@ test "no satellite goes uncovered for the sake of one that runs out later" (worl
   expect_no_harm(given, Faults {}, in_order, cut)
 }
 
+test "nor does one after a silence that loses no pass" (world: World, cut: u8, dropped: u8) {
+  var given = with_one_upload_each(world.scenario())
+  in_order = prospects(given).sorted_by(one => (one.due, one.chances)).map(one => one.need)
+
+  // One more satellite misses an exchange, before any of the others comes into view.
+  given.period.start = at(-100)
+  given.link.tries += 1
+  add_satellite(edit given, "unlucky", 0, [(0, -100, -50)])
+  second = -100 + Int(dropped) % 6
+  faults = Faults { outages: [Outage { span: span(second, second + 1) }] }
+  expect_no_harm(given, faults, in_order, cut)
+}
+
 test "after a lost pass, none goes uncovered for one with more chances" (world: World, cut: u8) {
   var given = with_one_upload_each(world.scenario())
   in_order = prospects(given).sorted_by(one => (one.chances, one.due)).map(one => one.need)
