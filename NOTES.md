@@ -1,9 +1,9 @@
 # Notes
 
 ## Open questions
-- **Which comes first, the nearest to running out or the fewest chances?** SPEC.md names both. The
-  first plan goes by who runs out first. Every plan after a lost pass, or after a contact that fell
-  short, goes by who has the fewest chances. Each order breaks its ties by the other.
+- **Which comes first, the nearest to running out or the fewest chances?** SPEC.md names both. Plans
+  go by who runs out first until any pass is lost, and by who has the fewest chances for the rest of
+  the run. Each order breaks its ties by the other.
 - **Should a satellite that can't be reached in time give way to one that can?** It doesn't. With no
   chances left it goes first, so that its gap is short, even if that opens a gap for another.
 - **Should a schedule that would add no cover be sent at another satellite's cost?** It goes last
@@ -22,6 +22,8 @@
 - An upload is due at the first moment of its time that neither the satellite's current schedule nor
   an activated one covers. A gap that's over when the plan is made doesn't count, and an upload with
   no such moment is never due.
+- A pass is lost after `tries` unanswered exchanges in a row, or after one that leaves no room for
+  another. A contact that only falls short brings a new plan, and doesn't change the order.
 - A chance is a pass that isn't lost and has room for an exchange before the upload is due. A full
   tie goes to the upload that's listed first.
 - Each upload takes the earliest free time, over several passes if need be. A more urgent one may be

@@ -58,7 +58,7 @@ for, and at the list of uncovered periods.
   schedule counts as active only once the satellite has said so. Bringing each reply from the radio
   to its upload is only tested, and so is the checksum.
 - **Who gets a scarce antenna** (src/scenario.stet, src/priority.stet, src/planner.stet,
-  src/mission.stet). The first plan goes by who runs out first, and every plan after a lost pass by
+  src/mission.stet). Plans go by who runs out first until a pass is lost, and from then on they go by
   who has the fewest chances. Those times count every schedule that's confirmed as active, and those
   chances leave out the passes that are lost or over. Each upload in a plan chooses before any less
   urgent one is booked, and nothing later in that plan makes it more overdue. It gets all the

@@ -34,7 +34,7 @@ pub type Mission {
   timetable: Timetable,
   passes_by_satellite: List<List<Pass>>,  // Each list is in order of the passes' starts.
   uploads_by_satellite: List<List<UploadId>>,
-  silences: List<Size>,  // For each pass, how many exchanges in a row have gone unanswered.
+  tries_left: List<Int>,  // For each pass, how many more silences in a row would lose it.
   policy: Policy = :nearest_to_running_out,
   is_plan_stale: Bool = false,
   events: List<Event> = [],
@@ -54,15 +54,13 @@ pub type Mission {
   claim every satellite, passes in @passes_by_satellite { passes == @given.passes_of(satellite) }
   claim every satellite, ids in @uploads_by_satellite { ids == @given.uploads_of(satellite) }
   // Once a pass is lost, every plan goes by the fewest chances.
-  claim @policy is :fewest_chances or every count in @silences { count < @given.link.tries }
+  claim @policy is :fewest_chances or not @tries_left.has(0)
   claim every method {
     old @policy is :nearest_to_running_out or @policy is :fewest_chances
   }
   // Nothing but a lost pass ends the priority of those nearest to running out. `advance` is
   // covered by each of its steps.
-  claim every method except [advance] {
-    @policy == old @policy or any count in @silences { count >= @given.link.tries }
-  }
+  claim every method except [advance] { @policy == old @policy or @tries_left.has(0) }
   // The scenario never changes, and a dish changes only when an exchange begins.
   claim every method { @given == old @given }
   claim every method except [begin_exchanges] {
@@ -96,7 +94,7 @@ pub fn Mission.new(take given: Scenario) -> Mission {
     timetable: Timetable(given),
     passes_by_satellite,
     uploads_by_satellite,
-    silences: List.filled(given.passes.size, 0),
+    tries_left: List.filled(given.passes.size, given.link.tries),
     given,
   }
 
@@ -119,7 +117,7 @@ fn Mission.due(self, upload: UploadId) -> Moment {
   @given.due(upload, @now, active.map(id => @given.uploads[id].covers))
 }
 
-fn Mission.is_lost(self, pass: Pass) -> Bool { @silences[pass.id] >= @given.link.tries }
+fn Mission.is_lost(self, pass: Pass) -> Bool { @tries_left[pass.id] == 0 }
 
 // Books all the time from now on afresh. Bookings that are under way run to their end.
 fn Mission.plan(edit self) {
@@ -331,13 +329,12 @@ fn Mission.end_exchange(edit self, antenna: AntennaId, reply: Reply?) {
 // The link hasn't done what the plan expected, so the later contacts are reassigned.
 fn Mission.note_upset(edit self, event: Event) {
   @events.push(event)
-  @policy = :fewest_chances
   @is_plan_stale = true
 }
 
 fn Mission.note_reply(edit self, booking: Booking, reply: Reply) {
   if @is_lost(booking.pass) { @note_upset(:regained(booking.pass)) }
-  @silences[booking.pass.id] = 0
+  @tries_left[booking.pass.id] = @given.link.tries
   @transfers[booking.upload].hear(reply)
   if @is_active(booking.upload) { @note_activation(booking.upload) }
 }
@@ -361,13 +358,15 @@ fn Mission.note_silence(edit self, booking: Booking) {
   claim @now == old @now and @stations[booking.pass.antenna].busy_until == @now
 
   if @is_lost(booking.pass) { return @book_probe(booking.pass) }
-  silences = @silences[booking.pass.id] + 1
-  if silences == @given.link.tries {
+  has_room = booking.pass.span.end - @now >= @given.link.exchange_time
+  tries_left = if has_room { @tries_left[booking.pass.id] - 1 } else { 0 }
+  if tries_left == 0 {
     @stations[booking.pass.antenna].booking = @timetable.cut_short(booking, @now)
     @note_upset(:lost(booking.pass))
+    @policy = :fewest_chances
   }
 
-  @silences[booking.pass.id] = silences
+  @tries_left[booking.pass.id] = tries_left
 }
 
 // Returns what has happened since the last call.

@@ -111,6 +111,16 @@ test "a pass is lost after just as many silences as the link has tries" {
   expect run(given, outage(0, 30)).contacts() == contacts
 }
 
+test "a pass that ends in silence is lost, though it had no room for every try" {
+  var given = ground()
+  add_satellite(edit given, "wren", 900, [(0, 0, 39), (0, 200, 260)])
+  add_satellite(edit given, "lark", 600, [(0, 200, 260), (0, 400, 430)])
+  expect run(given, outage(20, 30)).contacts() == "wren 0-30, wren 200-210, lark 230-260"
+
+  // This one is answered at its end.
+  expect run(given, outage(10, 20)).contacts() == "wren 0-30, lark 200-230, wren 250-260"
+}
+
 test "a contact on another antenna carries on through a new plan" {
   var given = ground()
   add_satellite(edit given, "wren", 500, [(0, 0, 30), (1, 20, 200)])

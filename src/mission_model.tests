@@ -15,7 +15,7 @@ type Model {
   latest: Map<Size, Booking> = Map(),  // The booking that each antenna last took up.
   behind: Set<Size> = Set(),           // The antennas that have wasted an exchange of this plan.
   plan: Plan = Plan {},
-  has_been_upset: Bool = false,
+  has_lost_a_pass: Bool = false,
 }
 
 fn Model.exchanges_left(self, upload: Size) -> Int {
@@ -37,6 +37,7 @@ fn Model.is_lost(self, pass: Pass) -> Bool {
   for sent in @past {
     if sent.pass == pass {
       silences = if sent.reply is none { silences + 1 } else { 0 }
+      if silences > 0 and sent.span.end + @given.link.exchange_time > pass.span.end { return true }
     }
   }
 
@@ -94,7 +95,7 @@ fn Model.queue(self) -> List<Waiting> {
     if waiting.exchanges > 0 { queue.push(waiting) }
   }
 
-  if @has_been_upset {
+  if @has_lost_a_pass {
     queue.sorted_by(waiting => (waiting.chances(@given), waiting.due, waiting.upload))
   } else {
     queue.sorted_by(waiting => (waiting.due, waiting.chances(@given), waiting.upload))
@@ -146,12 +147,13 @@ fn Model.hear(edit self, sent: Transmission) -> Bool {
   if not is_lost and left >= was_left { @behind.add(antenna) }
 
   edit booking = @latest[antenna]
-  if is_lost { booking.span.end = @now }
-  fell_short = @behind.has(antenna) and booking.span.end == @now
-  if was_lost != is_lost or fell_short {
-    @has_been_upset = true
-    return true
+  if is_lost {
+    booking.span.end = @now
+    @has_lost_a_pass = true
   }
+
+  fell_short = @behind.has(antenna) and booking.span.end == @now
+  if was_lost != is_lost or fell_short { return true }
 
   covers = @given.uploads[id].covers
   left == 0 and @uploads(sent.pass.satellite, are_active: false).any(other => {

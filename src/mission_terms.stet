@@ -32,9 +32,8 @@ spec fn Mission.is_due_at(self, id: UploadId, due: Moment) -> Bool {
 // over or lost.
 spec fn Mission.is_true_need(self, need: Need) -> Bool {
   upload = @given.uploads.get(need.upload) else return false
-  usable = @given.passes_of(upload.satellite).filter(pass => {
-    @now < pass.span.end and (@silences.get(pass.id) else 0) < @given.link.tries
-  })
+  usable = @given.passes_of(upload.satellite)
+    .filter(pass => { @now < pass.span.end and @tries_left.get(pass.id) != 0 })
 
   @is_due_at(need.upload, need.due) and need.passes == usable
 }

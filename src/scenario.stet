@@ -21,7 +21,7 @@ pub data Scenario {
 }
 
 // An exchange is one request and the wait for its reply. A pass is lost once `tries` exchanges in a
-// row have gone unanswered.
+// row have gone unanswered, or one has and there's no room for another.
 pub data LinkSettings { block_bytes: Count, exchange_time: ExchangeTime, tries: Count }
 
 pub data Antenna { name: Text, turn_time: TurnTime }
