@@ -94,6 +94,14 @@ test "after a lost pass, the fewest chances go first, though another runs out so
   expect run(given, outage(10, 30)).contacts() == "wren 0-30, wren 200-220, lark 400-430"
 }
 
+test "a schedule that adds no cover goes last after a lost pass too" {
+  var given = ground()
+  add_satellite(edit given, "wren", 400, [(0, 0, 30), (0, 200, 220), (0, 300, 310)])
+  add_satellite(edit given, "lark", 1900, [(0, 200, 230)])
+  given.uploads[1].covers = span(0, 1000)
+  expect run(given, outage(0, 30)).contacts() == "wren 0-30, wren 200-220, wren 300-310"
+}
+
 test "the rest of a lost pass goes to another satellite, after a whole turn" {
   var given = ground()
   add_satellite(edit given, "wren", 500, [(0, 0, 70), (1, 300, 400)])
