@@ -2,7 +2,7 @@
 // free, which leaves it the most passes to fall back on. If that makes it late, a more urgent
 // one may move aside, but only at no cost to its own cover.
 import ./priority { Need, Policy, Standing, rank }
-import ./scenario { ExchangeTime, UploadId }
+import ./scenario { ExchangeTime, UploadId, never_due }
 import ./spans { Span, eternity }
 import ./timetable { Booking, Timetable, bookings_never_clash }
 
@@ -276,6 +276,15 @@ pub fn plan(
     every other in needs {
       if need.is_more_urgent(other, policy, exchange_time) {
         so_far.bookings(other.upload).size == 0
+      }
+    }
+  }
+
+  // Whatever the policy, no time goes to a spare schedule until each that adds cover has chosen.
+  claim before Planner.place(so_far, need) {
+    every spare in needs {
+      if spare.due == never_due and need.due != never_due {
+        so_far.bookings(spare.upload).size == 0
       }
     }
   }
