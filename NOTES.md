@@ -6,8 +6,6 @@
   the run. Each order breaks its ties by the other.
 - **Should a satellite that can't be reached in time give way to one that can?** It doesn't. With no
   chances left it goes first, so that its gap is short, even if that opens a gap for another.
-- **Should a schedule that would add no cover be sent at another satellite's cost?** It goes last
-  until a pass is lost or a contact falls short. After that it may be, if it has fewer chances.
 
 ## Rules that must always hold
 1. An antenna serves one satellite at a time, and always gets its turning time between contacts.
@@ -21,7 +19,7 @@
 - A satellite talks to one antenna at a time, and keeps its blocks from one pass to the next.
 - An upload is due at the first moment of its time that neither the satellite's current schedule nor
   an activated one covers. A gap that's over when the plan is made doesn't count, and an upload with
-  no such moment is never due.
+  no such moment is never due. It chooses last, however few chances it has.
 - A pass is lost after `tries` unanswered exchanges in a row, or after one that leaves no room for
   another. A contact that only falls short brings a new plan, and doesn't change the order.
 - A chance is a pass that isn't lost and has room for an exchange before the upload is due. A full

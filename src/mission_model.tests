@@ -96,7 +96,9 @@ fn Model.queue(self) -> List<Waiting> {
   }
 
   if @has_lost_a_pass {
-    queue.sorted_by(waiting => (waiting.chances(@given), waiting.due, waiting.upload))
+    queue.sorted_by(waiting => {
+      (waiting.due == after_every_date, waiting.chances(@given), waiting.due, waiting.upload)
+    })
   } else {
     queue.sorted_by(waiting => (waiting.due, waiting.chances(@given), waiting.upload))
   }

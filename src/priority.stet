@@ -1,5 +1,5 @@
 // Who gets the first choice of antenna time.
-import ./scenario { Count, ExchangeTime, Pass, Scenario, UploadId, start_in_order }
+import ./scenario { Count, ExchangeTime, Pass, Scenario, UploadId, never_due, start_in_order }
 import ./spans { Span }
 
 // What one upload still needs: this many exchanges, on these passes, inside `window`. The satellite
@@ -38,6 +38,7 @@ pub spec fn Need.is_more_urgent(
   policy: Policy,
   exchange_time: ExchangeTime,
 ) -> Bool {
+  if (@due == never_due) != (other.due == never_due) { return other.due == never_due }
   match policy {
     :nearest_to_running_out => @due < other.due
     :fewest_chances => @passes.count(pass => @is_chance(pass, exchange_time))
@@ -59,13 +60,15 @@ pub fn Need.chances(self, exchange_time: ExchangeTime) -> Size {
 pub data Standing { need: Size, due: Moment, chances: Size }
 
 spec fn may_precede(a: Standing, b: Standing, policy: Policy) -> Bool {
+  if (a.due == never_due) != (b.due == never_due) { return b.due == never_due }
   match policy {
     :nearest_to_running_out => a.due < b.due or (a.due == b.due and a.chances <= b.chances)
     :fewest_chances => a.chances < b.chances or (a.chances == b.chances and a.due <= b.due)
   }
 }
 
-// Puts the most urgent first. A full tie stays in the order given.
+// Puts the most urgent first, and those that add no cover last. A full tie stays in the order
+// given.
 pub fn rank(standings: [Standing], policy: Policy) -> List<Standing> {
   claim is_permutation(result, standings)
   claim every later in 0..result.size {
@@ -74,6 +77,8 @@ pub fn rank(standings: [Standing], policy: Policy) -> List<Standing> {
 
   match policy {
     :nearest_to_running_out => standings.sorted_by(standing => (standing.due, standing.chances))
-    :fewest_chances => standings.sorted_by(standing => (standing.chances, standing.due))
+    :fewest_chances => standings.sorted_by(standing => {
+      (standing.due == never_due, standing.chances, standing.due)
+    })
   }
 }
