@@ -187,6 +187,13 @@ test "a lost pass is left alone once another antenna has finished the upload" {
   expect run(given, outage(0, 999)).contacts() == "wren 0-50, wren 50-80"
 }
 
+test "no time is held for trying an upload that will be finished by then" {
+  var given = ground()
+  add_satellite(edit given, "wren", 500, [(0, 0, 110), (1, 60, 90)])
+  add_satellite(edit given, "lark", 600, [(0, 0, 140)])
+  expect run(given, outage(0, 70)).contacts() == "wren 0-20, lark 40-100, wren 60-90"
+}
+
 fn expect_begun_uploads_are_activated(world: World) {
   var given = world.scenario()
   _ = run(given)  // The audit applies with overlaps too.
