@@ -69,6 +69,7 @@ pub type Mission {
 
 pub fn Mission.new(take given: Scenario) -> Mission {
   claim result.given == old given and result.policy is :nearest_to_running_out
+  claim result.has_heard_all()
 
   var passes_by_satellite = List.filled(given.satellites.size, List<Pass>())
   in_order = given.passes_in_order()
@@ -200,12 +201,18 @@ fn Mission.booking_under_way(self, antenna: AntennaId) -> Booking? {
 // Returns the booking that the antenna should be working on now, and takes it up if it's new.
 fn Mission.current_booking(edit self, antenna: AntennaId) -> Booking? {
   proved require @stations.get(antenna) is some(station) and station.busy_until is none
-  claim @now == old @now and @transfers == old @transfers
+  claim @now == old @now and @transfers == old @transfers and identical(@timetable, old @timetable)
   claim every other, station in old @stations { other == antenna or @stations[other] == station }
   claim @stations[antenna].busy_until is none
   claim (result is not none) == @stations[antenna].is_waiting_to_begin(@now)
   claim result is none or result == @stations[antenna].booking
+  claim every booking: Booking {
+    if (old self).starts_now(booking) and booking.pass.antenna == antenna { result == booking }
+  }
 
+  // The station's latest booking is still in the timetable, so the next one starts only when that's
+  // over and the dish has had time to turn.
+  proof bookings_never_clash(@timetable)
   if @booking_under_way(antenna) is some(booking) { return booking }
   next = try @timetable.next_booking(antenna, @now)
   if next.span.start != @now { return none }
@@ -217,8 +224,6 @@ fn Mission.current_booking(edit self, antenna: AntennaId) -> Booking? {
     return @current_booking(antenna)
   }
 
-  // The station's latest booking is still in the timetable, so the dish has had time to turn.
-  proof bookings_never_clash(@timetable)
   @stations[antenna].booking = next
   if not is_probe { @events.push(:began(next)) }
   next
@@ -226,6 +231,8 @@ fn Mission.current_booking(edit self, antenna: AntennaId) -> Booking? {
 
 // Returns the exchanges that begin now, at most one for each antenna.
 pub fn Mission.begin_exchanges(edit self) -> List<Exchange> {
+  proved require @has_heard_all()
+
   // Each begins when its own antenna is free and has turned, and is recorded with that antenna's
   // earlier contacts.
   claim every exchange in result {
@@ -245,11 +252,17 @@ pub fn Mission.begin_exchanges(edit self) -> List<Exchange> {
   // Each carries the request that an upload calls for, on a pass of that upload's own satellite.
   claim every exchange in result { @calls_for(exchange) }
 
+  // No time is held in vain: every booking that starts now is taken up.
+  claim every booking: Booking {
+    if (old self).starts_now(booking) { @has_taken_up(booking) }
+  }
+
   // No dish refuses what's booked, so every booking that's under way gets its exchange.
   claim Dish.begin never returned none
   claim @has_begun_all()
   claim result.size == Dish.begin.calls.size
 
+  proof bookings_never_clash(@timetable)
   var exchanges = List<Exchange>()
   for antenna in 0..@stations.size {
     invariant every other in antenna..@stations.size {
@@ -263,6 +276,10 @@ pub fn Mission.begin_exchanges(edit self) -> List<Exchange> {
     }
 
     invariant every exchange in exchanges { @calls_for(exchange) }
+    invariant @now == old @now and identical(@timetable, old @timetable)
+    invariant every booking: Booking {
+      if @starts_now(booking) and booking.pass.antenna < antenna { @has_taken_up(booking) }
+    }
 
     if @stations[antenna].busy_until is not none { continue }
     booking = @current_booking(antenna) else continue
@@ -283,11 +300,25 @@ pub fn Mission.begin_exchanges(edit self) -> List<Exchange> {
 pub fn Mission.next_moment(self) -> Moment? {
   claim if result is some(moment) { @may_advance_to(moment) }
 
+  // The run neither ends before a booking nor skips its start.
+  claim every booking: Booking {
+    if @timetable.has(booking) and @now < booking.span.start {
+      result is some(moment) and moment <= booking.span.start
+    }
+  }
+
+  proof bookings_never_clash(@timetable)
   var next: Moment? = none
   for antenna, station in @stations {
     invariant @now <= (next else @now)
     invariant every done in @stations[..antenna] {
       if done.busy_until is some(end) { next is some(earliest) and earliest <= end }
+    }
+
+    invariant every booking: Booking {
+      if @timetable.has(booking) and @now < booking.span.start and booking.pass.antenna < antenna {
+        next is some(earliest) and earliest <= booking.span.start
+      }
     }
 
     moment =
@@ -301,6 +332,7 @@ pub fn Mission.next_moment(self) -> Moment? {
 // Moves on to the next moment, and asks `reply_at` for the result of each exchange that ends then.
 pub fn Mission.advance<E>(edit self, moment: Moment, reply_at: fn(AntennaId) -> Reply? fails E) {
   proved require @has_begun_all() and @may_advance_to(moment)
+  claim if succeeds { @has_heard_all() }
 
   @now = moment
   for antenna in 0..@stations.size {

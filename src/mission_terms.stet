@@ -38,6 +38,19 @@ spec fn Mission.is_true_need(self, need: Need) -> Bool {
   @is_due_at(need.upload, need.due) and need.passes == usable
 }
 
+spec fn Mission.starts_now(self, booking: Booking) -> Bool {
+  @timetable.has(booking) and booking.span.start == @now
+}
+
+spec fn Mission.has_taken_up(self, booking: Booking) -> Bool {
+  @stations.get(booking.pass.antenna) is some(station) and station.booking == booking
+}
+
+// Whether each exchange that ends now has had its result taken in.
+pub spec fn Mission.has_heard_all(self) -> Bool {
+  every station in @stations { station.busy_until != @now }
+}
+
 // Whether each booking that's under way has an exchange under way.
 pub spec fn Mission.has_begun_all(self) -> Bool {
   every station in @stations { not station.is_waiting_to_begin(@now) }

@@ -261,6 +261,12 @@ pub fn Timetable.next_booking(self, antenna: AntennaId, moment: Moment) -> Booki
     @has(next) and next.pass.antenna == antenna and moment <= next.span.start
   }
 
+  claim every other: Booking {
+    if @has(other) and other.pass.antenna == antenna and moment <= other.span.start {
+      result is some(next) and next.span.start <= other.span.start
+    }
+  }
+
   lane = @antennas[antenna]
   lane.bookings.get(lane.position(moment))
 }

@@ -48,6 +48,8 @@ pub data Settings { is_quiet: Bool = false, speed: Count? = none }
 pub data Interrupted {}
 
 pub fn run(edit state: Mission, settings: Settings) {
+  proved require state.has_heard_all()
+
   count = state.given.antennas.size
   with Mailboxes = AntennaQueues(count) {
     tasks.cancel_when(
@@ -58,6 +60,8 @@ pub fn run(edit state: Mission, settings: Settings) {
 }
 
 fn direct(edit state: Mission, settings: Settings) {
+  proved require state.has_heard_all()
+
   started = Clock.monotonic()
   loop {
     for exchange in state.begin_exchanges() {
