@@ -34,9 +34,10 @@
   contact, or while it stays on a pass.
 - A new plan lets the bookings that are under way run to their end, unless their pass is lost. It
   books the rest afresh, so an upload that's partly sent has no claim to its later passes.
-- A lost pass is still tried while its antenna and satellite have nothing else booked. If the
-  satellite answers, the rest of the pass is booked again. Lost passes aren't ranked for these
-  tries: each takes the next free time, in the order listed.
+- A lost pass is still tried while its antenna and satellite have nothing else booked, until its
+  uploads are planned to be finished. If the satellite answers, the rest of the pass is booked
+  again. Lost passes aren't ranked for these tries: each takes the next free time, in the order
+  listed.
 - A schedule whose activation was never answered is reported as unconfirmed, and its time as
   uncovered, though the satellite may be running it.
 - Only the part of a pass that's inside the scenario's period is used.

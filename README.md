@@ -50,8 +50,9 @@ for, and at the list of uncovered periods.
 - **Antennas and passes** (src/dish.stet, src/mission.stet). An exchange begins only if it fits in
   what remains of its pass, and that pass's own antenna is free and has had its own turning time.
 - **Bookings** (src/timetable.stet, src/mission.stet). No two bookings hold an antenna or a satellite
-  at once, or cut into a turn. An antenna never refuses an exchange that's booked. That every booking
-  is taken up when its time comes is only tested.
+  at once, or cut into a turn. Every booking that's still in the plan when its time comes is taken
+  up, and an antenna never refuses an exchange that's booked. That the worker goes on to each next
+  moment until there's none is only tested.
 - **Activation** (src/transfer.stet, src/mission.stet). An upload's blocks are its whole schedule, in
   order. A request to store carries the first block that isn't confirmed, on a pass of that upload's
   satellite. Activation is asked for only once the satellite has confirmed every block, and a

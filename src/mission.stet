@@ -170,6 +170,21 @@ fn Mission.plan(edit self) {
   }
 }
 
+// Whether the plan has the upload active by `moment`. If it falls behind, there will be a new plan.
+fn Mission.is_finished_by(self, upload: UploadId, moment: Moment) -> Bool {
+  exchange_time = @given.link.exchange_time
+  var booked = 0s
+  for booking in @timetable.bookings_of(@given.uploads[upload].satellite) {
+    if booking.upload == upload
+        and @now < booking.span.end <= moment
+        and not @is_lost(booking.pass) {
+      booked += booking.span.end - max(booking.span.start, @now)
+    }
+  }
+
+  booked.round_up(exchange_time) / exchange_time >= @transfers[upload].exchanges_left()
+}
+
 // The link may come back, so a lost pass is still tried in time that nobody else has booked. A
 // probe is a booking of one exchange, and each that goes unanswered books the next.
 fn Mission.book_probe(edit self, pass: Pass) {
@@ -186,6 +201,7 @@ fn Mission.book_probe(edit self, pass: Pass) {
     if @is_active(id) { continue }
     window = @window(id, @now) else continue
     opening = @timetable.first_opening(pass, window, @given.link.exchange_time) else continue
+    if @is_finished_by(id, opening.start) { continue }
     span = Span { ..opening, end: opening.start + @given.link.exchange_time }
     probes.push(Booking { pass, span, upload: id })
   }
@@ -216,16 +232,8 @@ fn Mission.current_booking(edit self, antenna: AntennaId) -> Booking? {
   if @booking_under_way(antenna) is some(booking) { return booking }
   next = try @timetable.next_booking(antenna, @now)
   if next.span.start != @now { return none }
-  is_probe = @is_lost(next.pass)
-  if is_probe and @is_active(next.upload) {
-    // Another antenna has finished this upload since the probe was booked.
-    @timetable.remove(next)
-    @book_probe(next.pass)
-    return @current_booking(antenna)
-  }
-
   @stations[antenna].booking = next
-  if not is_probe { @events.push(:began(next)) }
+  if not @is_lost(next.pass) { @events.push(:began(next)) }
   next
 }
 

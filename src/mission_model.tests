@@ -111,6 +111,21 @@ fn Model.replan(edit self) {
   for pass in @given.passes.filter(pass => @is_lost(pass)) { @book_probe(pass) }
 }
 
+// How many of the upload's exchanges are planned to end after now and by `moment`, probes aside.
+fn Model.planned_by(self, upload: Size, moment: Moment) -> Int {
+  var count = 0
+  for booking in @plan.kept + @plan.made {
+    if booking.upload != upload or @is_lost(booking.pass) { continue }
+    var end = booking.span.start
+    while end < booking.span.end {
+      end += @given.link.exchange_time
+      if @now < end <= moment { count += 1 }
+    }
+  }
+
+  count
+}
+
 fn Model.book_probe(edit self, pass: Pass) {
   if @latest.get(pass.antenna) is some(latest) and latest.pass == pass and @now < latest.span.end {
     return
@@ -118,20 +133,14 @@ fn Model.book_probe(edit self, pass: Pass) {
 
   probes = @uploads(pass.satellite, are_active: false)
     .filter_map(id => @plan.first_exchange(@given, @waiting(id, @now), pass, @now))
+    .filter(probe => @planned_by(probe.upload, probe.span.start) < @exchanges_left(probe.upload))
   if probes.min_by(probe => @due(probe.upload)) is some(probe) { @plan.made.push(probe) }
 }
 
 // Returns the booking on which the antenna should begin an exchange now.
 fn Model.begin(edit self, antenna: Size) -> Booking? {
-  while @plan.made.find_where(next => next.pass.antenna == antenna and next.span.start == @now)
-      is some(at) {
-    if @exchanges_left(@plan.made[at].upload) > 0 {
-      @latest[antenna] = @plan.made[at]
-      break
-    }
-
-    // It's a probe for an upload that has been finished since.
-    @book_probe(@plan.made.remove(at).pass)
+  for next in @plan.made {
+    if next.pass.antenna == antenna and next.span.start == @now { @latest[antenna] = next }
   }
 
   latest = try @latest.get(antenna)

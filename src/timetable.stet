@@ -1,5 +1,5 @@
 // Who is booked on each antenna, and where there's still room.
-import ./scenario { AntennaId, ExchangeTime, Pass, Scenario, TurnTime, UploadId }
+import ./scenario { AntennaId, ExchangeTime, Pass, SatelliteId, Scenario, TurnTime, UploadId }
 import ./spans { Span }
 
 // Part of a pass, set aside for a whole number of one upload's exchanges.
@@ -248,6 +248,10 @@ pub fn Timetable.cut_short(edit self, booking: Booking, end: Moment) -> Booking 
   @remove(booking)
   @add(shorter)
   shorter
+}
+
+pub fn Timetable.bookings_of(self, satellite: SatelliteId) -> [Booking] {
+  @satellites[satellite].bookings
 }
 
 // Returns the uploads that hold the antenna in `window`, or within a turn of it.
