@@ -173,6 +173,13 @@ test "a lost pass is tried only around the other satellites' bookings" {
   expect run(given, outage(0, 60)).contacts() == "wren 0-50, lark 70-100, wren 120-150"
 }
 
+test "of two lost passes, the one whose satellite has fewer chances is tried first" {
+  var given = ground()
+  add_satellite(edit given, "lark", 900, [(0, 0, 130), (1, 500, 600), (1, 700, 800)])
+  add_satellite(edit given, "wren", 400, [(0, 0, 110)])
+  expect run(given, outage(0, 60)).contacts() == "wren 0-20, lark 40-60, wren 80-110, lark 500-530"
+}
+
 test "a plan that's made during a probe still books the whole upload" {
   var given = ground()
   add_satellite(edit given, "wren", 500, [(0, 0, 60), (1, 300, 400)])
