@@ -104,3 +104,14 @@ test "after a lost pass, none goes uncovered for one with more chances" (world: 
   add_satellite(edit given, "unlucky", 0, [(0, -100, -50)])
   expect_no_harm(given, Faults { outages: [Outage { span: span(-100, -50) }] }, in_order, cut)
 }
+
+test "no satellite gains or loses by where its passes are listed" (world: World) {
+  given = world.scenario()
+  var relisted = copy given
+  relisted.passes.sort_by(pass => -pass.satellite)
+  for id, edit pass in relisted.passes { pass.id = id }
+
+  // With this much noise, several lost passes often want one antenna.
+  faults = Faults { ..world.faults(), loss_percent: 50 }
+  expect rehearsal.run(relisted, faults).contacts() == rehearsal.run(given, faults).contacts()
+}
