@@ -36,8 +36,7 @@
   books the rest afresh, so an upload that's partly sent has no claim to its later passes.
 - A lost pass is still tried while its antenna and satellite have nothing else booked, until its
   uploads are planned to be finished. If the satellite answers, the rest of the pass is booked
-  again. Lost passes aren't ranked for these tries: each takes the next free time, in the order
-  listed.
+  again. Lost passes take turns at these tries, and each plan starts with the most urgent upload's.
 - A schedule whose activation was never answered is reported as unconfirmed, and its time as
   uncovered, though the satellite may be running it.
 - Only the part of a pass that's inside the scenario's period is used.

@@ -4,8 +4,8 @@ part mission_terms
 
 import ./dish { Contact, Dish, Slot }
 import ./planner
-import ./priority { Need, Policy }
-import ./scenario { AntennaId, Count, ExchangeTime, Pass, Scenario, UploadId }
+import ./priority { Need, Policy, rank, standings_of }
+import ./scenario { AntennaId, Count, ExchangeTime, Pass, SatelliteId, Scenario, UploadId }
 import ./spans { Span }
 import ./timetable { Booking, Timetable, bookings_never_clash }
 import ./transfer { Reply, Request, Transfer }
@@ -162,12 +162,26 @@ fn Mission.plan(edit self) {
     })
   }
 
+  lost_passes = @lost_passes_in_rank(needs)
   @timetable = planner.plan(fixed, needs, @policy, exchange_time)
   @is_plan_stale = false
   for edit station in @stations { station.is_behind = false }
-  for pass in @given.passes.filter(pass => @now < pass.span.end and @is_lost(pass)) {
-    @book_probe(pass)
+  for pass in lost_passes { @book_probe(pass) }
+}
+
+// Returns the lost passes that could still serve one of the needs, the most urgent need's first.
+fn Mission.lost_passes_in_rank(self, needs: [Need]) -> List<Pass> {
+  claim every pass in result { @given.passes.has(pass) }
+
+  lost = @given.passes.filter(pass => @now < pass.span.end and @is_lost(pass))
+  cut_off = Set.of(lost.map(pass => pass.satellite))
+  waiting = needs.filter(need => cut_off.has(@given.uploads[need.upload].satellite))
+  var in_rank = List<SatelliteId>()
+  for standing in rank(standings_of(waiting, @given.link.exchange_time), @policy) {
+    in_rank.push_unique(@given.uploads[waiting[standing.need].upload].satellite)
   }
+
+  in_rank.flat_map(satellite => lost.filter(pass => pass.satellite == satellite))
 }
 
 // Whether the plan has the upload active by `moment`. If it falls behind, there will be a new plan.

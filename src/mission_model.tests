@@ -107,8 +107,15 @@ fn Model.queue(self) -> List<Waiting> {
 fn Model.replan(edit self) {
   @behind = Set()
   @plan = Plan { kept: @latest.values() }
-  @plan.book_all(@given, @queue())
-  for pass in @given.passes.filter(pass => @is_lost(pass)) { @book_probe(pass) }
+  queue = @queue()
+  @plan.book_all(@given, queue)
+  var untried = @given.passes.filter(pass => @is_lost(pass))
+  for waiting in queue {
+    satellite = @given.uploads[waiting.upload].satellite
+    while untried.find_where(pass => pass.satellite == satellite) is some(at) {
+      @book_probe(untried.remove(at))
+    }
+  }
 }
 
 // How many of the upload's exchanges are planned to end after now and by `moment`, probes aside.

@@ -1,7 +1,7 @@
 // Books antennas. Each upload in turn, most urgent first, takes the earliest time that's still
 // free, which leaves it the most passes to fall back on. If that makes it late, a more urgent
 // one may move aside, but only at no cost to its own cover.
-import ./priority { Need, Policy, Standing, rank }
+import ./priority { Need, Policy, rank, standings_of }
 import ./scenario { ExchangeTime, UploadId, never_due }
 import ./spans { Span, eternity }
 import ./timetable { Booking, Timetable, bookings_never_clash }
@@ -296,10 +296,7 @@ pub fn plan(
   // Only `place` takes time back, and it makes no upload later.
   claim never uses Timetable.remove except [Planner.place]
 
-  standings = List.filled_by(needs.size, at => {
-    Standing { need: at, due: needs[at].due, chances: needs[at].chances(exchange_time) }
-  })
-
+  standings = standings_of(needs, exchange_time)
   positions = Map.of(standings, standing => (needs[standing.need].upload, standing.need))
   var planner = Planner {
     fixed: proof_only(fixed),

@@ -59,6 +59,12 @@ pub fn Need.chances(self, exchange_time: ExchangeTime) -> Size {
 // `need` is a position in the list of needs.
 pub data Standing { need: Size, due: Moment, chances: Size }
 
+pub fn standings_of(needs: [Need], exchange_time: ExchangeTime) -> List<Standing> {
+  List.filled_by(needs.size, at => {
+    Standing { need: at, due: needs[at].due, chances: needs[at].chances(exchange_time) }
+  })
+}
+
 spec fn may_precede(a: Standing, b: Standing, policy: Policy) -> Bool {
   if (a.due == never_due) != (b.due == never_due) { return b.due == never_due }
   match policy {
