@@ -56,8 +56,9 @@ for, and at the list of uncovered periods.
 - **Activation** (src/transfer.stet, src/mission.stet). An upload's blocks are its whole schedule, in
   order. A request to store carries the first block that isn't confirmed, on a pass of that upload's
   satellite. Activation is asked for only once the satellite has confirmed every block, and a
-  schedule counts as active only once the satellite has said so. Bringing each reply from the radio
-  to its upload is only tested, and so is the checksum.
+  schedule counts as active just when the satellite answers that it is, and then for good. Only a
+  refusal undoes a confirmation. Bringing each reply from the radio to its upload is only tested, and
+  so is the checksum.
 - **Who gets a scarce antenna** (src/scenario.stet, src/priority.stet, src/planner.stet,
   src/mission.stet). Plans go by who runs out first until a pass is lost, and from then on they go by
   who has the fewest chances. Those times count every schedule that's confirmed as active, and those
@@ -71,8 +72,9 @@ for, and at the list of uncovered periods.
     is the one that's carried out
   - which others are asked to move aside, and the tries on a lost pass
 - **The report** (src/report.stet). A satellite's uncovered periods are exactly the times in the
-  period when neither its current schedule nor one that it has confirmed as active applies. Printing
-  them is only tested.
+  period when neither its current schedule nor one that it has confirmed as active applies. A run
+  counts as a success only if every schedule is active and no satellite runs out. Printing the report,
+  and the exit code, are only tested.
 
 ## What's checked at run time
 

@@ -54,10 +54,27 @@ fn uncovered(given: Scenario, transfers: [Transfer], satellite: SatelliteId) -> 
   gaps(at_risk, covers)
 }
 
+spec fn never_runs_out(run: Mission, id: SatelliteId) -> Bool {
+  satellite = run.given.satellites.get(id) else return false
+  every moment: Moment {
+    if run.given.period.has(moment) and moment >= satellite.covered_until {
+      any transfer in run.transfers { instructs(run.given, transfer, id, moment) }
+    }
+  }
+}
+
 // A run is a success if every schedule was activated and nothing was left uncovered.
 pub data Report { text: Text, is_success: Bool }
 
 pub fn Report.new(run: Mission) -> Report {
+  claim if result.is_success {
+    every transfer in run.transfers { transfer.stage is :active(_) }
+  }
+
+  claim if result.is_success {
+    every id in 0..run.given.satellites.size { never_runs_out(run, id) }
+  }
+
   given = run.given
   contact_rows = run.contacts().map(contact => {
     antenna = given.antennas[contact.pass.antenna]
@@ -67,6 +84,8 @@ pub fn Report.new(run: Mission) -> Report {
   schedule_rows = run.transfers.map(transfer => schedule_row(given, transfer))
   var gap_rows = List<Row>()
   for id, satellite in given.satellites {
+    invariant gap_rows.size > 0 or every done in 0..id { never_runs_out(run, done) }
+
     for gap in uncovered(given, run.transfers, id) {
       gap_rows.push(row_with_times([satellite.name], gap))
     }

@@ -36,8 +36,9 @@ pub type Transfer {
   claim @confirmed <= @blocks.size
   claim every index in 0..@confirmed { @was_confirmed(index) }
   claim @stage is :sending or @confirmed == @blocks.size
-  // A schedule counts as active only on the satellite's word.
+  // A schedule counts as active only on the satellite's word, and then for good.
   claim if @stage is :active(since) { @heard.has(:active(@upload, since)) }
+  claim every method { old @stage is not :active(_) or @stage == old @stage }
 
 pub spec fn Transfer.was_confirmed(self, index: Int) -> Bool {
   any reply in @heard {
@@ -85,6 +86,7 @@ pub fn Transfer.next_request(edit self) -> Request {
   require @stage is not :active(_)
   claim (result is :activate(_)) == (@confirmed == @blocks.size)
   claim @calls_for(result)
+  claim (result is :activate(_)) == (@stage is :activating)
   claim @heard == old @heard and @blocks == old @blocks and @confirmed == old @confirmed
 
   if @confirmed < @blocks.size {
@@ -104,6 +106,12 @@ pub fn Transfer.hear(edit self, reply: Reply) {
     == (reply == :stored(@upload, old @confirmed) and old @confirmed < @blocks.size)
   claim @confirmed <= old @confirmed + 1
   claim if reply == :refused(@upload) and old @stage is :activating { @confirmed == 0 }
+
+  // Nothing else undoes a confirmation, and the satellite's word on an activation is believed.
+  claim reply == :refused(@upload) or @confirmed >= old @confirmed
+  claim if old @stage is :activating and reply is :active(upload, since) and upload == @upload {
+    @stage == :active(since)
+  }
 
   @heard = proof_only(@heard + [reply])
   match reply {
