@@ -33,7 +33,7 @@ It's a JSON file, or `-` for standard input. Times are in RFC 3339, and each nam
 | Field | What it holds |
 |-|-|
 | `start`, `end` | The period to run and to report on |
-| `link` | `block_bytes`; `exchange_seconds`, the time for one request and its reply; and `tries` (3 if left out), how many unanswered exchanges in a row lose a pass |
+| `link` | `block_bytes`; `exchange_seconds`, the time for one request and its reply; and `tries` (3 if left out), how many unanswered exchanges in a row lose a pass. One that ends in silence is lost too |
 | `antennas` | For each, `name` and `turn_seconds` |
 | `satellites` | For each, `name` and `covered_until`, the end of its current schedule |
 | `passes` | For each, `satellite`, `antenna`, `start` and `end` |
@@ -61,11 +61,11 @@ for, and at the list of uncovered periods.
   so is the checksum.
 - **Who gets a scarce antenna** (src/scenario.stet, src/priority.stet, src/planner.stet,
   src/mission.stet). Plans go by who runs out first until a pass is lost, and from then on they go by
-  who has the fewest chances. Those times count every schedule that's confirmed as active, and those
-  chances leave out the passes that are lost or over. Each upload in a plan chooses before any less
-  urgent one is booked, and nothing later in that plan makes it more overdue. It gets all the
-  exchanges that it asks for or none, and a search for free time finds the earliest. These parts are
-  only tested:
+  who has the fewest chances. Either way, a schedule whose time is already covered goes last. Those
+  times count every schedule that's confirmed as active, and those chances leave out the passes that
+  are lost or over. Each upload in a plan chooses before any less urgent one is booked, and nothing
+  later in that plan makes it more overdue. It gets all the exchanges that it asks for or none, and a
+  search for free time finds the earliest. These parts are only tested:
   - deciding that a pass is lost, and when to plan again
   - which uploads a plan takes in, and how many exchanges each asks for, between what times
   - that an upload takes all the free time that's found until it fits, and that the finished plan
@@ -90,8 +90,9 @@ Generated fleets of 1 to 60 satellites are run with varied links, noise and outa
 - Their radio traffic is audited against the spec's rules (src/audit.tests).
 - At every second, each antenna has to serve the upload that a slow model chooses
   (src/mission_model.tests, src/planner_model.tests).
-- Taking the less urgent satellites away must not help the others, in the first plan or after a lost
-  pass (src/priority.tests).
+- Taking the less urgent satellites away must not help the others, in the first plan, after a dropped
+  block or after a lost pass. Nor may it help a satellite to have its passes listed first
+  (src/priority.tests).
 - A satellite that the printed report calls covered must really have instructions (src/report.tests).
 
 The antennas' tasks are run in many orders, and with lost and late calls. Reading the scenario, the
