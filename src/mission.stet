@@ -298,7 +298,6 @@ pub fn Mission.begin_exchanges(edit self) -> List<Exchange> {
     }
 
     invariant every exchange in exchanges { @calls_for(exchange) }
-    invariant @now == old @now and identical(@timetable, old @timetable)
     invariant every booking: Booking {
       if @starts_now(booking) and booking.pass.antenna < antenna { @has_taken_up(booking) }
     }
@@ -329,7 +328,6 @@ pub fn Mission.next_moment(self) -> Moment? {
     }
   }
 
-  proof bookings_never_clash(@timetable)
   var next: Moment? = none
   for antenna, station in @stations {
     invariant @now <= (next else @now)

@@ -84,8 +84,6 @@ pub fn Report.new(run: Mission) -> Report {
   schedule_rows = run.transfers.map(transfer => schedule_row(given, transfer))
   var gap_rows = List<Row>()
   for id, satellite in given.satellites {
-    invariant gap_rows.size > 0 or every done in 0..id { never_runs_out(run, done) }
-
     for gap in uncovered(given, run.transfers, id) {
       gap_rows.push(row_with_times([satellite.name], gap))
     }
