@@ -180,6 +180,15 @@ test "of two lost passes, the one whose satellite has fewer chances is tried fir
   expect run(given, outage(0, 60)).contacts() == "wren 0-20, lark 40-60, wren 80-110, lark 500-530"
 }
 
+test "a schedule whose time is over doesn't get its satellite's lost pass tried first" {
+  var given = ground()
+  add_satellite(edit given, "lark", 0, [(0, 0, 130), (1, 500, 600), (1, 700, 800)])
+  add_satellite(edit given, "wren", 400, [(0, 0, 110)])
+  given.uploads[0].covers = span(900, 2000)
+  given.uploads.push(Upload { ..given.uploads[0], covers: span(0, 10) })
+  expect run(given, outage(0, 60)).contacts() == "wren 0-20, lark 40-60, wren 80-110, lark 500-530"
+}
+
 test "a plan that's made during a probe still books the whole upload" {
   var given = ground()
   add_satellite(edit given, "wren", 500, [(0, 0, 60), (1, 300, 400)])

@@ -92,7 +92,7 @@ fn Model.queue(self) -> List<Waiting> {
     })
 
     waiting = @waiting(id, under_way?.span.end else @now)
-    if waiting.exchanges > 0 { queue.push(waiting) }
+    if waiting.exchanges > 0 and waiting.from < waiting.until { queue.push(waiting) }
   }
 
   if @has_lost_a_pass {
