@@ -7,18 +7,18 @@
 - **Should a satellite that can't be reached in time give way to one that can?** It doesn't. With no
   chances left it goes first, so that its gap is short, even if that opens a gap for another.
   It may save itself a minute and cost the other its whole schedule.
-- **Is a chance one pass, or one way to finish the upload?** It's one pass. So a satellite that needs
-  both of its two passes gives way to one with a single pass, even if it runs out much sooner and its
-  upload is partly sent. Counting the passes that each can spare would put it first.
+- **Is a chance one pass, or one way to finish the upload?** It's one pass. So a satellite that
+  needs both of its two passes gives way to one with a single pass, even if it runs out much sooner
+  and its upload is partly sent. Counting the passes that each can spare would put it first.
 - **Should a satellite give up its fallback to let a less urgent one through?** It does, even for a
-  schedule that adds no cover, as long as it's still planned to be on time. If the pass that it moved
-  to is then lost, it runs out. Without such moves, fewer schedules would get through.
+  schedule that adds no cover, as long as it's still planned to be on time. If the pass that it
+  moved to is then lost, it runs out. Without such moves, fewer schedules would get through.
 - **Should an idle antenna send part of an upload that the plan can't finish?** It doesn't, so time
   that's freed later may be too little. Two schedules for the same time can cause that, since both
   count as due until one is active.
 - **Is a greedy plan good enough?** An upload always takes the earliest time. If that's a scrap of a
-  pass, the turn after it can spoil the satellite's next pass on that antenna. The upload may then go
-  unsent, though the second pass alone would hold it.
+  pass, the turn after it can spoil the satellite's next pass on that antenna. The upload may then
+  go unsent, though the second pass alone would hold it.
 
 ## Rules that must always hold
 1. An antenna serves one satellite at a time, and always gets its turning time between contacts.
@@ -45,8 +45,8 @@
   can't be finished before its own end isn't booked.
 - An antenna turns between any two passes, even of one satellite. It needs no turn before its first
   contact, or while it stays on a pass.
-- A reported contact runs on through any pause that's no longer than its antenna's turn. The satellite
-  may use another antenna in that pause, so two of its contacts can overlap in the report.
+- A reported contact runs on through any pause that's no longer than its antenna's turn. The
+  satellite may use another antenna in that pause, so two of its contacts can overlap in the report.
 - A new plan lets the bookings that are under way run to their end, unless their pass is lost. It
   books the rest afresh, so an upload that's partly sent has no claim to its later passes.
 - A lost pass is still tried while its antenna and satellite have nothing else booked, until its

@@ -49,23 +49,23 @@ for, and at the list of uncovered periods.
 
 - **Antennas and passes** (src/dish.stet, src/mission.stet). An exchange begins only if it fits in
   what remains of its pass, and that pass's own antenna is free and has had its own turning time.
-- **Bookings** (src/timetable.stet, src/mission.stet). No two bookings hold an antenna or a satellite
-  at once, or cut into a turn. Every booking that's still in the plan when its time comes is taken
-  up, and an antenna never refuses an exchange that's booked. That the worker goes on to each next
-  moment until there's none is only tested.
-- **Activation** (src/transfer.stet, src/mission.stet). An upload's blocks are its whole schedule, in
-  order. A request to store carries the first block that isn't confirmed, on a pass of that upload's
-  satellite. Activation is asked for only once the satellite has confirmed every block, and a
-  schedule counts as active just when the satellite answers that it is, and then for good. Only a
-  refusal undoes a confirmation. Bringing each reply from the radio to its upload is only tested, and
-  so is the checksum.
+- **Bookings** (src/timetable.stet, src/mission.stet). No two bookings hold an antenna or a
+  satellite at once, or cut into a turn. Every booking that's still in the plan when its time comes
+  is taken up, and an antenna never refuses an exchange that's booked. That the worker goes on to
+  each next moment until there's none is only tested.
+- **Activation** (src/transfer.stet, src/mission.stet). An upload's blocks are its whole schedule,
+  in order. A request to store carries the first block that isn't confirmed, on a pass of that
+  upload's satellite. Activation is asked for only once the satellite has confirmed every block, and
+  a schedule counts as active just when the satellite answers that it is, and then for good. Only a
+  refusal undoes a confirmation. Bringing each reply from the radio to its upload is only tested,
+  and so is the checksum.
 - **Who gets a scarce antenna** (src/scenario.stet, src/priority.stet, src/planner.stet,
-  src/mission.stet). Plans go by who runs out first until a pass is lost, and from then on they go by
-  who has the fewest chances. Either way, a schedule whose time is already covered goes last. Those
-  times count every schedule that's confirmed as active, and those chances leave out the passes that
-  are lost or over. Each upload in a plan chooses before any less urgent one is booked, and nothing
-  later in that plan makes it more overdue. It gets all the exchanges that it asks for or none, and a
-  search for free time finds the earliest. These parts are only tested:
+  src/mission.stet). Plans go by who runs out first until a pass is lost, and from then on they go
+  by who has the fewest chances. Either way, a schedule whose time is already covered goes last.
+  Those times count every schedule that's confirmed as active, and those chances leave out the
+  passes that are lost or over. Each upload in a plan chooses before any less urgent one is booked,
+  and nothing later in that plan makes it more overdue. It gets all the exchanges that it asks for
+  or none, and a search for free time finds the earliest. These parts are only tested:
   - deciding that a pass is lost, and when to plan again
   - which uploads a plan takes in, and how many exchanges each asks for, between what times
   - that an upload takes all the free time that's found until it fits, and that the finished plan
@@ -73,8 +73,8 @@ for, and at the list of uncovered periods.
   - which others are asked to move aside, and the tries on a lost pass
 - **The report** (src/report.stet). A satellite's uncovered periods are exactly the times in the
   period when neither its current schedule nor one that it has confirmed as active applies. A run
-  counts as a success only if every schedule is active and no satellite runs out. Printing the report,
-  and the exit code, are only tested.
+  counts as a success only if every schedule is active and no satellite runs out. Printing the
+  report, and the exit code, are only tested.
 
 ## What's checked at run time
 
@@ -90,10 +90,11 @@ Generated fleets of 1 to 60 satellites are run with varied links, noise and outa
 - Their radio traffic is audited against the spec's rules (src/audit.tests).
 - At every second, each antenna has to serve the upload that a slow model chooses
   (src/mission_model.tests, src/planner_model.tests).
-- Taking the less urgent satellites away must not help the others, in the first plan, after a dropped
-  block or after a lost pass. Nor may it help a satellite to have its passes listed first
+- Taking the less urgent satellites away must not help the others, in the first plan, after a
+  dropped block or after a lost pass. Nor may it help a satellite to have its passes listed first
   (src/priority.tests).
-- A satellite that the printed report calls covered must really have instructions (src/report.tests).
+- A satellite that the printed report calls covered must really have instructions
+  (src/report.tests).
 
 The antennas' tasks are run in many orders, and with lost and late calls. Reading the scenario, the
 simulated satellites and the command line have example tests.
