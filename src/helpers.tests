@@ -25,15 +25,17 @@ pub fn ground() -> Scenario {
   }
 }
 
-// Adds a satellite that runs out at `due`, and an upload of two blocks that takes over then. Each
-// pass is an antenna, a start and an end.
+pub fn ground_for_a_day() -> Scenario { Scenario { ..ground(), period: span(0, 86_400) } }
+
+// Adds a satellite that runs out at `due`, and an upload of two blocks for the rest of the period.
+// Each pass is an antenna, a start and an end.
 pub fn add_satellite(edit given: Scenario, name: Str, due: Int, passes: [(Size, Int, Int)]) {
   satellite = given.satellites.size
   given.satellites.push(Satellite { name, covered_until: at(due) })
   given.uploads.push(Upload {
     name: "next",
     satellite,
-    covers: span(due, 2000),
+    covers: Span { ..given.period, start: at(due) },
     contents: "ab".bytes,
   })
 

@@ -1,5 +1,5 @@
 import ./fleet { Faults, Outage }
-import ./helpers { add_satellite, at, ground, span }
+import ./helpers { add_satellite, at, ground, ground_for_a_day, span }
 import ./rehearsal { run }
 import ./scenario { Upload }
 import ./worlds { CrowdedWorld, SmallLink, World }
@@ -208,6 +208,42 @@ test "no time is held for trying an upload that will be finished by then" {
   add_satellite(edit given, "wren", 500, [(0, 0, 110), (1, 60, 90)])
   add_satellite(edit given, "lark", 600, [(0, 0, 140)])
   expect run(given, outage(0, 70)).contacts() == "wren 0-20, lark 40-100, wren 60-90"
+}
+
+test "a late satellite gives up a pass that saves another its day" {
+  var given = ground_for_a_day()
+  add_satellite(edit given, "wren", 0, [(0, 0, 30), (0, 100, 130)])
+  add_satellite(edit given, "lark", 500, [(0, 0, 30)])
+  expect run(given).contacts() == "lark 0-30, wren 100-130"
+}
+
+test "a late satellite keeps its pass if it would lose just as much as the other gains" {
+  var given = ground_for_a_day()
+  add_satellite(edit given, "wren", 0, [(0, 0, 30), (0, 100, 130)])
+  add_satellite(edit given, "lark", 500, [(0, 0, 30), (0, 570, 600)])
+  expect run(given).contacts() == "wren 0-30, lark 570-600"
+}
+
+test "a gap counts only as far as the end of the period" {
+  var given = ground_for_a_day()
+  add_satellite(edit given, "wren", 0, [(0, 0, 30), (0, 100, 130)])
+  add_satellite(edit given, "lark", 500, [(0, 0, 30)])
+  given.period = span(0, 550)
+  expect run(given).contacts() == "wren 0-30"
+}
+
+test "a satellite that's on time to the second isn't made late, whatever another would gain" {
+  var given = ground_for_a_day()
+  add_satellite(edit given, "wren", 30, [(0, 0, 30), (0, 100, 130)])
+  add_satellite(edit given, "lark", 500, [(0, 0, 30), (0, 1000, 1030)])
+  expect run(given).contacts() == "wren 0-30, lark 1000-1030"
+}
+
+test "after a lost pass, a late satellite moves to save one second in all" {
+  var given = ground_for_a_day()
+  add_satellite(edit given, "wren", 100, [(0, 0, 30), (0, 200, 230), (0, 300, 330)])
+  add_satellite(edit given, "lark", 500, [(0, 200, 230), (0, 571, 601)])
+  expect run(given, outage(0, 30)).contacts() == "wren 0-30, lark 200-230, wren 300-330"
 }
 
 fn expect_begun_uploads_are_activated(world: World) {
