@@ -1,8 +1,8 @@
 import ./fleet { Faults, Outage }
 import ./helpers { add_satellite, at, ground, span }
 import ./rehearsal
-import ./scenario { Scenario, Upload }
-import ./worlds { World }
+import ./scenario { Scenario, Upload, never_due }
+import ./worlds { Few, World }
 
 test "a pass is no chance if it's over, too short or too late" {
   var given = ground()
@@ -54,6 +54,18 @@ fn covered_from(given: Scenario, faults: Faults, absent: [Size]) -> List<Moment>
     since = fleet.active_since(upload.satellite, upload.satellite) else upload.covers.end
     max(since, upload.covers.start)
   })
+}
+
+// How long the upload's satellite goes uncovered in the period, if it's active from `since`.
+fn uncovered_time(given: Scenario, upload: Upload, since: Moment) -> Duration {
+  gap = Span.between(upload.covers.start, min(since, upload.covers.end)) else return 0s
+  gap.overlap(given.period)?.length() else 0s
+}
+
+fn total_uncovered(given: Scenario, covered: [Moment]) -> Duration {
+  var total = 0s
+  for id, upload in given.uploads { total += uncovered_time(given, upload, covered[id]) }
+  total
 }
 
 // The first few of `in_order` have to be no better off for taking all the others out of the sky.
@@ -114,4 +126,42 @@ test "no satellite gains or loses by where its passes are listed" (world: World)
   // With this much noise, several lost passes often want one antenna.
   faults = Faults { ..world.faults(), loss_percent: 50 }
   expect rehearsal.run(relisted, faults).contacts() == rehearsal.run(given, faults).contacts()
+}
+
+// Its times are in steps of 10 s, so that gaps often tie.
+type Steps = Int where 0 <= it <= 30
+data Contender { runs_out: Few, ends_early: Steps }
+
+// Each of these passes holds one upload, and leaves time to turn before the next.
+const pass_starts: List<List<Int>> = [[0], [50], [0, 50], [0, 100], [50, 100]]
+
+test "two satellites go uncovered for the least time that rule 4 allows" (
+  pair: [Contender; 2],
+  overtime: Steps,
+) {
+  var given = Scenario { ..ground(), period: span(0, 130 + 10 * overtime) }
+  var activations = List<List<Moment>>()
+  for id, contender in pair {
+    (due, starts) = (20 * contender.runs_out - 30, pass_starts[each(0..pass_starts.size)])
+    add_satellite(edit given, "s{id}", due, starts.map(start => (0, start, start + 30)))
+    given.uploads[id].covers = span(due, due + 310 - 10 * contender.ends_early)
+    activations.push(starts.map(start => at(start + 30)) + [never_due])
+  }
+
+  in_order = prospects(given).sorted_by(one => (one.due, one.chances)).map(one => one.need)
+  (first, second) = (given.uploads[in_order[0]], given.uploads[in_order[1]])
+
+  // Only a late upload gives way, and only on a pass that starts before the other is due.
+  soonest = activations[first.satellite][0]
+  may_give_way = first.covers.start < soonest and soonest - 30s < second.covers.start
+  is_protected = soonest < first.covers.end and not may_give_way
+  var totals = List<Duration>()
+  for one in activations[first.satellite] {
+    if is_protected and one > max(soonest, first.covers.start) { continue }
+    for other in activations[second.satellite].filter(end => end != one or end == never_due) {
+      totals.push(uncovered_time(given, first, one) + uncovered_time(given, second, other))
+    }
+  }
+
+  expect total_uncovered(given, covered_from(given, Faults {}, absent: [])) == totals.min()
 }
