@@ -4,9 +4,6 @@
 - **Which comes first, the nearest to running out or the fewest chances?** SPEC.md names both. Plans
   go by who runs out first until any pass is lost, and by who has the fewest chances for the rest of
   the run. Each order breaks its ties by the other.
-- **Should a satellite that can't be reached in time give way to one that can?** It doesn't. With no
-  chances left it goes first, so that its gap is short, even if that opens a gap for another.
-  It may save itself a minute and cost the other its whole schedule.
 - **Is a chance one pass, or one way to finish the upload?** It's one pass. So a satellite that
   needs both of its two passes gives way to one with a single pass, even if it runs out much sooner
   and its upload is partly sent. Counting the passes that each can spare would put it first.
@@ -25,7 +22,10 @@
 2. A schedule is activated only after the satellite has confirmed every block.
 3. No exchange begins unless it fits in what remains of the pass.
 4. A scarce antenna goes to the satellite nearest to running out, and after a lost pass to the one
-   with the fewest chances left.
+   with the fewest chances left. There's one deliberate exception, before and after a lost pass. An
+   upload that's already planned to be late is made later, or left unbooked, if one that asks it to
+   move has its planned gap shrink by more than the late one's grows, and for no other reason.
+   Moving aside never makes an upload late that was planned to be on time.
 5. The report never calls a satellite covered at a moment when it has no instructions.
 
 ## Other rules
@@ -37,8 +37,12 @@
   another. A contact that only falls short brings a new plan, and doesn't change the order.
 - A chance is a pass that isn't lost and has room for an exchange before the upload is due. A full
   tie goes to the upload that's listed first.
-- Each upload takes the earliest free time, over several passes if need be. A more urgent one may be
-  moved to let another through, but never so that it's planned to be uncovered for longer.
+- An upload's planned gap runs from when it's due until its planned activation, or until its own end
+  if it isn't booked. Only time inside the scenario's period counts.
+- Each upload takes the earliest free time, over several passes if need be.
+- An upload that's late or unbooked asks those on its passes that start before it's due to move. One
+  moves if that helps the asker, and either leaves it no more overdue or meets rule 4's exception.
+  One that has moved asks nobody in its turn.
 - A late upload asks at most eight others to move, and after 200 refusals no more uploads ask in
   that plan.
 - An upload that will be late is still sent, and covers only the time from its activation. One that

@@ -64,13 +64,15 @@ for, and at the list of uncovered periods.
   by who has the fewest chances. Either way, a schedule whose time is already covered goes last.
   Those times count every schedule that's confirmed as active, and those chances leave out the
   passes that are lost or over. Each upload in a plan chooses before any less urgent one is booked,
-  and nothing later in that plan makes it more overdue. It gets all the exchanges that it asks for
-  or none, and a search for free time finds the earliest. These parts are only tested:
+  and if it's on time, nothing later in that plan makes it late. A late one is made later only if
+  another's planned gap shrinks by more than its own grows. It gets all the exchanges that it asks
+  for or none, and a search for free time finds the earliest. These parts are only tested:
   - deciding that a pass is lost, and when to plan again
   - which uploads a plan takes in, and how many exchanges each asks for, between what times
   - that an upload takes all the free time that's found until it fits, and that the finished plan
     is the one that's carried out
-  - which others are asked to move aside, and the tries on a lost pass
+  - which others are asked to move aside, and that they do move when they should
+  - the tries on a lost pass
 - **The report** (src/report.stet). A satellite's uncovered periods are exactly the times in the
   period when neither its current schedule nor one that it has confirmed as active applies. A run
   counts as a success only if every schedule is active and no satellite runs out. Printing the
@@ -90,8 +92,10 @@ Generated fleets of 1 to 60 satellites are run with varied links, noise and outa
 - Their radio traffic is audited against the spec's rules (src/audit.tests).
 - At every second, each antenna has to serve the upload that a slow model chooses
   (src/mission_model.tests, src/planner_model.tests).
-- Taking the less urgent satellites away must not help the others, in the first plan, after a
-  dropped block or after a lost pass. Nor may it help a satellite to have its passes listed first
+- Less urgent satellites may cost another cover only if it's late anyway and less time goes
+  uncovered in all, in the first plan, after a dropped block or after a lost pass. It must not help
+  a satellite to have its passes listed first (src/priority.tests).
+- Two satellites have to share whole passes with the least uncovered time that the rules allow
   (src/priority.tests).
 - A satellite that the printed report calls covered must really have instructions
   (src/report.tests).

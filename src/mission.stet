@@ -153,12 +153,16 @@ fn Mission.plan(edit self) {
     invariant every need in needs { @is_true_need(need) }
 
     booked = (booked_until[upload] - @now).round_up(exchange_time) / exchange_time
+    exchanges = Count.of(transfer.exchanges_left() - booked) else continue
+    window = @window(upload, booked_until[upload]) else continue
+    due = @due(upload)
     needs.push(Need {
       upload,
-      exchanges: Count.of(transfer.exchanges_left() - booked) else continue,
+      exchanges,
       passes: usable_passes[@given.uploads[upload].satellite],
-      window: @window(upload, booked_until[upload]) else continue,
-      due: @due(upload),
+      window,
+      due,
+      at_risk: @given.time_at_risk(upload, due),
     })
   }
 

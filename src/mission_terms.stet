@@ -28,14 +28,16 @@ spec fn Mission.is_due_at(self, id: UploadId, due: Moment) -> Bool {
   @given.is_due_at(id, @now, active.map(other => @given.uploads[other].covers), due)
 }
 
-// Whether the need has its upload's due time, and just those of its satellite's passes that aren't
-// over or lost.
+// Whether the need has its upload's due time and time at risk, and just those of its satellite's
+// passes that aren't over or lost.
 spec fn Mission.is_true_need(self, need: Need) -> Bool {
   upload = @given.uploads.get(need.upload) else return false
   usable = @given.passes_of(upload.satellite)
     .filter(pass => { @now < pass.span.end and @tries_left.get(pass.id) != 0 })
 
-  @is_due_at(need.upload, need.due) and need.passes == usable
+  at_risk =
+    Span.between(max(need.due, @given.period.start), min(upload.covers.end, @given.period.end))
+  @is_due_at(need.upload, need.due) and need.at_risk == at_risk and need.passes == usable
 }
 
 spec fn Mission.starts_now(self, booking: Booking) -> Bool {

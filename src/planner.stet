@@ -1,6 +1,6 @@
 // Books antennas. Each upload in turn, most urgent first, takes the earliest time that's still
 // free, which leaves it the most passes to fall back on. If that makes it late, a more urgent
-// one may move aside, but only at no cost to its own cover.
+// one may move aside. That costs it no cover, unless it's late too and the move saves more.
 import ./priority { Need, Policy, rank, standings_of }
 import ./scenario { ExchangeTime, UploadId, never_due }
 import ./spans { Span, eternity }
@@ -191,6 +191,29 @@ fn Planner.lateness(self, need: Need) -> Duration {
   max(final.span.end - need.due, 0s)
 }
 
+// How much of the need's time at risk goes by before its planned activation.
+fn Planner.gap(self, need: Need) -> Duration {
+  claim if need.at_risk is none { result == 0s }
+  claim if need.at_risk is some(at_risk) {
+    if @bookings(need.upload).last() is some(final) {
+      result == (final.span.end - at_risk.start).clamp(0s, at_risk.length())
+    } else {
+      result == at_risk.length()
+    }
+  }
+
+  at_risk = need.at_risk else return 0s
+  final = @booked.get(need.upload)?.last() else return at_risk.length()
+  max(min(final.span.end, at_risk.end) - at_risk.start, 0s)
+}
+
+// Rule 4's exception: whether `other` is no later than it `was`, or else was late already and has
+// lost less cover than `need` has gained.
+spec fn Planner.is_fair_to(self, other: Need, need: Need, was: Planner) -> Bool {
+  @lateness(other) <= was.lateness(other)
+    or (was.lateness(other) > 0s and @gap(other) - was.gap(other) < was.gap(need) - @gap(need))
+}
+
 // Returns the first few uploads that this plan has put on the need's passes before it's due.
 fn Planner.rivals(self, need: Need) -> List<UploadId> {
   claim every rival in result { rival != need.upload and @booked.has(rival) }
@@ -208,12 +231,12 @@ fn Planner.rivals(self, need: Need) -> List<UploadId> {
   rivals
 }
 
-// Lets `need` choose before `rival`, if that helps it and makes the rival no later.
+// Lets `need` choose before `rival`, if that helps it and makes the rival no later. A rival that's
+// late already also gives way if that shortens their two gaps, added together.
 fn Planner.try_going_first(edit self, need: Need, rival: Need) {
   proved require @needs.has(need) and @needs.has(rival) and need.upload != rival.upload
   claim @has_same_job(old self)
-  claim @lateness(need) <= (old self).lateness(need)
-    and @lateness(rival) <= (old self).lateness(rival)
+  claim @lateness(need) <= (old self).lateness(need) and @is_fair_to(rival, need, old self)
   claim every upload: UploadId {
     upload == need.upload
       or upload == rival.upload
@@ -221,12 +244,14 @@ fn Planner.try_going_first(edit self, need: Need, rival: Need) {
   }
 
   (lateness, rival_lateness) = (@lateness(need), @lateness(rival))
+  (gap, rival_gap) = (@gap(need), @gap(rival))
   bookings = @release(need)
   rival_bookings = @release(rival)
   @book(need)
   if @lateness(need) < lateness {
     @book(rival)
     if @lateness(rival) <= rival_lateness { return }
+    if rival_lateness > 0s and @gap(rival) - rival_gap < gap - @gap(need) { return }
     _ = @release(rival)
   }
 
@@ -240,8 +265,14 @@ fn Planner.place(edit self, need: Need) {
   proved require @needs.has(need) and @bookings(need.upload).size == 0
   claim @has_same_job(old self)
 
-  // No upload that has already chosen is made any later, and no other is booked.
-  claim every other in @needs { @lateness(other) <= (old self).lateness(other) }
+  // An upload that's on time stays so. A late one is made later only to save more than it loses.
+  claim every other in @needs {
+    if (old self).lateness(other) == 0s { @lateness(other) == 0s }
+  }
+
+  claim every other in @needs { @is_fair_to(other, need, old self) }
+
+  // No other upload is booked.
   claim every upload: UploadId {
     if upload != need.upload and (old self).bookings(upload).size == 0 {
       @bookings(upload).size == 0
@@ -293,8 +324,9 @@ pub fn plan(
     any Planner.place(_, placed) returned _ { placed == need }
   }
 
-  // Only `place` takes time back, and it makes no upload later.
+  // An upload's time is taken back only while it chooses, or when it's asked to move.
   claim never uses Timetable.remove except [Planner.place]
+  claim never uses Timetable.remove except [Planner.book, Planner.try_going_first]
 
   standings = standings_of(needs, exchange_time)
   positions = Map.of(standings, standing => (needs[standing.need].upload, standing.need))

@@ -1,4 +1,4 @@
-import ./helpers { add_satellite, ground, span }
+import ./helpers { add_satellite, at, ground, span }
 import ./scenario { Scenario, never_due }
 import ./worlds { World }
 
@@ -12,12 +12,14 @@ fn bookings_for(given: Scenario, policy: Policy) -> List<Booking> {
 
   var needs = List<Need>()
   for upload in 0..given.uploads.size {
+    due = given.due(upload, given.period.start)
     needs.push(Need {
       upload,
       exchanges: 3,
       passes: passes[upload],
       window: given.period,
-      due: given.due(upload, given.period.start),
+      due,
+      at_risk: given.time_at_risk(upload, due),
     })
   }
 
@@ -118,6 +120,15 @@ test "a satellite that ran out decades ago doesn't give up its only pass" {
   expect summary(given) == "lark 0-30"
 }
 
+test "a late satellite gives up its only pass, if its own schedule would cover less" {
+  (end, expected) = each((1129, "wren 0-30"), (1130, "lark 0-30"))
+  var given = ground()
+  add_satellite(edit given, "lark", 0, [(0, 0, 30)])
+  add_satellite(edit given, "wren", 900, [(0, 0, 30)])
+  given.uploads[0].covers = span(0, end)
+  expect summary(given, each(Policy.all)) == expected
+}
+
 test "a late upload asks eight rivals to move, and not a ninth" {
   immovable = each(7, 8)
   var given = ground()
@@ -154,7 +165,21 @@ fn takes_over(given: Scenario, bookings: [Booking], upload: UploadId) -> Moment?
   max(final.span.end, given.due(upload, given.period.start))
 }
 
-test "the least urgent upload never costs another any cover" (world: World) {
+// The uploads' planned gaps, added together and counted a second at a time.
+fn gap_seconds(given: Scenario, bookings: [Booking]) -> Int {
+  var seconds = 0
+  for id, upload in given.uploads {
+    due = given.due(id, given.period.start)
+    end = takes_over(given, bookings, id) else upload.covers.end
+    for second in given.period.start.seconds()..given.period.end.seconds() {
+      if due <= at(second) < min(end, upload.covers.end) { seconds += 1 }
+    }
+  }
+
+  seconds
+}
+
+test "the least urgent upload costs only a late one cover, and saves more" (world: World) {
   var with_it = world.scenario(), without_it = world.scenario()
   _ = without_it.uploads.pop() else return
   due = if world is :small(_) { 61 } else { 251 }
@@ -165,6 +190,8 @@ test "the least urgent upload never costs another any cover" (world: World) {
     // It's less urgent still.
     if with_it.due(upload, with_it.period.start) == never_due { continue }
     alone = takes_over(without_it, planned_without, upload) else continue
-    expect takes_over(with_it, planned_with, upload) is some(shared) and shared <= alone
+    if takes_over(with_it, planned_with, upload) is some(shared) and shared <= alone { continue }
+    expect alone > with_it.due(upload, with_it.period.start)
+    expect gap_seconds(with_it, planned_with) < gap_seconds(with_it, planned_without)
   }
 }

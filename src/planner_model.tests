@@ -89,6 +89,12 @@ fn Plan.lateness(self, waiting: Waiting) -> Duration {
   if ends.max() is some(end) { max(end - waiting.due, 0s) } else { longer_than_any_delay }
 }
 
+fn Plan.gap(self, given: Scenario, waiting: Waiting) -> Duration {
+  ends = @made.filter(booking => booking.upload == waiting.upload).map(booking => booking.span.end)
+  end = ends.max() else given.uploads[waiting.upload].covers.end
+  max(min(end, given.period.end) - max(waiting.due, given.period.start), 0s)
+}
+
 // Returns the uploads that are in the way on the passes that start before this one is due. One
 // that's in the way with a kept booking counts too, if it has another that can move.
 fn Plan.rivals(self, given: Scenario, waiting: Waiting) -> List<Size> {
@@ -125,11 +131,11 @@ pub fn Plan.book_all(edit self, given: Scenario, queue: [Waiting]) {
       swapped.book(given, waiting)
       swapped.book(given, rival)
       helps = swapped.lateness(waiting) < @lateness(waiting)
-      if helps and swapped.lateness(rival) <= @lateness(rival) {
-        self = swapped
-      } else {
-        refusals += 1
-      }
+      is_free = swapped.lateness(rival) <= @lateness(rival)
+      is_worth_it = @lateness(rival) > 0s
+        and swapped.gap(given, waiting) + swapped.gap(given, rival)
+          < @gap(given, waiting) + @gap(given, rival)
+      if helps and (is_free or is_worth_it) { self = swapped } else { refusals += 1 }
     }
   }
 }

@@ -19,6 +19,7 @@ test "a pass is no chance if it's over, too short or too late" {
     passes: given.passes,
     window: span(100, 999),
     due: at(500),
+    at_risk: span(500, 1000),
   }
 
   expect need.chances(10s) == 2
@@ -68,12 +69,20 @@ fn total_uncovered(given: Scenario, covered: [Moment]) -> Duration {
   total
 }
 
-// The first few of `in_order` have to be no better off for taking all the others out of the sky.
+// The first few of `in_order` that are on time alone have to be so with all the others in the sky.
+// The others may make a late one later, but only if less time goes uncovered in all.
 fn expect_no_harm(given: Scenario, faults: Faults, in_order: [Size], cut: u8) {
   count = 1 + Int(cut) % in_order.size
   with_all = covered_from(given, faults, absent: [])
   with_few = covered_from(given, faults, absent: in_order[count..])
-  for satellite in in_order[..count] { expect with_all[satellite] <= with_few[satellite] }
+  with_next = covered_from(given, faults, absent: in_order[min(count + 1, in_order.size)..])
+  for with_more in [with_next, with_all] {
+    for satellite in in_order[..count] {
+      if with_more[satellite] <= with_few[satellite] { continue }
+      expect with_few[satellite] > given.satellites[satellite].covered_until
+      expect total_uncovered(given, with_more) < total_uncovered(given, with_few)
+    }
+  }
 }
 
 // Returns each satellite, when it runs out, and how many of its passes are chances.
@@ -88,7 +97,7 @@ fn prospects(given: Scenario) -> List<Standing> {
   })
 }
 
-test "no satellite goes uncovered for the sake of one that runs out later" (world: World, cut: u8) {
+test "no satellite gives way unfairly to one that runs out later" (world: World, cut: u8) {
   given = with_one_upload_each(world.scenario())
   in_order = prospects(given).sorted_by(one => (one.due, one.chances)).map(one => one.need)
   expect_no_harm(given, Faults {}, in_order, cut)
@@ -107,7 +116,7 @@ test "nor does one after a silence that loses no pass" (world: World, cut: u8, d
   expect_no_harm(given, faults, in_order, cut)
 }
 
-test "after a lost pass, none goes uncovered for one with more chances" (world: World, cut: u8) {
+test "after a lost pass, none does to one with more chances" (world: World, cut: u8) {
   var given = with_one_upload_each(world.scenario())
   in_order = prospects(given).sorted_by(one => (one.chances, one.due)).map(one => one.need)
 

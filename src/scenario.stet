@@ -104,3 +104,8 @@ pub fn Scenario.due(self, id: UploadId, now: Moment, active: [Span] = []) -> Mom
 
   if due < upload.covers.end { due } else { never_due }
 }
+
+// Returns the time that's left uncovered if an upload that's due then is never activated.
+pub fn Scenario.time_at_risk(self, id: UploadId, due: Moment) -> Span? {
+  (try Span.between(due, @uploads[id].covers.end)).overlap(@period)
+}
