@@ -246,6 +246,19 @@ test "after a lost pass, a late satellite moves to save one second in all" {
   expect run(given, outage(0, 30)).contacts() == "wren 0-30, lark 200-230, wren 300-330"
 }
 
+test "a scrap of a pass is passed over if its turn would spoil a whole one" {
+  var given = ground_for_a_day()
+  add_satellite(edit given, "wren", 500, [(0, 0, 10), (0, 12, 42)])
+  expect run(given).contacts() == "wren 12-42"
+}
+
+test "scraps are taken if they're on time, and not if they're a second late" {
+  var given = ground_for_a_day()
+  add_satellite(edit given, "wren", 110, [(0, 0, 10), (0, 12, 42), (0, 100, 130)])
+  add_satellite(edit given, "lark", 109, [(1, 0, 10), (1, 12, 42), (1, 100, 130)])
+  expect run(given).contacts() == "wren 0-10, lark 12-42, wren 30-40, wren 100-110"
+}
+
 fn expect_begun_uploads_are_activated(world: World) {
   var given = world.scenario()
   _ = run(given)  // The audit applies with overlaps too.
