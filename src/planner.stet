@@ -75,6 +75,12 @@ spec fn is_opening(booking: Booking, timetable: Timetable, need: Need, from: Mom
     and timetable.has_room(booking.pass, booking.span, window, timetable.given.link.exchange_time)
 }
 
+// Whether the booking is free time with room for all of the need's exchanges.
+spec fn holds_all(booking: Booking, timetable: Timetable, need: Need) -> Bool {
+  is_opening(booking, timetable, need, need.window.start)
+    and booking.span.length() / timetable.given.link.exchange_time >= need.exchanges
+}
+
 // Returns the opening that starts first, on any of the need's passes, at `from` or later.
 fn earliest_opening(
   timetable: Timetable,
@@ -114,6 +120,13 @@ fn earliest_opening(
 fn Planner.book(edit self, need: Need) {
   proved require @needs.has(need) and @bookings(need.upload).size == 0
   claim @differs_only_in(old self, need.upload)
+
+  // It's never left unbooked, or more overdue, where one free stretch of a pass would do better.
+  claim every stretch: Booking {
+    if holds_all(stretch, old @timetable, need) {
+      @bookings(need.upload).size > 0 and @lateness(need) <= max(stretch.span.end - need.due, 0s)
+    }
+  }
 
   var bookings = List<Booking>(), left: Int = need.exchanges, from = need.window.start
   while left > 0 {
