@@ -13,9 +13,6 @@
 - **Should an idle antenna send part of an upload that the plan can't finish?** It doesn't, so time
   that's freed later may be too little. Two schedules for the same time can cause that, since both
   count as due until one is active.
-- **Is a greedy plan good enough?** An upload always takes the earliest time. If that's a scrap of a
-  pass, the turn after it can spoil the satellite's next pass on that antenna. The upload may then
-  go unsent, though the second pass alone would hold it.
 
 ## Rules that must always hold
 1. An antenna serves one satellite at a time, and always gets its turning time between contacts.
@@ -39,7 +36,10 @@
   tie goes to the upload that's listed first.
 - An upload's planned gap runs from when it's due until its planned activation, or until its own end
   if it isn't booked. Only time inside the scenario's period counts.
-- Each upload takes the earliest free time, over several passes if need be.
+- Each upload takes the earliest free time, over several passes if need be. If that leaves it late
+  or unbooked, it takes instead the earliest unbroken free stretch of one pass that holds all that's
+  left to book and finishes it strictly sooner. It chooses in the same way when it moves aside. A
+  tie goes to the pass that starts first, and then to the one that's listed first.
 - An upload that's late or unbooked asks those on its passes that start before it's due to move. One
   moves if that helps the asker, and either leaves it no more overdue or meets rule 4's exception.
   One that has moved asks nobody in its turn.

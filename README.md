@@ -66,11 +66,13 @@ for, and at the list of uncovered periods.
   passes that are lost or over. Each upload in a plan chooses before any less urgent one is booked,
   and if it's on time, nothing later in that plan makes it late. A late one is made later only if
   another's planned gap shrinks by more than its own grows. It gets all the exchanges that it asks
-  for or none, and a search for free time finds the earliest. These parts are only tested:
+  for or none, and a search for free time finds the earliest. No choice of time leaves an upload
+  unbooked, or more overdue, where one free stretch of a pass would do better. These parts are only
+  tested:
   - deciding that a pass is lost, and when to plan again
   - which uploads a plan takes in, and how many exchanges each asks for, between what times
-  - that an upload takes all the free time that's found until it fits, and that the finished plan
-    is the one that's carried out
+  - that an upload takes all the free time that's found until it fits, unless it's late and one
+    stretch is sooner, and that the finished plan is the one that's carried out
   - which others are asked to move aside, and that they do move when they should
   - the tries on a lost pass
 - **The report** (src/report.stet). A satellite's uncovered periods are exactly the times in the
@@ -103,6 +105,12 @@ Generated fleets of 1 to 60 satellites are run with varied links, noise and outa
 The antennas' tasks are run in many orders, and with lost and late calls. Reading the scenario, the
 simulated satellites and the command line have example tests.
 
-The planner is greedy, so it may leave a gap that a perfect plan would avoid. test/large.py tries
-large fleets. A week of 500 satellites and 53,000 passes takes about 10 seconds, and two days of
-2,000 satellites overloading five antennas take about 25.
+test/large.py tries large fleets. A week of 500 satellites and 53,000 passes takes about 10 seconds,
+and two days of 2,000 satellites overloading five antennas take about 25.
+
+## Limits
+
+The planner is greedy, so it may leave a gap that a perfect plan would avoid.
+
+- An upload tries just two ways to fit: the earliest free time, and one unbroken stretch of a single
+  pass. If it would have to skip a scrap and then use several passes, it may be late or go unsent.

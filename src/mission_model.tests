@@ -139,7 +139,7 @@ fn Model.book_probe(edit self, pass: Pass) {
   }
 
   probes = @uploads(pass.satellite, are_active: false)
-    .filter_map(id => @plan.first_exchange(@given, @waiting(id, @now), pass, @now))
+    .filter_map(id => @plan.first_room(@given, @waiting(id, @now), pass, @now))
     .filter(probe => @planned_by(probe.upload, probe.span.start) < @exchanges_left(probe.upload))
   if probes.min_by(probe => @due(probe.upload)) is some(probe) { @plan.made.push(probe) }
 }

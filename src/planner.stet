@@ -67,18 +67,18 @@ spec fn Planner.differs_only_in(self, other: Planner, changed: UploadId) -> Bool
   }
 }
 
-// Whether the booking is time that the need could take, at `from` or later.
-spec fn is_opening(booking: Booking, timetable: Timetable, need: Need, from: Moment) -> Bool {
+// Whether the booking is at least `length` of time that the need could take, at `from` or later.
+spec fn is_opening(
+  booking: Booking,
+  timetable: Timetable,
+  need: Need,
+  from: Moment,
+  length: ExchangeTime,
+) -> Bool {
   window = Span.between(from, need.window.end) else return false
   booking.upload == need.upload
     and need.passes.has(booking.pass)
-    and timetable.has_room(booking.pass, booking.span, window, timetable.given.link.exchange_time)
-}
-
-// Whether the booking is free time with room for all of the need's exchanges.
-spec fn holds_all(booking: Booking, timetable: Timetable, need: Need) -> Bool {
-  is_opening(booking, timetable, need, need.window.start)
-    and booking.span.length() / timetable.given.link.exchange_time >= need.exchanges
+    and timetable.has_room(booking.pass, booking.span, window, length)
 }
 
 // Returns the opening that starts first, on any of the need's passes, at `from` or later.
@@ -88,10 +88,10 @@ fn earliest_opening(
   from: Moment,
   length: ExchangeTime,
 ) -> Booking? {
-  proved require need.is_possible(timetable.given) and length == timetable.given.link.exchange_time
-  claim if result is some(opening) { is_opening(opening, timetable, need, from) }
+  proved require need.is_possible(timetable.given)
+  claim if result is some(opening) { is_opening(opening, timetable, need, from, length) }
   claim every other: Booking {
-    if is_opening(other, timetable, need, from) {
+    if is_opening(other, timetable, need, from, length) {
       result is some(first) and first.span.start <= other.span.start
     }
   }
@@ -100,7 +100,7 @@ fn earliest_opening(
   var earliest: Booking? = none
   for at, pass in need.passes {
     invariant every other: Booking {
-      if is_opening(other, timetable, need, from) and need.passes[..at].has(other.pass) {
+      if is_opening(other, timetable, need, from, length) and need.passes[..at].has(other.pass) {
         earliest is some(first) and first.span.start <= other.span.start
       }
     }
@@ -115,20 +115,27 @@ fn earliest_opening(
   earliest
 }
 
-// Books the earliest openings until the upload fits. It books none if the upload can't be finished,
-// since part of a schedule is no use and the time may save another satellite.
-fn Planner.book(edit self, need: Need) {
-  proved require @needs.has(need) and @bookings(need.upload).size == 0
-  claim @differs_only_in(old self, need.upload)
-
-  // It's never left unbooked, or more overdue, where one free stretch of a pass would do better.
-  claim every stretch: Booking {
-    if holds_all(stretch, old @timetable, need) {
+// Whether the need has done as well as it would in any one `free` stretch that holds all of it.
+spec fn Planner.missed_no_stretch(self, need: Need, free: Timetable, from: Moment) -> Bool {
+  every stretch: Booking {
+    if is_opening(stretch, free, need, from, @exchange_time * need.exchanges) {
       @bookings(need.upload).size > 0 and @lateness(need) <= max(stretch.span.end - need.due, 0s)
     }
   }
+}
 
-  var bookings = List<Booking>(), left: Int = need.exchanges, from = need.window.start
+// Books the earliest openings from `start` on, of at least `shortest`, until the upload fits. It
+// books none if the upload can't be finished, since part of a schedule is no use and the time may
+// save another satellite.
+fn Planner.book_earliest(edit self, need: Need, start: Moment, shortest: ExchangeTime) {
+  proved require @needs.has(need) and @bookings(need.upload).size == 0
+  proved require shortest >= @exchange_time
+  claim @differs_only_in(old self, need.upload)
+  claim if shortest == @exchange_time * need.exchanges {
+    @missed_no_stretch(need, old @timetable, start)
+  }
+
+  var bookings = List<Booking>(), left: Int = need.exchanges, from = start
   while left > 0 {
     invariant @timetable.given == @fixed.given and are_in_order(bookings)
     invariant left >= 0 and exchanges_in(bookings, @exchange_time) + left == need.exchanges
@@ -142,8 +149,18 @@ fn Planner.book(edit self, need: Need) {
         and not (old @timetable).has(booking)
     }
 
-    opening = earliest_opening(@timetable, need, from, @exchange_time)
-      else return @timetable.remove_all(bookings)
+    invariant if shortest == @exchange_time * need.exchanges {
+      if bookings.size == 0 {
+        from == start
+      } else {
+        left == 0 and every stretch: Booking {
+          if is_opening(stretch, old @timetable, need, start, shortest) { from <= stretch.span.end }
+        }
+      }
+    }
+
+    opening =
+      earliest_opening(@timetable, need, from, shortest) else return @timetable.remove_all(bookings)
 
     exchanges = min(left, opening.span.length() / @exchange_time)
     left -= exchanges
@@ -154,6 +171,27 @@ fn Planner.book(edit self, need: Need) {
   }
 
   @booked[need.upload] = bookings
+}
+
+// Takes the earliest time. The turn after a scrap of a pass can spoil the next pass, so if that
+// leaves the upload late or unbooked, it takes one unbroken stretch that finishes it sooner.
+fn Planner.book(edit self, need: Need) {
+  proved require @needs.has(need) and @bookings(need.upload).size == 0
+  claim @differs_only_in(old self, need.upload)
+  claim @missed_no_stretch(need, old @timetable, need.window.start)
+
+  // In an overloaded fleet most passes are full, and this saves going through those twice.
+  first = earliest_opening(@timetable, need, need.window.start, @exchange_time) else return
+  @book_earliest(need, first.span.start, shortest: @exchange_time)
+  lateness = @lateness(need)
+  if lateness == 0s { return }
+
+  spec with_earliest = self
+  earliest = @release(need)
+  @book_earliest(need, first.span.start, shortest: @exchange_time * need.exchanges)
+  if @lateness(need) < lateness { return }
+  _ = @release(need)
+  @restore(need, earliest, proof_only(with_earliest))
 }
 
 fn Planner.release(edit self, need: Need) -> List<Booking> {

@@ -129,6 +129,26 @@ test "a late satellite gives up its only pass, if its own schedule would cover l
   expect summary(given, each(Policy.all)) == expected
 }
 
+test "a late upload takes an unbroken stretch only if that finishes it strictly sooner" {
+  (start, expected) = each((19, "wren 19-49"), (20, "wren 0-10, wren 30-50"))
+  var given = ground()
+  add_satellite(edit given, "wren", 0, [(0, 0, 10), (0, start, 130)])
+  expect summary(given) == expected
+}
+
+test "of two unbroken stretches that start together, the pass that's listed first is taken" {
+  var given = ground()
+  add_satellite(edit given, "wren", 500, [(0, 0, 10), (0, 12, 42), (0, 12, 45)])
+  expect bookings_for(given, :nearest_to_running_out).map(booking => booking.pass.id) == [1]
+}
+
+test "an upload that moves aside passes over a scrap too" {
+  var given = ground()
+  add_satellite(edit given, "lark", 500, [(0, 0, 30), (0, 100, 110), (0, 112, 142)])
+  add_satellite(edit given, "wren", 900, [(0, 0, 30)])
+  expect summary(given) == "wren 0-30, lark 112-142"
+}
+
 test "a late upload asks eight rivals to move, and not a ninth" {
   immovable = each(7, 8)
   var given = ground()

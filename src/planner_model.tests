@@ -44,17 +44,18 @@ fn clashes(given: Scenario, other: Booking, pass: Pass, wanted: Span) -> Bool {
   other.pass.satellite == pass.satellite and distance(other.span, wanted) < 0s
 }
 
-// Returns the first exchange that there's room for on this pass, at `from` or later.
-pub fn Plan.first_exchange(
+// Returns the first room for so many exchanges in a row on this pass, at `from` or later.
+pub fn Plan.first_room(
   self,
   given: Scenario,
   waiting: Waiting,
   pass: Pass,
   from: Moment,
+  exchanges: Int = 1,
 ) -> Booking? {
   var start = max(from, pass.span.start)
   while start < pass.span.end {
-    span = Span { start, end: start + given.link.exchange_time }
+    span = Span { start, end: start + given.link.exchange_time * exchanges }
     if @has_room(given, waiting, pass, span) {
       return Booking { pass, span, upload: waiting.upload }
     }
@@ -66,7 +67,7 @@ pub fn Plan.first_exchange(
 }
 
 // Takes the earliest exchange, and stays on its pass while there's room. It books all or nothing.
-fn Plan.book(edit self, given: Scenario, waiting: Waiting) {
+fn Plan.book_earliest(edit self, given: Scenario, waiting: Waiting) {
   var tried = copy self, from = waiting.from
   for done in 0..waiting.exchanges {
     next = Span { start: from, end: from + given.link.exchange_time }
@@ -74,7 +75,7 @@ fn Plan.book(edit self, given: Scenario, waiting: Waiting) {
     if done > 0 and tried.has_room(given, waiting, tried.made[last].pass, next) {
       tried.made[last].span.end = next.end
     } else {
-      firsts = waiting.passes.filter_map(pass => tried.first_exchange(given, waiting, pass, from))
+      firsts = waiting.passes.filter_map(pass => tried.first_room(given, waiting, pass, from))
       tried.made.push(firsts.min_by(first => first.span.start) else return)
     }
 
@@ -82,6 +83,18 @@ fn Plan.book(edit self, given: Scenario, waiting: Waiting) {
   }
 
   self = tried
+}
+
+fn Plan.book(edit self, given: Scenario, waiting: Waiting) {
+  var unbroken = copy self
+  @book_earliest(given, waiting)
+  if @lateness(waiting) == 0s { return }
+  stretches = waiting.passes.filter_map(pass => {
+    unbroken.first_room(given, waiting, pass, waiting.from, waiting.exchanges)
+  })
+
+  unbroken.made.push(stretches.min_by(stretch => stretch.span.start) else return)
+  if unbroken.lateness(waiting) < @lateness(waiting) { self = unbroken }
 }
 
 fn Plan.lateness(self, waiting: Waiting) -> Duration {
