@@ -259,6 +259,16 @@ test "scraps are taken if they're on time, and not if they're a second late" {
   expect run(given).contacts() == "wren 0-10, lark 12-42, wren 30-40, wren 100-110"
 }
 
+test "a schedule that adds no cover doesn't cost another satellite its fallback" {
+  var given = ground_for_a_day()
+  add_satellite(edit given, "wren", 500, [(0, 0, 30), (0, 100, 130)])
+  add_satellite(edit given, "lark", 1000, [(0, 0, 30)])
+  given.satellites[1].covered_until = given.period.end
+  given.uploads[1].covers = span(1000, 2000)
+  done = run(given, outage(100, 130))
+  expect done.contacts() == "wren 0-30" and done.fleet.active_since(0, 0) == at(30)
+}
+
 fn expect_begun_uploads_are_activated(world: World) {
   var given = world.scenario()
   _ = run(given)  // The audit applies with overlaps too.
