@@ -323,6 +323,13 @@ fn Planner.place(edit self, need: Need) {
 
   claim every other in @needs { @is_fair_to(other, need, old self) }
 
+  // A schedule that adds no cover never changes the bookings of one that does.
+  claim every other in @needs {
+    if need.due == never_due and other.due != never_due {
+      @bookings(other.upload) == (old self).bookings(other.upload)
+    }
+  }
+
   // No other upload is booked.
   claim every upload: UploadId {
     if upload != need.upload and (old self).bookings(upload).size == 0 {

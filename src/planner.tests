@@ -1,5 +1,5 @@
 import ./helpers { add_satellite, at, ground, span }
-import ./scenario { Scenario, never_due }
+import ./scenario { Scenario, Upload, never_due }
 import ./worlds { World }
 
 // Plans three exchanges for each upload, and returns the bookings in order.
@@ -214,4 +214,23 @@ test "the least urgent upload costs only a late one cover, and saves more" (worl
     expect alone > with_it.due(upload, with_it.period.start)
     expect gap_seconds(with_it, planned_with) < gap_seconds(with_it, planned_without)
   }
+}
+
+test "those that add cover are booked just as if there were no others" (
+  world: World,
+  policy: Policy,
+) {
+  given = world.scenario()
+  var needed = List<Upload>(), spares = List<Upload>()
+  for id, upload in given.uploads {
+    if given.due(id, given.period.start) == never_due {
+      spares.push(upload)
+    } else {
+      needed.push(upload)
+    }
+  }
+
+  with_spares = bookings_for(Scenario { ..given, uploads: needed + spares }, policy)
+  expect with_spares.filter(booking => booking.upload < needed.size)
+    == bookings_for(Scenario { ..given, uploads: needed }, policy)
 }
