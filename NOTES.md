@@ -7,9 +7,6 @@
 - **Is a chance one pass, or one way to finish the upload?** It's one pass. So a satellite that
   needs both of its two passes gives way to one with a single pass, even if it runs out much sooner
   and its upload is partly sent. Counting the passes that each can spare would put it first.
-- **Should a satellite give up its fallback to let a less urgent one through?** It does, even for a
-  schedule that adds no cover, as long as it's still planned to be on time. If the pass that it
-  moved to is then lost, it runs out. Without such moves, fewer schedules would get through.
 - **Should an idle antenna send part of an upload that the plan can't finish?** It doesn't, so time
   that's freed later may be too little. Two schedules for the same time can cause that, since both
   count as due until one is active.
@@ -24,6 +21,7 @@
    move has its planned gap shrink by more than the late one's grows, and for no other reason.
    Moving aside never makes an upload late that was planned to be on time.
 5. The report never calls a satellite covered at a moment when it has no instructions.
+6. Within a plan, a schedule that adds no cover never changes the bookings of one that does.
 
 ## Other rules
 - A satellite talks to one antenna at a time, and keeps its blocks from one pass to the next.
@@ -45,6 +43,9 @@
   One that has moved asks nobody in its turn.
 - A late upload asks at most eight others to move, and after 200 refusals no more uploads ask in
   that plan.
+- An upload that's never due takes free time, and asks only others that are never due to move. Those
+  that are due don't count among its eight. An upload that adds cover may cost a more urgent one its
+  fallback.
 - An upload that will be late is still sent, and covers only the time from its activation. One that
   can't be finished before its own end isn't booked.
 - An antenna turns between any two passes, even of one satellite. It needs no turn before its first

@@ -61,9 +61,11 @@ for, and at the list of uncovered periods.
   and so is the checksum.
 - **Who gets a scarce antenna** (src/scenario.stet, src/priority.stet, src/planner.stet,
   src/mission.stet). Plans go by who runs out first until a pass is lost, and from then on they go
-  by who has the fewest chances. Either way, a schedule whose time is already covered goes last.
-  Those times count every schedule that's confirmed as active, and those chances leave out the
-  passes that are lost or over. Each upload in a plan chooses before any less urgent one is booked,
+  by who has the fewest chances. Either way, a schedule whose time is already covered goes last, and
+  changes no booking that the plan has made for one that adds cover. Those times count every
+  schedule that's confirmed as active, and those chances leave out the passes that are lost or over.
+
+  Each upload in a plan chooses before any less urgent one is booked,
   and if it's on time, nothing later in that plan makes it late. A late one is made later only if
   another's planned gap shrinks by more than its own grows. It gets all the exchanges that it asks
   for or none, and a search for free time finds the earliest. No choice of time leaves an upload
@@ -97,6 +99,8 @@ Generated fleets of 1 to 60 satellites are run with varied links, noise and outa
 - Less urgent satellites may cost another cover only if it's late anyway and less time goes
   uncovered in all, in the first plan, after a dropped block or after a lost pass. It must not help
   a satellite to have its passes listed first (src/priority.tests).
+- Taking away the schedules that add no cover must not change how a plan books the others
+  (src/planner.tests). The tries on a lost pass come afterward, in the time that's left.
 - Two satellites have to share whole passes with the least uncovered time that the rules allow
   (src/priority.tests).
 - A satellite that the printed report calls covered must really have instructions

@@ -1,12 +1,10 @@
 // Says who should have had each antenna. It follows NOTES.md a second at a time, and knows only the
 // scenario and the replies that were heard. It calls none of the code that it judges.
 import ./audit { Transmission }
-import ./planner_model { Plan, Waiting }
+import ./planner_model { Plan, Waiting, after_every_date }
 import ./scenario { Pass, Scenario }
 import ./spans { Span }
 import ./timetable { Booking }
-
-const after_every_date = Moment.from_seconds(500_000_000_000)
 
 type Model {
   given: Scenario,

@@ -265,16 +265,22 @@ spec fn Planner.is_fair_to(self, other: Need, need: Need, was: Planner) -> Bool 
     or (was.lateness(other) > 0s and @gap(other) - was.gap(other) < was.gap(need) - @gap(need))
 }
 
-// Returns the first few uploads that this plan has put on the need's passes before it's due.
+// Returns the first few uploads that this plan has put on the need's passes before it's due. One
+// that's never due leaves out those that are due, since a move could cost them a fallback.
 fn Planner.rivals(self, need: Need) -> List<UploadId> {
   claim every rival in result { rival != need.upload and @booked.has(rival) }
+  claim every other in @needs {
+    if need.due == never_due and result.has(other.upload) { other.due == never_due }
+  }
 
   var rivals = List<UploadId>()
   for pass in need.passes {
     if pass.span.start >= need.due { break }
     window = pass.span.overlap(need.window) else continue
     for upload in @timetable.uploads_near(pass.antenna, window) {
-      if upload != need.upload and @booked.has(upload) { rivals.push_unique(upload) }
+      if upload == need.upload or not @booked.has(upload) { continue }
+      if need.due == never_due and @needs[@positions[upload]].due != never_due { continue }
+      rivals.push_unique(upload)
       if rivals.size == max_rivals { return rivals }
     }
   }
@@ -340,6 +346,9 @@ fn Planner.place(edit self, need: Need) {
   @book(need)
   if @lateness(need) == 0s or @refusals >= max_refusals { return }
   for rival in @rivals(need) {
+    invariant every other in @needs { @is_fair_to(other, need, old self) }
+    invariant @gap(need) <= (old self).gap(need)
+
     @try_going_first(need, @needs[@positions[rival]])
     if @lateness(need) == 0s { return }
   }

@@ -162,6 +162,18 @@ test "a late upload asks eight rivals to move, and not a ninth" {
   expect summary(given).contains("wren") == (immovable == 7)
 }
 
+test "an upload that's never due asks another like it, past eight that are due" {
+  var given = ground()
+  add_satellite(edit given, "lark", 800, [(0, 400, 430), (1, 600, 630)])
+  add_satellite(edit given, "wren", 900, [(0, 0, 430), (1, 700, 710)])
+  for edit satellite in given.satellites { satellite.covered_until = given.period.end }
+  for place in 0..8 {
+    add_satellite(edit given, "kite", 700, [(0, 50 * place, 50 * place + 30)])
+  }
+
+  expect summary(given).ends_with("kite 350-380, wren 400-430, lark 600-630")
+}
+
 test "a plan stops asking after 200 refusals, and still books the time that's free" {
   refusals = each(199, 200)
   var given = ground()

@@ -6,6 +6,7 @@ import ./spans { Span }
 import ./timetable { Booking }
 
 const longer_than_any_delay = Duration.from_seconds(1_000_000_000_000)
+pub const after_every_date = Moment.from_seconds(500_000_000_000)
 
 // An upload that's waiting for `exchanges` more exchanges, from `from` to `until`.
 pub data Waiting {
@@ -136,10 +137,12 @@ pub fn Plan.book_all(edit self, given: Scenario, queue: [Waiting]) {
   for waiting in queue {
     @book(given, waiting)
     if refusals >= 200 { continue }
-    for id in @rivals(given, waiting).first_items(8) {
+    rivals = @rivals(given, waiting)
+      .map(id => queue.first_where(other => other.upload == id) else panic("it was booked"))
+      .filter(rival => waiting.due != after_every_date or rival.due == after_every_date)
+    for rival in rivals.first_items(8) {
       if @lateness(waiting) == 0s { break }
-      rival = queue.first_where(other => other.upload == id) else panic("it was booked")
-      others = @made.filter(booking => booking.upload != id and booking.upload != waiting.upload)
+      others = @made.filter(made => made.upload != rival.upload and made.upload != waiting.upload)
       var swapped = Plan { kept: @kept, made: others }
       swapped.book(given, waiting)
       swapped.book(given, rival)
