@@ -56,7 +56,8 @@ fn Lane.near(self, window: Span) -> [Booking] {
       or window.end + @turn_time <= booking.span.start
   }
 
-  first = @bookings.partition_point(booking => booking.span.end + @turn_time <= window.start)
+  turn_start = window.start - @turn_time
+  first = @bookings.partition_point(booking => booking.span.end <= turn_start)
   @bookings[first..@position(window.end + @turn_time)]
 }
 
