@@ -1,15 +1,14 @@
 # Notes
 
 ## Open questions
-- **Which comes first, the nearest to running out or the fewest chances?** SPEC.md names both. Plans
-  go by who runs out first until any pass is lost, and by who has the fewest chances for the rest of
-  the run. Each order breaks its ties by the other.
-- **Is a chance one pass, or one way to finish the upload?** It's one pass. So a satellite that
-  needs both of its two passes gives way to one with a single pass, even if it runs out much sooner
-  and its upload is partly sent. Counting the passes that each can spare would put it first.
-- **Should an idle antenna send part of an upload that the plan can't finish?** It doesn't, so time
-  that's freed later may be too little. Two schedules for the same time can cause that, since both
-  count as due until one is active.
+- **Should a second schedule for the same time have a planned gap?** It does, since both count as
+  due until one is active. So it can take a late satellite's only pass, though its own satellite is
+  already planned to be covered. That can turn a gap of 30 s into most of a day.
+- **Should an upload ask for passes that start when it's already due?** It doesn't. So if two
+  satellites have both run out when a pass starts, the first keeps it, even if that saves it 100 s
+  and costs the other its day.
+- **Is a try on a lost pass a booking, for rule 6?** It isn't, and gets only the time that's left.
+  So a schedule that adds no cover can take the rest of a lost pass, whose link may come back.
 
 ## Rules that must always hold
 1. An antenna serves one satellite at a time, and always gets its turning time between contacts.
@@ -28,10 +27,12 @@
 - An upload is due at the first moment of its time that neither the satellite's current schedule nor
   an activated one covers. A gap that's over when the plan is made doesn't count, and an upload with
   no such moment is never due. It chooses last, however few chances it has.
-- A pass is lost after `tries` unanswered exchanges in a row, or after one that leaves no room for
-  another. A contact that only falls short brings a new plan, and doesn't change the order.
-- A chance is a pass that isn't lost and has room for an exchange before the upload is due. A full
-  tie goes to the upload that's listed first.
+- Plans go by who runs out first until a pass is lost, and by the fewest chances from then on. Each
+  order breaks its ties by the other, and a full tie goes to the upload that's listed first.
+- A pass is lost after `tries` unanswered exchanges in a row, or if it ends in silence, with no room
+  for another try. A contact that only falls short brings a new plan, and doesn't change the order.
+- A chance is one pass that isn't lost and has room for an exchange before the upload is due,
+  however many passes the upload needs.
 - An upload's planned gap runs from when it's due until its planned activation, or until its own end
   if it isn't booked. Only time inside the scenario's period counts.
 - Each upload takes the earliest free time, over several passes if need be. If that leaves it late
@@ -46,8 +47,8 @@
 - An upload that's never due takes free time, and asks only others that are never due to move. Those
   that are due don't count among its eight. An upload that adds cover may cost a more urgent one its
   fallback.
-- An upload that will be late is still sent, and covers only the time from its activation. One that
-  can't be finished before its own end isn't booked.
+- An upload that will be late is still sent, and covers only the time from its activation.
+- No part of an upload is booked unless the plan can finish it before its own end.
 - An antenna turns between any two passes, even of one satellite. It needs no turn before its first
   contact, or while it stays on a pass.
 - A reported contact runs on through any pause that's no longer than its antenna's turn. The

@@ -118,3 +118,5 @@ The planner is greedy, so it may leave a gap that a perfect plan would avoid.
 
 - An upload tries just two ways to fit: the earliest free time, and one unbroken stretch of a single
   pass. If it would have to skip a scrap and then use several passes, it may be late or go unsent.
+- No part of an upload is booked unless the plan can finish it. So an antenna may stand idle, and
+  time that's freed later may then be too little.
