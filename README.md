@@ -61,16 +61,15 @@ for, and at the list of uncovered periods.
   and so is the checksum.
 - **Who gets a scarce antenna** (src/scenario.stet, src/priority.stet, src/planner.stet,
   src/mission.stet). Plans go by who runs out first until a pass is lost, and from then on they go
-  by who has the fewest chances. Either way, a schedule whose time is already covered goes last, and
-  changes no booking that the plan has made for one that adds cover. Those times count every
-  schedule that's confirmed as active, and those chances leave out the passes that are lost or over.
+  by who has the fewest chances. Those times count every schedule that's confirmed as active, and
+  those chances leave out the passes that are lost or over. Either way, a schedule whose time is
+  already covered goes last, and changes no booking that the plan has made for one that adds cover.
 
-  Each upload in a plan chooses before any less urgent one is booked,
-  and if it's on time, nothing later in that plan makes it late. A late one is made later only if
-  another's planned gap shrinks by more than its own grows. It gets all the exchanges that it asks
-  for or none, and a search for free time finds the earliest. No choice of time leaves an upload
-  unbooked, or more overdue, where one free stretch of a pass would do better. These parts are only
-  tested:
+  Each upload in a plan chooses before any less urgent one is booked, and if it's on time, nothing
+  later in that plan makes it late. A late one is made later only if another's planned gap shrinks
+  by more than its own grows. Each gets all the exchanges that it asks for or none, and a search for
+  free time finds the earliest. No choice of time leaves an upload unbooked, or more overdue, where
+  one free stretch of a pass would do better. These parts are only tested:
   - deciding that a pass is lost, and when to plan again
   - which uploads a plan takes in, and how many exchanges each asks for, between what times
   - that an upload takes all the free time that's found until it fits, unless it's late and one
@@ -91,7 +90,8 @@ would stop with no report.
 ## What's only tested
 
 Generated fleets of 1 to 60 satellites are run with varied links, noise and outages
-(src/worlds.tests). The largest reach both of the planner's limits. Their times are whole seconds.
+(src/worlds.tests). The largest reach both limits on asking others to move. Their times are whole
+seconds.
 
 - Their radio traffic is audited against the spec's rules (src/audit.tests).
 - At every second, each antenna has to serve the upload that a slow model chooses
