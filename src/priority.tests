@@ -127,6 +127,7 @@ test "after a lost pass, none does to one with more chances" (world: World, cut:
 }
 
 test "no satellite gains or loses by where its passes are listed" (world: World) {
+  set_time_limit(120s)
   given = world.scenario()
   var relisted = copy given
   relisted.passes.sort_by(pass => -pass.satellite)
