@@ -1,14 +1,7 @@
 # Notes
 
 ## Open questions
-- **Should a second schedule for the same time have a planned gap?** It does, since both count as
-  due until one is active. So it can take a late satellite's only pass, though its own satellite is
-  already planned to be covered. That can turn a gap of 30 s into most of a day.
-- **Should an upload ask for passes that start when it's already due?** It doesn't. So if two
-  satellites have both run out when a pass starts, the first keeps it, even if that saves it 100 s
-  and costs the other its day.
-- **Is a try on a lost pass a booking, for rule 6?** It isn't, and gets only the time that's left.
-  So a schedule that adds no cover can take the rest of a lost pass, whose link may come back.
+None.
 
 ## Rules that must always hold
 1. An antenna serves one satellite at a time, and always gets its turning time between contacts.
@@ -21,8 +14,22 @@
    Moving aside never makes an upload late that was planned to be on time.
 5. The report never calls a satellite covered at a moment when it has no instructions.
 6. Within a plan, a schedule that adds no cover never changes the bookings of one that does.
+7. No exchange begins for an upload before it arrives or once it's withdrawn, not even a try on a
+   lost pass.
+8. A satellite never activates an older version after a newer one.
+9. Until an upload arrives, everything is sent just as it would be without it.
 
 ## Other rules
+- Each arrival brings a new plan, and doesn't change the order. At one moment, replies are heard
+  first, then uploads arrive, then comes the plan, and then exchanges begin.
+- A run goes on until its last arrival, even after its last contact.
+- A revision's `ready` is compared with that of the upload that it names after any that's before the
+  scenario's start has been moved to that start.
+- A withdrawn upload's exchange that's under way finishes, and its reply counts, even for an
+  activation. Its booking ends there. A silence counts too, so it can lose the pass or bring a new
+  plan.
+- A withdrawn upload that's active still gives cover. Its revision is sent whole and is due like any
+  other upload, so one that adds no cover goes last.
 - A satellite talks to one antenna at a time, and keeps its blocks from one pass to the next.
 - An upload is due at the first moment of its time that neither the satellite's current schedule nor
   an activated one covers. A gap that's over when the plan is made doesn't count, and an upload with
@@ -34,14 +41,16 @@
 - A chance is one pass that isn't lost and has room for an exchange before the upload is due,
   however many passes the upload needs.
 - An upload's planned gap runs from when it's due until its planned activation, or until its own end
-  if it isn't booked. Only time inside the scenario's period counts.
+  if it isn't booked. Only time inside the scenario's period counts. Two schedules for the same
+  time, neither replacing the other, both have a planned gap.
 - Each upload takes the earliest free time, over several passes if need be. If that leaves it late
   or unbooked, it takes instead the earliest unbroken free stretch of one pass that holds all that's
   left to book and finishes it strictly sooner. It chooses in the same way when it moves aside. A
   tie goes to the pass that starts first, and then to the one that's listed first.
-- An upload that's late or unbooked asks those on its passes that start before it's due to move. One
-  moves if that helps the asker, and either leaves it no more overdue or meets rule 4's exception.
-  One that has moved asks nobody in its turn.
+- A late upload asks those on its passes that start before its planned activation to move, and an
+  unbooked one asks on all its passes. Whom to ask is settled before anyone moves. One moves if that
+  helps the asker, and either leaves it no more overdue or meets rule 4's exception. One that has
+  moved asks nobody in its turn.
 - A late upload asks at most eight others to move, and after 200 refusals no more uploads ask in
   that plan.
 - An upload that's never due takes free time, and asks only others that are never due to move. Those
@@ -58,6 +67,7 @@
 - A lost pass is still tried while its antenna and satellite have nothing else booked, until its
   uploads are planned to be finished. If the satellite answers, the rest of the pass is booked
   again. Lost passes take turns at these tries, and each plan starts with the most urgent upload's.
+  A try isn't a booking, for rule 6, and gets only the time that's left.
 - A schedule whose activation was never answered is reported as unconfirmed, and its time as
   uncovered, though the satellite may be running it.
 - Only the part of a pass that's inside the scenario's period is used.
