@@ -120,3 +120,5 @@ The planner is greedy, so it may leave a gap that a perfect plan would avoid.
   pass. If it would have to skip a scrap and then use several passes, it may be late or go unsent.
 - No part of an upload is booked unless the plan can finish it. So an antenna may stand idle, and
   time that's freed later may then be too little.
+- A try on a lost pass isn't a booking, and gets only the time that's left. So a schedule that adds
+  no cover can take the rest of a lost pass, whose link may come back.

@@ -265,17 +265,19 @@ spec fn Planner.is_fair_to(self, other: Need, need: Need, was: Planner) -> Bool 
     or (was.lateness(other) > 0s and @gap(other) - was.gap(other) < was.gap(need) - @gap(need))
 }
 
-// Returns the first few uploads that this plan has put on the need's passes before it's due. One
-// that's never due leaves out those that are due, since a move could cost them a fallback.
+// Returns the first few uploads that this plan has put on the need's passes, up to its planned
+// activation if it has one. One that's never due leaves out those that are due, since a move could
+// cost them a fallback.
 fn Planner.rivals(self, need: Need) -> List<UploadId> {
   claim every rival in result { rival != need.upload and @booked.has(rival) }
   claim every other in @needs {
     if need.due == never_due and result.has(other.upload) { other.due == never_due }
   }
 
+  activation = @booked.get(need.upload)?.last()?.span.end
   var rivals = List<UploadId>()
   for pass in need.passes {
-    if pass.span.start >= need.due { break }
+    if activation is some(planned) and pass.span.start >= planned { break }
     window = pass.span.overlap(need.window) else continue
     for upload in @timetable.uploads_near(pass.antenna, window) {
       if upload == need.upload or not @booked.has(upload) { continue }

@@ -149,6 +149,29 @@ test "an upload that moves aside passes over a scrap too" {
   expect summary(given) == "wren 0-30, lark 112-142"
 }
 
+test "a late upload asks on a pass that starts after it's due, and before its activation" {
+  var given = ground()
+  add_satellite(edit given, "lark", 0, [(0, 100, 130), (1, 110, 140)])
+  add_satellite(edit given, "wren", 50, [(0, 100, 130), (0, 500, 530)])
+  expect summary(given) == "wren 100-130, lark 110-140"
+}
+
+test "a late upload doesn't ask on a pass that starts at its planned activation" {
+  (start, expected) = each((129, "lark 0-30, wren 1000-1030"), (130, "wren 0-30, lark 300-330"))
+  var given = ground()
+  given.antennas.push(given.antennas[0])
+
+  // These use up 199 refusals, so the plan stops asking if owl asks kite too.
+  for _ in 0..200 {
+    add_satellite(edit given, "kite", 10, [(1, start, start + 30)])
+  }
+
+  add_satellite(edit given, "owl", 50, [(2, 100, 130), (1, start, start + 30)])
+  add_satellite(edit given, "lark", 330, [(0, 0, 30), (0, 300, 330)])
+  add_satellite(edit given, "wren", 900, [(0, 0, 30), (0, 1000, 1030)])
+  expect summary(given).replace("owl 100-130, kite {start}-{start + 30}, ", "") == expected
+}
+
 test "a late upload asks eight rivals to move, and not a ninth" {
   immovable = each(7, 8)
   var given = ground()

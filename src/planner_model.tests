@@ -109,11 +109,14 @@ fn Plan.gap(self, given: Scenario, waiting: Waiting) -> Duration {
   max(min(end, given.period.end) - max(waiting.due, given.period.start), 0s)
 }
 
-// Returns the uploads that are in the way on the passes that start before this one is due. One
-// that's in the way with a kept booking counts too, if it has another that can move.
+// Returns the uploads that are in the way on the passes that start before this one's planned
+// activation, or on all of them if it's unbooked. One that's in the way with a kept booking counts
+// too, if it has another that can move.
 fn Plan.rivals(self, given: Scenario, waiting: Waiting) -> List<Size> {
+  own = @made.filter(booking => booking.upload == waiting.upload)
   var rivals = List<Size>()
-  for pass in waiting.passes.filter(pass => pass.span.start < waiting.due) {
+  for pass in waiting.passes {
+    if not own.is_empty() and own.all(booking => booking.span.end <= pass.span.start) { continue }
     (start, end) = (max(pass.span.start, waiting.from), min(pass.span.end, waiting.until))
     if start >= end { continue }
     in_the_way = (@kept + @made).filter(other => {

@@ -161,9 +161,9 @@ test "two satellites go uncovered for the least time that rule 4 allows" (
   in_order = prospects(given).sorted_by(one => (one.due, one.chances)).map(one => one.need)
   (first, second) = (given.uploads[in_order[0]], given.uploads[in_order[1]])
 
-  // Only a late upload gives way, and only on a pass that starts before the other is due.
+  // Only a late upload gives way.
   soonest = activations[first.satellite][0]
-  may_give_way = first.covers.start < soonest and soonest - 30s < second.covers.start
+  may_give_way = first.covers.start < soonest
   is_protected = soonest < first.covers.end and not may_give_way
   var totals = List<Duration>()
   for one in activations[first.satellite] {
