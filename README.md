@@ -37,10 +37,14 @@ It's a JSON file, or `-` for standard input. Times are in RFC 3339, and each nam
 | `antennas` | For each, `name` and `turn_seconds` |
 | `satellites` | For each, `name` and `covered_until`, the end of its current schedule |
 | `passes` | For each, `satellite`, `antenna`, `start` and `end` |
-| `uploads` | For each, `name`, `satellite`, the `start` and `end` of the time that it covers, and the text of its `instructions`. A satellite may have several |
+| `uploads` | For each, `name`, `satellite`, the `start` and `end` of the time that it covers, and the text of its `instructions`. A satellite may have several. `ready` is optional |
 | `faults` | Optional, and hidden from the planner. `loss_percent` of requests and of replies are dropped, as chosen by `seed`. Each of the `outages` has a `start` and an `end`, may name an `antenna` or a `satellite`, and `loses` either `"requests"` (if left out) or `"replies"` |
 
 An upload takes one exchange for each block, and one more to activate it.
+
+`ready` is when an upload arrives, which brings a new plan. If that's left out or before the
+scenario's start, it's that start. At or after the scenario's end, the upload never arrives, and is
+reported as not activated.
 
 ## What's proved
 

@@ -31,6 +31,20 @@ test "a run logs its work and prints a report" with scenarios {
   })
 }
 
+test "an arrival is logged if it comes after the start" with scenarios {
+  later = sample.replace(`"instructions"`, `"ready": "1970-01-01T00:11:00Z", "instructions"`)
+  log = """
+    1970-01-01T00:11:00Z next for wren has arrived, reassigning later contacts
+    1970-01-01T00:11:00Z wren over north: sending next
+    1970-01-01T00:11:40Z wren confirms that next is active
+
+    """
+  with_tool(() => {
+    expect run_command("-", input: later).stderr == log
+    expect run_command("-", input: later.replace("11:00Z", "00:00Z")) == run_command("in.json")
+  })
+}
+
 test "--speed sets how long a run takes, and doesn't change its report" with scenarios {
   with_tool(() => {
     started = Clock.monotonic()

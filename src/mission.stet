@@ -13,6 +13,7 @@ import ./transfer { Reply, Request, Transfer }
 pub data Exchange { slot: Slot, request: Request }
 
 pub type Event =
+  | arrived(UploadId)
   | began(Booking)
   | activated(UploadId)
   | lost(Pass)
@@ -35,6 +36,7 @@ pub type Mission {
   passes_by_satellite: List<List<Pass>>,  // Each list is in order of the passes' starts.
   uploads_by_satellite: List<List<UploadId>>,
   tries_left: List<Int>,  // For each pass, how many more silences in a row would lose it.
+  next_arrival: Moment?,
   policy: Policy = :nearest_to_running_out,
   is_plan_stale: Bool = false,
   events: List<Event> = [],
@@ -96,6 +98,7 @@ pub fn Mission.new(take given: Scenario) -> Mission {
     passes_by_satellite,
     uploads_by_satellite,
     tries_left: List.filled(given.passes.size, given.link.tries),
+    next_arrival: given.arrival_after(given.period.start),
     given,
   }
 
@@ -110,6 +113,11 @@ fn Mission.window(self, upload: UploadId, start: Moment) -> Span? {
 }
 
 fn Mission.is_active(self, upload: UploadId) -> Bool { @transfers[upload].stage is :active(_) }
+
+// Whether the upload is still to be sent. Nothing may depend on one that hasn't arrived.
+fn Mission.is_waiting(self, upload: UploadId) -> Bool {
+  @given.has_arrived(upload, @now) and not @is_active(upload)
+}
 
 fn Mission.due(self, upload: UploadId) -> Moment {
   claim @is_due_at(upload, result)
@@ -152,6 +160,7 @@ fn Mission.plan(edit self) {
     invariant every need in needs { need.upload < upload and need.is_possible(@given) }
     invariant every need in needs { @is_true_need(need) }
 
+    if not @is_waiting(upload) { continue }
     booked = (booked_until[upload] - @now).round_up(exchange_time) / exchange_time
     exchanges = Count.of(transfer.exchanges_left() - booked) else continue
     window = @window(upload, booked_until[upload]) else continue
@@ -216,7 +225,7 @@ fn Mission.book_probe(edit self, pass: Pass) {
       probe.is_possible(@given) and @timetable.is_free(probe.pass, probe.span)
     }
 
-    if @is_active(id) { continue }
+    if not @is_waiting(id) { continue }
     window = @window(id, @now) else continue
     opening = @timetable.first_opening(pass, window, @given.link.exchange_time) else continue
     if @is_finished_by(id, opening.start) { continue }
@@ -321,7 +330,8 @@ pub fn Mission.begin_exchanges(edit self) -> List<Exchange> {
   exchanges
 }
 
-// Returns when an exchange next ends or a booking next starts, or none if the run is over.
+// Returns when an exchange next ends, a booking starts or an upload arrives, or none if the run is
+// over.
 pub fn Mission.next_moment(self) -> Moment? {
   claim if result is some(moment) { @may_advance_to(moment) }
 
@@ -332,7 +342,7 @@ pub fn Mission.next_moment(self) -> Moment? {
     }
   }
 
-  var next: Moment? = none
+  var next = @next_arrival
   for antenna, station in @stations {
     invariant @now <= (next else @now)
     invariant every done in @stations[..antenna] {
@@ -363,7 +373,17 @@ pub fn Mission.advance<E>(edit self, moment: Moment, reply_at: fn(AntennaId) -> 
     if @stations[antenna].busy_until == moment { @end_exchange(antenna, reply_at(antenna)) }
   }
 
+  if @next_arrival == moment { @note_arrivals() }
   if @is_plan_stale { @plan() }
+}
+
+fn Mission.note_arrivals(edit self) {
+  for id in 0..@given.uploads.size {
+    if @given.arrival(id) == @now { @events.push(:arrived(id)) }
+  }
+
+  @next_arrival = @given.arrival_after(@now)
+  @is_plan_stale = true
 }
 
 fn Mission.end_exchange(edit self, antenna: AntennaId, reply: Reply?) {
@@ -402,7 +422,7 @@ fn Mission.note_activation(edit self, id: UploadId) {
   upload = @given.uploads[id]
   for other in @uploads_by_satellite[upload.satellite] {
     overlaps = @given.uploads[other].covers.overlap(upload.covers) is not none
-    if overlaps and not @is_active(other) { @is_plan_stale = true }
+    if overlaps and @is_waiting(other) { @is_plan_stale = true }
   }
 }
 

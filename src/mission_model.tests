@@ -12,6 +12,7 @@ type Model {
   past: List<Transmission> = [],       // The exchanges that have ended.
   latest: Map<Size, Booking> = Map(),  // The booking that each antenna last took up.
   behind: Set<Size> = Set(),           // The antennas that have wasted an exchange of this plan.
+  on_hand: Set<Size> = Set(),          // The uploads that have arrived.
   plan: Plan = Plan {},
   has_lost_a_pass: Bool = false,
 }
@@ -42,10 +43,26 @@ fn Model.is_lost(self, pass: Pass) -> Bool {
   silences >= @given.link.tries
 }
 
-// Returns the satellite's uploads that are active, or those that aren't.
+fn Model.arrives_at(self, id: Size, moment: Moment) -> Bool {
+  start = @given.period.start
+  moment == max(start, @given.uploads[id].ready else start) and moment < @given.period.end
+}
+
+// Takes in the uploads that arrive now, and returns whether there were any.
+fn Model.receive(edit self) -> Bool {
+  before = @on_hand.size
+  for id in 0..@given.uploads.size {
+    if @arrives_at(id, @now) { @on_hand.add(id) }
+  }
+
+  @on_hand.size > before
+}
+
+// Returns the satellite's uploads that are active, or those on hand that aren't.
 fn Model.uploads(self, satellite: Size, are_active: Bool) -> List<Size> {
   var found = List<Size>()
   for id, upload in @given.uploads {
+    if not @on_hand.has(id) { continue }
     if upload.satellite == satellite and (@exchanges_left(id) == 0) == are_active { found.push(id) }
   }
 
@@ -85,6 +102,7 @@ fn Model.waiting(self, id: Size, from: Moment) -> Waiting {
 fn Model.queue(self) -> List<Waiting> {
   var queue = List<Waiting>()
   for id in 0..@given.uploads.size {
+    if not @on_hand.has(id) { continue }
     under_way = @latest.values().first_where(booking => {
       booking.upload == id and @now < booking.span.end and not @is_lost(booking.pass)
     })
@@ -183,7 +201,6 @@ fn Model.hear(edit self, sent: Transmission) -> Bool {
 pub fn expect_right_choices(given: Scenario, traffic: [Transmission]) {
   by_start = Map.of(traffic, sent => ((sent.span.start, sent.pass.antenna), sent))
   var model = Model { given, now: given.period.start }
-  model.replan()
   while model.now <= given.period.end {
     var needs_plan = false
     for antenna in 0..given.antennas.size {
@@ -191,7 +208,7 @@ pub fn expect_right_choices(given: Scenario, traffic: [Transmission]) {
       if model.hear(ended) { needs_plan = true }
     }
 
-    if needs_plan { model.replan() }
+    if model.receive() or needs_plan { model.replan() }
     for antenna in 0..given.antennas.size {
       deserved = model.begin(antenna).map(booking => (model.now, booking.pass, booking.upload))
       got = by_start.get((model.now, antenna)).map(sent => (model.now, sent.pass, sent.upload()))

@@ -4,7 +4,7 @@ import ./fleet { Faults, Fleet }
 import ./mission { Exchange, Mission }
 import ./scenario { Scenario }
 
-pub data Run { mission: Mission, fleet: Fleet }
+pub data Run { mission: Mission, fleet: Fleet, traffic: List<Transmission> }
 
 // Runs a whole mission in one task, and audits its traffic.
 pub fn run(given: Scenario, faults: Faults = Faults {}) -> Run {
@@ -25,7 +25,7 @@ pub fn run(given: Scenario, faults: Faults = Faults {}) -> Run {
   }
 
   expect_rules_hold(given, traffic)
-  Run { mission, fleet }
+  Run { mission, fleet, traffic }
 }
 
 pub fn Run.contacts(self) -> Text {

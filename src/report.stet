@@ -129,6 +129,7 @@ fn schedule_row(given: Scenario, transfer: Transfer) -> Row {
 pub fn log_line(run: Mission, event: Event) -> Text {
   given = run.given
   what = match event {
+    :arrived(id) => "{upload_name(given, id)} has arrived, reassigning later contacts"
     :began(booking) =>
       "{pass_name(given, booking.pass)}: sending {given.uploads[booking.upload].name}"
     :activated(id) => {
@@ -146,4 +147,9 @@ pub fn log_line(run: Mission, event: Event) -> Text {
 
 fn pass_name(given: Scenario, pass: Pass) -> Text {
   "{given.satellites[pass.satellite].name} over {given.antennas[pass.antenna].name}"
+}
+
+fn upload_name(given: Scenario, id: UploadId) -> Text {
+  upload = given.uploads[id]
+  "{upload.name} for {given.satellites[upload.satellite].name}"
 }

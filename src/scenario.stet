@@ -33,7 +33,36 @@ pub data Pass { id: PassId, satellite: SatelliteId, antenna: AntennaId, span: Sp
 
 pub type Contents = List<u8> where it.size > 0
 
-pub data Upload { name: Text, satellite: SatelliteId, covers: Span, contents: Contents }
+pub data Upload {
+  name: Text,
+  satellite: SatelliteId,
+  covers: Span,
+  contents: Contents,
+  ready: Moment? = none,
+}
+
+// An upload that gives no time, or one before the period, is ready at its start.
+pub fn Upload.ready_in(self, period: Span) -> Moment { max(@ready else period.start, period.start) }
+
+// Returns when the upload arrives, or none if it never does.
+pub fn Scenario.arrival(self, id: UploadId) -> Moment? {
+  ready = @uploads[id].ready_in(@period)
+  if ready < @period.end { ready } else { none }
+}
+
+pub fn Scenario.has_arrived(self, id: UploadId, now: Moment) -> Bool {
+  @arrival(id) is some(arrival) and arrival <= now
+}
+
+// Returns the next time after `now` at which an upload arrives.
+pub fn Scenario.arrival_after(self, now: Moment) -> Moment? {
+  var next: Moment? = none
+  for id in 0..@uploads.size {
+    if @arrival(id) is some(arrival) and now < arrival { next = min(arrival, next else arrival) }
+  }
+
+  next
+}
 
 // Whether this is one of the scenario's passes, and belongs to the upload's satellite.
 pub spec fn Scenario.can_send(self, upload: UploadId, pass: Pass) -> Bool {

@@ -34,6 +34,7 @@ data UploadEntry {
   start: Moment,
   end: Moment,
   instructions: Instructions,
+  ready: Moment?,
 }
 
 data FaultsEntry { seed: Int = 0, loss_percent: Percent = 0, outages: List<OutageEntry> = [] }
@@ -101,8 +102,13 @@ fn read_uploads(entries: [UploadEntry], satellites: Directory) -> List<Upload> {
       fail Invalid { message: "two uploads for {entry.satellite} are named {entry.name}" }
     }
 
-    covers = read_span(entry.start, entry.end, place)
-    uploads.push(Upload { name: entry.name, satellite, covers, contents: entry.instructions.bytes })
+    uploads.push(Upload {
+      name: entry.name,
+      satellite,
+      covers: read_span(entry.start, entry.end, place),
+      contents: entry.instructions.bytes,
+      ready: entry.ready,
+    })
   }
 
   uploads

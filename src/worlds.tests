@@ -139,3 +139,21 @@ pub fn World.faults(self) -> Faults {
     :crowded(world) => world.faults()
   }
 }
+
+// A world in which most of the uploads have a time when they're ready. Some of those are before its
+// start, or after its end.
+pub data LiveWorld { world: World, seed: u32 }
+
+pub fn LiveWorld.scenario(self) -> Scenario {
+  var given = @world.scenario(), rng = random.new(@seed)
+  length = given.period.length().seconds()
+  for edit upload in given.uploads {
+    upload.ready = match rng.below(8) {
+      0 | 1 => none
+      2 => at(length + rng.between(-1, 1))
+      else => at(rng.between(-2, length / 2))
+    }
+  }
+
+  given
+}
