@@ -39,6 +39,7 @@ pub data Upload {
   covers: Span,
   contents: Contents,
   ready: Moment? = none,
+  replaced_by: UploadId? = none,
 }
 
 // An upload that gives no time, or one before the period, is ready at its start.

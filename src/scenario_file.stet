@@ -2,7 +2,7 @@
 import json { Json }
 import time
 import ./fleet { Direction, Faults, Outage, Percent }
-import ./scenario { Antenna, Count, LinkSettings, Pass, Satellite, Scenario, Upload }
+import ./scenario { Antenna, Count, LinkSettings, Pass, Satellite, Scenario, Upload, UploadId }
 import ./spans { Span }
 
 pub data Invalid { message: Text }
@@ -35,6 +35,7 @@ data UploadEntry {
   end: Moment,
   instructions: Instructions,
   ready: Moment?,
+  replaces: Name?,
 }
 
 data FaultsEntry { seed: Int = 0, loss_percent: Percent = 0, outages: List<OutageEntry> = [] }
@@ -93,15 +94,16 @@ fn read_passes(
   passes
 }
 
-fn read_uploads(entries: [UploadEntry], satellites: Directory) -> List<Upload> {
-  var uploads = List<Upload>(), seen = Set<(Size, Text)>()
+fn read_uploads(entries: [UploadEntry], period: Span, satellites: Directory) -> List<Upload> {
+  var uploads = List<Upload>(), ids = Map<(Name, Name), UploadId>()
   for index, entry in entries {
     place = "uploads[{index}]"
     satellite = satellites.id(entry.satellite, place)
-    if not seen.add((satellite, entry.name)) {
+    if ids.has((entry.satellite, entry.name)) {
       fail Invalid { message: "two uploads for {entry.satellite} are named {entry.name}" }
     }
 
+    ids[(entry.satellite, entry.name)] = index
     uploads.push(Upload {
       name: entry.name,
       satellite,
@@ -111,7 +113,50 @@ fn read_uploads(entries: [UploadEntry], satellites: Directory) -> List<Upload> {
     })
   }
 
+  for index, entry in entries {
+    name = entry.replaces else continue
+    older = ids.get((entry.satellite, name))
+      else fail bad_revision(index, "{entry.satellite} has no upload named {name}")
+    check_revision(uploads, index, older, period)
+    uploads[older].replaced_by = index
+  }
+
+  check_for_circles(uploads)
   uploads
+}
+
+fn bad_revision(id: UploadId, reason: Str) -> Invalid {
+  Invalid { message: "uploads[{id}]: {reason}" }
+}
+
+fn check_revision(uploads: [Upload], id: UploadId, older_id: UploadId, period: Span) {
+  (revision, older) = (uploads[id], uploads[older_id])
+  if id == older_id { fail bad_revision(id, "it can't replace itself") }
+  if older.replaced_by is some(other) {
+    fail bad_revision(id, "{older.name} is already replaced by {uploads[other].name}")
+  }
+
+  if revision.ready_in(period) < older.ready_in(period) {
+    fail bad_revision(id, "it's ready earlier than {older.name}, which it replaces")
+  }
+
+  if not revision.covers.contains(older.covers) {
+    fail bad_revision(id, "it starts later or ends sooner than {older.name}, which it replaces")
+  }
+}
+
+// Chains don't fork or join, so a walk that starts on a circle comes back to its start.
+fn check_for_circles(uploads: [Upload]) {
+  var walked = Set<UploadId>()
+  for start in 0..uploads.size {
+    var id = start
+    while walked.add(id) {
+      id = uploads[id].replaced_by else break
+      if id == start {
+        fail bad_revision(start, "its chain of revisions is a circle")
+      }
+    }
+  }
 }
 
 fn read_faults(faults: FaultsEntry, satellites: Directory, antennas: Directory) -> Faults {
@@ -149,7 +194,7 @@ pub fn parse(source: [u8]) -> (Scenario, Faults) {
       covered_until: entry.covered_until,
     }),
     passes: read_passes(file.passes, period, satellites, antennas),
-    uploads: read_uploads(file.uploads, satellites),
+    uploads: read_uploads(file.uploads, period, satellites),
   }
 
   (given, read_faults(file.faults, satellites, antennas))

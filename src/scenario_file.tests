@@ -54,6 +54,94 @@ test "a satellite can't have two uploads of one name" {
   expect complaint(upload, "{upload}, {upload}") == "two uploads for wren are named next"
 }
 
+// An upload's entry, in seconds. It's wren's, and covers 100 to 200, unless it says otherwise.
+data Version {
+  name: Text,
+  replaces: Text? = none,
+  ready: Int? = none,
+  satellite: Text = "wren",
+  start: Int = 100,
+  end: Int = 200,
+}
+
+// Reads the sample with these in place of its upload.
+fn read_versions(versions: [Version]) -> List<Upload> {
+  var file = json.decode_strict<File>(sample) catch _ { panic("the sample is valid") }
+  file.uploads = versions.map(version => UploadEntry {
+    name: version.name,
+    satellite: version.satellite,
+    start: at(version.start),
+    end: at(version.end),
+    instructions: "x",
+    ready: version.ready.map(second => at(second)),
+    replaces: version.replaces,
+  })
+
+  parse(json.encode(file)).0.uploads
+}
+
+fn refusal(versions: [Version]) -> Text {
+  _ = read_versions(versions) catch e { return e.message }
+  "accepted"
+}
+
+const v1 = Version { name: "v1" }
+const v2 = Version { name: "v2", replaces: "v1" }
+const v3 = Version { name: "v3", replaces: "v2" }
+
+test "a revision names an upload of its own satellite, listed anywhere" {
+  uploads = read_versions([v3, Version { ..v1, satellite: "lark" }, v1, v2])
+  expect uploads.map(upload => upload.replaced_by) == [none, none, 3, 0]
+  expect refusal([Version { ..v1, satellite: "lark" }, v2])
+    == "uploads[1]: wren has no upload named v1"
+  expect refusal([v1, Version { ..v2, replaces: "v2" }]) == "uploads[1]: it can't replace itself"
+}
+
+test "revisions neither fork nor form a circle" {
+  expect refusal([v1, v2, Version { ..v3, replaces: "v1" }])
+    == "uploads[2]: v1 is already replaced by v2"
+  expect refusal([Version { name: "v0" }, v2, Version { ..v1, replaces: "v3" }, v3])
+    == "uploads[1]: its chain of revisions is a circle"
+}
+
+test "a revision covers all the time of the upload that it replaces" {
+  expect refusal([v1, Version { ..v2, start: 99, end: 201 }]) == "accepted"
+  expect refusal([v1, each(Version { ..v2, start: 101 }, Version { ..v2, end: 199 })])
+    == "uploads[1]: it starts later or ends sooner than v1, which it replaces"
+}
+
+test "a revision isn't ready earlier, counting from the scenario's start" {
+  (older, newer) = each((1, 0), (9001, 9000))
+  too_early = "uploads[0]: it's ready earlier than v1, which it replaces"
+  expect refusal([Version { ..v2, ready: newer }, Version { ..v1, ready: older }]) == too_early
+  expect refusal([v2, Version { ..v1, ready: older }]) == too_early
+  expect refusal([Version { ..v2, ready: older }, Version { ..v1, ready: older }]) == "accepted"
+  expect refusal([Version { ..v2, ready: -20 }, Version { ..v1, ready: -10 }]) == "accepted"
+}
+
+type OneOfFive = Size where it < 5
+
+test "just those revisions are accepted that form chains" (replaces: [OneOfFive?; 5]) {
+  versions = List.filled_by(5, id => {
+    Version { name: "v{id}", replaces: replaces[id].map(older => "v{older}") }
+  })
+
+  // An upload offends if it shares what it replaces, or going back from it leads to itself.
+  var offenders = List<Size>()
+  for id, older in replaces {
+    if older is not none and replaces.count(other => other == older) > 1 { offenders.push(id) }
+    var earlier = older
+    for _ in 0..5 {
+      if earlier == id { offenders.push(id) }
+      earlier = replaces[earlier else break]
+    }
+  }
+
+  said = refusal(versions)
+  expect (said == "accepted") == offenders.is_empty()
+  expect said == "accepted" or offenders.any(id => said.starts_with("uploads[{id}]: "))
+}
+
 test "damaged input is read or refused, without a panic" (position: u16, new_byte: u8?) {
   var source = copy sample.bytes
   index = Int(position) % source.size
