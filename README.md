@@ -23,8 +23,8 @@ then:
     kite  2027-01-08T01:00:00Z to 2027-01-08T01:47:00Z  2820s
 
 A log goes to standard error, unless you pass `--quiet`. Ctrl-C prints the report so far. The exit
-code is 0 if every schedule was activated and nothing is uncovered, 1 if not, 2 for bad input, and 3
-if the report couldn't be written.
+code is 0 if nothing is uncovered and every schedule that wasn't withdrawn is active, 1 if not, 2 for
+bad input, and 3 if the report couldn't be written.
 
 ## The scenario
 
@@ -37,7 +37,7 @@ It's a JSON file, or `-` for standard input. Times are in RFC 3339, and each nam
 | `antennas` | For each, `name` and `turn_seconds` |
 | `satellites` | For each, `name` and `covered_until`, the end of its current schedule |
 | `passes` | For each, `satellite`, `antenna`, `start` and `end` |
-| `uploads` | For each, `name`, `satellite`, the `start` and `end` of the time that it covers, and the text of its `instructions`. A satellite may have several. `ready` is optional |
+| `uploads` | For each, `name`, `satellite`, the `start` and `end` of the time that it covers, and the text of its `instructions`. A satellite may have several. `ready` and `replaces` are optional |
 | `faults` | Optional, and hidden from the planner. `loss_percent` of requests and of replies are dropped, as chosen by `seed`. Each of the `outages` has a `start` and an `end`, may name an `antenna` or a `satellite`, and `loses` either `"requests"` (if left out) or `"replies"` |
 
 An upload takes one exchange for each block, and one more to activate it.
@@ -45,6 +45,12 @@ An upload takes one exchange for each block, and one more to activate it.
 `ready` is when an upload arrives, which brings a new plan. If that's left out or before the
 scenario's start, it's that start. At or after the scenario's end, the upload never arrives, and is
 reported as not activated.
+
+`replaces` makes an upload a revision. It names another upload of the same satellite, listed
+anywhere, which is withdrawn when the revision arrives. A withdrawn upload is reported as `withdrawn
+at TIME`, unless it's active or unconfirmed. Revisions may form a chain, but not a circle, and no two
+may replace the same upload. A revision can't be ready earlier, start later or end sooner than the
+upload that it names.
 
 ## What's proved
 
@@ -126,3 +132,8 @@ The planner is greedy, so it may leave a gap that a perfect plan would avoid.
   time that's freed later may then be too little.
 - A try on a lost pass isn't a booking, and gets only the time that's left. So a schedule that adds
   no cover can take the rest of a lost pass, whose link may come back.
+- Two schedules for the same time, neither replacing the other, both keep their planned gaps. So the
+  second can take a late satellite's only pass, though its own satellite is already planned to be
+  covered. If one is a revision of the other, say so with `replaces`.
+- An upload is withdrawn when its revision arrives, even if the revision can't be sent. So a revision
+  can leave a satellite uncovered that the older version would have covered.

@@ -4,7 +4,7 @@ import ./helpers { add_satellite, at, ground, span }
 import ./rehearsal { Run, run }
 import ./report { Report }
 import ./scenario { Pass, Scenario, Upload }
-import ./worlds { LiveWorld }
+import ./worlds { LiveWorld, with_uploads }
 
 test "an urgent arrival waits for the booking that's under way" {
   var given = ground()
@@ -64,8 +64,8 @@ test "an upload that's ready at the end or later never arrives" {
 
 // Leaves out the uploads that are ready at `moment` or later.
 fn known_before(given: Scenario, moment: Moment) -> Scenario {
-  uploads = given.uploads.filter(upload => (upload.ready else given.period.start) < moment)
-  Scenario { ..given, uploads }
+  ids = List.filled_by(given.uploads.size, id => id)
+  with_uploads(given, ids.filter(id => (given.uploads[id].ready else given.period.start) < moment))
 }
 
 // Returns the start, the pass and the upload's name for each exchange that began before `moment`.

@@ -26,6 +26,10 @@ pub fn expect_rules_hold(given: Scenario, traffic: [Transmission]) {
     expect given.uploads[id].satellite == sent.pass.satellite
     expect sent.span.end < given.uploads[id].covers.end
     if given.uploads[id].ready is some(ready) { expect ready <= sent.span.start }
+    if given.uploads[id].replaced_by is some(revision) {
+      expect sent.span.start < (given.uploads[revision].ready else given.period.start)
+    }
+
     if sent.request is :activate(_) {
       finished = in_order.filter(earlier => earlier.span.end <= sent.span.start)
       expect confirmed_bytes(id, finished) == given.uploads[id].contents

@@ -43,3 +43,9 @@ pub fn add_satellite(edit given: Scenario, name: Str, due: Int, passes: [(Size, 
     given.passes.push(Pass { id: given.passes.size, satellite, antenna, span: span(start, end) })
   }
 }
+
+// Adds a revision that's ready at that second, with the same time and contents as the older upload.
+pub fn add_revision(edit given: Scenario, older: Size, name: Str, ready: Int) {
+  given.uploads.push(Upload { ..given.uploads[older], name, ready: at(ready) })
+  given.uploads[older].replaced_by = given.uploads.size - 1
+}

@@ -14,6 +14,7 @@ pub data Exchange { slot: Slot, request: Request }
 
 pub type Event =
   | arrived(UploadId)
+  | withdrawn(UploadId)
   | began(Booking)
   | activated(UploadId)
   | lost(Pass)
@@ -116,7 +117,7 @@ fn Mission.is_active(self, upload: UploadId) -> Bool { @transfers[upload].stage 
 
 // Whether the upload is still to be sent. Nothing may depend on one that hasn't arrived.
 fn Mission.is_waiting(self, upload: UploadId) -> Bool {
-  @given.has_arrived(upload, @now) and not @is_active(upload)
+  @given.is_current(upload, @now) and not @is_active(upload)
 }
 
 fn Mission.due(self, upload: UploadId) -> Moment {
@@ -382,8 +383,21 @@ fn Mission.note_arrivals(edit self) {
     if @given.arrival(id) == @now { @events.push(:arrived(id)) }
   }
 
+  for id in 0..@given.uploads.size {
+    if @given.withdrawal(id, @now) == @now { @events.push(:withdrawn(id)) }
+  }
+
+  for antenna in 0..@stations.size { @end_booking_if_withdrawn(antenna) }
   @next_arrival = @given.arrival_after(@now)
   @is_plan_stale = true
+}
+
+// A withdrawn upload's exchange that's under way finishes, and its booking ends there.
+fn Mission.end_booking_if_withdrawn(edit self, antenna: AntennaId) {
+  booking = @booking_under_way(antenna) else return
+  if @given.is_current(booking.upload, @now) { return }
+  end = @stations[antenna].busy_until else @now
+  @stations[antenna].booking = @timetable.cut_short(booking, end)
 }
 
 fn Mission.end_exchange(edit self, antenna: AntennaId, reply: Reply?) {

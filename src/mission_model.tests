@@ -13,6 +13,7 @@ type Model {
   latest: Map<Size, Booking> = Map(),  // The booking that each antenna last took up.
   behind: Set<Size> = Set(),           // The antennas that have wasted an exchange of this plan.
   on_hand: Set<Size> = Set(),          // The uploads that have arrived.
+  withdrawn: Set<Size> = Set(),
   plan: Plan = Plan {},
   has_lost_a_pass: Bool = false,
 }
@@ -55,14 +56,31 @@ fn Model.receive(edit self) -> Bool {
     if @arrives_at(id, @now) { @on_hand.add(id) }
   }
 
+  for id in 0..@given.uploads.size {
+    if @given.uploads[id].replaced_by is some(revision) and @on_hand.has(revision) { @withdraw(id) }
+  }
+
   @on_hand.size > before
 }
 
-// Returns the satellite's uploads that are active, or those on hand that aren't.
+// Takes away each of the upload's booked exchanges that hasn't begun.
+fn Model.withdraw(edit self, id: Size) {
+  @withdrawn.add(id)
+  for antenna in @latest.keys() {
+    edit booking = @latest[antenna]
+    while booking.upload == id and booking.span.end - @given.link.exchange_time >= @now {
+      booking.span.end -= @given.link.exchange_time
+    }
+  }
+}
+
+fn Model.may_send(self, id: Size) -> Bool { @on_hand.has(id) and not @withdrawn.has(id) }
+
+// Returns the satellite's uploads that are active, or those that are still to be sent.
 fn Model.uploads(self, satellite: Size, are_active: Bool) -> List<Size> {
   var found = List<Size>()
   for id, upload in @given.uploads {
-    if not @on_hand.has(id) { continue }
+    if not are_active and not @may_send(id) { continue }
     if upload.satellite == satellite and (@exchanges_left(id) == 0) == are_active { found.push(id) }
   }
 
@@ -102,7 +120,7 @@ fn Model.waiting(self, id: Size, from: Moment) -> Waiting {
 fn Model.queue(self) -> List<Waiting> {
   var queue = List<Waiting>()
   for id in 0..@given.uploads.size {
-    if not @on_hand.has(id) { continue }
+    if not @may_send(id) { continue }
     under_way = @latest.values().first_where(booking => {
       booking.upload == id and @now < booking.span.end and not @is_lost(booking.pass)
     })

@@ -63,12 +63,18 @@ spec fn never_runs_out(run: Mission, id: SatelliteId) -> Bool {
   }
 }
 
-// A run is a success if every schedule was activated and nothing was left uncovered.
+fn is_settled(run: Mission, transfer: Transfer) -> Bool {
+  transfer.stage is :active(_) or run.given.withdrawal(transfer.upload, run.now) is not none
+}
+
+// A run is a success if every schedule was activated or withdrawn, and nothing was left uncovered.
 pub data Report { text: Text, is_success: Bool }
 
 pub fn Report.new(run: Mission) -> Report {
   claim if result.is_success {
-    every transfer in run.transfers { transfer.stage is :active(_) }
+    every id, transfer in run.transfers {
+      transfer.stage is :active(_) or run.given.is_withdrawn(id, run.now)
+    }
   }
 
   claim if result.is_success {
@@ -81,7 +87,7 @@ pub fn Report.new(run: Mission) -> Report {
     row_with_times([antenna.name, given.satellites[contact.pass.satellite].name], contact.span)
   })
 
-  schedule_rows = run.transfers.map(transfer => schedule_row(given, transfer))
+  schedule_rows = run.transfers.map(transfer => schedule_row(run, transfer))
   var gap_rows = List<Row>()
   for id, satellite in given.satellites {
     for gap in uncovered(given, run.transfers, id) {
@@ -97,7 +103,7 @@ pub fn Report.new(run: Mission) -> Report {
   ]
   Report {
     text: sections.join("\n"),
-    is_success: active == schedule_rows.size and gap_rows.is_empty(),
+    is_success: run.transfers.all(transfer => is_settled(run, transfer)) and gap_rows.is_empty(),
   }
 }
 
@@ -114,11 +120,14 @@ fn row_with_times(take names: Row, span: Span) -> Row {
   names + ["{Timestamp.of(span.start)} to {Timestamp.of(span.end)}", "{span.length()}"]
 }
 
-fn schedule_row(given: Scenario, transfer: Transfer) -> Row {
+fn schedule_row(run: Mission, transfer: Transfer) -> Row {
+  given = run.given
   upload = given.uploads[transfer.upload]
   outcome = match transfer.stage {
     :active(since) => "activated at {Timestamp.of(since)}"
     :activating => "unconfirmed: every block arrived, but the activation wasn't answered"
+    :sending if given.withdrawal(transfer.upload, run.now) is some(moment) =>
+      "withdrawn at {Timestamp.of(moment)}"
     :sending => "not activated: {transfer.confirmed} of {transfer.blocks.size} blocks confirmed"
   }
 
@@ -130,6 +139,7 @@ pub fn log_line(run: Mission, event: Event) -> Text {
   given = run.given
   what = match event {
     :arrived(id) => "{upload_name(given, id)} has arrived, reassigning later contacts"
+    :withdrawn(id) => "{upload_name(given, id)} is withdrawn"
     :began(booking) =>
       "{pass_name(given, booking.pass)}: sending {given.uploads[booking.upload].name}"
     :activated(id) => {

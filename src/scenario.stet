@@ -51,8 +51,31 @@ pub fn Scenario.arrival(self, id: UploadId) -> Moment? {
   if ready < @period.end { ready } else { none }
 }
 
-pub fn Scenario.has_arrived(self, id: UploadId, now: Moment) -> Bool {
+fn Scenario.has_arrived(self, id: UploadId, now: Moment) -> Bool {
   @arrival(id) is some(arrival) and arrival <= now
+}
+
+// Whether the upload is ready by `now`, and before the period's end.
+pub spec fn Scenario.is_ready(self, id: Int, now: Moment) -> Bool {
+  upload = @uploads.get(id) else return false
+  ready = upload.ready else @period.start
+  @period.start <= now and ready <= now and ready < @period.end
+}
+
+pub spec fn Scenario.is_withdrawn(self, id: Int, now: Moment) -> Bool {
+  revision = @uploads.get(id)?.replaced_by else return false
+  @is_ready(revision, now)
+}
+
+// Returns when the upload was withdrawn, if its revision has arrived by `now`.
+pub fn Scenario.withdrawal(self, id: UploadId, now: Moment) -> Moment? {
+  revision = try @uploads[id].replaced_by
+  if @has_arrived(revision, now) { @arrival(revision) } else { none }
+}
+
+// Whether the upload has arrived, and hasn't been withdrawn.
+pub fn Scenario.is_current(self, id: UploadId, now: Moment) -> Bool {
+  @has_arrived(id, now) and @withdrawal(id, now) is none
 }
 
 // Returns the next time after `now` at which an upload arrives.

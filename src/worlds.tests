@@ -3,6 +3,7 @@ import random
 import ./fleet { Direction, Faults, Outage }
 import ./helpers { Second, SmallSpan, at, span }
 import ./scenario { Antenna, LinkSettings, Pass, Satellite, Scenario, Upload }
+import ./spans { Span }
 
 pub type OneToThree = Int where 1 <= it <= 3
 pub type OneToSix = Int where 1 <= it <= 6
@@ -141,7 +142,7 @@ pub fn World.faults(self) -> Faults {
 }
 
 // A world in which most of the uploads have a time when they're ready. Some of those are before its
-// start, or after its end.
+// start, or after its end. Many are revised, some more than once, and they're listed in no order.
 pub data LiveWorld { world: World, seed: u32 }
 
 pub fn LiveWorld.scenario(self) -> Scenario {
@@ -155,5 +156,42 @@ pub fn LiveWorld.scenario(self) -> Scenario {
     }
   }
 
-  given
+  for _ in 0..given.uploads.size { revise_one(edit given, edit rng) }
+  var order = List.filled_by(given.uploads.size, id => id)
+  rng.shuffle(edit order)
+  with_uploads(given, order)
+}
+
+// Half of the revisions come soon after the upload that they replace, when it may be under way.
+fn revise_one(edit given: Scenario, edit rng: random.Rng) {
+  id = rng.below(given.uploads.size)
+  older = given.uploads[id]
+  if older.replaced_by is not none { return }
+  delay = 1s * rng.below(if rng.below(2) == 0 { 12 } else { 80 })
+  given.uploads[id].replaced_by = given.uploads.size
+  given.uploads.push(Upload {
+    name: "{older.name}r",
+    satellite: older.satellite,
+    covers: Span {
+      start: older.covers.start - 10s * rng.below(2),
+      end: older.covers.end + 10s * rng.below(2),
+    },
+    contents: rng.bytes(rng.between(1, 5)),
+    ready: (older.ready else given.period.start) + delay,
+  })
+}
+
+// Keeps just these uploads, in this order.
+pub fn with_uploads(given: Scenario, ids: [Int]) -> Scenario {
+  uploads = ids.map(id => {
+    replaced_by = if given.uploads[id].replaced_by is some(revision) {
+      ids.find(revision)
+    } else {
+      none
+    }
+
+    Upload { ..given.uploads[id], replaced_by }
+  })
+
+  Scenario { ..given, uploads }
 }

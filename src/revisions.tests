@@ -1,0 +1,94 @@
+// Whole runs in which uploads are replaced.
+import ./fleet { Faults, Outage }
+import ./helpers { add_revision, add_satellite, at, ground, span }
+import ./rehearsal { Run, run }
+import ./report { Report }
+import ./worlds { LiveWorld }
+
+// Returns the report's section on the schedules, with its times as minutes and seconds.
+fn schedules(done: Run) -> Text {
+  text = Report(done.mission).text.split_text("\n\n").get(1) else panic("it has that section")
+  text.replace("1970-01-01T00:", "").replace("Z", "")
+}
+
+test "a withdrawn upload finishes its exchange, and its revision takes the rest of its time" {
+  var given = ground()
+  add_satellite(edit given, "wren", 500, [(0, 0, 300)])
+  add_revision(edit given, 0, "v2", 25)
+  given.uploads[0].contents = "abcdef".bytes
+  done = run(given)
+  expect done.contacts() == "wren 0-60" and Report(done.mission).is_success
+  expect schedules(done) == """
+    Schedules activated: 1 of 2
+    wren  next  withdrawn at 00:25
+    wren  v2    activated at 01:00
+    """
+}
+
+test "the time that's freed can go to another satellite, after a whole turn" {
+  var given = ground()
+  add_satellite(edit given, "wren", 500, [(0, 0, 30), (1, 300, 330)])
+  add_satellite(edit given, "lark", 600, [(0, 0, 60)])
+  given.uploads[1].ready = at(1)
+  add_revision(edit given, 0, "v2", each(2, 10))
+  expect run(given).contacts() == "wren 0-10, lark 30-60, wren 300-330"
+}
+
+test "an activation counts if it began before the revision arrived" {
+  (ready, outcome) = each((20, "withdrawn at 00:20"), (21, "activated at 00:30"))
+  var given = ground()
+  add_satellite(edit given, "wren", 500, [(0, 0, 300)])
+  add_revision(edit given, 0, "v2", ready)
+  done = run(given)
+  expect schedules(done).contains("wren  next  {outcome}") and Report(done.mission).is_success
+}
+
+test "of versions that arrive together, only the last is sent" {
+  var given = ground()
+  add_satellite(edit given, "wren", 500, [(0, 0, 300)])
+  add_revision(edit given, 0, "v2", -5)
+  add_revision(edit given, 1, "v3", 0)
+  expect schedules(run(given)) == """
+    Schedules activated: 1 of 3
+    wren  next  withdrawn at 00:00
+    wren  v2    withdrawn at 00:00
+    wren  v3    activated at 00:30
+    """
+}
+
+test "a lost pass isn't tried again for a withdrawn upload, though it's unconfirmed" {
+  var given = ground()
+  add_satellite(edit given, "wren", 500, [(0, 0, 100)])
+  add_revision(edit given, 0, "v2", 45)
+  done = run(given, Faults { outages: [Outage { span: span(20, 50), loses: :replies }] })
+  expect done.contacts() == "wren 0-80" and Report(done.mission).is_success
+  expect schedules(done) == """
+    Schedules activated: 1 of 2
+    wren  next  unconfirmed: every block arrived, but the activation wasn't answered
+    wren  v2    activated at 01:20
+    """
+}
+
+test "a revision that never arrives withdraws nothing, though an exchange ends at the end" {
+  var given = ground()
+  add_satellite(edit given, "wren", 500, [(0, 1970, 2000)])
+  given.uploads[0].covers = span(2000, 3000)
+  add_revision(edit given, 0, "v2", 2000)
+  done = run(given, Faults { outages: [Outage { span: span(1980, 2000) }] })
+  expect done.mission.now == at(2000)
+  expect schedules(done).contains("wren  next  not activated: 1 of 2 blocks confirmed")
+}
+
+test "a satellite never activates an older version after a newer one" (live: LiveWorld) {
+  set_time_limit(120s)
+  given = live.scenario()
+  fleet = run(given, live.world.faults()).fleet
+  for id, upload in given.uploads {
+    since = fleet.active_since(upload.satellite, id) else continue
+    var later = upload.replaced_by
+    while later is some(version) {
+      if fleet.active_since(upload.satellite, version) is some(newer) { expect since < newer }
+      later = given.uploads[version].replaced_by
+    }
+  }
+}
