@@ -22,7 +22,18 @@ then:
     Uncovered periods: 1
     kite  2027-01-08T01:00:00Z to 2027-01-08T01:47:00Z  2820s
 
-A log goes to standard error, unless you pass `--quiet`. Ctrl-C prints the report so far. The exit
+If any upload is a revision, a last section gives the time that satellites spent on withdrawn
+schedules. For examples/revisions.json, that's:
+
+    Outdated periods: 1
+    wren  v1  2027-01-08T00:03:20Z to 2027-01-08T00:10:30Z  430s
+
+A withdrawn upload that's confirmed active is outdated from the latest of its start, activation and
+withdrawal. That lasts until the earliest of its end, the scenario's end, and the reported activation
+of any later version. Outdated periods don't affect the exit code.
+
+A log goes to standard error, unless you pass `--quiet`. Ctrl-C prints the report so far, which
+counts only the uploads that have arrived. The exit
 code is 0 if nothing is uncovered and every schedule that wasn't withdrawn is active, 1 if not, 2 for
 bad input, and 3 if the report couldn't be written.
 

@@ -1,8 +1,9 @@
 // These tests run the real main on a simulated machine.
-import server/scenarios { CommandResult, run_command, start_command, wait }
+import server/scenarios { CommandResult, run_command, start_command, wait, write_file }
 
 const sample: Str = embed "../test/one-pass.json"
 const lost_pass: Str = embed "../examples/lost-pass.json"
+const revisions: Str = embed "../examples/revisions.json"
 
 const sample_report = """
   Contacts: 1
@@ -89,12 +90,72 @@ test "the README's example" with scenarios {
   })
 }
 
+test "the README's example of revisions" with scenarios {
+  stdout = """
+    Contacts: 3
+    a  wren  2027-01-08T00:00:00Z to 2027-01-08T00:00:30Z  30s
+    a  lark  2027-01-08T00:05:00Z to 2027-01-08T00:05:30Z  30s
+    a  wren  2027-01-08T00:10:00Z to 2027-01-08T00:10:30Z  30s
+
+    Schedules activated: 3 of 4
+    wren  v1  activated at 2027-01-08T00:00:30Z
+    wren  v2  withdrawn at 2027-01-08T00:05:50Z
+    wren  v3  activated at 2027-01-08T00:10:30Z
+    lark  v1  activated at 2027-01-08T00:05:30Z
+
+    Uncovered periods: 0
+
+    Outdated periods: 1
+    wren  v1  2027-01-08T00:03:20Z to 2027-01-08T00:10:30Z  430s
+
+    """
+  stderr = """
+    2027-01-08T00:00:00Z wren over a: sending v1
+    2027-01-08T00:00:30Z wren confirms that v1 is active
+    2027-01-08T00:03:20Z v2 for wren has arrived, reassigning later contacts
+    2027-01-08T00:03:20Z v1 for wren is withdrawn
+    2027-01-08T00:05:00Z lark over a: sending v1
+    2027-01-08T00:05:30Z lark confirms that v1 is active
+    2027-01-08T00:05:50Z v3 for wren has arrived, reassigning later contacts
+    2027-01-08T00:05:50Z v2 for wren is withdrawn
+    2027-01-08T00:10:00Z wren over a: sending v3
+    2027-01-08T00:10:30Z wren confirms that v3 is active
+
+    """
+  with_tool(() => {
+    expect run_command("-", input: revisions) == CommandResult { stdout, stderr }
+  })
+}
+
+test "an interrupted report counts only the arrivals so far" with scenarios {
+  (waited, v2, outdated) = each(
+    (199s, "not activated", "Outdated periods: 0\n"),
+    (349s, "not activated", "00:03:20Z to 2027-01-08T00:16:40Z  800s\n"),
+    (351s, "withdrawn at", "00:03:20Z to 2027-01-08T00:16:40Z  800s\n"),
+  )
+  with_tool(() => {
+    write_file("revisions.json", revisions)
+    process = start_command("--speed 1 revisions.json")
+    wait(waited)
+    process.signal(:int)
+    expect process.wait_for_exit(1s) == 130
+    expect process.stdout().contains("wren  v2  {v2}") and process.stdout().ends_with(outdated)
+  })
+}
+
 test "bad input ends the run with 2" with scenarios {
   with_tool(() => {
     expect run_command("x")
       == CommandResult { exit_code: 2, stderr: "uplink: \"x\": no such file or folder\n" }
     expect run_command("-", input: sample.replace("lark", "wren"))
       == CommandResult { exit_code: 2, stderr: "uplink: two satellites are named wren\n" }
+
+    ends_sooner = revisions.replace(
+      `40Z", "instructions": "xx", "ready": "2027-01-08T00:03`,
+      `39Z", "instructions": "xx", "ready": "2027-01-08T00:03`,
+    )
+    stderr = "uplink: uploads[1]: it starts later or ends sooner than v1, which it replaces\n"
+    expect run_command("-", input: ends_sooner) == CommandResult { exit_code: 2, stderr }
   })
 }
 

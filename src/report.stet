@@ -1,5 +1,5 @@
 // What a run achieved: its contacts, the schedules that were activated, and the time left
-// uncovered.
+// uncovered or on an outdated schedule.
 import time { Timestamp }
 import unicode
 import ./mission { Event, Mission }
@@ -54,6 +54,19 @@ fn uncovered(given: Scenario, transfers: [Transfer], satellite: SatelliteId) -> 
   gaps(at_risk, covers)
 }
 
+// Returns the time in which the satellite follows this upload, though it has been withdrawn.
+fn outdated(run: Mission, id: UploadId) -> Span? {
+  withdrawal = try run.given.withdrawal(id, run.now)
+  :active(since) = run.transfers[id].stage else return none
+  covers = run.given.uploads[id].covers
+  var end = min(covers.end, run.given.period.end)
+  for version in run.given.later_versions(id) {
+    if run.transfers[version].stage is :active(takeover) { end = min(end, takeover) }
+  }
+
+  Span.between(max(covers.start, max(since, withdrawal)), end)
+}
+
 spec fn never_runs_out(run: Mission, id: SatelliteId) -> Bool {
   satellite = run.given.satellites.get(id) else return false
   every moment: Moment {
@@ -96,11 +109,15 @@ pub fn Report.new(run: Mission) -> Report {
   }
 
   active = run.transfers.count(transfer => transfer.stage is :active(_))
-  sections = [
+  var sections: List<Text> = [
     section("Contacts: {contact_rows.size}", contact_rows),
     section("Schedules activated: {active} of {schedule_rows.size}", schedule_rows),
     section("Uncovered periods: {gap_rows.size}", gap_rows),
   ]
+  if given.uploads.any(upload => upload.replaced_by is not none) {
+    sections.push(outdated_section(run))
+  }
+
   Report {
     text: sections.join("\n"),
     is_success: run.transfers.all(transfer => is_settled(run, transfer)) and gap_rows.is_empty(),
@@ -115,6 +132,16 @@ pub fn Report.interrupted(run: Mission) -> Report {
 type Row = List<Text>
 
 fn section(title: Str, rows: [Row]) -> Text { "{title}\n{unicode.format_table(rows, [])}" }
+
+fn outdated_section(run: Mission) -> Text {
+  var rows = List<Row>()
+  for id, upload in run.given.uploads {
+    span = outdated(run, id) else continue
+    rows.push(row_with_times([run.given.satellites[upload.satellite].name, upload.name], span))
+  }
+
+  section("Outdated periods: {rows.size}", rows)
+}
 
 fn row_with_times(take names: Row, span: Span) -> Row {
   names + ["{Timestamp.of(span.start)} to {Timestamp.of(span.end)}", "{span.length()}"]

@@ -2,7 +2,7 @@ import time
 import ./fleet { Faults, Outage }
 import ./helpers { add_satellite, at, ground, span }
 import ./rehearsal
-import ./worlds { World }
+import ./worlds { LiveWorld, World }
 
 test "a late, an unconfirmed and an unsent schedule each leave a gap" {
   var given = ground()
@@ -48,7 +48,7 @@ fn read_time(text: Str) -> Moment { time.parse(text) else panic("a report's time
 fn printed_gaps(text: Str, name: Str) -> List<Span> {
   var found = List<Span>()
   rows = text.cut_text("Uncovered periods").1 else panic("every report has that section")
-  for line in rows.lines() {
+  for line in rows.cut_text("\n\n").0.lines() {
     [satellite, start, "to", end, _] = line.words().list() else continue
     if satellite == name {
       found.push(Span { start: read_time(start), end: read_time(end) })
@@ -58,9 +58,8 @@ fn printed_gaps(text: Str, name: Str) -> List<Span> {
   found
 }
 
-test "a satellite that the printed report calls covered really has instructions" (world: World) {
-  given = world.scenario()
-  done = rehearsal.run(given, world.faults())
+fn expect_real_cover(given: Scenario, faults: Faults) {
+  done = rehearsal.run(given, faults)
   text = Report(done.mission).text
   for id, satellite in given.satellites {
     var accounted_for = printed_gaps(text, satellite.name)
@@ -73,4 +72,43 @@ test "a satellite that the printed report calls covered really has instructions"
       expect accounted_for.any(known => known.start <= at(second) < known.end)
     }
   }
+}
+
+test "a satellite that the printed report calls covered really has instructions" (world: World) {
+  expect_real_cover(world.scenario(), world.faults())
+}
+
+test "so does one whose schedules arrive and are revised" (live: LiveWorld) {
+  set_time_limit(120s)
+  expect_real_cover(live.scenario(), live.world.faults())
+}
+
+test "a version is outdated while it's the newest active one, and not the newest there is" (
+  live: LiveWorld,
+) {
+  set_time_limit(120s)
+  given = live.scenario()
+  ended = rehearsal.run(given, live.world.faults()).mission
+  for id, upload in given.uploads {
+    // A generated revision's name is that of the upload that it replaces, and an "r".
+    newer = ended.transfers.filter(other => {
+      given.uploads[other.upload].name.starts_with("{upload.name}r")
+    })
+
+    reported = outdated(ended, id)
+    for second in -20..given.period.end.seconds() + 20 {
+      now = at(second)
+      is_followed = at(0) <= now < given.period.end
+        and upload.covers.start <= now < upload.covers.end
+        and is_active_by(ended.transfers[id], now)
+        and not newer.any(other => is_active_by(other, now))
+      has_newer = newer.any(other => (given.uploads[other.upload].ready else now) <= now)
+      expect (reported is some(time) and time.start <= now < time.end)
+        == (is_followed and has_newer)
+    }
+  }
+}
+
+fn is_active_by(transfer: Transfer, moment: Moment) -> Bool {
+  transfer.stage is :active(since) and since <= moment
 }

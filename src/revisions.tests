@@ -3,13 +3,18 @@ import ./fleet { Faults, Outage }
 import ./helpers { add_revision, add_satellite, at, ground, span }
 import ./rehearsal { Run, run }
 import ./report { Report }
-import ./worlds { LiveWorld }
+import ./scenario { Scenario }
+import ./worlds { LiveWorld, with_uploads }
 
-// Returns the report's section on the schedules, with its times as minutes and seconds.
-fn schedules(done: Run) -> Text {
-  text = Report(done.mission).text.split_text("\n\n").get(1) else panic("it has that section")
-  text.replace("1970-01-01T00:", "").replace("Z", "")
+// Returns the report's sections, with their times as minutes and seconds.
+fn sections(done: Run) -> List<Text> {
+  text = Report(done.mission).text.replace("1970-01-01T00:", "").replace("Z", "")
+  text.trim_end().split_text("\n\n").map(section => "{section}")
 }
+
+fn schedules(done: Run) -> Text { sections(done)[1] }
+
+fn outdated(done: Run) -> Text { sections(done)[3] }
 
 test "a withdrawn upload finishes its exchange, and its revision takes the rest of its time" {
   var given = ground()
@@ -62,6 +67,7 @@ test "a lost pass isn't tried again for a withdrawn upload, though it's unconfir
   add_revision(edit given, 0, "v2", 45)
   done = run(given, Faults { outages: [Outage { span: span(20, 50), loses: :replies }] })
   expect done.contacts() == "wren 0-80" and Report(done.mission).is_success
+  expect outdated(done) == "Outdated periods: 0"
   expect schedules(done) == """
     Schedules activated: 1 of 2
     wren  next  unconfirmed: every block arrived, but the activation wasn't answered
@@ -77,6 +83,59 @@ test "a revision that never arrives withdraws nothing, though an exchange ends a
   done = run(given, Faults { outages: [Outage { span: span(1980, 2000) }] })
   expect done.mission.now == at(2000)
   expect schedules(done).contains("wren  next  not activated: 1 of 2 blocks confirmed")
+}
+
+test "an activation that's under way counts, and is outdated from its schedule's start" {
+  var given = ground()
+  add_satellite(edit given, "wren", 500, [(0, 0, 300)])
+  add_satellite(edit given, "lark", 40, [(1, 0, 300)])
+  add_revision(edit given, 0, "v2", 20)
+  add_revision(edit given, 1, "v2", 25)
+  done = run(with_uploads(given, [0, 2, 3, 1]))
+  expect done.contacts() == "wren 0-50, lark 0-60" and Report(done.mission).is_success
+  expect sections(done)[1..].join("\n") == """
+    Schedules activated: 3 of 4
+    wren  next  withdrawn at 00:20
+    wren  v2    activated at 00:50
+    lark  v2    activated at 01:00
+    lark  next  activated at 00:30
+    Uncovered periods: 0
+    Outdated periods: 1
+    lark  next  00:40 to 01:00  20s
+    """
+}
+
+test "a version is outdated only from its activation, and until its own end" {
+  var given = ground()
+  add_satellite(edit given, "wren", 0, [(0, 0, 30)])
+  given.uploads[0].covers = span(0, 100)
+  add_revision(edit given, 0, "v2", 25)
+  expect outdated(run(given)) == "Outdated periods: 1\nwren  next  00:30 to 01:40  70s"
+}
+
+test "a revision withdraws though it can't be sent, or comes after the last contact" {
+  var given = Scenario { ..ground(), period: span(0, 1000) }
+  add_satellite(edit given, "wren", 500, [(0, 100, 130)])
+  add_revision(edit given, 0, "v2", 50)
+  given.uploads[1].contents = "abc".bytes
+  add_satellite(edit given, "lark", 600, [(0, 100, 130)])
+  given.uploads[2].covers = span(600, 2000)
+  add_revision(edit given, 2, "v2", 800)
+  add_revision(edit given, 3, "v3", 1000)
+  done = run(given)
+  expect done.contacts() == "lark 100-130" and not Report(done.mission).is_success
+  expect sections(done)[1..].join("\n") == """
+    Schedules activated: 1 of 5
+    wren  next  withdrawn at 00:50
+    wren  v2    not activated: 0 of 3 blocks confirmed
+    lark  next  activated at 02:10
+    lark  v2    not activated: 0 of 2 blocks confirmed
+    lark  v3    not activated: 0 of 2 blocks confirmed
+    Uncovered periods: 1
+    wren  08:20 to 16:40  500s
+    Outdated periods: 1
+    lark  next  13:20 to 16:40  200s
+    """
 }
 
 test "a satellite never activates an older version after a newer one" (live: LiveWorld) {

@@ -78,6 +78,17 @@ pub fn Scenario.is_current(self, id: UploadId, now: Moment) -> Bool {
   @has_arrived(id, now) and @withdrawal(id, now) is none
 }
 
+// Returns the upload's revision, that one's revision, and so on.
+pub fn Scenario.later_versions(self, id: UploadId) -> List<UploadId> {
+  var versions = List<UploadId>(), latest = id
+  while @uploads[latest].replaced_by is some(revision) {
+    versions.push(revision)
+    latest = revision
+  }
+
+  versions
+}
+
 // Returns the next time after `now` at which an upload arrives.
 pub fn Scenario.arrival_after(self, now: Moment) -> Moment? {
   var next: Moment? = none
