@@ -8,6 +8,7 @@ import os
 import random
 import subprocess
 import sys
+import time
 from collections import defaultdict
 from datetime import datetime, timedelta
 
@@ -55,6 +56,19 @@ def make_scenario(satellite_count, antenna_count, days):
     }
 
 
+def with_arrivals(scenario):
+    """Has each schedule arrive in the day before it starts, and revises one in four."""
+    rng = random.Random(2)
+    uploads = []
+    for upload in scenario["uploads"]:
+        ready = seconds(upload["start"]) - rng.randrange(ORBIT, DAY)
+        uploads.append({**upload, "ready": stamp(ready)})
+        if rng.randrange(4) == 0:
+            revision = {"name": upload["name"] + "b", "replaces": upload["name"]}
+            uploads.append({**upload, **revision, "ready": stamp(ready + rng.randrange(DAY))})
+    return {**scenario, "uploads": uploads}
+
+
 def check_contacts(scenario, rows):
     passes = defaultdict(list)
     for each in scenario["passes"]:
@@ -66,36 +80,70 @@ def check_contacts(scenario, rows):
         ready_at[antenna] = seconds(end) + TURN
 
 
+def activations(scenario, schedule_rows):
+    """Returns when each upload was activated, or the scenario's end if it wasn't."""
+    assert len(schedule_rows) == len(scenario["uploads"])
+    return [seconds(row[4] if row[2] == "activated" else scenario["end"]) for row in schedule_rows]
+
+
 def check_gaps(scenario, schedule_rows, gap_rows):
     """A satellite's schedules follow one another, so it's uncovered while one of them is late."""
     end = seconds(scenario["end"])
+    versions = defaultdict(list)
+    for upload, since in zip(scenario["uploads"], activations(scenario, schedule_rows)):
+        versions[upload["satellite"], upload["start"], upload["end"]].append(since)
     expected, reported = defaultdict(int), defaultdict(int)
-    assert len(schedule_rows) == len(scenario["uploads"])
-    for upload, row in zip(scenario["uploads"], schedule_rows):
-        active_from = seconds(row[4]) if row[2] == "activated" else end
-        late = min(active_from, seconds(upload["end"]), end) - seconds(upload["start"])
+    for (satellite, start, own_end), since in versions.items():
+        late = min(*since, seconds(own_end), end) - seconds(start)
         if late > 0:
-            expected[upload["satellite"]] += late
+            expected[satellite] += late
     for satellite, start, _, end, _ in gap_rows:
         reported[satellite] += seconds(end) - seconds(start)
     assert reported == expected
 
 
+def withdrawals(scenario):
+    """Returns when each withdrawn upload was withdrawn, by position. Its revision is listed next."""
+    return {
+        at - 1: max(seconds(upload["ready"]), 0)
+        for at, upload in enumerate(scenario["uploads"])
+        if "replaces" in upload and upload["ready"] < scenario["end"]
+    }
+
+
+def check_outdated(scenario, schedule_rows, outdated_rows):
+    since = activations(scenario, schedule_rows)
+    expected = []
+    for at, withdrawn in withdrawals(scenario).items():
+        upload = scenario["uploads"][at]
+        start = max(seconds(upload["start"]), since[at], withdrawn)
+        end = min(seconds(upload["end"]), since[at + 1])
+        if start < end:
+            names = [upload["satellite"], upload["name"]]
+            expected.append([*names, stamp(start), "to", stamp(end), f"{end - start}s"])
+    assert outdated_rows == expected
+
+
 def check_run(scenario):
-    """Returns the share of the schedules that were activated."""
+    """Returns the share of the schedules that were activated, leaving out the withdrawn ones."""
     command = [os.environ["PROGRAM"], "--quiet", "-"]
     run = subprocess.run(command, input=json.dumps(scenario), capture_output=True, text=True)
     assert run.stderr == "", run.stderr
-    contacts, schedules, gaps = (
+    contacts, schedules, gaps, *outdated = (
         [line.split() for line in section.splitlines()[1:]] for section in run.stdout.split("\n\n")
     )
     check_contacts(scenario, contacts)
     check_gaps(scenario, schedules, gaps)
-    activated = sum(row[2] == "activated" for row in schedules)
-    assert run.returncode == (0 if activated == len(schedules) and not gaps else 1)
-    print(f"{len(scenario['passes'])} passes, {activated} of {len(schedules)} activated")
+    assert len(outdated) == any("replaces" in upload for upload in scenario["uploads"])
+    for rows in outdated:
+        check_outdated(scenario, schedules, rows)
+    withdrawn = withdrawals(scenario)
+    wanted = [row for at, row in enumerate(schedules) if at not in withdrawn]
+    activated = sum(row[2] == "activated" for row in wanted)
+    assert run.returncode == (0 if activated == len(wanted) and not gaps else 1)
+    print(f"{len(scenario['passes'])} passes, {activated} of {len(wanted)} activated")
     print(f"{len(contacts)} contacts, {len(gaps)} gaps")
-    return activated / len(schedules)
+    return activated / len(wanted)
 
 
 if sys.argv[1:]:
@@ -103,3 +151,6 @@ if sys.argv[1:]:
 else:
     assert check_run(make_scenario(200, 8, 2)) == 1, "there's antenna time for every upload"
     assert 0.8 < check_run(make_scenario(450, 1, 2)) < 1, "there's time for about nine in ten"
+    started = time.monotonic()
+    assert check_run(with_arrivals(make_scenario(500, 20, 7))) > 0.99, "few arrive too late to send"
+    assert time.monotonic() - started < 60, "a week of arrivals should run within a minute"
