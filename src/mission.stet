@@ -53,6 +53,15 @@ pub type Mission {
   // The timetable is for this scenario, and agrees with what each dish has done.
   claim @timetable.given == @given
   claim every station in @stations { station.is_in_step(@timetable, @now) }
+  // No arrival is passed over. Once those at `now` are taken in, all that's still to begin is for
+  // uploads that have arrived and aren't withdrawn.
+  claim @given.period.start <= @now <= (@next_arrival else @now)
+  claim @given.is_quiet_until(@now, @next_arrival)
+  claim every station in @stations {
+    if station.booking is some(booking) { @next_arrival != booking.span.start }
+  }
+  claim @next_arrival == @now or every station in @stations { station.may_go_on(@given, @now) }
+  claim @next_arrival == @now or @is_plan_stale or @may_send_all_that_is_booked()
   // Each satellite's lists have all of its own passes and uploads, and no others.
   claim every satellite, passes in @passes_by_satellite { passes == @given.passes_of(satellite) }
   claim every satellite, ids in @uploads_by_satellite { ids == @given.uploads_of(satellite) }
@@ -131,6 +140,7 @@ fn Mission.is_lost(self, pass: Pass) -> Bool { @tries_left[pass.id] == 0 }
 
 // Books all the time from now on afresh. Bookings that are under way run to their end.
 fn Mission.plan(edit self) {
+  claim not @is_plan_stale and @now == old @now and @next_arrival == old @next_arrival
   claim before planner.plan(_, needs, policy, _) {
     policy == old @policy and every need in needs { (old self).is_true_need(need) }
   }
@@ -159,7 +169,7 @@ fn Mission.plan(edit self) {
   for upload, transfer in @transfers {
     invariant planner.are_distinct(needs)
     invariant every need in needs { need.upload < upload and need.is_possible(@given) }
-    invariant every need in needs { @is_true_need(need) }
+    invariant every need in needs { @is_true_need(need) and @given.may_send(need.upload, @now) }
 
     if not @is_waiting(upload) { continue }
     booked = (booked_until[upload] - @now).round_up(exchange_time) / exchange_time
@@ -223,7 +233,9 @@ fn Mission.book_probe(edit self, pass: Pass) {
   var probes = List<Booking>()
   for id in @uploads_by_satellite[pass.satellite] {
     invariant every probe in probes {
-      probe.is_possible(@given) and @timetable.is_free(probe.pass, probe.span)
+      probe.is_possible(@given)
+        and @timetable.is_free(probe.pass, probe.span)
+        and @given.may_send(probe.upload, @now)
     }
 
     if not @is_waiting(id) { continue }
@@ -245,6 +257,8 @@ fn Mission.booking_under_way(self, antenna: AntennaId) -> Booking? {
 // Returns the booking that the antenna should be working on now, and takes it up if it's new.
 fn Mission.current_booking(edit self, antenna: AntennaId) -> Booking? {
   proved require @stations.get(antenna) is some(station) and station.busy_until is none
+  proved require @next_arrival != @now and not @is_plan_stale
+  claim @next_arrival == old @next_arrival and not @is_plan_stale
   claim @now == old @now and @transfers == old @transfers and identical(@timetable, old @timetable)
   claim every other, station in old @stations { other == antenna or @stations[other] == station }
   claim @stations[antenna].busy_until is none
@@ -288,6 +302,9 @@ pub fn Mission.begin_exchanges(edit self) -> List<Exchange> {
   // Each carries the request that an upload calls for, on a pass of that upload's own satellite.
   claim every exchange in result { @calls_for(exchange) }
 
+  // None is for an upload that hasn't arrived or has been withdrawn.
+  claim every exchange in result { @given.may_send(upload_of(exchange.request), @now) }
+
   // No time is held in vain: every booking that starts now is taken up.
   claim every booking: Booking {
     if (old self).starts_now(booking) { @has_taken_up(booking) }
@@ -312,6 +329,7 @@ pub fn Mission.begin_exchanges(edit self) -> List<Exchange> {
     }
 
     invariant every exchange in exchanges { @calls_for(exchange) }
+    invariant every exchange in exchanges { @given.may_send(upload_of(exchange.request), @now) }
     invariant every booking: Booking {
       if @starts_now(booking) and booking.pass.antenna < antenna { @has_taken_up(booking) }
     }
@@ -343,8 +361,12 @@ pub fn Mission.next_moment(self) -> Moment? {
     }
   }
 
+  // Nor does it end before an arrival, or skip one.
+  claim @given.is_quiet_until(@now, result)
+
   var next = @next_arrival
   for antenna, station in @stations {
+    invariant if @next_arrival is some(arrival) { next is some(earliest) and earliest <= arrival }
     invariant @now <= (next else @now)
     invariant every done in @stations[..antenna] {
       if done.busy_until is some(end) { next is some(earliest) and earliest <= end }
@@ -371,6 +393,8 @@ pub fn Mission.advance<E>(edit self, moment: Moment, reply_at: fn(AntennaId) -> 
 
   @now = moment
   for antenna in 0..@stations.size {
+    invariant @now == moment and every done in 0..antenna { @stations[done].busy_until != moment }
+
     if @stations[antenna].busy_until == moment { @end_exchange(antenna, reply_at(antenna)) }
   }
 
@@ -379,6 +403,12 @@ pub fn Mission.advance<E>(edit self, moment: Moment, reply_at: fn(AntennaId) -> 
 }
 
 fn Mission.note_arrivals(edit self) {
+  proved require @next_arrival == @now
+  claim @now == old @now and @next_arrival != @now
+  claim every antenna, station in @stations {
+    station.busy_until == (old @stations)[antenna].busy_until
+  }
+
   for id in 0..@given.uploads.size {
     if @given.arrival(id) == @now { @events.push(:arrived(id)) }
   }
@@ -387,13 +417,27 @@ fn Mission.note_arrivals(edit self) {
     if @given.withdrawal(id, @now) == @now { @events.push(:withdrawn(id)) }
   }
 
-  for antenna in 0..@stations.size { @end_booking_if_withdrawn(antenna) }
+  for antenna in 0..@stations.size {
+    invariant every done in 0..antenna { @stations[done].may_go_on(@given, @now) }
+    invariant every id, station in @stations {
+      station.busy_until == (old @stations)[id].busy_until
+    }
+
+    @end_booking_if_withdrawn(antenna)
+  }
+
   @next_arrival = @given.arrival_after(@now)
   @is_plan_stale = true
 }
 
 // A withdrawn upload's exchange that's under way finishes, and its booking ends there.
 fn Mission.end_booking_if_withdrawn(edit self, antenna: AntennaId) {
+  proved require @next_arrival == @now and antenna < @stations.size
+  claim identical(self, Mission { ..old self, stations: @stations, timetable: @timetable })
+  claim every other, station in old @stations { other == antenna or @stations[other] == station }
+  claim @stations[antenna].busy_until == (old @stations)[antenna].busy_until
+  claim @stations[antenna].may_go_on(@given, @now)
+
   booking = @booking_under_way(antenna) else return
   if @given.is_current(booking.upload, @now) { return }
   end = @stations[antenna].busy_until else @now

@@ -20,6 +20,21 @@ spec fn Station.is_waiting_to_begin(self, now: Moment) -> Bool {
   @busy_until is none and @booking is some(booking) and now < booking.span.end
 }
 
+// Whether its booking has no exchange left to begin, or is for an upload that may be sent.
+spec fn Station.may_go_on(self, given: Scenario, now: Moment) -> Bool {
+  booking = @booking else return true
+  booking.span.end <= (@busy_until else now) or given.may_send(booking.upload, now)
+}
+
+// Whether each booking that's still to be taken up is for an upload that may be sent.
+spec fn Mission.may_send_all_that_is_booked(self) -> Bool {
+  every booking: Booking {
+    if @timetable.has(booking) and @now <= booking.span.start {
+      @has_taken_up(booking) or @given.may_send(booking.upload, @now)
+    }
+  }
+}
+
 // Whether the satellite runs out at `due`, counting each schedule that it has confirmed as active.
 spec fn Mission.is_due_at(self, id: UploadId, due: Moment) -> Bool {
   upload = @given.uploads.get(id) else return false
@@ -48,9 +63,11 @@ spec fn Mission.has_taken_up(self, booking: Booking) -> Bool {
   @stations.get(booking.pass.antenna) is some(station) and station.booking == booking
 }
 
-// Whether each exchange that ends now has had its result taken in.
+// Whether all the results and arrivals at this moment have been taken in, and planned for.
 pub spec fn Mission.has_heard_all(self) -> Bool {
-  every station in @stations { station.busy_until != @now }
+  @next_arrival != @now
+    and not @is_plan_stale
+    and every station in @stations { station.busy_until != @now }
 }
 
 // Whether each booking that's under way has an exchange under way.
@@ -58,9 +75,10 @@ pub spec fn Mission.has_begun_all(self) -> Bool {
   every station in @stations { not station.is_waiting_to_begin(@now) }
 }
 
-// Whether `moment` is neither in the past nor after the end of an exchange that's under way.
+// Whether `moment` isn't in the past, or after an arrival or the end of an exchange that's to come.
 pub spec fn Mission.may_advance_to(self, moment: Moment) -> Bool {
-  @now <= moment and every station in @stations { moment <= (station.busy_until else moment) }
+  @now <= moment <= (@next_arrival else moment)
+    and every station in @stations { moment <= (station.busy_until else moment) }
 }
 
 // Whether the slot is one exchange from now, and the dish of its pass's own antenna is ready for
@@ -76,13 +94,16 @@ spec fn Mission.has_recorded(self, pass: Pass, span: Span) -> Bool {
   @stations.get(pass.antenna) is some(station) and station.dish.has_recorded(pass, span)
 }
 
-// Whether the request is the next one of its upload, and is going to that upload's satellite.
-spec fn Mission.calls_for(self, exchange: Exchange) -> Bool {
-  upload = match exchange.request {
+spec fn upload_of(request: Request) -> UploadId {
+  match request {
     :store(block) => block.upload
     :activate(activation) => activation.upload
   }
+}
 
+// Whether the request is the next one of its upload, and is going to that upload's satellite.
+spec fn Mission.calls_for(self, exchange: Exchange) -> Bool {
+  upload = upload_of(exchange.request)
   @given.can_send(upload, exchange.slot.pass)
     and @transfers.get(upload) is some(transfer)
     and transfer.calls_for(exchange.request)

@@ -371,6 +371,12 @@ pub fn plan(
     if (old fixed).has(booking) { result.has(booking) }
   }
 
+  claim every booking: Booking {
+    if result.has(booking) {
+      (old fixed).has(booking) or any need in needs { need.upload == booking.upload }
+    }
+  }
+
   // When an upload chooses its time, none that's less urgent has been given any.
   claim before Planner.place(so_far, need) {
     every other in needs {
@@ -415,6 +421,10 @@ pub fn plan(
 
     invariant every later in at..ranked.size {
       planner.bookings(needs[ranked[later].need].upload).size == 0
+    }
+
+    invariant every upload: UploadId {
+      planner.bookings(upload).size == 0 or any need in needs { need.upload == upload }
     }
 
     planner.place(needs[standing.need])

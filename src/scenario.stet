@@ -67,6 +67,11 @@ pub spec fn Scenario.is_withdrawn(self, id: Int, now: Moment) -> Bool {
   @is_ready(revision, now)
 }
 
+// Rule 7: whether an exchange may begin for the upload at `now`.
+pub spec fn Scenario.may_send(self, id: Int, now: Moment) -> Bool {
+  @is_ready(id, now) and not @is_withdrawn(id, now)
+}
+
 // Returns when the upload was withdrawn, if its revision has arrived by `now`.
 pub fn Scenario.withdrawal(self, id: UploadId, now: Moment) -> Moment? {
   revision = try @uploads[id].replaced_by
@@ -89,10 +94,29 @@ pub fn Scenario.later_versions(self, id: UploadId) -> List<UploadId> {
   versions
 }
 
+// Whether nothing arrives after `now` and before `next`, or at all if that's none.
+pub spec fn Scenario.is_quiet_until(self, now: Moment, next: Moment?) -> Bool {
+  every upload in @uploads {
+    if now < upload.ready_in(@period) < @period.end {
+      next is some(moment) and moment <= upload.ready_in(@period)
+    }
+  }
+}
+
 // Returns the next time after `now` at which an upload arrives.
 pub fn Scenario.arrival_after(self, now: Moment) -> Moment? {
+  claim @is_quiet_until(now, result)
+  claim if result is some(next) { now < next }
+
   var next: Moment? = none
   for id in 0..@uploads.size {
+    invariant if next is some(earliest) { now < earliest }
+    invariant every done in @uploads[..id] {
+      if now < done.ready_in(@period) < @period.end {
+        next is some(earliest) and earliest <= done.ready_in(@period)
+      }
+    }
+
     if @arrival(id) is some(arrival) and now < arrival { next = min(arrival, next else arrival) }
   }
 
