@@ -54,13 +54,36 @@ fn uncovered(given: Scenario, transfers: [Transfer], satellite: SatelliteId) -> 
   gaps(at_risk, covers)
 }
 
-// Returns the time in which the satellite follows this upload, though it has been withdrawn.
-fn outdated(run: Mission, id: UploadId) -> Span? {
+spec fn is_active_by(run: Mission, id: UploadId, moment: Moment) -> Bool {
+  run.transfers.get(id)?.stage is some(:active(since)) and since <= moment
+}
+
+// Whether the satellite follows this upload at `moment`, though it has been withdrawn. Revisions
+// that the run hasn't come to don't count.
+spec fn is_outdated(
+  run: Mission,
+  id: UploadId,
+  later_versions: [UploadId],
+  moment: Moment,
+) -> Bool {
+  run.given.period.has(moment)
+    and run.given.uploads.get(id) is some(upload)
+    and upload.covers.has(moment)
+    and run.given.is_withdrawn(id, min(moment, run.now))
+    and is_active_by(run, id, moment)
+    and not any version in later_versions { is_active_by(run, version, moment) }
+}
+
+fn outdated(run: Mission, id: UploadId, later_versions: [UploadId]) -> Span? {
+  claim every moment: Moment {
+    (result is some(span) and span.has(moment)) == is_outdated(run, id, later_versions, moment)
+  }
+
   withdrawal = try run.given.withdrawal(id, run.now)
   :active(since) = run.transfers[id].stage else return none
   covers = run.given.uploads[id].covers
   var end = min(covers.end, run.given.period.end)
-  for version in run.given.later_versions(id) {
+  for version in later_versions {
     if run.transfers[version].stage is :active(takeover) { end = min(end, takeover) }
   }
 
@@ -136,7 +159,7 @@ fn section(title: Str, rows: [Row]) -> Text { "{title}\n{unicode.format_table(ro
 fn outdated_section(run: Mission) -> Text {
   var rows = List<Row>()
   for id, upload in run.given.uploads {
-    span = outdated(run, id) else continue
+    span = outdated(run, id, run.given.later_versions(id)) else continue
     rows.push(row_with_times([run.given.satellites[upload.satellite].name, upload.name], span))
   }
 

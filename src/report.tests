@@ -95,7 +95,7 @@ test "a version is outdated while it's the newest active one, and not the newest
       given.uploads[other.upload].name.starts_with("{upload.name}r")
     })
 
-    reported = outdated(ended, id)
+    reported = outdated(ended, id, given.later_versions(id))
     for second in -20..given.period.end.seconds() + 20 {
       now = at(second)
       is_followed = at(0) <= now < given.period.end

@@ -72,6 +72,34 @@ pub spec fn Scenario.may_send(self, id: Int, now: Moment) -> Bool {
   @is_ready(id, now) and not @is_withdrawn(id, now)
 }
 
+// Whether each of these replaces the one before it, and is ready no earlier.
+pub spec fn Scenario.is_chain(self, versions: [UploadId]) -> Bool {
+  every at in 1..versions.size {
+    @uploads.get(versions[at - 1]) is some(older)
+      and @uploads.get(versions[at]) is some(newer)
+      and older.replaced_by == versions[at]
+      and older.ready_in(@period) <= newer.ready_in(@period)
+  }
+}
+
+// Rule 8 rests on this: by the time that a version may be sent, each older one is withdrawn for
+// good.
+pub proof fn no_older_version_follows(
+  given: Scenario,
+  versions: [UploadId],
+  newer: Size,
+  now: Moment,
+  later: Moment,
+) {
+  require given.is_chain(versions) and newer < versions.size
+  require given.is_ready(versions[newer], now) and now <= later
+  claim every older in 0..newer { not given.may_send(versions[older], later) }
+
+  if newer > 0 {
+    no_older_version_follows(given, versions, newer - 1, now, later)
+  }
+}
+
 // Returns when the upload was withdrawn, if its revision has arrived by `now`.
 pub fn Scenario.withdrawal(self, id: UploadId, now: Moment) -> Moment? {
   revision = try @uploads[id].replaced_by
