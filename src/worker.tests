@@ -2,7 +2,7 @@ import sim
 import ./audit { Transmission, expect_rules_hold }
 import ./dish { Slot }
 import ./fleet { Faults, Fleet }
-import ./helpers { add_satellite, ground }
+import ./helpers { add_revision, add_satellite, ground }
 import ./link { Link }
 import ./rehearsal
 import ./report { Report }
@@ -31,6 +31,14 @@ fn crowded() -> Scenario {
   given
 }
 
+// Two revisions arrive while both antennas are sending the versions that they replace.
+fn revised() -> Scenario {
+  var given = crowded()
+  for older in [0, 1] { add_revision(edit given, older, "v2", 25) }
+  add_revision(edit given, 4, "v3", 40)
+  given
+}
+
 test "the antennas' exchanges overlap" with Link = SlowLink { fleet: Fleet(4, Faults {}) } {
   var state = Mission(crowded())
   started = Clock.monotonic()
@@ -54,14 +62,16 @@ const noisy = Faults { seed: 1, loss_percent: 20 }
 
 test "the order of the tasks doesn't change the outcome"
     with Link = SlowLink { fleet: Fleet(4, noisy) } {
-  var state = Mission(crowded())
+  given = each(crowded(), revised())
+  var state = Mission(given)
   simulate(only: [], () => run(edit state, quiet))
-  expect Report(state) == Report(rehearsal.run(crowded(), noisy).mission)
+  expect Report(state) == Report(rehearsal.run(given, noisy).mission)
 }
 
 test "the rules hold when calls are lost, late or slow"
     with Link = SlowLink { fleet: Fleet(4, Faults {}) } {
-  var state = Mission(crowded())
+  given = each(crowded(), revised())
+  var state = Mission(given)
   simulate(() => run(edit state, quiet))
   traffic = Link.exchange.calls.map(call => Transmission {
     pass: call.args.slot.pass,
@@ -70,9 +80,11 @@ test "the rules hold when calls are lost, late or slow"
     reply: if call.result is some(:replied(reply)) { reply } else { none },
   })
 
-  expect_rules_hold(crowded(), traffic)
+  expect_rules_hold(given, traffic)
   for id, transfer in state.transfers {
-    if transfer.stage is :active(since) { expect Link.fleet.active_since(id, id) == since }
+    if transfer.stage is :active(since) {
+      expect Link.fleet.active_since(given.uploads[id].satellite, id) == since
+    }
   }
 }
 
