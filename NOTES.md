@@ -1,7 +1,15 @@
 # Notes
 
 ## Open questions
-None.
+- **Should an arrival cut short another upload's booking that's under way?** It doesn't, even if
+  that one adds no cover. So a spare schedule that began at 0 can hold an antenna through the only
+  pass of one that arrives at 5, and cost that satellite its day.
+- **Should a late upload ask on so many passes when a fleet is badly overloaded?** It does. In lossy
+  trials on one antenna, 450 satellites for two days had 37% less uncovered time for it, but 1,000
+  had 18% more, and 500 for a week had 42% more. With no losses, the two-day trials changed by 1% at
+  most.
+- **Should a withdrawn upload that's unconfirmed be asked about again?** It isn't, by rule 7. So the
+  satellite may be running it, while the report calls that time uncovered and not outdated.
 
 ## Rules that must always hold
 1. An antenna serves one satellite at a time, and always gets its turning time between contacts.

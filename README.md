@@ -1,8 +1,8 @@
 # Constellation schedule upload
 
 `uplink` loads new schedules onto simulated satellites during their passes over ground antennas. It
-books the antennas, works them all at once, and reassigns later contacts when a pass is lost. Then it
-reports which schedules were activated and which periods were left uncovered.
+books the antennas, works them all at once, and reassigns later contacts when a pass is lost. Then
+it reports which schedules were activated and which periods were left uncovered.
 
 ## Running it
 
@@ -29,13 +29,13 @@ schedules. For examples/revisions.json, that's:
     wren  v1  2027-01-08T00:03:20Z to 2027-01-08T00:10:30Z  430s
 
 A withdrawn upload that's confirmed active is outdated from the latest of its start, activation and
-withdrawal. That lasts until the earliest of its end, the scenario's end, and the reported activation
-of any later version. Outdated periods don't affect the exit code.
+withdrawal. That lasts until the earliest of its end, the scenario's end, and the reported
+activation of any later version. Outdated periods don't affect the exit code.
 
 A log goes to standard error, unless you pass `--quiet`. Ctrl-C prints the report so far, which
-counts only the uploads that have arrived. The exit
-code is 0 if nothing is uncovered and every schedule that wasn't withdrawn is active, 1 if not, 2 for
-bad input, and 3 if the report couldn't be written.
+counts only the uploads that have arrived. The exit code is 0 if nothing is uncovered and every
+schedule that wasn't withdrawn is active, 1 if not, 2 for bad input, and 3 if the report couldn't be
+written.
 
 ## The scenario
 
@@ -58,15 +58,15 @@ scenario's start, it's that start. At or after the scenario's end, the upload ne
 reported as not activated.
 
 `replaces` makes an upload a revision. It names another upload of the same satellite, listed
-anywhere, which is withdrawn when the revision arrives. A withdrawn upload is reported as `withdrawn
-at TIME`, unless it's active or unconfirmed. Revisions may form a chain, but not a circle, and no two
-may replace the same upload. A revision can't be ready earlier, start later or end sooner than the
-upload that it names.
+anywhere, which is withdrawn when the revision arrives. A withdrawn upload is reported as
+`withdrawn at TIME`, unless it's active or unconfirmed. Revisions may form a chain, but not a
+circle, and no two may replace the same upload. A revision can't be ready earlier, start later or
+end sooner than the upload that it names.
 
 ## What's proved
 
 The proofs start from the scenario once it's read. They end at the exchanges that the ground asks
-for, and at the list of uncovered periods.
+for, and at the uncovered and outdated periods.
 
 - **Antennas and passes** (src/dish.stet, src/mission.stet). An exchange begins only if it fits in
   what remains of its pass, and that pass's own antenna is free and has had its own turning time.
@@ -80,6 +80,11 @@ for, and at the list of uncovered periods.
   a schedule counts as active just when the satellite answers that it is, and then for good. Only a
   refusal undoes a confirmation. Bringing each reply from the radio to its upload is only tested,
   and so is the checksum.
+- **Arrivals and revisions** (src/scenario.stet, src/mission.stet). No exchange begins for an upload
+  before it arrives or once it's withdrawn, not even a try on a lost pass. The next moment of a run
+  is never past an arrival, and there is one while any is still to come. Once a version has arrived,
+  no exchange begins for an older one, provided that no revision is ready earlier than the upload
+  that it replaces. Refusing those that are, and other bad revisions, is only tested.
 - **Who gets a scarce antenna** (src/scenario.stet, src/priority.stet, src/planner.stet,
   src/mission.stet). Plans go by who runs out first until a pass is lost, and from then on they go
   by who has the fewest chances. Those times count every schedule that's confirmed as active, and
@@ -98,15 +103,17 @@ for, and at the list of uncovered periods.
   - which others are asked to move aside, and that they do move when they should
   - the tries on a lost pass
 - **The report** (src/report.stet). A satellite's uncovered periods are exactly the times in the
-  period when neither its current schedule nor one that it has confirmed as active applies. A run
-  counts as a success only if every schedule is active and no satellite runs out. Printing the
-  report, and the exit code, are only tested.
+  period when neither its current schedule nor one that it has confirmed as active applies. An
+  upload's outdated period is exactly the part of its time in the period when it's confirmed as
+  active and withdrawn, and no later version is confirmed as active. A run counts as a success only
+  if every schedule is active or withdrawn, and no satellite runs out. Finding the later versions,
+  printing the report, and the exit code are only tested.
 
 ## What's checked at run time
 
 No request is made for a schedule that's already active, only a booking that's in the timetable is
-removed from it, and each id is in range. These are tested but not proved. If one failed, the program
-would stop with no report.
+removed from it, and each id is in range. These are tested but not proved. If one failed, the
+program would stop with no report.
 
 ## What's only tested
 
@@ -124,6 +131,9 @@ seconds.
   (src/planner.tests). The tries on a lost pass come afterward, in the time that's left.
 - Two satellites have to share whole passes with the least uncovered time that the rules allow
   (src/priority.tests).
+- With arrivals and revisions added, all that's sent before an arrival has to be the same without
+  it (src/arrivals.tests), and no satellite may activate an older version after a newer one
+  (src/revisions.tests).
 - A satellite that the printed report calls covered must really have instructions
   (src/report.tests).
 
@@ -131,7 +141,9 @@ The antennas' tasks are run in many orders, and with lost and late calls. Readin
 simulated satellites and the command line have example tests.
 
 test/large.py tries large fleets. A week of 500 satellites and 53,000 passes takes about 10 seconds,
-and two days of 2,000 satellites overloading five antennas take about 25.
+and two days of 2,000 satellites overloading five antennas take about 25. With each schedule
+arriving in the day before it starts, the week takes about 4 seconds, or 15 if it overloads one
+antenna. If the whole week's schedules arrive on its first day, that one antenna takes about 75.
 
 ## Limits
 
@@ -146,5 +158,6 @@ The planner is greedy, so it may leave a gap that a perfect plan would avoid.
 - Two schedules for the same time, neither replacing the other, both keep their planned gaps. So the
   second can take a late satellite's only pass, though its own satellite is already planned to be
   covered. If one is a revision of the other, say so with `replaces`.
-- An upload is withdrawn when its revision arrives, even if the revision can't be sent. So a revision
-  can leave a satellite uncovered that the older version would have covered.
+- An upload is withdrawn when its revision arrives, even if the revision can't be sent. So a
+  revision can leave a satellite uncovered that the older version would have covered.
+- An arrival doesn't cut short another upload's booking that's under way, however urgent it is.
