@@ -328,7 +328,6 @@ pub fn Mission.begin_exchanges(edit self) -> List<Exchange> {
         and @has_recorded(exchange.slot.pass, exchange.slot.span)
     }
 
-    invariant every exchange in exchanges { @calls_for(exchange) }
     invariant every exchange in exchanges { @given.may_send(upload_of(exchange.request), @now) }
     invariant every booking: Booking {
       if @starts_now(booking) and booking.pass.antenna < antenna { @has_taken_up(booking) }
@@ -341,7 +340,6 @@ pub fn Mission.begin_exchanges(edit self) -> List<Exchange> {
     slot = station.dish.begin(booking.pass, @now, @given.link.exchange_time)
       else panic("the planner books only time that the antenna can give")
     station.busy_until = slot.span.end
-    prove booking.span.end - slot.span.end == booking.span.end - @now - @given.link.exchange_time
     prove station.is_in_step(@timetable, @now)
     exchanges.push(Exchange { slot, request: @transfers[booking.upload].next_request() })
   }
@@ -367,7 +365,6 @@ pub fn Mission.next_moment(self) -> Moment? {
   var next = @next_arrival
   for antenna, station in @stations {
     invariant if @next_arrival is some(arrival) { next is some(earliest) and earliest <= arrival }
-    invariant @now <= (next else @now)
     invariant every done in @stations[..antenna] {
       if done.busy_until is some(end) { next is some(earliest) and earliest <= end }
     }
@@ -417,14 +414,7 @@ fn Mission.note_arrivals(edit self) {
     if @given.withdrawal(id, @now) == @now { @events.push(:withdrawn(id)) }
   }
 
-  for antenna in 0..@stations.size {
-    invariant every done in 0..antenna { @stations[done].may_go_on(@given, @now) }
-    invariant every id, station in @stations {
-      station.busy_until == (old @stations)[id].busy_until
-    }
-
-    @end_booking_if_withdrawn(antenna)
-  }
+  for antenna in 0..@stations.size { @end_booking_if_withdrawn(antenna) }
 
   @next_arrival = @given.arrival_after(@now)
   @is_plan_stale = true

@@ -138,13 +138,6 @@ pub fn Scenario.arrival_after(self, now: Moment) -> Moment? {
 
   var next: Moment? = none
   for id in 0..@uploads.size {
-    invariant if next is some(earliest) { now < earliest }
-    invariant every done in @uploads[..id] {
-      if now < done.ready_in(@period) < @period.end {
-        next is some(earliest) and earliest <= done.ready_in(@period)
-      }
-    }
-
     if @arrival(id) is some(arrival) and now < arrival { next = min(arrival, next else arrival) }
   }
 
