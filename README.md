@@ -32,10 +32,10 @@ A withdrawn upload that's confirmed active is outdated from the latest of its st
 withdrawal. That lasts until the earliest of its end, the scenario's end, and the reported
 activation of any later version. Outdated periods don't affect the exit code.
 
-A log goes to standard error, unless you pass `--quiet`. Ctrl-C prints the report so far, which
-counts only the uploads that have arrived. The exit code is 0 if nothing is uncovered and every
-schedule that wasn't withdrawn is active, 1 if not, 2 for bad input, and 3 if the report couldn't be
-written.
+A log goes to standard error, unless you pass `--quiet`. Ctrl-C prints the report so far, in which
+a revision that hasn't yet arrived has withdrawn nothing. The exit code is 0 if nothing is uncovered
+and every schedule that wasn't withdrawn is active, 1 if not, 2 for bad input, and 3 if the report
+couldn't be written.
 
 ## The scenario
 
