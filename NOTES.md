@@ -1,19 +1,15 @@
 # Notes
 
 ## Open questions
-- **Should an arrival cut short another upload's booking that's under way?** It doesn't, even if
-  that one adds no cover. So a spare schedule that began at 0 can hold an antenna through the only
-  pass of one that arrives at 5, and cost that satellite its day.
-- **Should a late upload ask on so many passes when a fleet is badly overloaded?** It does. In lossy
-  trials on one antenna, 450 satellites for two days had 37% less uncovered time for it, but 1,000
-  had 18% more, and 500 for a week had 42% more. With no losses, the two-day trials changed by 1% at
-  most.
-- **Should a withdrawn upload that's unconfirmed be asked about again?** It isn't, by rule 7. So the
-  satellite may be running it, while the report calls that time uncovered and not outdated.
+- **Should a patch send the shared blocks that the satellite never confirmed?** It does. The ticket
+  has shared blocks take no exchange, but the upload that a patch names may have been sent only in
+  part, or not at all, and rule 2 comes first. So a patch that changes only a schedule's times can
+  take as long as a whole revision.
 
 ## Rules that must always hold
 1. An antenna serves one satellite at a time, and always gets its turning time between contacts.
-2. A schedule is activated only after the satellite has confirmed every block.
+2. A schedule is activated only after the satellite has confirmed every block. For a block that a
+   patch reuses, that's the confirmation of the copy that the satellite already has.
 3. No exchange begins unless it fits in what remains of the pass.
 4. A scarce antenna goes to the satellite nearest to running out, and after a lost pass to the one
    with the fewest chances left. There's one deliberate exception, before and after a lost pass. An
@@ -26,18 +22,30 @@
    lost pass.
 8. A satellite never activates an older version after a newer one.
 9. Until an upload arrives, everything is sent just as it would be without it.
+10. An activated patch gives the satellite exactly that revision's instructions.
+11. Until then, the schedule that the satellite is running stays intact.
 
 ## Other rules
 - Each arrival brings a new plan, and doesn't change the order. At one moment, replies are heard
   first, then uploads arrive, then comes the plan, and then exchanges begin.
+- An arrival doesn't cut short another upload's booking that's under way, even one that adds no
+  cover.
 - A run goes on until its last arrival, even after its last contact.
 - A revision's `ready` is compared with that of the upload that it names after any that's before the
   scenario's start has been moved to that start.
 - A withdrawn upload's exchange that's under way finishes, and its reply counts, even for an
   activation. Its booking ends there. A silence counts too, so it can lose the pass or bring a new
   plan.
-- A withdrawn upload that's active still gives cover. Its revision is sent whole and is due like any
-  other upload, so one that adds no cover goes last.
+- A withdrawn upload that's active still gives cover. Its revision is sent whole unless it's a
+  patch. Either way it's due like any other upload, so one that adds no cover goes last.
+- A withdrawn upload that's unconfirmed isn't asked about again. It gives no cover in the report,
+  and is never outdated.
+- A patch reuses just those shared blocks that are confirmed for the upload that it names, counting
+  those that that one reused. It doesn't look past a revision that isn't a patch.
+- A shared block that's on its way when a patch arrives is reused if its reply confirms it. Plans
+  count on that reply, unless the pass is lost. The report counts the block only once it's confirmed.
+- If the satellite refuses to activate an upload, that upload is sent again whole, even if it's a
+  patch. Its own patches reuse only what's confirmed after that.
 - A satellite talks to one antenna at a time, and keeps its blocks from one pass to the next.
 - An upload is due at the first moment of its time that neither the satellite's current schedule nor
   an activated one covers. A gap that's over when the plan is made doesn't count, and an upload with

@@ -160,4 +160,9 @@ The planner is greedy, so it may leave a gap that a perfect plan would avoid.
   covered. If one is a revision of the other, say so with `replaces`.
 - An upload is withdrawn when its revision arrives, even if the revision can't be sent. So a
   revision can leave a satellite uncovered that the older version would have covered.
-- An arrival doesn't cut short another upload's booking that's under way, however urgent it is.
+- An arrival doesn't cut short another upload's booking that's under way, however urgent it is,
+  and even if that booking adds no cover.
+- A late upload asks others to move on all its passes that start before its planned activation. That
+  can cost a badly overloaded, lossy fleet more than it saves.
+- A withdrawn upload that's unconfirmed isn't asked about again. It gives no cover in the report and
+  is never outdated, though the satellite may be running it.
