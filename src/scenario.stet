@@ -40,6 +40,7 @@ pub data Upload {
   contents: Contents,
   ready: Moment? = none,
   replaced_by: UploadId? = none,
+  is_patch: Bool = false,  // It shares its leading blocks with the upload that it replaces.
 }
 
 // An upload that gives no time, or one before the period, is ready at its start.

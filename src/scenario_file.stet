@@ -36,6 +36,7 @@ data UploadEntry {
   instructions: Instructions,
   ready: Moment?,
   replaces: Name?,
+  patch: Bool?,
 }
 
 data FaultsEntry { seed: Int = 0, loss_percent: Percent = 0, outages: List<OutageEntry> = [] }
@@ -110,10 +111,15 @@ fn read_uploads(entries: [UploadEntry], period: Span, satellites: Directory) -> 
       covers: read_span(entry.start, entry.end, place),
       contents: entry.instructions.bytes,
       ready: entry.ready,
+      is_patch: entry.patch == true,
     })
   }
 
   for index, entry in entries {
+    if entry.patch == true and entry.replaces is none {
+      fail bad_revision(index, "a patch has to name the upload that it replaces")
+    }
+
     name = entry.replaces else continue
     older = ids.get((entry.satellite, name))
       else fail bad_revision(index, "{entry.satellite} has no upload named {name}")

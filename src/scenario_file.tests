@@ -58,6 +58,7 @@ test "a satellite can't have two uploads of one name" {
 data Version {
   name: Text,
   replaces: Text? = none,
+  patch: Bool? = none,
   ready: Int? = none,
   satellite: Text = "wren",
   start: Int = 100,
@@ -75,6 +76,7 @@ fn read_versions(versions: [Version]) -> List<Upload> {
     instructions: "x",
     ready: version.ready.map(second => at(second)),
     replaces: version.replaces,
+    patch: version.patch,
   })
 
   parse(json.encode(file)).0.uploads
@@ -117,6 +119,26 @@ test "a revision isn't ready earlier, counting from the scenario's start" {
   expect refusal([v2, Version { ..v1, ready: older }]) == too_early
   expect refusal([Version { ..v2, ready: older }, Version { ..v1, ready: older }]) == "accepted"
   expect refusal([Version { ..v2, ready: -20 }, Version { ..v1, ready: -10 }]) == "accepted"
+}
+
+test "a revision is a patch only if it says so" {
+  patch: Bool? = each(none, false, true)
+  expect read_versions([v1, Version { ..v2, patch }]).map(upload => upload.is_patch)
+    == [false, patch == true]
+}
+
+fn complaint_of_patch(value: Str) -> Text {
+  complaint(`"instructions"`, "\"patch\": {value}, \"instructions\"")
+}
+
+test "an upload that replaces nothing can't be a patch" {
+  expect complaint_of_patch(each("false", "null")) == "accepted"
+  expect complaint_of_patch("true") == "uploads[0]: a patch has to name the upload that it replaces"
+}
+
+test "any other value for patch is refused, with its place" {
+  expect complaint_of_patch(each("0", "1", "1.5", `"true"`, `""`, "[]", "[true]", `{}`))
+    .contains("uploads[0].patch")
 }
 
 type OneOfFive = Size where it < 5
