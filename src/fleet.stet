@@ -47,6 +47,13 @@ fn Spacecraft.has_whole_copy(self, activation: Activation) -> Bool {
   checksum == activation.checksum
 }
 
+// A patch gets copies of its own, so that the version that's running is left as it is.
+fn Spacecraft.copy_reused_blocks(edit self, activation: Activation) {
+  for index, source in activation.reused {
+    if @blocks.get((source, index)) is some(block) { @blocks[(activation.upload, index)] = block }
+  }
+}
+
 fn Spacecraft.answer(edit self, request: Request, now: Moment) -> Reply {
   match request {
     :store(block) => {
@@ -54,6 +61,7 @@ fn Spacecraft.answer(edit self, request: Request, now: Moment) -> Reply {
       :stored(block.upload, block.index)
     }
     :activate(activation) => {
+      @copy_reused_blocks(activation)
       if not @has_whole_copy(activation) { return :refused(activation.upload) }
       :active(activation.upload, @active_since.get_or_insert(activation.upload, now))
     }
@@ -70,6 +78,17 @@ pub fn Fleet.new(satellite_count: Size, faults: Faults) -> Fleet {
 
 pub fn Fleet.active_since(self, satellite: SatelliteId, upload: UploadId) -> Moment? {
   @satellites[satellite].active_since.get(upload)
+}
+
+// Returns the instructions that the satellite would follow for the upload.
+pub fn Fleet.instructions(self, satellite: SatelliteId, upload: UploadId) -> List<u8> {
+  var bytes = List<u8>(), index = 0
+  while @satellites[satellite].blocks.get((upload, index)) is some(block) {
+    bytes.extend(block)
+    index += 1
+  }
+
+  bytes
 }
 
 fn Fleet.loses(edit self, slot: Slot, direction: Direction) -> Bool {

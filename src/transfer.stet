@@ -1,6 +1,9 @@
 // The ground's side of one upload. It sends each block until the satellite confirms it, and then
 // asks for the schedule to be activated. Every request is safe to repeat, since a silence doesn't
 // say whether the request or its reply was lost.
+//
+// A patch starts with the blocks that it reuses already confirmed. Its activation tells the
+// satellite where it has them.
 import crc
 import ./scenario { Contents, Count, UploadId }
 
@@ -8,10 +11,14 @@ pub type Request = store(Block) | activate(Activation)
 
 pub data Block { upload: UploadId, index: Size, bytes: List<u8> }
 
+// For each of a patch's leading blocks, the earlier version that it was sent and confirmed for.
+pub type Sources = List<UploadId>
+
 // No other module can make one of these.
 pub type Activation {
   pub readonly upload: UploadId,
   pub readonly block_count: Size,
+  pub readonly reused: Sources = [],
   pub readonly checksum: u32,
 }
 
@@ -27,13 +34,14 @@ pub type Transfer {
   pub readonly upload: UploadId,
   pub readonly blocks: List<List<u8>>,
   checksum: u32,
+  pub readonly reused: Sources = [],
   pub readonly confirmed: Size = 0,
   pub readonly stage: Stage = :sending,
   pub readonly heard: ProofOnly<List<Reply>> = proof_only([]),
 }
   claim @blocks.size > 0
   claim every method { @upload == old @upload and @blocks == old @blocks }
-  claim @confirmed <= @blocks.size
+  claim @reused.size <= @confirmed <= @blocks.size
   claim every index in 0..@confirmed { @was_confirmed(index) }
   claim @stage is :sending or @confirmed == @blocks.size
   // A schedule counts as active only on the satellite's word, and then for good.
@@ -41,8 +49,9 @@ pub type Transfer {
   claim every method { old @stage is not :active(_) or @stage == old @stage }
 
 pub spec fn Transfer.was_confirmed(self, index: Int) -> Bool {
+  source = @reused.get(index) else @upload
   any reply in @heard {
-    reply is :stored(upload, stored) and upload == @upload and stored == index
+    reply is :stored(upload, stored) and upload == source and stored == index
   }
 }
 
@@ -60,6 +69,7 @@ pub spec fn Transfer.calls_for(self, request: Request) -> Bool {
       and @blocks.get(block.index) == block.bytes
     :activate(activation) => activation.upload == @upload
       and activation.block_count == @blocks.size
+      and activation.reused == @reused
       and every index in 0..@blocks.size { @was_confirmed(index) }
   }
 }
@@ -67,13 +77,28 @@ pub spec fn Transfer.calls_for(self, request: Request) -> Bool {
 pub fn Transfer.new(upload: UploadId, contents: Contents, block_bytes: Count) -> Transfer {
   claim result.carries(upload, contents)
   claim every block in result.blocks { 1 <= block.size <= block_bytes }
-  claim result.heard.size == 0
+  claim result.heard.size == 0 and result.reused.size == 0
 
   Transfer {
     upload,
     blocks: contents.chunks(block_bytes).map(block => copy block),
     checksum: crc.crc32(0, contents),
   }
+}
+
+// Brings a patch up to date with `base`, the upload that it names. It reuses the leading blocks
+// that they share, but only as far as the satellite has confirmed them.
+pub fn Transfer.reuse(edit self, base: Transfer) {
+  require @stage is :sending and @confirmed == @reused.size
+
+  @heard = proof_only(@heard + base.heard)
+  @reused.truncate(base.confirmed)  // The satellite may have refused its copy of the base.
+  for index in @reused.size..base.confirmed {
+    if @blocks.get(index) != base.blocks[index] { break }
+    @reused.push(base.reused.get(index) else base.upload)
+  }
+
+  @confirmed = @reused.size
 }
 
 // How many more exchanges it takes if none is lost: one for each block, and one to activate.
@@ -94,7 +119,12 @@ pub fn Transfer.next_request(edit self) -> Request {
   }
 
   @stage = :activating
-  :activate(Activation { upload: @upload, block_count: @blocks.size, checksum: @checksum })
+  :activate(Activation {
+    upload: @upload,
+    block_count: @blocks.size,
+    reused: @reused,
+    checksum: @checksum,
+  })
 }
 
 // Takes in a reply. One that doesn't answer the latest request changes nothing.
@@ -125,6 +155,7 @@ pub fn Transfer.hear(edit self, reply: Reply) {
     }
     :refused(upload) => if upload == @upload and @stage is :activating {
       @stage = :sending
+      @reused.clear()
       @confirmed = 0
     }
   }
