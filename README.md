@@ -48,7 +48,7 @@ It's a JSON file, or `-` for standard input. Times are in RFC 3339, and each nam
 | `antennas` | For each, `name` and `turn_seconds` |
 | `satellites` | For each, `name` and `covered_until`, the end of its current schedule |
 | `passes` | For each, `satellite`, `antenna`, `start` and `end` |
-| `uploads` | For each, `name`, `satellite`, the `start` and `end` of the time that it covers, and the text of its `instructions`. A satellite may have several. `ready` and `replaces` are optional |
+| `uploads` | For each, `name`, `satellite`, the `start` and `end` of the time that it covers, and the text of its `instructions`. A satellite may have several. `ready`, `replaces` and `patch` are optional |
 | `faults` | Optional, and hidden from the planner. `loss_percent` of requests and of replies are dropped, as chosen by `seed`. Each of the `outages` has a `start` and an `end`, may name an `antenna` or a `satellite`, and `loses` either `"requests"` (if left out) or `"replies"` |
 
 An upload takes one exchange for each block, and one more to activate it.
@@ -62,6 +62,12 @@ anywhere, which is withdrawn when the revision arrives. A withdrawn upload is re
 `withdrawn at TIME`, unless it's active or unconfirmed. Revisions may form a chain, but not a
 circle, and no two may replace the same upload. A revision can't be ready earlier, start later or
 end sooner than the upload that it names.
+
+`patch` is `true` or `false`, and `false` if it's left out or null. Only a revision can be a patch.
+It shares its leading blocks with the upload that it names, up to the first that differs in its
+bytes or its length. That upload needn't be active, and may be a patch itself. The satellite reuses
+the shared blocks that it has confirmed, so the patch takes one exchange for each of the rest, and
+one to activate. The report counts the reused blocks as confirmed from the patch's arrival.
 
 ## What's proved
 
@@ -160,6 +166,8 @@ The planner is greedy, so it may leave a gap that a perfect plan would avoid.
   covered. If one is a revision of the other, say so with `replaces`.
 - An upload is withdrawn when its revision arrives, even if the revision can't be sent. So a
   revision can leave a satellite uncovered that the older version would have covered.
+- A patch has to send any shared blocks that the satellite hasn't confirmed for the upload that it
+  names. So a patch of a whole revision that was never sent saves nothing.
 - An arrival doesn't cut short another upload's booking that's under way, however urgent it is,
   and even if that booking adds no cover.
 - A late upload asks others to move on all its passes that start before its planned activation. That

@@ -1,6 +1,6 @@
 // Checks the spec's rules against a recording of the radio traffic. It's written from the spec, and
 // calls none of the code that it judges.
-import ./mission_model { expect_right_choices }
+import ./mission_model { expect_right_choices, sharing }
 import ./scenario { Pass, Scenario }
 import ./spans { Span }
 import ./transfer { Reply, Request }
@@ -32,7 +32,7 @@ pub fn expect_rules_hold(given: Scenario, traffic: [Transmission]) {
 
     if sent.request is :activate(_) {
       finished = in_order.filter(earlier => earlier.span.end <= sent.span.start)
-      expect confirmed_bytes(id, finished) == given.uploads[id].contents
+      expect confirmed_bytes(given, id, finished) == given.uploads[id].contents
     }
   }
 
@@ -47,13 +47,23 @@ fn expect_apart(given: Scenario, earlier: Transmission, later: Transmission) {
   }
 }
 
-fn confirmed_bytes(upload: Size, traffic: [Transmission]) -> List<u8> {
+fn confirmed_bytes(given: Scenario, upload: Size, traffic: [Transmission]) -> List<u8> {
+  blocks = confirmed_blocks(given, upload, traffic)
+  blocks.entry_list().sorted_by(entry => entry.key).flat_map(entry => entry.value)
+}
+
+fn confirmed_blocks(given: Scenario, upload: Size, traffic: [Transmission]) -> Map<Size, List<u8>> {
   var blocks = Map<Size, List<u8>>()
+  if sharing(given, upload) is some((base, count)) {
+    blocks = confirmed_blocks(given, base, traffic)
+    blocks.retain((index, _) => index < count)
+  }
+
   for sent in traffic {
     if sent.request is :store(block) and sent.reply == :stored(upload, block.index) {
       blocks[block.index] = block.bytes
     }
   }
 
-  blocks.entry_list().sorted_by(entry => entry.key).flat_map(entry => entry.value)
+  blocks
 }

@@ -49,3 +49,10 @@ pub fn add_revision(edit given: Scenario, older: Size, name: Str, ready: Int) {
   given.uploads.push(Upload { ..given.uploads[older], name, ready: at(ready) })
   given.uploads[older].replaced_by = given.uploads.size - 1
 }
+
+pub fn add_patch(edit given: Scenario, older: Size, name: Str, ready: Int, instructions: Str) {
+  add_revision(edit given, older, name, ready)
+  edit patch = given.uploads[given.uploads.size - 1]
+  patch.contents = instructions.bytes
+  patch.is_patch = true
+}

@@ -138,6 +138,34 @@ fn Mission.due(self, upload: UploadId) -> Moment {
 
 fn Mission.is_lost(self, pass: Pass) -> Bool { @tries_left[pass.id] == 0 }
 
+// How many exchanges a waiting upload needs. Plans count on the exchanges that are under way, so a
+// patch needs none for a shared block that an older version is just sending. If that one achieves
+// nothing, there will be a new plan.
+fn Mission.exchanges_needed(self, upload: UploadId) -> Int {
+  left = @transfers[upload].exchanges_left()
+  if not @given.uploads[upload].is_patch { return left }
+  for antenna in 0..@stations.size {
+    booking = @booking_under_way(antenna) else continue
+    if not @is_lost(booking.pass) and @will_reuse_next_block(upload, booking.upload) {
+      return left - 1
+    }
+  }
+
+  left
+}
+
+// Whether the next block of `older` is shared by each version after it, as far as `patch`.
+fn Mission.will_reuse_next_block(self, patch: UploadId, older: UploadId) -> Bool {
+  var version = older
+  while @given.patch_of(version) is some(next) {
+    if not @transfers[next].shares_next_block(@transfers[version]) { break }
+    if next == patch { return true }
+    version = next
+  }
+
+  false
+}
+
 // Books all the time from now on afresh. Bookings that are under way run to their end.
 fn Mission.plan(edit self) {
   claim not @is_plan_stale and @now == old @now and @next_arrival == old @next_arrival
@@ -166,14 +194,14 @@ fn Mission.plan(edit self) {
   })
 
   var needs = List<Need>()
-  for upload, transfer in @transfers {
+  for upload in 0..@transfers.size {
     invariant planner.are_distinct(needs)
     invariant every need in needs { need.upload < upload and need.is_possible(@given) }
     invariant every need in needs { @is_true_need(need) and @given.may_send(need.upload, @now) }
 
     if not @is_waiting(upload) { continue }
     booked = (booked_until[upload] - @now).round_up(exchange_time) / exchange_time
-    exchanges = Count.of(transfer.exchanges_left() - booked) else continue
+    exchanges = Count.of(@exchanges_needed(upload) - booked) else continue
     window = @window(upload, booked_until[upload]) else continue
     due = @due(upload)
     needs.push(Need {
@@ -220,7 +248,7 @@ fn Mission.is_finished_by(self, upload: UploadId, moment: Moment) -> Bool {
     }
   }
 
-  booked.round_up(exchange_time) / exchange_time >= @transfers[upload].exchanges_left()
+  booked.round_up(exchange_time) / exchange_time >= @exchanges_needed(upload)
 }
 
 // The link may come back, so a lost pass is still tried in time that nobody else has booked. A
@@ -460,7 +488,20 @@ fn Mission.note_reply(edit self, booking: Booking, reply: Reply) {
   if @is_lost(booking.pass) { @note_upset(:regained(booking.pass)) }
   @tries_left[booking.pass.id] = @given.link.tries
   @transfers[booking.upload].hear(reply)
+  @update_patches(booking.upload)
   if @is_active(booking.upload) { @note_activation(booking.upload) }
+}
+
+// Passes what's confirmed of an upload down its chain of patches. Those that are still to arrive
+// are kept up to date too, though no plan or report sees that until they do.
+fn Mission.update_patches(edit self, upload: UploadId) {
+  var base = upload
+  while @given.patch_of(base) is some(patch) {
+    confirmed_before = @transfers[patch].confirmed
+    @transfers.edit_two(patch, base, (newer, older) => newer.reuse(older))
+    if @transfers[patch].confirmed == confirmed_before { break }
+    base = patch
+  }
 }
 
 fn Mission.note_activation(edit self, id: UploadId) {

@@ -18,9 +18,35 @@ type Model {
   has_lost_a_pass: Bool = false,
 }
 
+// For a patch, returns the upload that it names and how many leading blocks they share.
+pub fn sharing(given: Scenario, id: Size) -> (Size, Int)? {
+  if not given.uploads[id].is_patch { return none }
+  base = try given.uploads.find_where(upload => upload.replaced_by == id)
+  (older, newer) = (given.uploads[base].contents, given.uploads[id].contents)
+  if older == newer { return (base, newer.size.ceil_div(given.link.block_bytes)) }
+  var same_bytes = 0
+  while older.get(same_bytes) == newer.get(same_bytes) { same_bytes += 1 }
+  (base, same_bytes / given.link.block_bytes)
+}
+
+fn Model.exchanges_if_whole(self, upload: Size) -> Int {
+  @given.uploads[upload].contents.size.ceil_div(@given.link.block_bytes) + 1
+}
+
+// How many of a patch's shared blocks are confirmed, or on their way over a pass that isn't lost.
+fn Model.reused(self, upload: Size) -> Int {
+  if not @on_hand.has(upload) { return 0 }
+  (base, count) = sharing(@given, upload) else return 0
+  on_their_way = @latest.count((_, booking) => {
+    booking.upload == base and @now < booking.span.end and not @is_lost(booking.pass)
+  })
+
+  min(count, @exchanges_if_whole(base) - @exchanges_left(base) + on_their_way)
+}
+
 fn Model.exchanges_left(self, upload: Size) -> Int {
-  whole = @given.uploads[upload].contents.size.ceil_div(@given.link.block_bytes) + 1
-  var left = whole
+  whole = @exchanges_if_whole(upload)
+  var left = whole - @reused(upload)
   for sent in @past {
     if sent.upload() != upload { continue }
     match sent.reply else continue {

@@ -178,7 +178,11 @@ fn schedule_row(run: Mission, transfer: Transfer) -> Row {
     :activating => "unconfirmed: every block arrived, but the activation wasn't answered"
     :sending if given.withdrawal(transfer.upload, run.now) is some(moment) =>
       "withdrawn at {Timestamp.of(moment)}"
-    :sending => "not activated: {transfer.confirmed} of {transfer.blocks.size} blocks confirmed"
+    :sending => {
+      // A patch's reused blocks count only from its arrival.
+      confirmed = if given.has_arrived(transfer.upload, run.now) { transfer.confirmed } else { 0 }
+      "not activated: {confirmed} of {transfer.blocks.size} blocks confirmed"
+    }
   }
 
   [given.satellites[upload.satellite].name, upload.name, outcome]

@@ -52,7 +52,7 @@ pub fn Scenario.arrival(self, id: UploadId) -> Moment? {
   if ready < @period.end { ready } else { none }
 }
 
-fn Scenario.has_arrived(self, id: UploadId, now: Moment) -> Bool {
+pub fn Scenario.has_arrived(self, id: UploadId, now: Moment) -> Bool {
   @arrival(id) is some(arrival) and arrival <= now
 }
 
@@ -110,6 +110,12 @@ pub fn Scenario.withdrawal(self, id: UploadId, now: Moment) -> Moment? {
 // Whether the upload has arrived, and hasn't been withdrawn.
 pub fn Scenario.is_current(self, id: UploadId, now: Moment) -> Bool {
   @has_arrived(id, now) and @withdrawal(id, now) is none
+}
+
+// Returns the upload's revision, if it has one and that's a patch.
+pub fn Scenario.patch_of(self, id: UploadId) -> UploadId? {
+  revision = try @uploads[id].replaced_by
+  if @uploads[revision].is_patch { revision } else { none }
 }
 
 // Returns the upload's revision, that one's revision, and so on.

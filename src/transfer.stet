@@ -101,6 +101,12 @@ pub fn Transfer.reuse(edit self, base: Transfer) {
   @confirmed = @reused.size
 }
 
+// Whether a patch will reuse the block that `base` is sending, once that's confirmed.
+pub fn Transfer.shares_next_block(self, base: Transfer) -> Bool {
+  next = base.blocks.get(base.confirmed) else return false
+  @confirmed == base.confirmed and @blocks.get(@confirmed) == next
+}
+
 // How many more exchanges it takes if none is lost: one for each block, and one to activate.
 pub fn Transfer.exchanges_left(self) -> Size {
   if @stage is :active(_) { 0 } else { @blocks.size - @confirmed + 1 }
