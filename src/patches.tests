@@ -1,9 +1,11 @@
 // Whole runs in which revisions are sent as patches.
+import random
 import ./fleet { Direction, Faults, Outage }
 import ./helpers { add_patch, add_satellite, at, ground, span }
 import ./rehearsal { Run, run }
 import ./report { Report }
 import ./scenario { Scenario }
+import ./worlds { SmallWorld, rewritten }
 
 // Wren has these passes, and an upload whose blocks are a, b, c and d.
 fn wren_with(passes: [(Size, Int, Int)]) -> Scenario {
@@ -93,4 +95,28 @@ test "the report counts the blocks that a patch reuses, once it has arrived" {
   var given = wren_with([(0, 0, 50)])
   add_patch(edit given, 0, "v2", ready, "abcdef")
   expect Report(run(given).mission).text.contains("not activated: {confirmed} of 6 blocks")
+}
+
+test "the rules hold when chains of patches arrive during exchanges" (
+  world: SmallWorld,
+  seed: u32,
+) {
+  set_time_limit(120s)
+  var given = world.scenario(), rng = random.new(seed)
+  var done = run(given, world.faults())
+  for _ in 0..4 {
+    unrevised = done.traffic.filter(sent => given.uploads[sent.upload()].replaced_by is none)
+    under_way = rng.choice(unrevised) else break
+    var base = under_way.upload(), ready = under_way.span.start.seconds()
+    for _ in 0..=rng.below(3) {
+      ready += rng.below(2)
+      add_patch(edit given, base, "p{given.uploads.size}", ready, "?")
+      patch = given.uploads.size - 1
+      given.uploads[patch].contents = rewritten(given.uploads[base].contents, edit rng)
+      base = patch
+    }
+
+    done = run(given, world.faults())
+    expect not done.traffic.any(sent => sent.reply is some(:refused(_)))
+  }
 }

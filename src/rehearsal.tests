@@ -14,6 +14,7 @@ pub fn run(given: Scenario, faults: Faults = Faults {}) -> Run {
     for Exchange { slot, request } in mission.begin_exchanges() {
       reply = fleet.exchange(slot, request)
       traffic.push(Transmission { pass: slot.pass, span: slot.span, request, reply })
+      expect_intact(given, fleet, slot.pass.satellite)
     }
 
     next = mission.next_moment() else break
@@ -26,6 +27,15 @@ pub fn run(given: Scenario, faults: Faults = Faults {}) -> Run {
 
   expect_rules_hold(given, traffic)
   Run { mission, fleet, traffic }
+}
+
+// Rules 10 and 11: each schedule that the satellite has activated has exactly its own instructions.
+pub fn expect_intact(given: Scenario, fleet: Fleet, satellite: Size) {
+  for id, upload in given.uploads {
+    if upload.satellite == satellite and fleet.active_since(satellite, id) is not none {
+      expect fleet.instructions(satellite, id) == upload.contents
+    }
+  }
 }
 
 pub fn Run.contacts(self) -> Text {

@@ -2,7 +2,7 @@ import sim
 import ./audit { Transmission, expect_rules_hold }
 import ./dish { Slot }
 import ./fleet { Faults, Fleet }
-import ./helpers { add_revision, add_satellite, ground }
+import ./helpers { add_patch, add_revision, add_satellite, ground }
 import ./link { Link }
 import ./rehearsal
 import ./report { Report }
@@ -39,6 +39,14 @@ fn revised() -> Scenario {
   given
 }
 
+// So do two patches, and a patch of one of them.
+fn patched() -> Scenario {
+  var given = crowded()
+  for older in [0, 1] { add_patch(edit given, older, "v2", 15, "abc") }
+  add_patch(edit given, 4, "v3", 25, "abcd")
+  given
+}
+
 test "the antennas' exchanges overlap" with Link = SlowLink { fleet: Fleet(4, Faults {}) } {
   var state = Mission(crowded())
   started = Clock.monotonic()
@@ -58,11 +66,24 @@ test "a refused schedule is sent again" with Link = SlowLink { fleet: Fleet(1, F
   expect Link.exchange.calls.size == 6 and Report(state).is_success
 }
 
+test "a patch reuses nothing of a copy that's refused after it arrives"
+    with Link = SlowLink { fleet: Fleet(1, Faults {}) } {
+  var given = ground()
+  add_satellite(edit given, "wren", 900, [(0, 0, 100)])
+  add_patch(edit given, 0, "v2", 25, "ab")
+  Link.exchange.answer_next(:replied(:stored(0, 0)))
+  Link.exchange.answer_next(:replied(:stored(0, 1)))
+  var state = Mission(given)
+  run(edit state, quiet)
+  expect Link.exchange.calls.size == 6 and Report(state).is_success
+  expect Link.fleet.instructions(0, 1) == "ab".bytes
+}
+
 const noisy = Faults { seed: 1, loss_percent: 20 }
 
 test "the order of the tasks doesn't change the outcome"
     with Link = SlowLink { fleet: Fleet(4, noisy) } {
-  given = each(crowded(), revised())
+  given = each(crowded(), revised(), patched())
   var state = Mission(given)
   simulate(only: [], () => run(edit state, quiet))
   expect Report(state) == Report(rehearsal.run(given, noisy).mission)
@@ -70,7 +91,7 @@ test "the order of the tasks doesn't change the outcome"
 
 test "the rules hold when calls are lost, late or slow"
     with Link = SlowLink { fleet: Fleet(4, Faults {}) } {
-  given = each(crowded(), revised())
+  given = each(crowded(), revised(), patched())
   var state = Mission(given)
   simulate(() => run(edit state, quiet))
   traffic = Link.exchange.calls.map(call => Transmission {
@@ -81,6 +102,10 @@ test "the rules hold when calls are lost, late or slow"
   })
 
   expect_rules_hold(given, traffic)
+  for satellite in 0..given.satellites.size {
+    rehearsal.expect_intact(given, Link.fleet, satellite)
+  }
+
   for id, transfer in state.transfers {
     if transfer.stage is :active(since) {
       expect Link.fleet.active_since(given.uploads[id].satellite, id) == since

@@ -163,6 +163,7 @@ pub fn LiveWorld.scenario(self) -> Scenario {
 }
 
 // Half of the revisions come soon after the upload that they replace, when it may be under way.
+// Half are patches.
 fn revise_one(edit given: Scenario, edit rng: random.Rng) {
   id = rng.below(given.uploads.size)
   older = given.uploads[id]
@@ -176,9 +177,21 @@ fn revise_one(edit given: Scenario, edit rng: random.Rng) {
       start: older.covers.start - 10s * rng.below(2),
       end: older.covers.end + 10s * rng.below(2),
     },
-    contents: rng.bytes(rng.between(1, 5)),
+    contents: rewritten(older.contents, edit rng),
     ready: (older.ready else given.period.start) + delay,
+    is_patch: rng.below(2) == 0,
   })
+}
+
+// Returns contents that are all new, or the same, or have one byte changed, or end differently.
+pub fn rewritten(contents: [u8], edit rng: random.Rng) -> List<u8> {
+  cut = rng.below(contents.size)
+  match rng.below(4) {
+    0 => rng.bytes(rng.between(1, 5))
+    1 => contents
+    2 => concat([contents[..cut], rng.bytes(1), contents[cut + 1..]])
+    else => concat([contents[..cut + 1], rng.bytes(rng.below(4))])
+  }
 }
 
 // Keeps just these uploads, in this order.
