@@ -69,6 +69,17 @@ def with_arrivals(scenario):
     return {**scenario, "uploads": uploads}
 
 
+def with_patches(scenario):
+    """Makes each revision a patch that changes the end of its schedule."""
+    uploads = [
+        {**upload, "patch": True, "instructions": upload["instructions"][:-200] + "y" * 100}
+        if "replaces" in upload
+        else upload
+        for upload in scenario["uploads"]
+    ]
+    return {**scenario, "uploads": uploads}
+
+
 def check_contacts(scenario, rows):
     passes = defaultdict(list)
     for each in scenario["passes"]:
@@ -151,6 +162,8 @@ if sys.argv[1:]:
 else:
     assert check_run(make_scenario(200, 8, 2)) == 1, "there's antenna time for every upload"
     assert 0.8 < check_run(make_scenario(450, 1, 2)) < 1, "there's time for about nine in ten"
-    started = time.monotonic()
-    assert check_run(with_arrivals(make_scenario(500, 20, 7))) > 0.99, "few arrive too late to send"
-    assert time.monotonic() - started < 60, "a week of arrivals should run within a minute"
+    week = with_arrivals(make_scenario(500, 20, 7))
+    for scenario in (week, with_patches(week)):
+        started = time.monotonic()
+        assert check_run(scenario) > 0.99, "few arrive too late to send"
+        assert time.monotonic() - started < 60, "a week of arrivals should run within a minute"
