@@ -72,7 +72,7 @@ one to activate. The report counts the reused blocks as confirmed from the patch
 ## What's proved
 
 The proofs start from the scenario once it's read. They end at the exchanges that the ground asks
-for, and at the uncovered and outdated periods.
+for, and at the uncovered and outdated periods. One claim is about the simulated satellites.
 
 - **Antennas and passes** (src/dish.stet, src/mission.stet). An exchange begins only if it fits in
   what remains of its pass, and that pass's own antenna is free and has had its own turning time.
@@ -91,6 +91,13 @@ for, and at the uncovered and outdated periods.
   is never past an arrival, and there is one while any is still to come. Once a version has arrived,
   no exchange begins for an older one, provided that no revision is ready earlier than the upload
   that it replaces. Refusing those that are, and other bad revisions, is only tested.
+- **Patches** (src/transfer.stet, src/mission.stet, src/fleet.stet). Each block that a patch reuses
+  is, byte for byte, the block of the upload that its activation names as the source, and the
+  satellite's confirmation of that block has been heard. Reuse stops only at a block that differs or
+  isn't confirmed. On a simulated satellite, a request for one upload changes no other schedule's
+  blocks or activation, so the one that's running stays intact. These parts are only tested:
+  - that each confirmation is passed on to the right patches, and that plans book just the rest
+  - that the satellite puts the blocks together into exactly the revision's instructions
 - **Who gets a scarce antenna** (src/scenario.stet, src/priority.stet, src/planner.stet,
   src/mission.stet). Plans go by who runs out first until a pass is lost, and from then on they go
   by who has the fewest chances. Those times count every schedule that's confirmed as active, and
@@ -117,9 +124,9 @@ for, and at the uncovered and outdated periods.
 
 ## What's checked at run time
 
-No request is made for a schedule that's already active, only a booking that's in the timetable is
-removed from it, and each id is in range. These are tested but not proved. If one failed, the
-program would stop with no report.
+No request is made for a schedule that's already active, no reply for an older version comes after a
+patch has had one of its own, only a booking that's in the timetable is removed from it, and each id
+is in range. These are tested but not proved. If one failed, the program would stop with no report.
 
 ## What's only tested
 
@@ -137,9 +144,12 @@ seconds.
   (src/planner.tests). The tries on a lost pass come afterward, in the time that's left.
 - Two satellites have to share whole passes with the least uncovered time that the rules allow
   (src/priority.tests).
-- With arrivals and revisions added, all that's sent before an arrival has to be the same without
-  it (src/arrivals.tests), and no satellite may activate an older version after a newer one
+- With arrivals, revisions and patches added, all that's sent before an arrival has to be the same
+  without it (src/arrivals.tests), and no satellite may activate an older version after a newer one
   (src/revisions.tests).
+- After every exchange, each schedule that the satellite has activated must have exactly its own
+  instructions (src/rehearsal.tests), even when chains of patches arrive during exchanges
+  (src/patches.tests).
 - A satellite that the printed report calls covered must really have instructions
   (src/report.tests).
 
@@ -149,7 +159,8 @@ simulated satellites and the command line have example tests.
 test/large.py tries large fleets. A week of 500 satellites and 53,000 passes takes about 10 seconds,
 and two days of 2,000 satellites overloading five antennas take about 25. With each schedule
 arriving in the day before it starts, the week takes about 4 seconds, or 15 if it overloads one
-antenna. If the whole week's schedules arrive on its first day, that one antenna takes about 75.
+antenna, with patches or without. If the whole week's schedules arrive on its first day, that one
+antenna takes about 75.
 
 ## Limits
 

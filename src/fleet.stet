@@ -6,7 +6,7 @@ import ./dish { Slot }
 import ./link { Link }
 import ./scenario { AntennaId, SatelliteId, UploadId }
 import ./spans { Span }
-import ./transfer { Activation, Reply, Request }
+import ./transfer { Activation, Reply, Request, upload_of }
 
 pub type Percent = Int where 0 <= it <= 100
 
@@ -55,6 +55,14 @@ fn Spacecraft.copy_reused_blocks(edit self, activation: Activation) {
 }
 
 fn Spacecraft.answer(edit self, request: Request, now: Moment) -> Reply {
+  // Rule 11: a request for one upload leaves every other schedule on board as it was.
+  claim every other: UploadId, index: Size {
+    if other != upload_of(request) {
+      @blocks.get((other, index)) == (old @blocks).get((other, index))
+        and @active_since.get(other) == (old @active_since).get(other)
+    }
+  }
+
   match request {
     :store(block) => {
       @blocks[(block.upload, block.index)] = block.bytes
@@ -82,7 +90,7 @@ pub fn Fleet.active_since(self, satellite: SatelliteId, upload: UploadId) -> Mom
 
 // Returns the instructions that the satellite would follow for the upload.
 pub fn Fleet.instructions(self, satellite: SatelliteId, upload: UploadId) -> List<u8> {
-  var bytes = List<u8>(), index = 0
+  var bytes = List<u8>(), index: Size = 0
   while @satellites[satellite].blocks.get((upload, index)) is some(block) {
     bytes.extend(block)
     index += 1

@@ -8,7 +8,7 @@ import ./priority { Need, Policy, rank, standings_of }
 import ./scenario { AntennaId, Count, ExchangeTime, Pass, SatelliteId, Scenario, UploadId }
 import ./spans { Span }
 import ./timetable { Booking, Timetable, bookings_never_clash }
-import ./transfer { Reply, Request, Transfer }
+import ./transfer { Reply, Request, Transfer, upload_of }
 
 pub data Exchange { slot: Slot, request: Request }
 
@@ -45,6 +45,8 @@ pub type Mission {
   // Each upload has one transfer, whose blocks are its whole schedule.
   claim @transfers.size == @given.uploads.size
   claim every id, transfer in @transfers { transfer.carries(id, @given.uploads[id].contents) }
+  // A patch reuses no block that differs from its own.
+  claim every transfer in @transfers { transfer.matches_sources(@transfers) }
   // Each antenna has one dish, which has that antenna's turning time.
   claim @stations.size == @given.antennas.size
   claim every antenna, station in @stations {

@@ -94,13 +94,6 @@ spec fn Mission.has_recorded(self, pass: Pass, span: Span) -> Bool {
   @stations.get(pass.antenna) is some(station) and station.dish.has_recorded(pass, span)
 }
 
-spec fn upload_of(request: Request) -> UploadId {
-  match request {
-    :store(block) => block.upload
-    :activate(activation) => activation.upload
-  }
-}
-
 // Whether the request is the next one of its upload, and is going to that upload's satellite.
 spec fn Mission.calls_for(self, exchange: Exchange) -> Bool {
   upload = upload_of(exchange.request)

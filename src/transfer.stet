@@ -22,6 +22,13 @@ pub type Activation {
   pub readonly checksum: u32,
 }
 
+pub spec fn upload_of(request: Request) -> UploadId {
+  match request {
+    :store(block) => block.upload
+    :activate(activation) => activation.upload
+  }
+}
+
 pub type Reply =
   | stored(upload: UploadId, index: Size)
   | active(upload: UploadId, since: Moment)
@@ -48,16 +55,24 @@ pub type Transfer {
   claim if @stage is :active(since) { @heard.has(:active(@upload, since)) }
   claim every method { old @stage is not :active(_) or @stage == old @stage }
 
+spec fn Transfer.source(self, index: Int) -> UploadId { @reused.get(index) else @upload }
+
 pub spec fn Transfer.was_confirmed(self, index: Int) -> Bool {
-  source = @reused.get(index) else @upload
   any reply in @heard {
-    reply is :stored(upload, stored) and upload == source and stored == index
+    reply is :stored(upload, stored) and upload == @source(index) and stored == index
   }
 }
 
 // Whether its blocks, in order, are exactly this upload's contents.
 pub spec fn Transfer.carries(self, upload: Int, contents: [u8]) -> Bool {
   @upload == upload and @blocks.flat_map(block => block) == contents
+}
+
+// Whether each block that it reuses is, byte for byte, the one that was sent for its source.
+pub spec fn Transfer.matches_sources(self, transfers: [Transfer]) -> Bool {
+  every index, source in @reused {
+    transfers.get(source) is some(sent) and sent.blocks.get(index) == @blocks.get(index)
+  }
 }
 
 // Whether this is the request that's called for: the first block that isn't confirmed, or else the
@@ -91,6 +106,19 @@ pub fn Transfer.new(upload: UploadId, contents: Contents, block_bytes: Count) ->
 pub fn Transfer.reuse(edit self, base: Transfer) {
   require @stage is :sending and @confirmed == @reused.size
 
+  // Each block that it takes on is the same in both, and is confirmed for the base.
+  claim @confirmed == @reused.size and @confirmed <= base.confirmed
+  claim every index, source in @reused {
+    if index < old @confirmed {
+      source == (old @reused)[index]
+    } else {
+      source == base.source(index) and @blocks[index] == base.blocks[index]
+    }
+  }
+
+  // It stops only at one that isn't.
+  claim @confirmed == base.confirmed or @blocks.get(@confirmed) != base.blocks[@confirmed]
+
   @heard = proof_only(@heard + base.heard)
   @reused.truncate(base.confirmed)  // The satellite may have refused its copy of the base.
   for index in @reused.size..base.confirmed {
@@ -118,6 +146,7 @@ pub fn Transfer.next_request(edit self) -> Request {
   claim (result is :activate(_)) == (@confirmed == @blocks.size)
   claim @calls_for(result)
   claim (result is :activate(_)) == (@stage is :activating)
+  claim @reused == old @reused
   claim @heard == old @heard and @blocks == old @blocks and @confirmed == old @confirmed
 
   if @confirmed < @blocks.size {
@@ -136,6 +165,7 @@ pub fn Transfer.next_request(edit self) -> Request {
 // Takes in a reply. One that doesn't answer the latest request changes nothing.
 pub fn Transfer.hear(edit self, reply: Reply) {
   claim @heard == old @heard + [reply] and @blocks == old @blocks
+  claim @reused == old @reused or @reused.size == 0
 
   // Each block takes a confirmation of its own, and after a refusal each takes a new one.
   claim (@confirmed > old @confirmed)
