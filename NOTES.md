@@ -43,7 +43,7 @@
 - A patch reuses just those shared blocks that are confirmed for the upload that it names, counting
   those that that one reused. It doesn't look past a revision that isn't a patch.
 - A shared block that's on its way when a patch arrives is reused if its reply confirms it. Plans
-  count on that reply, unless the pass is lost. The report counts the block only once it's confirmed.
+  count on that reply, unless the pass is lost. The report waits for the reply.
 - If the satellite refuses to activate an upload, that upload is sent again whole, even if it's a
   patch. Its own patches reuse only what's confirmed after that.
 - A satellite talks to one antenna at a time, and keeps its blocks from one pass to the next.

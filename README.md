@@ -96,7 +96,8 @@ for, and at the uncovered and outdated periods. One claim is about the simulated
   satellite's confirmation of that block has been heard. Reuse stops only at a block that differs or
   isn't confirmed. On a simulated satellite, a request for one upload changes no other schedule's
   blocks or activation, so the one that's running stays intact. These parts are only tested:
-  - that each confirmation is passed on to the right patches, and that plans book just the rest
+  - that each confirmation reaches the right patches, and that only a refusal takes it from them
+  - that plans book just the blocks that aren't reused, and the activation
   - that the satellite puts the blocks together into exactly the revision's instructions
 - **Who gets a scarce antenna** (src/scenario.stet, src/priority.stet, src/planner.stet,
   src/mission.stet). Plans go by who runs out first until a pass is lost, and from then on they go
