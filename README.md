@@ -71,57 +71,96 @@ one to activate. The report counts the reused blocks as confirmed from the patch
 
 ## What's proved
 
-The proofs start from the scenario once it's read. They end at the exchanges that the ground asks
-for, and at the uncovered and outdated periods. One claim is about the simulated satellites.
+The proofs cover what the ground decides, and the periods in its report. The steps around that are
+only tested:
 
-- **Antennas and passes** (src/dish.stet, src/mission.stet). An exchange begins only if it fits in
-  what remains of its pass, and that pass's own antenna is free and has had its own turning time.
-- **Bookings** (src/timetable.stet, src/mission.stet). No two bookings hold an antenna or a
-  satellite at once, or cut into a turn. Every booking that's still in the plan when its time comes
-  is taken up, and an antenna never refuses an exchange that's booked. That the worker goes on to
-  each next moment until there's none is only tested.
-- **Activation** (src/transfer.stet, src/mission.stet). An upload's blocks are its whole schedule,
-  in order. A request to store carries the first block that isn't confirmed, on a pass of that
-  upload's satellite. Activation is asked for only once the satellite has confirmed every block, and
-  a schedule counts as active just when the satellite answers that it is, and then for good. Only a
-  refusal undoes a confirmation. Bringing each reply from the radio to its upload is only tested,
-  and so is the checksum.
-- **Arrivals and revisions** (src/scenario.stet, src/mission.stet). No exchange begins for an upload
-  before it arrives or once it's withdrawn, not even a try on a lost pass. The next moment of a run
-  is never past an arrival, and there is one while any is still to come. Once a version has arrived,
-  no exchange begins for an older one, provided that no revision is ready earlier than the upload
-  that it replaces. Refusing those that are, and other bad revisions, is only tested.
-- **Patches** (src/transfer.stet, src/mission.stet, src/fleet.stet). Each block that a patch reuses
-  is, byte for byte, the block of the upload that its activation names as the source, and the
-  satellite's confirmation of that block has been heard. Reuse stops only at a block that differs or
-  isn't confirmed. On a simulated satellite, a request for one upload changes no other schedule's
-  blocks or activation, so the one that's running stays intact. These parts are only tested:
-  - that each confirmation reaches the right patches, and that only a refusal takes it from them
-  - that plans book just the blocks that aren't reused, and the activation
-  - that the satellite puts the blocks together into exactly the revision's instructions
-- **Who gets a scarce antenna** (src/scenario.stet, src/priority.stet, src/planner.stet,
-  src/mission.stet). Plans go by who runs out first until a pass is lost, and from then on they go
-  by who has the fewest chances. Those times count every schedule that's confirmed as active, and
-  those chances leave out the passes that are lost or over. Either way, a schedule whose time is
-  already covered goes last, and changes no booking that the plan has made for one that adds cover.
+- reading the scenario, and refusing a bad one
+- keeping the run going to its end, and bringing each reply from the radio to its upload
+- the simulated satellites and their checksum, but for the one rule about them under Patches
+- printing the report, and the exit code
 
-  Each upload in a plan chooses before any less urgent one is booked, and if it's on time, nothing
-  later in that plan makes it late. A late one is made later only if another's planned gap shrinks
-  by more than its own grows. Each gets all the exchanges that it asks for or none, and a search for
-  free time finds the earliest. No choice of time leaves an upload unbooked, or more overdue, where
-  one free stretch of a pass would do better. These parts are only tested:
-  - deciding that a pass is lost, and when to plan again
-  - which uploads a plan takes in, and how many exchanges each asks for, between what times
-  - that an upload takes all the free time that's found until it fits, unless it's late and one
-    stretch is sooner, and that the finished plan is the one that's carried out
-  - which others are asked to move aside, and that they do move when they should
-  - the tries on a lost pass
-- **The report** (src/report.stet). A satellite's uncovered periods are exactly the times in the
-  period when neither its current schedule nor one that it has confirmed as active applies. An
-  upload's outdated period is exactly the part of its time in the period when it's confirmed as
-  active and withdrawn, and no later version is confirmed as active. A run counts as a success only
-  if every schedule is active or withdrawn, and no satellite runs out. Finding the later versions,
-  printing the report, and the exit code are only tested.
+A *booking* is part of a pass that's set aside for one upload. A *plan* makes the bookings for the
+rest of the run, and is made afresh when something changes.
+
+**Antennas and passes** (src/dish.stet, src/timetable.stet, src/mission.stet)
+
+- An exchange begins only if it fits in what remains of its pass, and the antenna is free and has
+  had its turning time.
+- No two bookings hold an antenna or a satellite at once, or cut into a turn.
+- A booking that's still in the plan when its time comes is started, and the antenna never refuses
+  one of its exchanges.
+
+**Activation** (src/transfer.stet, src/mission.stet)
+
+- An upload's blocks are its whole schedule, in order. The block that's sent is always the first
+  that isn't confirmed, and it goes on a pass of that upload's satellite.
+- Activation is asked for only once the satellite has confirmed every block.
+- A block that was sent and confirmed stays confirmed, unless the satellite refuses the activation.
+- A schedule counts as active just when the satellite answers that it is, and then for good.
+
+**Arrivals and revisions** (src/scenario.stet, src/mission.stet)
+
+- No exchange begins for an upload before it arrives or once it's withdrawn, not even a try on a
+  lost pass.
+- No arrival is skipped.
+- Once a version has arrived, no exchange begins for an older one. This relies on the scenario's
+  being refused if a revision is ready earlier than the upload that it replaces.
+
+**Patches** (src/transfer.stet, src/mission.stet, src/fleet.stet)
+
+- A patch reuses a block only if the satellite has confirmed the same bytes in the same place, for
+  the upload that they're copied from.
+- Reuse stops only at a block that differs or isn't confirmed.
+- On a simulated satellite, sending or activating one upload changes no other, so a patch leaves the
+  running schedule intact.
+
+These parts are only tested:
+
+- that an activated patch gives the satellite exactly the revision's instructions
+- that a patch is told of each block that's confirmed for the upload that it names, and of no other
+  upload's, and loses them only to a refusal
+- that plans book just the blocks that aren't reused, and the activation
+
+**Who gets a scarce antenna** (src/scenario.stet, src/priority.stet, src/planner.stet,
+src/mission.stet)
+
+An upload is *due* when its satellite would run out without it, counting every schedule that's
+confirmed as active. It's *late* if the plan doesn't have it active by then. A *chance* is a pass,
+not lost or over, with room for an exchange before it's due.
+
+- In each plan, an upload chooses its time before any less urgent one is booked. The most urgent is
+  the one that's due first. Once any pass has been lost, it's the one with the fewest chances.
+- A schedule whose remaining time is all covered when the plan is made chooses last, and changes no
+  booking of one that's due.
+- An upload that's on time is never made late by a later choice in the same plan.
+- A late upload is made later, or loses its bookings, only if another's planned gap shrinks by more
+  than its own grows. A *planned gap* runs from when the upload is due to its planned activation, or
+  to its own end if it isn't booked.
+- An upload is booked for all the exchanges that it asks for, or none.
+- A search for free time finds the earliest. An upload's choice never leaves it unbooked, or later
+  past its due time, where one free stretch of a pass would do better.
+
+These rules don't promise that a booking adds any cover. A planned gap can include time that an
+active schedule already covers. So an upload that's due, but can't be sent until its satellite is
+covered again, can still take another satellite's only pass (bug 1 in REVIEWS.md).
+
+These parts are only tested:
+
+- deciding that a pass is lost, when to plan again, and the tries on a lost pass
+- which uploads a plan takes in, and how many exchanges each asks for, between what times
+- that each upload does take the earliest free time, or one stretch if it's late and that's sooner
+- which others are asked to move aside, and that they do move when they should
+- that the finished plan is the one that's carried out
+
+**The report** (src/report.stet)
+
+- A satellite's uncovered periods are exactly the times in the scenario's period when neither its
+  current schedule nor one that it has confirmed as active applies.
+- An upload's outdated period is exactly the part of its time, inside the scenario's period, when
+  it's withdrawn and confirmed as active, and no later version is confirmed as active. Finding the
+  later versions is only tested.
+- A run counts as a success only if every schedule is active or withdrawn, and no satellite runs
+  out.
 
 ## What's checked at run time
 
