@@ -167,7 +167,7 @@ test "a lost report ends the run with 3" with scenarios {
   })
 }
 
-// The rest are the owner's cases of patches. Their times are minutes and seconds into this hour.
+// The rest are the owner's cases. A time with no date is minutes and seconds into this hour.
 const hour = "2027-01-08T00:"
 
 // Each line of `rows` is an entry, with a word for each of its first few fields.
@@ -184,6 +184,7 @@ fn entries(fields: Str, rows: Str) -> Text {
 
 fn json_value(word: Str) -> Text {
   if word is "true" | "false" { return word }
+  if word.starts_with("2027-") { return "\"{word}Z\"" }
   if word.contains(":") { "\"{hour}{word}Z\"" } else { "\"{word}\"" }
 }
 
@@ -457,4 +458,119 @@ test "a patch that replaces nothing is refused" with scenarios {
   with_tool(() => {
     expect run_command("-q -", input: input) == CommandResult { exit_code: 2, stderr }
   })
+}
+
+fn day_case(satellites: Str, passes: Str, uploads: Str) -> Text {
+  """
+    \{"start": "{hour}00:00Z", "end": "2027-01-09T00:00:00Z",
+    "link": \{"block_bytes": 1, "exchange_seconds": 10},
+    "antennas": [\{"name": "a", "turn_seconds": 20}],
+    "satellites": {entries("name covered_until", satellites)},
+    "passes": {entries("satellite antenna start end", passes)},
+    "uploads": {entries("satellite name start end instructions ready replaces patch", uploads)}}
+    """
+}
+
+test "a revision that can't add cover gives up another's only pass" with scenarios {
+  satellites = """
+    wren 06:40
+    lark 16:40
+    """
+  passes = """
+    wren a 00:00 00:30
+    wren a 10:00 10:30
+    lark a 10:00 10:30
+    """
+  uploads = """
+    wren v1 08:20 2027-01-09T00:00:00 aa
+    wren v2 06:40 2027-01-09T00:00:00 aa 03:20 v1 true
+    lark v1 16:40 2027-01-09T00:00:00 xx
+    """
+  expected = """
+    Contacts: 2
+    a  wren  00:00 to 00:30  30s
+    a  lark  10:00 to 10:30  30s
+
+    Schedules activated: 2 of 3
+    wren  v1  activated at 00:30
+    wren  v2  not activated: 2 of 2 blocks confirmed
+    lark  v1  activated at 10:30
+
+    Uncovered periods: 1
+    wren  06:40 to 08:20  100s
+
+    Outdated periods: 1
+    wren  v1  08:20 to 2027-01-09T00:00:00  85900s
+    """
+  expect_report(day_case(satellites, passes, uploads), 1, expected)
+}
+
+test "it keeps the pass if it would add just as much cover as the other" with scenarios {
+  satellites = """
+    wren 06:40
+    lark 16:40
+    """
+  passes = """
+    wren a 00:00 00:30
+    wren a 10:00 10:30
+    lark a 10:00 10:30
+    """
+  uploads = """
+    wren v1 08:20 16:40 aa
+    wren v2 06:40 2027-01-09T00:00:00 ab 03:20 v1
+    lark v1 16:40 2027-01-09T00:00:00 xx
+    """
+  expected = """
+    Contacts: 2
+    a  wren  00:00 to 00:30  30s
+    a  wren  10:00 to 10:30  30s
+
+    Schedules activated: 2 of 3
+    wren  v1  activated at 00:30
+    wren  v2  activated at 10:30
+    lark  v1  not activated: 0 of 2 blocks confirmed
+
+    Uncovered periods: 2
+    wren  06:40 to 08:20  100s
+    lark  16:40 to 2027-01-09T00:00:00  85400s
+
+    Outdated periods: 1
+    wren  v1  08:20 to 10:30  130s
+    """
+  expect_report(day_case(satellites, passes, uploads), 1, expected)
+}
+
+test "it gives up the pass if it would add a second less" with scenarios {
+  satellites = """
+    wren 06:40
+    lark 16:40
+    """
+  passes = """
+    wren a 00:00 00:30
+    wren a 10:00 10:30
+    lark a 10:00 10:30
+    """
+  uploads = """
+    wren v1 08:20 16:41 aa
+    wren v2 06:40 2027-01-09T00:00:00 ab 03:20 v1
+    lark v1 16:40 2027-01-09T00:00:00 xx
+    """
+  expected = """
+    Contacts: 2
+    a  wren  00:00 to 00:30  30s
+    a  lark  10:00 to 10:30  30s
+
+    Schedules activated: 2 of 3
+    wren  v1  activated at 00:30
+    wren  v2  not activated: 0 of 2 blocks confirmed
+    lark  v1  activated at 10:30
+
+    Uncovered periods: 2
+    wren  06:40 to 08:20  100s
+    wren  16:41 to 2027-01-09T00:00:00  85399s
+
+    Outdated periods: 1
+    wren  v1  08:20 to 16:41  501s
+    """
+  expect_report(day_case(satellites, passes, uploads), 1, expected)
 }
