@@ -57,8 +57,9 @@
 - A chance is one pass that isn't lost and has room for an exchange before the upload is due,
   however many passes the upload needs.
 - An upload's planned gap runs from when it's due until its planned activation, or until its own end
-  if it isn't booked. Only time inside the scenario's period counts. Two schedules for the same
-  time, neither replacing the other, both have a planned gap.
+  if it isn't booked. Only time inside the scenario's period counts, and none that the satellite's
+  current schedule or a confirmed active one covers, even a withdrawn one. Two waiting schedules for
+  the same time, neither replacing the other, both have a planned gap.
 - Each upload takes the earliest free time, over several passes if need be. If that leaves it late
   or unbooked, it takes instead the earliest unbroken free stretch of one pass that holds all that's
   left to book and finishes it strictly sooner. It chooses in the same way when it moves aside. A

@@ -113,9 +113,20 @@ fn Model.uploads(self, satellite: Size, are_active: Bool) -> List<Size> {
   found
 }
 
+fn Model.active_covers(self, satellite: Size) -> List<Span> {
+  @uploads(satellite, are_active: true).map(id => @given.uploads[id].covers)
+}
+
+fn Model.uncovered(self, satellite: Size) -> List<Moment> {
+  (runs_out, covers) = (@given.satellites[satellite].covered_until, @active_covers(satellite))
+  List
+    .filled_by(@given.period.length().seconds(), count => @given.period.start + 1s * count)
+    .filter(second => runs_out <= second and not is_covered(covers, second))
+}
+
 fn Model.due(self, id: Size) -> Moment {
   upload = @given.uploads[id]
-  covers = @uploads(upload.satellite, are_active: true).map(other => @given.uploads[other].covers)
+  covers = @active_covers(upload.satellite)
   start = max(upload.covers.start, @given.satellites[upload.satellite].covered_until)
   var due = max(start, @now)
   while is_covered(covers, due) { due += 1s }
@@ -139,6 +150,7 @@ fn Model.waiting(self, id: Size, from: Moment) -> Waiting {
     from,
     until: upload.covers.end - 1us,
     due: @due(id),
+    uncovered: @uncovered(upload.satellite),
   }
 }
 

@@ -35,12 +35,17 @@ spec fn Mission.may_send_all_that_is_booked(self) -> Bool {
   }
 }
 
+// The times of the schedules that the satellite has confirmed as active, withdrawn or not.
+spec fn Mission.confirmed_cover(self, satellite: Int) -> [Span] {
+  @given.uploads_of(satellite)
+    .filter(id => @transfers.get(id)?.stage is some(:active(_)))
+    .map(id => @given.uploads[id].covers)
+}
+
 // Whether the satellite runs out at `due`, counting each schedule that it has confirmed as active.
 spec fn Mission.is_due_at(self, id: UploadId, due: Moment) -> Bool {
   upload = @given.uploads.get(id) else return false
-  active = @given.uploads_of(upload.satellite)
-    .filter(other => @transfers.get(other)?.stage is some(:active(_)))
-  @given.is_due_at(id, @now, active.map(other => @given.uploads[other].covers), due)
+  @given.is_due_at(id, @now, @confirmed_cover(upload.satellite), due)
 }
 
 // Whether the need has its upload's due time and time at risk, and just those of its satellite's
@@ -50,9 +55,11 @@ spec fn Mission.is_true_need(self, need: Need) -> Bool {
   usable = @given.passes_of(upload.satellite)
     .filter(pass => { @now < pass.span.end and @tries_left.get(pass.id) != 0 })
 
-  at_risk =
-    Span.between(max(need.due, @given.period.start), min(upload.covers.end, @given.period.end))
-  @is_due_at(need.upload, need.due) and need.at_risk == at_risk and need.passes == usable
+  active = @confirmed_cover(upload.satellite)
+  @is_due_at(need.upload, need.due) and need.passes == usable and every moment: Moment {
+    (need.at_risk is some(at_risk) and at_risk.has(moment))
+      == (need.due <= moment and @given.is_needed_at(need.upload, active, moment))
+  }
 }
 
 spec fn Mission.starts_now(self, booking: Booking) -> Bool {

@@ -16,6 +16,7 @@ pub data Waiting {
   from: Moment,
   until: Moment,
   due: Moment,
+  uncovered: List<Moment>,  // The seconds of the period for which its satellite has no schedule.
 }
 
 pub fn Waiting.chances(self, given: Scenario) -> Int {
@@ -106,7 +107,7 @@ fn Plan.lateness(self, waiting: Waiting) -> Duration {
 fn Plan.gap(self, given: Scenario, waiting: Waiting) -> Duration {
   ends = @made.filter(booking => booking.upload == waiting.upload).map(booking => booking.span.end)
   end = ends.max() else given.uploads[waiting.upload].covers.end
-  max(min(end, given.period.end) - max(waiting.due, given.period.start), 0s)
+  1s * waiting.uncovered.count(second => waiting.due <= second < end)
 }
 
 // Returns the uploads that are in the way on the passes that start before this one's planned

@@ -221,6 +221,17 @@ pub fn Scenario.due(self, id: UploadId, now: Moment, active: [Span] = []) -> Mom
   if due < upload.covers.end { due } else { never_due }
 }
 
+// Whether the moment is in the period and the upload's own time, and neither the satellite's
+// current schedule nor any of `active` covers it.
+pub spec fn Scenario.is_needed_at(self, id: UploadId, active: [Span], moment: Moment) -> Bool {
+  upload = @uploads.get(id) else return false
+  satellite = @satellites.get(upload.satellite) else return false
+  @period.has(moment)
+    and upload.covers.has(moment)
+    and satellite.covered_until <= moment
+    and not is_in_any(active, moment)
+}
+
 // Returns the time that's left uncovered if an upload that's due then is never activated.
 pub fn Scenario.time_at_risk(self, id: UploadId, due: Moment) -> Span? {
   (try Span.between(due, @uploads[id].covers.end)).overlap(@period)
