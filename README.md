@@ -135,14 +135,13 @@ not lost or over, with room for an exchange before it's due.
 - An upload that's on time is never made late by a later choice in the same plan.
 - A late upload is made later, or loses its bookings, only if another's planned gap shrinks by more
   than its own grows. A *planned gap* runs from when the upload is due to its planned activation, or
-  to its own end if it isn't booked.
+  to its own end if it isn't booked. It counts just the time in the scenario's period that neither
+  the satellite's current schedule nor a confirmed active one covers.
 - An upload is booked for all the exchanges that it asks for, or none.
 - A search for free time finds the earliest. An upload's choice never leaves it unbooked, or later
   past its due time, where one free stretch of a pass would do better.
 
-These rules don't promise that a booking adds any cover. A planned gap can include time that an
-active schedule already covers. So an upload that's due, but can't be sent until its satellite is
-covered again, can still take another satellite's only pass (bug 1 in REVIEWS.md).
+These rules don't promise that a booking adds any cover. See Limits.
 
 These parts are only tested:
 
@@ -212,6 +211,9 @@ The planner is greedy, so it may leave a gap that a perfect plan would avoid.
   time that's freed later may then be too little.
 - A try on a lost pass isn't a booking, and gets only the time that's left. So a schedule that adds
   no cover can take the rest of a lost pass, whose link may come back.
+- An upload that's due, but can't be sent until its satellite is covered again, still chooses in its
+  turn. It gives way only as any late upload does: if it's asked, and the asker's planned gap
+  shrinks. So it can keep the only pass of a schedule that starts after the period's end.
 - Two schedules for the same time, neither replacing the other, both keep their planned gaps. So the
   second can take a late satellite's only pass, though its own satellite is already planned to be
   covered. If one is a revision of the other, say so with `replaces`.

@@ -6,7 +6,7 @@ import ./dish { Contact, Dish, Slot }
 import ./planner
 import ./priority { Need, Policy, rank, standings_of }
 import ./scenario { AntennaId, Count, ExchangeTime, Pass, SatelliteId, Scenario, UploadId }
-import ./spans { Span }
+import ./spans { Span, is_in_any }
 import ./timetable { Booking, Timetable, bookings_never_clash }
 import ./transfer { Reply, Request, Transfer, upload_of }
 
@@ -131,11 +131,17 @@ fn Mission.is_waiting(self, upload: UploadId) -> Bool {
   @given.is_current(upload, @now) and not @is_active(upload)
 }
 
+fn Mission.active_covers(self, satellite: SatelliteId) -> List<Span> {
+  claim result == @confirmed_cover(satellite)
+
+  active = @uploads_by_satellite[satellite].filter(id => @is_active(id))
+  active.map(id => @given.uploads[id].covers)
+}
+
 fn Mission.due(self, upload: UploadId) -> Moment {
   claim @is_due_at(upload, result)
 
-  active = @uploads_by_satellite[@given.uploads[upload].satellite].filter(id => @is_active(id))
-  @given.due(upload, @now, active.map(id => @given.uploads[id].covers))
+  @given.due(upload, @now, @active_covers(@given.uploads[upload].satellite))
 }
 
 fn Mission.is_lost(self, pass: Pass) -> Bool { @tries_left[pass.id] == 0 }
@@ -205,14 +211,14 @@ fn Mission.plan(edit self) {
     booked = (booked_until[upload] - @now).round_up(exchange_time) / exchange_time
     exchanges = Count.of(@exchanges_needed(upload) - booked) else continue
     window = @window(upload, booked_until[upload]) else continue
-    due = @due(upload)
+    (satellite, due) = (@given.uploads[upload].satellite, @due(upload))
     needs.push(Need {
       upload,
       exchanges,
-      passes: usable_passes[@given.uploads[upload].satellite],
+      passes: usable_passes[satellite],
       window,
       due,
-      at_risk: @given.time_at_risk(upload, due),
+      at_risk: @given.time_at_risk(upload, due, @active_covers(satellite)),
     })
   }
 

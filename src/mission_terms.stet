@@ -57,7 +57,7 @@ spec fn Mission.is_true_need(self, need: Need) -> Bool {
 
   active = @confirmed_cover(upload.satellite)
   @is_due_at(need.upload, need.due) and need.passes == usable and every moment: Moment {
-    (need.at_risk is some(at_risk) and at_risk.has(moment))
+    is_in_any(need.at_risk, moment)
       == (need.due <= moment and @given.is_needed_at(need.upload, active, moment))
   }
 }

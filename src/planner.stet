@@ -3,7 +3,7 @@
 // one may move aside. That costs it no cover, unless it's late too and the move saves more.
 import ./priority { Need, Policy, rank, standings_of }
 import ./scenario { ExchangeTime, UploadId, never_due }
-import ./spans { Span, eternity }
+import ./spans { Span, elapsed, elapsed_grows, eternity, time_before }
 import ./timetable { Booking, Timetable, bookings_never_clash }
 
 // In an overloaded fleet nearly every upload is late and nearly none can move, so the search is cut
@@ -242,20 +242,18 @@ fn Planner.lateness(self, need: Need) -> Duration {
   max(final.span.end - need.due, 0s)
 }
 
+// When the plan has the upload active, or else a time after every other.
+fn Planner.activation(self, need: Need) -> Moment {
+  claim result == (@bookings(need.upload).last()?.span.end else never_due)
+
+  @booked.get(need.upload)?.last()?.span.end else never_due
+}
+
 // How much of the need's time at risk goes by before its planned activation.
 fn Planner.gap(self, need: Need) -> Duration {
-  claim if need.at_risk is none { result == 0s }
-  claim if need.at_risk is some(at_risk) {
-    if @bookings(need.upload).last() is some(final) {
-      result == (final.span.end - at_risk.start).clamp(0s, at_risk.length())
-    } else {
-      result == at_risk.length()
-    }
-  }
+  claim result == elapsed(need.at_risk, @activation(need))
 
-  at_risk = need.at_risk else return 0s
-  final = @booked.get(need.upload)?.last() else return at_risk.length()
-  max(min(final.span.end, at_risk.end) - at_risk.start, 0s)
+  time_before(need.at_risk, @activation(need))
 }
 
 // Rule 4's exception: whether `other` is no later than it `was`, or else was late already and has
@@ -270,14 +268,15 @@ spec fn Planner.is_fair_to(self, other: Need, need: Need, was: Planner) -> Bool 
 // cost them a fallback.
 fn Planner.rivals(self, need: Need) -> List<UploadId> {
   claim every rival in result { rival != need.upload and @booked.has(rival) }
+  claim every later in 0..result.size { not result[..later].has(result[later]) }
   claim every other in @needs {
     if need.due == never_due and result.has(other.upload) { other.due == never_due }
   }
 
-  activation = @booked.get(need.upload)?.last()?.span.end
+  activation = @activation(need)
   var rivals = List<UploadId>()
   for pass in need.passes {
-    if activation is some(planned) and pass.span.start >= planned { break }
+    if pass.span.start >= activation { break }
     window = pass.span.overlap(need.window) else continue
     for upload in @timetable.uploads_near(pass.antenna, window) {
       if upload == need.upload or not @booked.has(upload) { continue }
@@ -296,6 +295,10 @@ fn Planner.try_going_first(edit self, need: Need, rival: Need) {
   proved require @needs.has(need) and @needs.has(rival) and need.upload != rival.upload
   claim @has_same_job(old self)
   claim @lateness(need) <= (old self).lateness(need) and @is_fair_to(rival, need, old self)
+  claim @gap(need) <= (old self).gap(need) by {
+    elapsed_grows(need.at_risk, @activation(need), (old self).activation(need))
+  }
+
   claim every upload: UploadId {
     upload == need.upload
       or upload == rival.upload
@@ -346,10 +349,15 @@ fn Planner.place(edit self, need: Need) {
   }
 
   @book(need)
+  proof elapsed_grows(need.at_risk, @activation(need), never_due)
   if @lateness(need) == 0s or @refusals >= max_refusals { return }
-  for rival in @rivals(need) {
+  rivals = @rivals(need)
+  for at, rival in rivals {
     invariant every other in @needs { @is_fair_to(other, need, old self) }
     invariant @gap(need) <= (old self).gap(need)
+    invariant every later in at..rivals.size {
+      @bookings(rivals[later]) == (old self).bookings(rivals[later])
+    }
 
     @try_going_first(need, @needs[@positions[rival]])
     if @lateness(need) == 0s { return }

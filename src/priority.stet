@@ -10,7 +10,7 @@ pub data Need {
   passes: [Pass],  // These are in order of their starts.
   window: Span,
   due: Moment,
-  at_risk: Span?,  // The part of the scenario's period from `due` to the upload's own end.
+  at_risk: List<Span>,  // What would go uncovered from `due` on, if it were never activated.
 }
 
 // Whether its passes are its satellite's and in order, and its window ends before its schedule

@@ -19,7 +19,7 @@ test "a pass is no chance if it's over, too short or too late" {
     passes: given.passes,
     window: span(100, 999),
     due: at(500),
-    at_risk: span(500, 1000),
+    at_risk: [span(500, 1000)],
   }
 
   expect need.chances(10s) == 2

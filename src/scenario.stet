@@ -1,5 +1,5 @@
 // What a run is given: the fleet, the antennas, the passes and the schedules to upload.
-import ./spans { Span, eternity, is_in_any }
+import ./spans { Span, eternity, gaps, is_in_any }
 
 // Each id is a position in one of the Scenario's lists.
 pub type AntennaId = Size
@@ -233,6 +233,13 @@ pub spec fn Scenario.is_needed_at(self, id: UploadId, active: [Span], moment: Mo
 }
 
 // Returns the time that's left uncovered if an upload that's due then is never activated.
-pub fn Scenario.time_at_risk(self, id: UploadId, due: Moment) -> Span? {
-  (try Span.between(due, @uploads[id].covers.end)).overlap(@period)
+pub fn Scenario.time_at_risk(self, id: UploadId, due: Moment, active: [Span] = []) -> List<Span> {
+  claim every moment: Moment {
+    is_in_any(result, moment) == (due <= moment and @is_needed_at(id, active, moment))
+  }
+
+  upload = @uploads[id]
+  start = max(due, @satellites[upload.satellite].covered_until)
+  rest = Span.between(max(start, @period.start), @period.end) else return []
+  gaps(rest.overlap(upload.covers) else return [], active)
 }

@@ -52,3 +52,30 @@ pub fn gaps(period: Span, covers: [Span]) -> List<Span> {
   if Span.between(reached, period.end) is some(gap) { found.push(gap) }
   found
 }
+
+// How much of the spans' time has gone by at `moment`.
+pub fn time_before(spans: [Span], moment: Moment) -> Duration {
+  claim result == elapsed(spans, moment)
+
+  var total = 0s
+  for at, span in spans {
+    invariant total == elapsed(spans[..at], moment)
+
+    total += max(min(moment, span.end) - span.start, 0s)
+  }
+
+  total
+}
+
+pub spec fn elapsed(spans: [Span], moment: Moment) -> Duration {
+  claim result >= 0s
+
+  last = spans.last() else return 0s
+  elapsed(spans[..spans.size - 1], moment) + (moment - last.start).clamp(0s, last.length())
+}
+
+pub proof fn elapsed_grows(spans: [Span], earlier: Moment, later: Moment) {
+  claim if earlier <= later { elapsed(spans, earlier) <= elapsed(spans, later) }
+
+  if spans.size > 0 { elapsed_grows(spans[..spans.size - 1], earlier, later) }
+}

@@ -1,4 +1,4 @@
-import ./helpers { SmallSpan, span }
+import ./helpers { Second, SmallSpan, at, span }
 
 test "with no cover, the whole period is one gap" { expect gaps(span(0, 9), []) == [span(0, 9)] }
 
@@ -16,4 +16,14 @@ test "two spans overlap in the seconds that both have" (a: SmallSpan, b: SmallSp
     expect (common is some(both) and both.contains(second))
       == (a.span().contains(second) and b.span().contains(second))
   }
+}
+
+test "the gaps before a moment add up to the seconds that have no cover" (
+  covers: List<SmallSpan>,
+  end: Second,
+) {
+  seconds = List.filled_by(end, start => span(start, start + 1))
+  uncovered = seconds.count(second => not covers.any(cover => cover.span().contains(second)))
+  expect time_before(gaps(span(0, 90), covers.map(cover => cover.span())), at(end))
+    == 1s * uncovered
 }
