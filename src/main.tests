@@ -574,3 +574,109 @@ test "it gives up the pass if it would add a second less" with scenarios {
     """
   expect_report(day_case(satellites, passes, uploads), 1, expected)
 }
+
+test "a satellite takes back the pass that it gave up, if nobody uses it" with scenarios {
+  satellites = """
+    wren 00:00
+    lark 00:00
+    kite 00:00
+    """
+  passes = """
+    wren a 01:00 01:30
+    lark a 00:10 01:20
+    kite a 00:10 00:30
+    """
+  uploads = """
+    wren v1 00:00 2027-01-09T00:00:00 x
+    lark v1 00:00 2027-01-09T00:00:00 xxxxx
+    kite v1 00:00 2027-01-09T00:00:00 x
+    """
+  expected = """
+    Contacts: 2
+    a  kite  00:10 to 00:30  20s
+    a  wren  01:00 to 01:20  20s
+
+    Schedules activated: 2 of 3
+    wren  v1  activated at 01:20
+    lark  v1  not activated: 0 of 5 blocks confirmed
+    kite  v1  activated at 00:30
+
+    Uncovered periods: 3
+    wren  00:00 to 01:20  80s
+    lark  00:00 to 2027-01-09T00:00:00  86400s
+    kite  00:00 to 00:30  30s
+    """
+  expect_report(day_case(satellites, passes, uploads), 1, expected)
+}
+
+test "one that can be on time takes a freed pass before a spare schedule does" with scenarios {
+  satellites = """
+    lark 00:00
+    wren 16:40
+    kite 33:20
+    tern 2027-01-09T00:00:00
+    """
+  passes = """
+    tern a 00:00 00:30
+    lark a 00:00 01:40
+    wren a 00:00 00:30
+    kite a 01:10 01:40
+    """
+  uploads = """
+    tern spare 00:00 2027-01-09T00:00:00 xx
+    lark v1 00:00 2027-01-08T12:00:00 xxxxxxxxx
+    wren v1 16:40 2027-01-08T06:00:00 xx
+    kite v1 33:20 2027-01-09T00:00:00 xx
+    """
+  expected = """
+    Contacts: 2
+    a  wren  00:00 to 00:30  30s
+    a  kite  01:10 to 01:40  30s
+
+    Schedules activated: 2 of 4
+    tern  spare  not activated: 0 of 2 blocks confirmed
+    lark  v1     not activated: 0 of 9 blocks confirmed
+    wren  v1     activated at 00:30
+    kite  v1     activated at 01:40
+
+    Uncovered periods: 2
+    lark  00:00 to 2027-01-09T00:00:00  86400s
+    wren  2027-01-08T06:00:00 to 2027-01-09T00:00:00  64800s
+    """
+  expect_report(day_case(satellites, passes, uploads), 1, expected)
+}
+
+test "one that moved to a later pass comes back to the earlier" with scenarios {
+  satellites = """
+    wren 00:00
+    lark 00:00
+    kite 00:00
+    """
+  passes = """
+    wren a 01:00 01:30
+    wren a 2027-01-08T01:40:00 2027-01-08T01:40:30
+    lark a 00:10 01:20
+    kite a 00:10 00:30
+    """
+  uploads = """
+    wren v1 00:00 2027-01-09T00:00:00 x
+    lark v1 00:00 2027-01-09T00:00:00 xxxxx
+    kite v1 00:00 2027-01-09T00:00:00 x
+    """
+  expected = """
+    Contacts: 2
+    a  kite  00:10 to 00:30  20s
+    a  wren  01:00 to 01:20  20s
+
+    Schedules activated: 2 of 3
+    wren  v1  activated at 01:20
+    lark  v1  not activated: 0 of 5 blocks confirmed
+    kite  v1  activated at 00:30
+
+    Uncovered periods: 3
+    wren  00:00 to 01:20  80s
+    lark  00:00 to 2027-01-09T00:00:00  86400s
+    kite  00:00 to 00:30  30s
+    """
+  expect_report(day_case(satellites, passes, uploads), 1, expected)
+}
