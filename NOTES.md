@@ -24,6 +24,10 @@
 9. Until an upload arrives, everything is sent just as it would be without it.
 10. An activated patch gives the satellite exactly that revision's instructions.
 11. Until then, the schedule that the satellite is running stays intact.
+12. A planned gap never counts time that the satellite is confirmed to have covered.
+13. No plan leaves an upload that's due late or unbooked when one free stretch of a pass would
+    finish it sooner.
+14. Choosing again makes no upload later.
 
 ## Other rules
 - Each arrival brings a new plan, and doesn't change the order. At one moment, replies are heard
@@ -70,6 +74,10 @@
   moved asks nobody in its turn.
 - A late upload asks at most eight others to move, and after 200 refusals no more uploads ask in
   that plan.
+- Once all the uploads that are due have chosen, each of them that's late or unbooked chooses again,
+  in the same order, from the free time and its own. It asks nobody to move, and takes the new
+  choice only if that finishes it strictly sooner. This repeats until none gains. Only then do those
+  that are never due choose.
 - An upload that's never due takes free time, and asks only others that are never due to move. Those
   that are due don't count among its eight. An upload that adds cover may cost a more urgent one its
   fallback.

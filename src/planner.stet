@@ -364,6 +364,24 @@ fn Planner.place(edit self, need: Need) {
   }
 }
 
+// Whether the upload has been booked since the timetable was `fixed`, and is done by `deadline`.
+spec fn is_done_by(
+  planned: Timetable,
+  fixed: Timetable,
+  upload: UploadId,
+  deadline: Moment,
+) -> Bool {
+  is_booked = any booking: Booking {
+    booking.upload == upload and planned.has(booking) and not fixed.has(booking)
+  }
+
+  is_booked and every booking: Booking {
+    if booking.upload == upload and planned.has(booking) and not fixed.has(booking) {
+      booking.span.end <= deadline
+    }
+  }
+}
+
 // Adds bookings for the needs around those that are `fixed`.
 pub fn plan(
   take fixed: Timetable,
@@ -382,6 +400,16 @@ pub fn plan(
   claim every booking: Booking {
     if result.has(booking) {
       (old fixed).has(booking) or any need in needs { need.upload == booking.upload }
+    }
+  }
+
+  // No upload that's due is left late or unbooked if one free stretch would finish it sooner.
+  claim every need in needs {
+    every stretch: Booking {
+      if need.due != never_due
+          and is_opening(stretch, result, need, need.window.start, exchange_time * need.exchanges) {
+        is_done_by(result, old fixed, need.upload, max(stretch.span.end, need.due))
+      }
     }
   }
 

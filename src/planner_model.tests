@@ -138,12 +138,35 @@ fn Plan.rivals(self, given: Scenario, waiting: Waiting) -> List<Size> {
 // Books the uploads in `queue`, which has the most urgent first.
 pub fn Plan.book_all(edit self, given: Scenario, queue: [Waiting]) {
   var refusals = 0
+  due = queue.filter(waiting => waiting.due != after_every_date)
+  @book_in_turn(given, due, edit refusals)
+  while @choose_again(given, due) {}
+  @book_in_turn(given, queue.filter(waiting => waiting.due == after_every_date), edit refusals)
+}
+
+// Returns whether any of the uploads gained.
+fn Plan.choose_again(edit self, given: Scenario, queue: [Waiting]) -> Bool {
+  var has_gained = false
+  for waiting in queue {
+    if @lateness(waiting) == 0s { continue }
+    var again = Plan { kept: @kept, made: @made.filter(made => made.upload != waiting.upload) }
+    again.book(given, waiting)
+    if again.lateness(waiting) < @lateness(waiting) {
+      self = again
+      has_gained = true
+    }
+  }
+
+  has_gained
+}
+
+// Each upload asks only others in the same queue to move.
+fn Plan.book_in_turn(edit self, given: Scenario, queue: [Waiting], edit refusals: Int) {
   for waiting in queue {
     @book(given, waiting)
     if refusals >= 200 { continue }
-    rivals = @rivals(given, waiting)
-      .map(id => queue.first_where(other => other.upload == id) else panic("it was booked"))
-      .filter(rival => waiting.due != after_every_date or rival.due == after_every_date)
+    rivals =
+      @rivals(given, waiting).filter_map(id => queue.first_where(other => other.upload == id))
     for rival in rivals.first_items(8) {
       if @lateness(waiting) == 0s { break }
       others = @made.filter(made => made.upload != rival.upload and made.upload != waiting.upload)
