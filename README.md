@@ -140,6 +140,9 @@ not lost or over, with room for an exchange before it's due.
 - An upload is booked for all the exchanges that it asks for, or none.
 - A search for free time finds the earliest. An upload's choice never leaves it unbooked, or later
   past its due time, where one free stretch of a pass would do better.
+- Nor does a finished plan leave an upload that's due late or unbooked, if one free stretch of a
+  pass would finish it sooner. To that end the late and unbooked ones choose again, which makes no
+  upload later.
 
 These rules don't promise that a booking adds any cover. See Limits.
 
@@ -149,6 +152,7 @@ These parts are only tested:
 - which uploads a plan takes in, and how many exchanges each asks for, between what times
 - that each upload does take the earliest free time, or one stretch if it's late and that's sooner
 - which others are asked to move aside, and that they do move when they should
+- that uploads choose again in the order of their first choices
 - that the finished plan is the one that's carried out
 
 **The report** (src/report.stet)

@@ -253,6 +253,19 @@ test "after a lost pass, a late satellite moves to save one second in all" {
   expect run(given, outage(0, 30)).contacts() == "wren 0-30, lark 200-230, wren 300-330"
 }
 
+test "time that's freed by choosing again goes to one that has already chosen again" {
+  var given = ground_for_a_day()
+  add_satellite(edit given, "lark", 0, [(0, 0, 70)])
+  add_satellite(edit given, "tern", 0, [(0, 600, 630)])
+  add_satellite(edit given, "wren", 0, [(0, 60, 90), (0, 600, 630)])
+  add_satellite(edit given, "kite", 0, [(0, 0, 30)])
+  given.uploads[0].contents = "abcdef".bytes
+  given.uploads[1].covers = span(0, 1000)
+
+  // Tern gives way to wren, and then lark to kite.
+  expect run(given).contacts() == "kite 0-30, wren 60-90, tern 600-630"
+}
+
 test "a scrap of a pass is passed over if its turn would spoil a whole one" {
   var given = ground_for_a_day()
   add_satellite(edit given, "wren", 500, [(0, 0, 10), (0, 12, 42)])

@@ -1,8 +1,9 @@
 // Books antennas. Each upload in turn, most urgent first, takes the earliest time that's still
 // free, which leaves it the most passes to fall back on. If that makes it late, a more urgent
-// one may move aside. That costs it no cover, unless it's late too and the move saves more.
-import ./priority { Need, Policy, rank, standings_of }
-import ./scenario { ExchangeTime, UploadId, never_due }
+// one may move aside. That costs it no cover, unless it's late too and the move saves more. Moves
+// can free time, so those that end up late then choose again.
+import ./priority { Need, Policy, Standing, rank, standings_of }
+import ./scenario { ExchangeTime, Pass, UploadId, never_due }
 import ./spans { Span, elapsed, elapsed_grows, eternity, time_before }
 import ./timetable { Booking, Timetable, bookings_never_clash }
 
@@ -364,6 +365,71 @@ fn Planner.place(edit self, need: Need) {
   }
 }
 
+// Lets the need choose from the free time and its own. Returns whether that finished it sooner.
+fn Planner.choose_again(edit self, need: Need) -> Bool {
+  proved require @needs.has(need)
+  claim @differs_only_in(old self, need.upload)
+  claim @activation(need) <= (old self).activation(need)
+  claim result or @bookings(need.upload) == (old self).bookings(need.upload)
+  claim @missed_no_stretch(need, old @timetable, need.window.start)
+
+  lateness = @lateness(need)
+  if lateness == 0s { return false }
+  bookings = @release(need)
+  spec released = @timetable
+  proof more_room_loses_no_opening(old @timetable, released)
+  @book(need)
+  if @lateness(need) < lateness { return true }
+  _ = @release(need)
+  @restore(need, bookings, proof_only(old self))
+  false
+}
+
+proof fn more_room_loses_no_opening(fuller: Timetable, emptier: Timetable) {
+  require fuller.given == emptier.given
+  require every booking: Booking {
+    if emptier.has(booking) { fuller.has(booking) }
+  }
+
+  claim every pass: Pass, span: Span {
+    if fuller.is_free(pass, span) { emptier.is_free(pass, span) }
+  }
+}
+
+// Has each of these needs choose again, and returns whether any gained.
+fn Planner.all_choose_again(edit self, ranked: [Standing]) -> Bool {
+  proved require every standing in ranked { standing.need < @needs.size }
+  claim @has_same_job(old self)
+  claim every need in @needs { @activation(need) <= (old self).activation(need) }
+  claim result or every standing in ranked {
+    @missed_no_stretch(@needs[standing.need], @timetable, @needs[standing.need].window.start)
+  }
+
+  claim every upload: UploadId {
+    @bookings(upload) == (old self).bookings(upload)
+      or any standing in ranked { @needs[standing.need].upload == upload }
+  }
+
+  var has_gained = false
+  for at, standing in ranked {
+    invariant @has_same_job(old self)
+    invariant has_gained
+      or every upload: UploadId { @bookings(upload) == (old self).bookings(upload) }
+    invariant has_gained or every done in ranked[..at] {
+      @missed_no_stretch(@needs[done.need], @timetable, @needs[done.need].window.start)
+    }
+
+    spec was = @timetable
+    if @choose_again(@needs[standing.need]) {
+      has_gained = true
+    } else {
+      proof more_room_loses_no_opening(@timetable, was)
+    }
+  }
+
+  has_gained
+}
+
 // Whether the upload has been booked since the timetable was `fixed`, and is done by `deadline`.
 spec fn is_done_by(
   planned: Timetable,
@@ -379,6 +445,33 @@ spec fn is_done_by(
     if booking.upload == upload and planned.has(booking) and not fixed.has(booking) {
       booking.span.end <= deadline
     }
+  }
+}
+
+proof fn bookings_give_lateness(planner: Planner) {
+  claim every need in planner.needs {
+    every end: Moment {
+      if planner.bookings(need.upload).size > 0
+          and planner.lateness(need) <= max(end - need.due, 0s) {
+        is_done_by(planner.timetable, planner.fixed, need.upload, max(end, need.due))
+      }
+    }
+  }
+
+  prove every upload: UploadId {
+    if planner.bookings(upload).last() is some(final) {
+      final.upload == upload
+        and planner.timetable.has(final)
+        and not planner.fixed.has(final)
+        and every booking in planner.bookings(upload) { booking.span.end <= final.span.end }
+    }
+  }
+}
+
+spec fn Planner.has_booked_only(self, standings: [Standing]) -> Bool {
+  every upload: UploadId {
+    @bookings(upload).size == 0
+      or any standing in standings { @needs.get(standing.need)?.upload == upload }
   }
 }
 
@@ -436,8 +529,12 @@ pub fn plan(
   }
 
   // An upload's time is taken back only while it chooses, or when it's asked to move.
-  claim never uses Timetable.remove except [Planner.place]
-  claim never uses Timetable.remove except [Planner.book, Planner.try_going_first]
+  claim never uses Timetable.remove except [Planner.place, Planner.choose_again]
+  claim never uses Timetable.remove except [
+    Planner.book,
+    Planner.try_going_first,
+    Planner.choose_again,
+  ]
 
   standings = standings_of(needs, exchange_time)
   positions = Map.of(standings, standing => (needs[standing.need].upload, standing.need))
@@ -450,21 +547,48 @@ pub fn plan(
   }
 
   ranked = rank(standings, policy)
-  for at, standing in ranked {
+  due_count = ranked.partition_point(standing => standing.due != never_due)
+  for at in 0..due_count {
     invariant every done in ranked[..at] {
       any Planner.place(_, placed) returned _ { placed == needs[done.need] }
     }
 
-    invariant every later in at..ranked.size {
-      planner.bookings(needs[ranked[later].need].upload).size == 0
-    }
+    invariant planner.has_booked_only(ranked[..at])
 
-    invariant every upload: UploadId {
-      planner.bookings(upload).size == 0 or any need in needs { need.upload == upload }
-    }
-
-    planner.place(needs[standing.need])
+    planner.place(needs[ranked[at].need])
   }
 
+  while planner.all_choose_again(ranked[..due_count]) {
+    invariant planner.has_booked_only(ranked[..due_count])
+  }
+
+  spec settled = planner
+  for at in due_count..ranked.size {
+    invariant every done in ranked[..at] {
+      any Planner.place(_, placed) returned _ { placed == needs[done.need] }
+    }
+
+    invariant planner.has_booked_only(ranked[..at])
+    invariant every need in needs {
+      need.due == never_due or planner.bookings(need.upload) == settled.bookings(need.upload)
+    }
+
+    planner.place(needs[ranked[at].need])
+  }
+
+  prove every upload: UploadId {
+    settled.bookings(upload).size == 0 or planner.bookings(upload) == settled.bookings(upload)
+  }
+
+  proof more_room_loses_no_opening(planner.timetable, settled.timetable)
+  prove every need in needs {
+    need.due == never_due or settled.missed_no_stretch(need, settled.timetable, need.window.start)
+  }
+
+  prove every need in needs {
+    need.due == never_due or planner.missed_no_stretch(need, planner.timetable, need.window.start)
+  }
+
+  proof bookings_give_lateness(planner)
   planner.timetable
 }
