@@ -270,7 +270,7 @@ fn Mission.book_probe(edit self, pass: Pass) {
   for id in @uploads_by_satellite[pass.satellite] {
     invariant every probe in probes {
       probe.is_possible(@given)
-        and @timetable.is_free(probe.pass, probe.span)
+        and @timetable.is_free(probe.pass, probe.span, [])
         and @given.may_send(probe.upload, @now)
     }
 

@@ -2,9 +2,10 @@
 // free, which leaves it the most passes to fall back on. If that makes it late, a more urgent
 // one may move aside. That costs it no cover, unless it's late too and the move saves more. Moves
 // can free time, so those that end up late then choose again.
+import ./choice { Search, are_in_order, can_add, exchanges_in, is_opening, lateness_of }
 import ./priority { Need, Policy, Standing, rank, standings_of }
 import ./scenario { ExchangeTime, Pass, UploadId, never_due }
-import ./spans { Span, elapsed, elapsed_grows, eternity, time_before }
+import ./spans { Span, elapsed, elapsed_grows, time_before }
 import ./timetable { Booking, Timetable, bookings_never_clash }
 
 // In an overloaded fleet nearly every upload is late and nearly none can move, so the search is cut
@@ -48,16 +49,6 @@ pub spec fn are_distinct(needs: [Need]) -> Bool {
   }
 }
 
-spec fn exchanges_in(bookings: [Booking], exchange_time: ExchangeTime) -> Int {
-  bookings.sum(booking => booking.span.length() / exchange_time)
-}
-
-spec fn are_in_order(bookings: [Booking]) -> Bool {
-  every later in 0..bookings.size {
-    every earlier in 0..later { bookings[earlier].span.end <= bookings[later].span.start }
-  }
-}
-
 spec fn Planner.has_same_job(self, other: Planner) -> Bool {
   identical(@fixed, other.fixed) and @needs == other.needs
 }
@@ -68,131 +59,47 @@ spec fn Planner.differs_only_in(self, other: Planner, changed: UploadId) -> Bool
   }
 }
 
-// Whether the booking is at least `length` of time that the need could take, at `from` or later.
-spec fn is_opening(
-  booking: Booking,
-  timetable: Timetable,
-  need: Need,
-  from: Moment,
-  length: ExchangeTime,
-) -> Bool {
-  window = Span.between(from, need.window.end) else return false
-  booking.upload == need.upload
-    and need.passes.has(booking.pass)
-    and timetable.has_room(booking.pass, booking.span, window, length)
-}
-
-// Returns the opening that starts first, on any of the need's passes, at `from` or later.
-fn earliest_opening(
-  timetable: Timetable,
-  need: Need,
-  from: Moment,
-  length: ExchangeTime,
-) -> Booking? {
-  proved require need.is_possible(timetable.given)
-  claim if result is some(opening) { is_opening(opening, timetable, need, from, length) }
-  claim every other: Booking {
-    if is_opening(other, timetable, need, from, length) {
-      result is some(first) and first.span.start <= other.span.start
-    }
-  }
-
-  window = try Span.between(from, need.window.end)
-  var earliest: Booking? = none
-  for at, pass in need.passes {
-    invariant every other: Booking {
-      if is_opening(other, timetable, need, from, length) and need.passes[..at].has(other.pass) {
-        earliest is some(first) and first.span.start <= other.span.start
-      }
-    }
-
-    to_beat = earliest?.span.start else window.end
-    if pass.span.start >= to_beat { break }
-    if timetable.first_opening(pass, window, length) is some(span) and span.start < to_beat {
-      earliest = Booking { pass, span, upload: need.upload }
-    }
-  }
-
-  earliest
-}
-
 // Whether the need has done as well as it would in any one `free` stretch that holds all of it.
-spec fn Planner.missed_no_stretch(self, need: Need, free: Timetable, from: Moment) -> Bool {
+spec fn Planner.missed_no_stretch(self, need: Need, free: Timetable) -> Bool {
   every stretch: Booking {
-    if is_opening(stretch, free, need, from, @exchange_time * need.exchanges) {
+    if is_opening(stretch, free, need, need.window.start, @exchange_time * need.exchanges, []) {
       @bookings(need.upload).size > 0 and @lateness(need) <= max(stretch.span.end - need.due, 0s)
     }
   }
 }
 
-// Books the earliest openings from `start` on, of at least `shortest`, until the upload fits. It
-// books none if the upload can't be finished, since part of a schedule is no use and the time may
-// save another satellite.
-fn Planner.book_earliest(edit self, need: Need, start: Moment, shortest: ExchangeTime) {
-  proved require @needs.has(need) and @bookings(need.upload).size == 0
-  proved require shortest >= @exchange_time
-  claim @differs_only_in(old self, need.upload)
-  claim if shortest == @exchange_time * need.exchanges {
-    @missed_no_stretch(need, old @timetable, start)
-  }
-
-  var bookings = List<Booking>(), left: Int = need.exchanges, from = start
-  while left > 0 {
-    invariant @timetable.given == @fixed.given and are_in_order(bookings)
-    invariant left >= 0 and exchanges_in(bookings, @exchange_time) + left == need.exchanges
-    invariant every booking: Booking {
-      @timetable.has(booking) == ((old @timetable).has(booking) or bookings.has(booking))
-    }
-
-    invariant every booking in bookings {
-      booking.upload == need.upload
-        and booking.span.end <= from
-        and not (old @timetable).has(booking)
-    }
-
-    invariant if shortest == @exchange_time * need.exchanges {
-      if bookings.size == 0 {
-        from == start
-      } else {
-        left == 0 and every stretch: Booking {
-          if is_opening(stretch, old @timetable, need, start, shortest) { from <= stretch.span.end }
-        }
-      }
-    }
-
-    opening =
-      earliest_opening(@timetable, need, from, shortest) else return @timetable.remove_all(bookings)
-
-    exchanges = min(left, opening.span.length() / @exchange_time)
-    left -= exchanges
-    from = opening.span.start + @exchange_time * exchanges
-    booking = Booking { ..opening, span: Span { ..opening.span, end: from } }
-    @timetable.add(booking)
-    bookings.push(booking)
-  }
-
-  @booked[need.upload] = bookings
+fn Planner.search(self, need: Need) -> Search {
+  own = @booked.get(need.upload) else []
+  Search { timetable: @timetable, need, own, exchange_time: @exchange_time }
 }
 
-// Takes the earliest time. The turn after a scrap of a pass can spoil the next pass, so if that
-// leaves the upload late or unbooked, it takes one unbroken stretch that finishes it sooner.
 fn Planner.book(edit self, need: Need) {
   proved require @needs.has(need) and @bookings(need.upload).size == 0
   claim @differs_only_in(old self, need.upload)
-  claim @missed_no_stretch(need, old @timetable, need.window.start)
+  claim @missed_no_stretch(need, old @timetable)
 
-  // In an overloaded fleet most passes are full, and this saves going through those twice.
-  first = earliest_opening(@timetable, need, need.window.start, @exchange_time) else return
-  @book_earliest(need, first.span.start, shortest: @exchange_time)
-  lateness = @lateness(need)
-  if lateness == 0s { return }
+  search = @search(need)
+  first = search.earliest_opening(need.window.start, @exchange_time) else return
+  @assign(need, search.choose(first))
+}
 
-  spec with_earliest = self
-  earliest = @release(need)
-  @book_earliest(need, first.span.start, shortest: @exchange_time * need.exchanges)
-  if @lateness(need) < lateness { return }
-  _ = @release(need)
-  @restore(need, earliest, proof_only(with_earliest))
+fn Planner.assign(edit self, need: Need, take bookings: List<Booking>) {
+  proved require @needs.has(need) and @bookings(need.upload).size == 0
+  proved require can_add(bookings, @timetable, need, [])
+  proved require bookings.size == 0 or exchanges_in(bookings, @exchange_time) == need.exchanges
+  claim @differs_only_in(old self, need.upload) and @bookings(need.upload) == old bookings
+
+  prove every booking in bookings { not @timetable.has(booking) }
+  for at, booking in bookings {
+    invariant @timetable.given == @fixed.given
+    invariant every other: Booking {
+      @timetable.has(other) == ((old @timetable).has(other) or bookings[..at].has(other))
+    }
+
+    @timetable.add(booking)
+  }
+
+  if not bookings.is_empty() { @booked[need.upload] = bookings }
 }
 
 fn Planner.release(edit self, need: Need) -> List<Booking> {
@@ -207,6 +114,7 @@ fn Planner.release(edit self, need: Need) -> List<Booking> {
 // Puts back what `release` took from the planner as it `was`.
 fn Planner.restore(edit self, need: Need, take bookings: List<Booking>, was: ProofOnly<Planner>) {
   proved require @has_same_job(was)
+    and @needs.has(need)
     and bookings == was.bookings(need.upload)
     and @bookings(need.upload).size == 0
   proved require every booking: Booking {
@@ -217,16 +125,7 @@ fn Planner.restore(edit self, need: Need, take bookings: List<Booking>, was: Pro
   claim @bookings(need.upload) == was.bookings(need.upload)
 
   proof bookings_never_clash(was.timetable)
-  for at, booking in bookings {
-    invariant @timetable.given == @fixed.given
-    invariant every other: Booking {
-      @timetable.has(other) == ((old @timetable).has(other) or bookings[..at].has(other))
-    }
-
-    @timetable.add(booking)
-  }
-
-  if not bookings.is_empty() { @booked[need.upload] = bookings }
+  @assign(need, bookings)
 }
 
 fn Planner.lateness(self, need: Need) -> Duration {
@@ -239,8 +138,7 @@ fn Planner.lateness(self, need: Need) -> Duration {
     result > max(need.window.end - need.due, 0s)
   }
 
-  final = @booked.get(need.upload)?.last() else return eternity
-  max(final.span.end - need.due, 0s)
+  lateness_of(@booked.get(need.upload) else [], need)
 }
 
 // When the plan has the upload active, or else a time after every other.
@@ -370,19 +268,17 @@ fn Planner.choose_again(edit self, need: Need) -> Bool {
   proved require @needs.has(need)
   claim @differs_only_in(old self, need.upload)
   claim @activation(need) <= (old self).activation(need)
-  claim result or @bookings(need.upload) == (old self).bookings(need.upload)
-  claim @missed_no_stretch(need, old @timetable, need.window.start)
+  claim result or (identical(self, old self) and @missed_no_stretch(need, @timetable))
 
   lateness = @lateness(need)
   if lateness == 0s { return false }
-  bookings = @release(need)
-  spec released = @timetable
-  proof more_room_loses_no_opening(old @timetable, released)
-  @book(need)
-  if @lateness(need) < lateness { return true }
+  search = @search(need)
+  first = search.earliest_opening(need.window.start, @exchange_time) else return false
+  bookings = search.choose(first)
+  if lateness_of(bookings, need) >= lateness { return false }
   _ = @release(need)
-  @restore(need, bookings, proof_only(old self))
-  false
+  @assign(need, bookings)
+  true
 }
 
 proof fn more_room_loses_no_opening(fuller: Timetable, emptier: Timetable) {
@@ -392,7 +288,7 @@ proof fn more_room_loses_no_opening(fuller: Timetable, emptier: Timetable) {
   }
 
   claim every pass: Pass, span: Span {
-    if fuller.is_free(pass, span) { emptier.is_free(pass, span) }
+    if fuller.is_free(pass, span, []) { emptier.is_free(pass, span, []) }
   }
 }
 
@@ -401,9 +297,7 @@ fn Planner.all_choose_again(edit self, ranked: [Standing]) -> Bool {
   proved require every standing in ranked { standing.need < @needs.size }
   claim @has_same_job(old self)
   claim every need in @needs { @activation(need) <= (old self).activation(need) }
-  claim result or every standing in ranked {
-    @missed_no_stretch(@needs[standing.need], @timetable, @needs[standing.need].window.start)
-  }
+  claim result or every standing in ranked { @missed_no_stretch(@needs[standing.need], @timetable) }
 
   claim every upload: UploadId {
     @bookings(upload) == (old self).bookings(upload)
@@ -414,17 +308,9 @@ fn Planner.all_choose_again(edit self, ranked: [Standing]) -> Bool {
   for at, standing in ranked {
     invariant @has_same_job(old self)
     invariant has_gained
-      or every upload: UploadId { @bookings(upload) == (old self).bookings(upload) }
-    invariant has_gained or every done in ranked[..at] {
-      @missed_no_stretch(@needs[done.need], @timetable, @needs[done.need].window.start)
-    }
+      or every done in ranked[..at] { @missed_no_stretch(@needs[done.need], @timetable) }
 
-    spec was = @timetable
-    if @choose_again(@needs[standing.need]) {
-      has_gained = true
-    } else {
-      proof more_room_loses_no_opening(@timetable, was)
-    }
+    if @choose_again(@needs[standing.need]) { has_gained = true }
   }
 
   has_gained
@@ -500,7 +386,14 @@ pub fn plan(
   claim every need in needs {
     every stretch: Booking {
       if need.due != never_due
-          and is_opening(stretch, result, need, need.window.start, exchange_time * need.exchanges) {
+          and is_opening(
+            stretch,
+            result,
+            need,
+            need.window.start,
+            exchange_time * need.exchanges,
+            [],
+          ) {
         is_done_by(result, old fixed, need.upload, max(stretch.span.end, need.due))
       }
     }
@@ -582,11 +475,11 @@ pub fn plan(
 
   proof more_room_loses_no_opening(planner.timetable, settled.timetable)
   prove every need in needs {
-    need.due == never_due or settled.missed_no_stretch(need, settled.timetable, need.window.start)
+    need.due == never_due or settled.missed_no_stretch(need, settled.timetable)
   }
 
   prove every need in needs {
-    need.due == never_due or planner.missed_no_stretch(need, planner.timetable, need.window.start)
+    need.due == never_due or planner.missed_no_stretch(need, planner.timetable)
   }
 
   proof bookings_give_lateness(planner)

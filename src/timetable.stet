@@ -34,8 +34,10 @@ type Lane { turn_time: TurnTime, bookings: List<Booking> = [] }
     }
   }
 
-spec fn Lane.is_free(self, pass: Pass, span: Span) -> Bool {
-  every booking in @bookings { booking.is_clear_of(pass, span, @turn_time) }
+spec fn Lane.is_free(self, pass: Pass, span: Span, ignored: [Booking]) -> Bool {
+  every booking in @bookings {
+    ignored.has(booking) or booking.is_clear_of(pass, span, @turn_time)
+  }
 }
 
 // The time that has to be left between `booking` and a booking on `pass`.
@@ -48,41 +50,53 @@ fn Lane.position(self, moment: Moment) -> Size {
   @bookings.partition_point(booking => booking.span.start < moment)
 }
 
-// The bookings that come within a turn of `window`.
-fn Lane.near(self, window: Span) -> [Booking] {
-  claim every booking in @bookings {
-    result.has(booking)
-      or booking.span.end + @turn_time <= window.start
-      or window.end + @turn_time <= booking.span.start
+fn Lane.ending_after(self, moment: Moment) -> [Booking] {
+  claim every booking: Booking {
+    result.has(booking) == (@bookings.has(booking) and moment < booking.span.end)
   }
 
-  turn_start = window.start - @turn_time
-  first = @bookings.partition_point(booking => booking.span.end <= turn_start)
-  @bookings[first..@position(window.end + @turn_time)]
+  @bookings[@bookings.partition_point(booking => booking.span.end <= moment)..]
 }
 
-fn Lane.first_opening(self, pass: Pass, window: Span, length: ExchangeTime) -> Span? {
+// The bookings that come within a turn of `window`.
+fn Lane.near(self, window: Span) -> [Booking] {
+  ahead = @ending_after(window.start - @turn_time)
+  ahead[..ahead.partition_point(booking => booking.span.start < window.end + @turn_time)]
+}
+
+fn Lane.first_opening(
+  self,
+  pass: Pass,
+  window: Span,
+  length: ExchangeTime,
+  ignored: [Booking],
+) -> Span? {
   claim if result is some(span) {
-    window.contains(span) and span.length() >= length and @is_free(pass, span)
+    window.contains(span) and span.length() >= length and @is_free(pass, span, ignored)
   }
 
   // It passes over no time that's free, and runs on for as long as it can.
   claim every wanted: Span {
-    if window.contains(wanted) and wanted.length() >= length and @is_free(pass, wanted) {
+    if window.contains(wanted) and wanted.length() >= length and @is_free(pass, wanted, ignored) {
       result is some(span) and (span.contains(wanted) or span.end <= wanted.start)
     }
   }
 
-  near = @near(window)
+  ahead = @ending_after(window.start - @turn_time)
   var start = window.start
-  for at, booking in near {
-    invariant every passed in near[..at] { passed.span.end + @margin(passed, pass) <= start }
+  for at, booking in ahead {
+    invariant every passed in ahead[..at] {
+      ignored.has(passed) or passed.span.end + @margin(passed, pass) <= start
+    }
+
     invariant every wanted: Span {
-      if window.contains(wanted) and wanted.length() >= length and @is_free(pass, wanted) {
+      if window.contains(wanted) and wanted.length() >= length and @is_free(pass, wanted, ignored) {
         start <= wanted.start
       }
     }
 
+    if booking.span.start - window.end >= @turn_time { break }
+    if ignored.has(booking) { continue }
     margin = @margin(booking, pass)
     end = min(window.end, booking.span.start - margin)
     if end - start >= length { return Span { start, end } }
@@ -93,7 +107,7 @@ fn Lane.first_opening(self, pass: Pass, window: Span, length: ExchangeTime) -> S
 }
 
 fn Lane.add(edit self, booking: Booking) {
-  proved require @is_free(booking.pass, booking.span)
+  proved require @is_free(booking.pass, booking.span, [])
   claim every other: Booking {
     @bookings.has(other) == ((old @bookings).has(other) or other == booking)
   }
@@ -136,9 +150,9 @@ pub spec fn Timetable.has(self, booking: Booking) -> Bool {
   @antennas.get(booking.pass.antenna) is some(lane) and lane.bookings.has(booking)
 }
 
-pub spec fn Timetable.is_free(self, pass: Pass, span: Span) -> Bool {
+pub spec fn Timetable.is_free(self, pass: Pass, span: Span, ignored: [Booking]) -> Bool {
   every booking: Booking {
-    if @has(booking) { booking.leaves_room(pass, span, @given) }
+    if @has(booking) and not ignored.has(booking) { booking.leaves_room(pass, span, @given) }
   }
 }
 
@@ -149,11 +163,12 @@ pub spec fn Timetable.has_room(
   span: Span,
   window: Span,
   length: ExchangeTime,
+  ignored: [Booking],
 ) -> Bool {
   pass.span.contains(span)
     and window.contains(span)
     and span.length() >= length
-    and @is_free(pass, span)
+    and @is_free(pass, span, ignored)
 }
 
 // No two bookings share an antenna or a satellite, or cut into an antenna's turn.
@@ -182,13 +197,20 @@ pub fn Timetable.new(given: Scenario) -> Timetable {
 }
 
 // Returns the first stretch of the pass, inside `window` and at least `length` long, in which both
-// the antenna and the satellite are free. It runs on for as long as they are.
-pub fn Timetable.first_opening(self, pass: Pass, window: Span, length: ExchangeTime) -> Span? {
-  claim if result is some(span) { @has_room(pass, span, window, length) }
+// the antenna and the satellite are free. It runs on for as long as they are. The time of the
+// `ignored` bookings counts as free.
+pub fn Timetable.first_opening(
+  self,
+  pass: Pass,
+  window: Span,
+  length: ExchangeTime,
+  ignored: [Booking] = [],
+) -> Span? {
+  claim if result is some(span) { @has_room(pass, span, window, length, ignored) }
 
   // It passes over no time that's free.
   claim every wanted: Span {
-    if @has_room(pass, wanted, window, length) {
+    if @has_room(pass, wanted, window, length, ignored) {
       result is some(span) and span.start <= wanted.start
     }
   }
@@ -197,19 +219,46 @@ pub fn Timetable.first_opening(self, pass: Pass, window: Span, length: ExchangeT
   loop {
     invariant pass.span.contains(rest) and window.contains(rest)
     invariant every wanted: Span {
-      if @has_room(pass, wanted, window, length) { rest.contains(wanted) }
+      if @has_room(pass, wanted, window, length, ignored) { rest.contains(wanted) }
     }
 
-    antenna_free = try @antennas[pass.antenna].first_opening(pass, rest, length)
-    both_free = @satellites[pass.satellite].first_opening(pass, antenna_free, length)
+    antenna_free = try @antennas[pass.antenna].first_opening(pass, rest, length, ignored)
+    both_free = @satellites[pass.satellite].first_opening(pass, antenna_free, length, ignored)
     if both_free is not none { return both_free }
     rest = try Span.between(antenna_free.end, rest.end)
   }
 }
 
+// Returns when the antenna could start on `pass`, at `from` or later, if it had these bookings
+// first.
+pub fn Timetable.ready_for(self, pass: Pass, from: Moment, earlier: [Booking]) -> Moment {
+  proved require every booking in earlier { booking.span.end <= from }
+  claim from <= result and (earlier.size > 0 or result == from)
+  claim every booking in earlier {
+    every span: Span {
+      if result <= span.start { booking.leaves_room(pass, span, @given) }
+    }
+  }
+
+  lane = @antennas[pass.antenna]
+  var ready = from
+  for at, booking in earlier {
+    invariant from <= ready and (at > 0 or ready == from)
+    invariant every done in earlier[..at] {
+      done.pass.antenna != pass.antenna or done.span.end + lane.margin(done, pass) <= ready
+    }
+
+    if booking.pass.antenna == pass.antenna {
+      ready = max(ready, booking.span.end + lane.margin(booking, pass))
+    }
+  }
+
+  ready
+}
+
 pub fn Timetable.add(edit self, booking: Booking) {
   proved require booking.is_possible(@given)
-  proved require @is_free(booking.pass, booking.span)
+  proved require @is_free(booking.pass, booking.span, [])
   claim @given == old @given
   claim every other: Booking { @has(other) == ((old self).has(other) or other == booking) }
 

@@ -1,0 +1,178 @@
+// How one upload chooses its time. A search only reads the timetable, since in a crowded fleet most
+// choices are turned down, and adding and removing their bookings would cost more than the search.
+import ./priority { Need }
+import ./scenario { ExchangeTime }
+import ./spans { Span, eternity }
+import ./timetable { Booking, Timetable }
+
+// A search for the need's time. Its `own` bookings count as free.
+pub data Search {
+  timetable: read Timetable,
+  need: read Need,
+  own: [Booking],
+  exchange_time: ExchangeTime,
+}
+
+pub spec fn Search.is_possible(self) -> Bool {
+  @need.is_possible(@timetable.given) and @exchange_time == @timetable.given.link.exchange_time
+}
+
+pub spec fn exchanges_in(bookings: [Booking], exchange_time: ExchangeTime) -> Int {
+  bookings.sum(booking => booking.span.length() / exchange_time)
+}
+
+pub spec fn are_in_order(bookings: [Booking]) -> Bool {
+  every later in 0..bookings.size {
+    every earlier in 0..later { bookings[earlier].span.end <= bookings[later].span.start }
+  }
+}
+
+// Whether these bookings for the need could all be added, once `own` are removed.
+pub spec fn can_add(bookings: [Booking], timetable: Timetable, need: Need, own: [Booking]) -> Bool {
+  are_free = every booking in bookings {
+    booking.upload == need.upload
+      and booking.is_possible(timetable.given)
+      and timetable.is_free(booking.pass, booking.span, own)
+  }
+
+  are_free and are_in_order(bookings) and every later in 0..bookings.size {
+    every earlier in 0..later {
+      bookings[earlier].leaves_room(bookings[later].pass, bookings[later].span, timetable.given)
+    }
+  }
+}
+
+// Whether the booking is at least `length` of time that the need could take, at `from` or later.
+pub spec fn is_opening(
+  booking: Booking,
+  timetable: Timetable,
+  need: Need,
+  from: Moment,
+  length: ExchangeTime,
+  own: [Booking],
+) -> Bool {
+  window = Span.between(from, need.window.end) else return false
+  booking.upload == need.upload
+    and need.passes.has(booking.pass)
+    and timetable.has_room(booking.pass, booking.span, window, length, own)
+}
+
+pub spec fn Search.may_take(self, booking: Booking, from: Moment, length: ExchangeTime) -> Bool {
+  is_opening(booking, @timetable, @need, from, length, @own)
+}
+
+// How long after it's due these bookings finish the need. Having none is worse than any delay.
+pub fn lateness_of(bookings: [Booking], need: Need) -> Duration {
+  final = bookings.last() else return eternity
+  max(final.span.end - need.due, 0s)
+}
+
+// Returns the opening that starts first, on any of the need's passes, at `from` or later. It leaves
+// each antenna time to turn from what's been `chosen` so far.
+pub fn Search.earliest_opening(
+  self,
+  from: Moment,
+  length: ExchangeTime,
+  chosen: [Booking] = [],
+) -> Booking? {
+  proved require @is_possible() and every booking in chosen { booking.span.end <= from }
+  claim if result is some(opening) {
+    @may_take(opening, from, length) and every booking in chosen {
+      booking.leaves_room(opening.pass, opening.span, @timetable.given)
+    }
+  }
+
+  claim every other: Booking {
+    if chosen.size == 0 and @may_take(other, from, length) {
+      result is some(first) and first.span.start <= other.span.start
+    }
+  }
+
+  var earliest: Booking? = none
+  for at, pass in @need.passes {
+    invariant if earliest is some(opening) {
+      @may_take(opening, from, length) and every booking in chosen {
+        booking.leaves_room(opening.pass, opening.span, @timetable.given)
+      }
+    }
+
+    invariant every other: Booking {
+      if chosen.size == 0
+          and @may_take(other, from, length)
+          and @need.passes[..at].has(other.pass) {
+        earliest is some(first) and first.span.start <= other.span.start
+      }
+    }
+
+    if pass.span.end <= from { continue }
+    to_beat = earliest?.span.start else @need.window.end
+    if pass.span.start >= to_beat { break }
+    window = Span.between(@timetable.ready_for(pass, from, chosen), @need.window.end) else continue
+    if @timetable.first_opening(pass, window, length, @own) is some(span) and span.start < to_beat {
+      earliest = Booking { pass, span, upload: @need.upload }
+    }
+  }
+
+  earliest
+}
+
+// Takes the earliest openings from `first` on, until the upload fits. It takes none if the upload
+// can't be finished, since part of a schedule is no use and the time may save another satellite.
+fn Search.take_earliest(self, first: Booking) -> List<Booking> {
+  proved require @is_possible() and @may_take(first, @need.window.start, @exchange_time)
+  claim can_add(result, @timetable, @need, @own)
+  claim result.size == 0 or exchanges_in(result, @exchange_time) == @need.exchanges
+
+  var chosen = List<Booking>(), left: Int = @need.exchanges, opening = first
+  loop {
+    invariant can_add(chosen, @timetable, @need, @own)
+    invariant left > 0 and exchanges_in(chosen, @exchange_time) + left == @need.exchanges
+    invariant @may_take(opening, opening.span.start, @exchange_time)
+    invariant every booking in chosen {
+      booking.span.end <= opening.span.start
+        and booking.leaves_room(opening.pass, opening.span, @timetable.given)
+    }
+
+    exchanges = min(left, opening.span.length() / @exchange_time)
+    booking = @start_of(opening, exchanges)
+    chosen.push(booking)
+    left -= exchanges
+    if left == 0 { return chosen }
+    opening = @earliest_opening(booking.span.end, @exchange_time, chosen) else return []
+  }
+}
+
+// Returns the opening's first few exchanges.
+fn Search.start_of(self, opening: Booking, exchanges: Int) -> Booking {
+  proved require 1 <= exchanges <= opening.span.length() / @exchange_time
+  claim result.pass == opening.pass and result.upload == opening.upload
+  claim result.span.start == opening.span.start and result.span.end <= opening.span.end
+  claim result.span.length() == @exchange_time * exchanges
+  claim result.span.length() / @exchange_time == exchanges
+  claim result.span.length() % @exchange_time == 0s
+
+  end = opening.span.start + @exchange_time * exchanges
+  Booking { ..opening, span: Span { ..opening.span, end } }
+}
+
+// Takes the earliest time, from the `first` opening on. The turn after a scrap of a pass can spoil
+// the next pass, so if that leaves the upload late or unbooked, it takes one unbroken stretch that
+// finishes it sooner.
+pub fn Search.choose(self, first: Booking) -> List<Booking> {
+  proved require @is_possible() and @may_take(first, @need.window.start, @exchange_time)
+  claim can_add(result, @timetable, @need, @own)
+  claim result.size == 0 or exchanges_in(result, @exchange_time) == @need.exchanges
+  claim every stretch: Booking {
+    if @may_take(stretch, first.span.start, @exchange_time * @need.exchanges) {
+      result.size > 0 and lateness_of(result, @need) <= max(stretch.span.end - @need.due, 0s)
+    }
+  }
+
+  earliest = @take_earliest(first)
+  lateness = lateness_of(earliest, @need)
+  if lateness == 0s { return earliest }
+  stretch =
+    @earliest_opening(first.span.start, @exchange_time * @need.exchanges) else return earliest
+  unbroken: List<Booking> = [@start_of(stretch, @need.exchanges)]
+  if lateness_of(unbroken, @need) < lateness { unbroken } else { earliest }
+}
