@@ -135,14 +135,20 @@ def check_outdated(scenario, schedule_rows, outdated_rows):
     assert outdated_rows == expected
 
 
+def run_program(scenario, timeout=None):
+    """Returns the exit code, and the rows of each of the report's sections."""
+    command = [os.environ["PROGRAM"], "--quiet", "-"]
+    text = json.dumps(scenario)
+    run = subprocess.run(command, input=text, capture_output=True, text=True, timeout=timeout)
+    assert run.stderr == "", run.stderr
+    return run.returncode, [
+        [line.split() for line in section.splitlines()[1:]] for section in run.stdout.split("\n\n")
+    ]
+
+
 def check_run(scenario):
     """Returns the share of the schedules that were activated, leaving out the withdrawn ones."""
-    command = [os.environ["PROGRAM"], "--quiet", "-"]
-    run = subprocess.run(command, input=json.dumps(scenario), capture_output=True, text=True)
-    assert run.stderr == "", run.stderr
-    contacts, schedules, gaps, *outdated = (
-        [line.split() for line in section.splitlines()[1:]] for section in run.stdout.split("\n\n")
-    )
+    exit_code, (contacts, schedules, gaps, *outdated) = run_program(scenario)
     check_contacts(scenario, contacts)
     check_gaps(scenario, schedules, gaps)
     assert len(outdated) == any("replaces" in upload for upload in scenario["uploads"])
@@ -151,15 +157,13 @@ def check_run(scenario):
     withdrawn = withdrawals(scenario)
     wanted = [row for at, row in enumerate(schedules) if at not in withdrawn]
     activated = sum(row[2] == "activated" for row in wanted)
-    assert run.returncode == (0 if activated == len(wanted) and not gaps else 1)
+    assert exit_code == (0 if activated == len(wanted) and not gaps else 1)
     print(f"{len(scenario['passes'])} passes, {activated} of {len(wanted)} activated")
     print(f"{len(contacts)} contacts, {len(gaps)} gaps")
     return activated / len(wanted)
 
 
-if sys.argv[1:]:
-    check_run(make_scenario(*map(int, sys.argv[1:])))
-else:
+def check_usual_fleets():
     assert check_run(make_scenario(200, 8, 2)) == 1, "there's antenna time for every upload"
     assert 0.8 < check_run(make_scenario(450, 1, 2)) < 1, "there's time for about nine in ten"
     week = with_arrivals(make_scenario(500, 20, 7))
@@ -167,3 +171,10 @@ else:
         started = time.monotonic()
         assert check_run(scenario) > 0.99, "few arrive too late to send"
         assert time.monotonic() - started < 60, "a week of arrivals should run within a minute"
+
+
+if __name__ == "__main__":
+    if sys.argv[1:]:
+        check_run(make_scenario(*map(int, sys.argv[1:])))
+    else:
+        check_usual_fleets()
