@@ -1,9 +1,8 @@
 #!/usr/bin/env python3
 """Checks that a small change to a scenario doesn't make $PROGRAM take minutes over it."""
+import itertools
 import os
-import sys
 
-sys.dont_write_bytecode = True
 from large import DAY, ORBIT, run_program, stamp, times
 
 
@@ -59,4 +58,13 @@ def check_outage():
     assert check_speed("an outage on a fast link", scenario, never_lost(scenario), 4) == (0, report)
 
 
+def check_tries():
+    """A try costs about what any exchange does, however many came before it and whoever waits."""
+    for satellites, days in itertools.product((["wren"], ["wren", "lark"]), (1, 50)):
+        scenario = fast_link(satellites, 2, [(2 + day) * DAY for day in reversed(range(days))])
+        scenario["antennas"][0]["turn_seconds"] = 0
+        check_speed(f"tries for {days} days of {satellites}", scenario, never_lost(scenario), 10)
+
+
 check_outage()
+check_tries()
