@@ -144,6 +144,25 @@ fn Mission.due(self, upload: UploadId) -> Moment {
   @given.due(upload, @now, @active_covers(@given.uploads[upload].satellite))
 }
 
+// Returns the satellite's waiting uploads, the one that's due first at the front.
+fn Mission.waiting_by_due(self, satellite: SatelliteId) -> List<UploadId> {
+  claim every id in result {
+    @given.may_send(id, @now) and @given.uploads[id].satellite == satellite
+  }
+
+  active = @active_covers(satellite)
+  var waiting = List<(Moment, UploadId)>()
+  for id in @uploads_by_satellite[satellite] {
+    invariant every entry in waiting {
+      @given.may_send(entry.1, @now) and @given.uploads[entry.1].satellite == satellite
+    }
+
+    if @is_waiting(id) { waiting.push((@given.due(id, @now, active), id)) }
+  }
+
+  waiting.sorted().map(entry => entry.1)
+}
+
 fn Mission.is_lost(self, pass: Pass) -> Bool { @tries_left[pass.id] == 0 }
 
 // How many exchanges a waiting upload needs. Plans count on the exchanges that are under way, so a
@@ -248,10 +267,9 @@ fn Mission.lost_passes_in_rank(self, needs: [Need]) -> List<Pass> {
 fn Mission.is_finished_by(self, upload: UploadId, moment: Moment) -> Bool {
   exchange_time = @given.link.exchange_time
   var booked = 0s
-  for booking in @timetable.bookings_of(@given.uploads[upload].satellite) {
-    if booking.upload == upload
-        and @now < booking.span.end <= moment
-        and not @is_lost(booking.pass) {
+  for booking in @timetable.bookings_ahead(@given.uploads[upload].satellite, @now) {
+    if booking.span.end > moment { break }
+    if booking.upload == upload and not @is_lost(booking.pass) {
       booked += booking.span.end - max(booking.span.start, @now)
     }
   }
@@ -266,23 +284,13 @@ fn Mission.book_probe(edit self, pass: Pass) {
   claim identical(self, Mission { ..old self, timetable: @timetable })
 
   if @booking_under_way(pass.antenna)?.pass == pass { return }
-  var probes = List<Booking>()
-  for id in @uploads_by_satellite[pass.satellite] {
-    invariant every probe in probes {
-      probe.is_possible(@given)
-        and @timetable.is_free(probe.pass, probe.span, [])
-        and @given.may_send(probe.upload, @now)
-    }
-
-    if not @is_waiting(id) { continue }
+  for id in @waiting_by_due(pass.satellite) {
     window = @window(id, @now) else continue
     opening = @timetable.first_opening(pass, window, @given.link.exchange_time) else continue
     if @is_finished_by(id, opening.start) { continue }
     span = Span { ..opening, end: opening.start + @given.link.exchange_time }
-    probes.push(Booking { pass, span, upload: id })
+    return @timetable.add(Booking { pass, span, upload: id })
   }
-
-  if probes.min_by(probe => @due(probe.upload)) is some(probe) { @timetable.add(probe) }
 }
 
 fn Mission.booking_under_way(self, antenna: AntennaId) -> Booking? {

@@ -64,6 +64,17 @@ fn Lane.near(self, window: Span) -> [Booking] {
   ahead[..ahead.partition_point(booking => booking.span.start < window.end + @turn_time)]
 }
 
+// The position of the last booking before `moment` that isn't ignored. Whatever is clear of that
+// one is clear of the earlier ones too, though a single turn may span thousands of them.
+fn Lane.last_before(self, moment: Moment, ignored: [Booking]) -> Size {
+  claim result == 0
+    or (@bookings.get(result) is some(booking)
+      and booking.span.start < moment
+      and not ignored.has(booking))
+
+  @bookings[..@position(moment)].find_last_where(booking => not ignored.has(booking)) else 0
+}
+
 fn Lane.first_opening(
   self,
   pass: Pass,
@@ -82,7 +93,7 @@ fn Lane.first_opening(
     }
   }
 
-  ahead = @ending_after(window.start - @turn_time)
+  ahead = @bookings[@last_before(window.start, ignored)..]
   var start = window.start
   for at, booking in ahead {
     invariant every passed in ahead[..at] {
@@ -300,8 +311,10 @@ pub fn Timetable.cut_short(edit self, booking: Booking, end: Moment) -> Booking 
   shorter
 }
 
-pub fn Timetable.bookings_of(self, satellite: SatelliteId) -> [Booking] {
-  @satellites[satellite].bookings
+// Returns the satellite's bookings that aren't over at `now`, in order. Those that are over can be
+// very many, since each try on a lost pass leaves one.
+pub fn Timetable.bookings_ahead(self, satellite: SatelliteId, now: Moment) -> [Booking] {
+  @satellites[satellite].ending_after(now)
 }
 
 // Returns the uploads that hold the antenna in `window`, or within a turn of it.
