@@ -1,7 +1,7 @@
 // How one upload chooses its time. A search only reads the timetable, since in a crowded fleet most
 // choices are turned down, and adding and removing their bookings would cost more than the search.
 import ./priority { Need }
-import ./scenario { ExchangeTime }
+import ./scenario { ExchangeTime, never_due }
 import ./spans { Span, eternity }
 import ./timetable { Booking, Timetable }
 
@@ -67,15 +67,17 @@ pub fn lateness_of(bookings: [Booking], need: Need) -> Duration {
   max(final.span.end - need.due, 0s)
 }
 
-// Returns the opening that starts first, on any of the need's passes, at `from` or later. It leaves
-// each antenna time to turn from what's been `chosen` so far.
+// Returns the opening that starts first, on any of the need's passes, at `from` or later and before
+// `too_late`. It leaves each antenna time to turn from what's been `chosen` so far.
 pub fn Search.earliest_opening(
   self,
   from: Moment,
   length: ExchangeTime,
   chosen: [Booking] = [],
+  too_late: Moment = never_due,
 ) -> Booking? {
   proved require @is_possible() and every booking in chosen { booking.span.end <= from }
+  proved require length >= @exchange_time
   claim if result is some(opening) {
     @may_take(opening, from, length) and every booking in chosen {
       booking.leaves_room(opening.pass, opening.span, @timetable.given)
@@ -84,7 +86,7 @@ pub fn Search.earliest_opening(
 
   claim every other: Booking {
     if chosen.size == 0 and @may_take(other, from, length) {
-      result is some(first) and first.span.start <= other.span.start
+      (result?.span.start else too_late) <= other.span.start
     }
   }
 
@@ -100,13 +102,14 @@ pub fn Search.earliest_opening(
       if chosen.size == 0
           and @may_take(other, from, length)
           and @need.passes[..at].has(other.pass) {
-        earliest is some(first) and first.span.start <= other.span.start
+        (earliest?.span.start else too_late) <= other.span.start
       }
     }
 
     if pass.span.end <= from { continue }
-    to_beat = earliest?.span.start else @need.window.end
+    to_beat = earliest?.span.start else min(too_late, @need.window.end)
     if pass.span.start >= to_beat { break }
+    if @timetable.is_known_full(pass, @own) { continue }
     window = Span.between(@timetable.ready_for(pass, from, chosen), @need.window.end) else continue
     if @timetable.first_opening(pass, window, length, @own) is some(span) and span.start < to_beat {
       earliest = Booking { pass, span, upload: @need.upload }
@@ -169,10 +172,9 @@ pub fn Search.choose(self, first: Booking) -> List<Booking> {
   }
 
   earliest = @take_earliest(first)
-  lateness = lateness_of(earliest, @need)
-  if lateness == 0s { return earliest }
-  stretch =
-    @earliest_opening(first.span.start, @exchange_time * @need.exchanges) else return earliest
-  unbroken: List<Booking> = [@start_of(stretch, @need.exchanges)]
-  if lateness_of(unbroken, @need) < lateness { unbroken } else { earliest }
+  if lateness_of(earliest, @need) == 0s { return earliest }
+  length = @exchange_time * @need.exchanges
+  too_late = if earliest.last() is some(final) { final.span.end - length } else { never_due }
+  stretch = @earliest_opening(first.span.start, length, too_late: too_late) else return earliest
+  [@start_of(stretch, @need.exchanges)]
 }

@@ -201,7 +201,7 @@ fn Mission.plan(edit self) {
   }
 
   exchange_time = @given.link.exchange_time
-  var fixed = Timetable(@given), booked_until = List.filled(@transfers.size, @now)
+  var fixed = @timetable.emptied(), booked_until = List.filled(@transfers.size, @now)
   proof bookings_never_clash(@timetable)
   for antenna, station in @stations {
     invariant fixed.given == @given

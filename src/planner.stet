@@ -68,9 +68,30 @@ spec fn Planner.missed_no_stretch(self, need: Need, free: Timetable) -> Bool {
   }
 }
 
-fn Planner.search(self, need: Need) -> Search {
+// Returns what the need would choose, from the free time and its own.
+fn Planner.choice(edit self, need: Need) -> List<Booking> {
+  proved require @needs.has(need)
+  claim identical(self, Planner { ..old self, timetable: @timetable })
+  claim can_add(result, @timetable, need, @bookings(need.upload))
+  claim result.size == 0 or exchanges_in(result, @exchange_time) == need.exchanges
+  claim every stretch: Booking {
+    if is_opening(
+      stretch,
+      old @timetable,
+      need,
+      need.window.start,
+      @exchange_time * need.exchanges,
+      [],
+    ) {
+      result.size > 0 and lateness_of(result, need) <= max(stretch.span.end - need.due, 0s)
+    }
+  }
+
+  @timetable.note_full_passes(need.passes, need.window.start, @activation(need))
+  proof more_room_loses_no_opening(old @timetable, @timetable)
   own = @booked.get(need.upload) else []
-  Search { timetable: @timetable, need, own, exchange_time: @exchange_time }
+  search = Search { timetable: @timetable, need, own, exchange_time: @exchange_time }
+  search.choose(search.earliest_opening(need.window.start, @exchange_time) else return [])
 }
 
 fn Planner.book(edit self, need: Need) {
@@ -78,9 +99,7 @@ fn Planner.book(edit self, need: Need) {
   claim @differs_only_in(old self, need.upload)
   claim @missed_no_stretch(need, old @timetable)
 
-  search = @search(need)
-  first = search.earliest_opening(need.window.start, @exchange_time) else return
-  @assign(need, search.choose(first))
+  @assign(need, @choice(need))
 }
 
 fn Planner.assign(edit self, need: Need, take bookings: List<Booking>) {
@@ -268,13 +287,11 @@ fn Planner.choose_again(edit self, need: Need) -> Bool {
   proved require @needs.has(need)
   claim @differs_only_in(old self, need.upload)
   claim @activation(need) <= (old self).activation(need)
-  claim result or (identical(self, old self) and @missed_no_stretch(need, @timetable))
+  claim result or (identical(@booked, old @booked) and @missed_no_stretch(need, old @timetable))
 
   lateness = @lateness(need)
   if lateness == 0s { return false }
-  search = @search(need)
-  first = search.earliest_opening(need.window.start, @exchange_time) else return false
-  bookings = search.choose(first)
+  bookings = @choice(need)
   if lateness_of(bookings, need) >= lateness { return false }
   _ = @release(need)
   @assign(need, bookings)
@@ -282,13 +299,11 @@ fn Planner.choose_again(edit self, need: Need) -> Bool {
 }
 
 proof fn more_room_loses_no_opening(fuller: Timetable, emptier: Timetable) {
-  require fuller.given == emptier.given
-  require every booking: Booking {
-    if emptier.has(booking) { fuller.has(booking) }
-  }
-
-  claim every pass: Pass, span: Span {
-    if fuller.is_free(pass, span, []) { emptier.is_free(pass, span, []) }
+  claim if fuller.given == emptier.given
+      and every booking: Booking { fuller.has(booking) or not emptier.has(booking) } {
+    every pass: Pass, span: Span {
+      if fuller.is_free(pass, span, []) { emptier.is_free(pass, span, []) }
+    }
   }
 }
 
@@ -307,12 +322,15 @@ fn Planner.all_choose_again(edit self, ranked: [Standing]) -> Bool {
   var has_gained = false
   for at, standing in ranked {
     invariant @has_same_job(old self)
+    invariant has_gained or identical(@booked, old @booked)
     invariant has_gained
-      or every done in ranked[..at] { @missed_no_stretch(@needs[done.need], @timetable) }
+      or every done in ranked[..at] { @missed_no_stretch(@needs[done.need], old @timetable) }
 
+    proof more_room_loses_no_opening(old @timetable, @timetable)
     if @choose_again(@needs[standing.need]) { has_gained = true }
   }
 
+  proof more_room_loses_no_opening(@timetable, old @timetable)
   has_gained
 }
 

@@ -19,6 +19,9 @@ pub fn Span.overlap(self, other: Span) -> Span? {
   Span.between(max(@start, other.start), min(@end, other.end))
 }
 
+// How far apart the spans are, which is negative if they overlap.
+pub fn Span.distance(self, other: Span) -> Duration { max(@start - other.end, other.start - @end) }
+
 pub spec fn Span.has(self, moment: Moment) -> Bool { @start <= moment < @end }
 
 pub spec fn is_in_any(spans: [Span], moment: Moment) -> Bool {

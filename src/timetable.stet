@@ -1,4 +1,5 @@
 // Who is booked on each antenna, and where there's still room.
+import ./pass_set { PassSet }
 import ./scenario { AntennaId, ExchangeTime, Pass, SatelliteId, Scenario, TurnTime, UploadId }
 import ./spans { Span }
 
@@ -37,6 +38,12 @@ type Lane { turn_time: TurnTime, bookings: List<Booking> = [] }
 spec fn Lane.is_free(self, pass: Pass, span: Span, ignored: [Booking]) -> Bool {
   every booking in @bookings {
     ignored.has(booking) or booking.is_clear_of(pass, span, @turn_time)
+  }
+}
+
+spec fn Lane.is_full(self, pass: Pass, exchange_time: ExchangeTime) -> Bool {
+  every span: Span {
+    if pass.span.contains(span) and span.length() >= exchange_time { not @is_free(pass, span, []) }
   }
 }
 
@@ -140,7 +147,15 @@ pub type Timetable {
   pub readonly given: ProofOnly<Scenario>,
   antennas: List<Lane>,
   satellites: List<Lane>,
+  exchange_time: ExchangeTime,
+  full: PassSet,  // Those that have been found to have no room. Searches skip them.
 }
+  claim @exchange_time == @given.link.exchange_time and @full.given == @given
+  claim every pass in @given.passes {
+    if @full.has(pass) {
+      @antennas.get(pass.antenna) is some(lane) and lane.is_full(pass, @exchange_time)
+    }
+  }
   claim @antennas.size == @given.antennas.size
   claim every id, lane in @antennas { lane.turn_time == @given.antennas[id].turn_time }
   claim every lane in @satellites { lane.turn_time == 0s }
@@ -204,7 +219,52 @@ pub fn Timetable.new(given: Scenario) -> Timetable {
     given: proof_only(given),
     antennas: given.antennas.map(antenna => Lane { turn_time: antenna.turn_time }),
     satellites: given.satellites.map(_ => Lane { turn_time: 0s }),
+    exchange_time: given.link.exchange_time,
+    full: PassSet(given),
   }
+}
+
+// Returns a timetable with no bookings. That's much quicker than making one from the scenario.
+pub fn Timetable.emptied(self) -> Timetable {
+  claim result.given == @given and every booking: Booking { not result.has(booking) }
+
+  Timetable {
+    ..self,
+    antennas: @antennas.map(lane => Lane { turn_time: lane.turn_time }),
+    satellites: @satellites.map(_ => Lane { turn_time: 0s }),
+    full: @full.emptied(),
+  }
+}
+
+// Notes which of the passes that start from `start` to `end` are full, as far as the first that
+// isn't. In a crowded fleet, this saves each search from going through the same ones again.
+pub fn Timetable.note_full_passes(edit self, passes: [Pass], start: Moment, end: Moment) {
+  proved require every pass in passes { @given.passes.has(pass) }
+  claim @given == old @given and every booking: Booking { @has(booking) == (old self).has(booking) }
+
+  for pass in passes {
+    if pass.span.start >= end { break }
+    if pass.span.start < start or @full.has(pass) { continue }
+    if @antennas[pass.antenna].first_opening(pass, pass.span, @exchange_time, []) is not none {
+      break
+    }
+
+    @full.add(pass)
+  }
+}
+
+// Whether the pass has been found to be full, and none of the `ignored` bookings is in its way.
+pub fn Timetable.is_known_full(self, pass: Pass, ignored: [Booking]) -> Bool {
+  proved require @given.passes.has(pass)
+  claim every span: Span {
+    if result and pass.span.contains(span) and span.length() >= @given.link.exchange_time {
+      not @is_free(pass, span, ignored)
+    }
+  }
+
+  @full.has(pass) and ignored.all(booking => {
+    booking.span.distance(pass.span) >= @antennas[pass.antenna].turn_time
+  })
 }
 
 // Returns the first stretch of the pass, inside `window` and at least `length` long, in which both
@@ -281,7 +341,9 @@ pub fn Timetable.remove(edit self, booking: Booking) {
   claim @given == old @given
   claim every other: Booking { @has(other) == ((old self).has(other) and other != booking) }
 
-  @antennas[booking.pass.antenna].remove(booking)
+  antenna = booking.pass.antenna
+  @full.remove_near(antenna, booking.span, @antennas[antenna].turn_time)
+  @antennas[antenna].remove(booking)
   @satellites[booking.pass.satellite].remove(booking)
 }
 

@@ -26,9 +26,24 @@ test "a booking holds its satellite, and its antenna for a turn on each side" {
   expect booked.antennas == empty.antennas and booked.satellites == empty.satellites
 }
 
+test "a pass is known to be full only while the bookings in its way stay" {
+  var given = crossing()
+  add_satellite(edit given, "kite", 500, [(0, 71, 81), (0, 149, 159), (0, 150, 160)])
+  var booked = Timetable(given)
+  booking = Booking { pass: given.passes[0], span: span(100, 130), upload: 0 }
+  booked.add(booking)
+  passes = given.passes[4..]
+  booked.note_full_passes(passes, at(0), at(999))
+  expect passes.map(pass => booked.is_known_full(pass, [])) == [true, true, false]
+  expect not passes.any(pass => booked.is_known_full(pass, [booking]))
+
+  booked.remove(booking)
+  expect not passes.any(pass => booked.is_known_full(pass, []))
+}
+
 type AnyPass = Size where it < 4
 type Short = Int where 1 <= it <= 5
-data Wish { pass: AnyPass, window: SmallSpan, seconds: Short }
+data Wish { pass: AnyPass, window: SmallSpan, exchanges: Short, replaces: u8? }
 
 fn is_free(bookings: [Booking], pass: Pass, wanted: Span, turn_time: Duration) -> Bool {
   bookings.all(other => {
@@ -38,16 +53,23 @@ fn is_free(bookings: [Booking], pass: Pass, wanted: Span, turn_time: Duration) -
   })
 }
 
-test "openings match a search of every second" (wishes: List<Wish>, turn: Short) {
+test "openings match a search of every second" (wishes: List<Wish>, turn: Short, exchange: Short) {
   var given = crossing()
+  given.link.exchange_time = 1s * exchange
   turn_time = 1s * (turn - 1)
   for edit antenna in given.antennas { antenna.turn_time = turn_time }
   var booked = Timetable(given), bookings = List<Booking>()
   for wish in wishes {
-    (pass, window, length) = (given.passes[wish.pass], wish.window.span(), 1s * wish.seconds)
+    (pass, window, length) =
+      (given.passes[wish.pass], wish.window.span(), 1s * exchange * wish.exchanges)
+    var ignored = List<Booking>()
+    if wish.replaces is some(choice) and not bookings.is_empty() {
+      ignored.push(bookings.remove(Int(choice) % bookings.size))
+    }
+
     var expected: Span? = none
     for start in 0..90 {
-      wanted = span(start, start + wish.seconds)
+      wanted = span(start, start + length.seconds())
       if window.contains(wanted) and is_free(bookings, pass, wanted, turn_time) {
         expected = Span { start: expected?.start else wanted.start, end: wanted.end }
       } else if expected is not none {
@@ -55,6 +77,8 @@ test "openings match a search of every second" (wishes: List<Wish>, turn: Short)
       }
     }
 
+    expect booked.first_opening(pass, window, length, ignored) == expected
+    booked.remove_all(ignored)
     expect booked.first_opening(pass, window, length) == expected
     opening = expected else continue
     booking = Booking { pass, span: Span { ..opening, end: opening.start + length }, upload: 0 }
