@@ -3,7 +3,7 @@
 import itertools
 import os
 
-from large import DAY, ORBIT, run_program, stamp, times
+from large import DAY, ORBIT, make_scenario, run_program, seconds, stamp, times
 
 
 def timed(scenario):
@@ -66,5 +66,43 @@ def check_tries():
         check_speed(f"tries for {days} days of {satellites}", scenario, never_lost(scenario), 10)
 
 
+def without_faults(scenario):
+    return {**scenario, "faults": {}}
+
+
+def hourly(scenario):
+    """Cuts each day's schedule into 24."""
+    uploads = [
+        {
+            **upload,
+            **times(seconds(upload["start"]) + 3600 * hour, 3600),
+            "name": f"{upload['name']}-{hour}",
+            "instructions": "x" * (len(upload["instructions"]) // 24),
+        }
+        for upload in scenario["uploads"]
+        for hour in range(24)
+    ]
+    return {**scenario, "uploads": uploads}
+
+
+def overlapping(scenario, margin):
+    uploads = [{**each, "end": stamp(seconds(each["end"]) + margin)} for each in scenario["uploads"]]
+    return {**scenario, "uploads": uploads}
+
+
+def check_long_queues():
+    week, year = hourly(make_scenario(200, 8, 7)), make_scenario(10, 2, 365)
+    for name, scenario in (("a week of hourly schedules", week), ("a year", year)):
+        exit_code, _ = check_speed(name, scenario, without_faults(scenario), 30)
+        assert exit_code == 0, "every schedule is sent in time"
+
+
+def check_overlaps():
+    week = without_faults(make_scenario(2000, 80, 7))
+    assert check_speed("overlaps of a minute", overlapping(week, 60), week, 5) == run_program(week)
+
+
 check_outage()
 check_tries()
+check_long_queues()
+check_overlaps()
