@@ -8,6 +8,7 @@ import ./priority { Need, Policy, rank, standings_of }
 import ./scenario { AntennaId, Count, ExchangeTime, Pass, SatelliteId, Scenario, UploadId }
 import ./spans { Span, is_in_any }
 import ./timetable { Booking, Timetable, bookings_never_clash }
+import ./track { Track }
 import ./transfer { Reply, Request, Transfer, upload_of }
 
 pub data Exchange { slot: Slot, request: Request }
@@ -34,7 +35,7 @@ pub type Mission {
   pub readonly transfers: List<Transfer>,
   stations: List<Station>,
   timetable: Timetable,
-  passes_by_satellite: List<List<Pass>>,  // Each list is in order of the passes' starts.
+  tracks: List<Track>,  // One for each satellite.
   uploads_by_satellite: List<List<UploadId>>,
   tries_left: List<Int>,  // For each pass, how many more silences in a row would lose it.
   next_arrival: Moment?,
@@ -65,8 +66,18 @@ pub type Mission {
   claim @next_arrival == @now or every station in @stations { station.may_go_on(@given, @now) }
   claim @next_arrival == @now or @is_plan_stale or @may_send_all_that_is_booked()
   // Each satellite's lists have all of its own passes and uploads, and no others.
-  claim every satellite, passes in @passes_by_satellite { passes == @given.passes_of(satellite) }
+  claim every satellite, track in @tracks { track.all == @given.passes_of(satellite) }
   claim every satellite, ids in @uploads_by_satellite { ids == @given.uploads_of(satellite) }
+  claim every track in @tracks {
+    track.now <= @now and track.exchange_time == @given.link.exchange_time
+  }
+  // Each track knows which of its passes are lost.
+  claim every id, pass in @given.passes { pass.id == id }
+  claim every pass in @given.passes {
+    if @tracks.get(pass.satellite) is some(track) {
+      track.lost_ids.has(pass.id) == (@tries_left.get(pass.id) == 0)
+    }
+  }
   // Once a pass is lost, every plan goes by the fewest chances.
   claim @policy is :fewest_chances or not @tries_left.has(0)
   claim every method {
@@ -82,6 +93,7 @@ pub type Mission {
   }
 
 pub fn Mission.new(take given: Scenario) -> Mission {
+  require every id in 0..given.passes.size { given.passes[id].id == id }
   claim result.given == old given and result.policy is :nearest_to_running_out
   claim result.has_heard_all()
 
@@ -107,7 +119,9 @@ pub fn Mission.new(take given: Scenario) -> Mission {
       Station { dish: Dish(antenna, given.antennas[antenna].turn_time) }
     }),
     timetable: Timetable(given),
-    passes_by_satellite,
+    tracks: passes_by_satellite.map(
+      passes => Track(passes, given.period.start, given.link.exchange_time)
+    ),
     uploads_by_satellite,
     tries_left: List.filled(given.passes.size, given.link.tries),
     next_arrival: given.arrival_after(given.period.start),
@@ -193,6 +207,13 @@ fn Mission.will_reuse_next_block(self, patch: UploadId, older: UploadId) -> Bool
   false
 }
 
+fn Mission.advance_tracks(edit self) {
+  claim identical(self, Mission { ..old self, tracks: @tracks })
+  claim every track in @tracks { track.now == @now }
+
+  for edit track in @tracks { track.advance(@now) }
+}
+
 // Books all the time from now on afresh. Bookings that are under way run to their end.
 fn Mission.plan(edit self) {
   claim not @is_plan_stale and @now == old @now and @next_arrival == old @next_arrival
@@ -200,6 +221,7 @@ fn Mission.plan(edit self) {
     policy == old @policy and every need in needs { (old self).is_true_need(need) }
   }
 
+  @advance_tracks()
   exchange_time = @given.link.exchange_time
   var fixed = @timetable.emptied(), booked_until = List.filled(@transfers.size, @now)
   proof bookings_never_clash(@timetable)
@@ -216,10 +238,6 @@ fn Mission.plan(edit self) {
     booked_until[booking.upload] = max(booked_until[booking.upload], booking.span.end)
   }
 
-  usable_passes = @passes_by_satellite.map(passes => {
-    passes.filter(pass => @now < pass.span.end and not @is_lost(pass))
-  })
-
   var needs = List<Need>()
   for upload in 0..@transfers.size {
     invariant planner.are_distinct(needs)
@@ -234,7 +252,8 @@ fn Mission.plan(edit self) {
     needs.push(Need {
       upload,
       exchanges,
-      passes: usable_passes[satellite],
+      passes: @tracks[satellite].ahead.usable,
+      long_passes: @tracks[satellite].ahead.long_enough,
       window,
       due,
       at_risk: @given.time_at_risk(upload, due, @active_covers(satellite)),
@@ -250,17 +269,19 @@ fn Mission.plan(edit self) {
 
 // Returns the lost passes that could still serve one of the needs, the most urgent need's first.
 fn Mission.lost_passes_in_rank(self, needs: [Need]) -> List<Pass> {
+  proved require every need in needs { need.is_possible(@given) }
   claim every pass in result { @given.passes.has(pass) }
 
-  lost = @given.passes.filter(pass => @now < pass.span.end and @is_lost(pass))
-  cut_off = Set.of(lost.map(pass => pass.satellite))
-  waiting = needs.filter(need => cut_off.has(@given.uploads[need.upload].satellite))
+  waiting = needs.filter(need => {
+    not @tracks[@given.uploads[need.upload].satellite].ahead.lost.is_empty()
+  })
+
   var in_rank = List<SatelliteId>()
   for standing in rank(standings_of(waiting, @given.link.exchange_time), @policy) {
     in_rank.push_unique(@given.uploads[waiting[standing.need].upload].satellite)
   }
 
-  in_rank.flat_map(satellite => lost.filter(pass => pass.satellite == satellite))
+  in_rank.flat_map(satellite => @tracks[satellite].ahead.lost)
 }
 
 // Whether the plan has the upload active by `moment`. If it falls behind, there will be a new plan.
@@ -501,7 +522,13 @@ fn Mission.note_upset(edit self, event: Event) {
 }
 
 fn Mission.note_reply(edit self, booking: Booking, reply: Reply) {
-  if @is_lost(booking.pass) { @note_upset(:regained(booking.pass)) }
+  proved require @given.passes.has(booking.pass)
+
+  if @is_lost(booking.pass) {
+    @note_upset(:regained(booking.pass))
+    @tracks[booking.pass.satellite].set_lost(booking.pass.id, false, @now)
+  }
+
   @tries_left[booking.pass.id] = @given.link.tries
   @transfers[booking.upload].hear(reply)
   @update_patches(booking.upload)
@@ -545,6 +572,7 @@ fn Mission.note_silence(edit self, booking: Booking) {
     @stations[booking.pass.antenna].booking = @timetable.cut_short(booking, @now)
     @note_upset(:lost(booking.pass))
     @policy = :fewest_chances
+    @tracks[booking.pass.satellite].set_lost(booking.pass.id, true, @now)
   }
 
   @tries_left[booking.pass.id] = tries_left

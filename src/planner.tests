@@ -1,13 +1,13 @@
 import ./helpers { add_satellite, at, ground, span }
 import ./scenario { Scenario, Upload, never_due }
+import ./track { Track }
 import ./worlds { World }
 
 // Plans three exchanges for each upload, and returns the bookings in order.
 fn bookings_for(given: Scenario, policy: Policy) -> List<Booking> {
-  passes = given.uploads.map(upload => {
-    given.passes
-      .filter(pass => pass.satellite == upload.satellite)
-      .sorted_by(pass => pass.span.start)
+  tracks = given.uploads.map(upload => {
+    passes = given.passes_in_order().filter(pass => pass.satellite == upload.satellite)
+    Track(passes, given.period.start, given.link.exchange_time)
   })
 
   var needs = List<Need>()
@@ -16,7 +16,8 @@ fn bookings_for(given: Scenario, policy: Policy) -> List<Booking> {
     needs.push(Need {
       upload,
       exchanges: 3,
-      passes: passes[upload],
+      passes: tracks[upload].ahead.usable,
+      long_passes: tracks[upload].ahead.long_enough,
       window: given.period,
       due,
       at_risk: given.time_at_risk(upload, due),

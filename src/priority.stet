@@ -7,7 +7,8 @@ import ./spans { Span }
 pub data Need {
   upload: UploadId,
   exchanges: Count,
-  passes: [Pass],  // These are in order of their starts.
+  passes: [Pass],       // These are in order of their starts.
+  long_passes: [Pass],  // Those of them that are as long as an exchange.
   window: Span,
   due: Moment,
   at_risk: List<Span>,  // What would go uncovered from `due` on, if it were never activated.
@@ -18,8 +19,13 @@ pub data Need {
 pub spec fn Need.is_possible(self, given: Scenario) -> Bool {
   upload = given.uploads.get(@upload) else return false
   @window.end < upload.covers.end
-    and start_in_order(@passes)
+    and @has_passes_listed(given.link.exchange_time)
     and every pass in @passes { given.can_send(@upload, pass) }
+}
+
+spec fn Need.has_passes_listed(self, exchange_time: ExchangeTime) -> Bool {
+  start_in_order(@passes)
+    and @long_passes == @passes.filter(pass => pass.span.length() >= exchange_time)
 }
 
 pub type Policy = nearest_to_running_out | fewest_chances
@@ -48,19 +54,32 @@ pub spec fn Need.is_more_urgent(
 }
 
 pub fn Need.chances(self, exchange_time: ExchangeTime) -> Size {
+  proved require @has_passes_listed(exchange_time)
   claim result == @passes.count(pass => @is_chance(pass, exchange_time))
 
-  @passes.count(pass => {
-    start = max(pass.span.start, @window.start)
-    end = min(pass.span.end, min(@due, @window.end))
-    end - start >= exchange_time
-  })
+  // There may be thousands, so only those that start before the window are looked at one by one.
+  end = min(@due, @window.end)
+  if end - @window.start < exchange_time { return 0 }
+  prove start_in_order(@long_passes)
+  begun = @long_passes.find_where(pass => pass.span.start >= @window.start) else @long_passes.size
+  in_time = @long_passes.partition_point(pass => end - pass.span.start >= exchange_time)
+  prove @passes.count(pass => @is_chance(pass, exchange_time))
+    == @long_passes.count(pass => @is_chance(pass, exchange_time))
+  prove begun <= in_time
+  prove @long_passes[begun..in_time].count(pass => @is_chance(pass, exchange_time))
+    == in_time - begun
+  prove @long_passes[in_time..].count(pass => @is_chance(pass, exchange_time)) == 0
+  with_room = @long_passes[..begun].count(pass => pass.span.end - @window.start >= exchange_time)
+  prove @long_passes[..begun].count(pass => @is_chance(pass, exchange_time)) == with_room
+  with_room + in_time - begun
 }
 
 // `need` is a position in the list of needs.
 pub data Standing { need: Size, due: Moment, chances: Size }
 
 pub fn standings_of(needs: [Need], exchange_time: ExchangeTime) -> List<Standing> {
+  proved require every need in needs { need.has_passes_listed(exchange_time) }
+
   List.filled_by(needs.size, at => {
     Standing { need: at, due: needs[at].due, chances: needs[at].chances(exchange_time) }
   })

@@ -13,10 +13,12 @@ test "a pass is no chance if it's over, too short or too late" {
     (0, 490, 600),
     (1, 491, 600),
   ])
+  long_passes = given.passes.filter(pass => pass.span.length() >= 10s)
   need = Need {
     upload: 0,
     exchanges: 3,
     passes: given.passes,
+    long_passes,
     window: span(100, 999),
     due: at(500),
     at_risk: [span(500, 1000)],

@@ -1,0 +1,82 @@
+// One satellite's passes, as a plan needs them. They're kept from one plan to the next, and gone
+// through again only when a pass ends, or is lost or regained.
+import ./scenario { ExchangeTime, Pass, PassId, never_due }
+
+pub type Track {
+  pub readonly all: List<Pass>,
+  pub readonly exchange_time: ExchangeTime,
+  pub readonly now: Moment,
+  pub readonly lost_ids: Set<PassId>,
+  pub readonly ahead: Ahead,
+}
+  claim @ahead.is_right(@all, @lost_ids, @now, @exchange_time)
+
+// The passes that aren't over.
+pub data Ahead {
+  usable: List<Pass>,
+  long_enough: List<Pass>,  // Those of `usable` that are as long as an exchange.
+  lost: List<Pass>,         // These are in the order that they're listed.
+  first_end: Moment,        // When the first of them all ends.
+}
+
+pub spec fn Ahead.is_right(
+  self,
+  all: [Pass],
+  lost_ids: Set<PassId>,
+  now: Moment,
+  exchange_time: ExchangeTime,
+) -> Bool {
+  @usable == all.filter(pass => now < pass.span.end and not lost_ids.has(pass.id))
+    and @long_enough == @usable.filter(pass => pass.span.length() >= exchange_time)
+    and every pass in @usable { @first_end <= pass.span.end }
+    and every pass in @lost { all.has(pass) }
+}
+
+fn Ahead.new(
+  all: [Pass],
+  lost_ids: Set<PassId>,
+  now: Moment,
+  exchange_time: ExchangeTime,
+) -> Ahead {
+  claim result.is_right(all, lost_ids, now, exchange_time)
+
+  usable = all.filter(pass => now < pass.span.end and not lost_ids.has(pass.id))
+  lost = all.filter(pass => pass.span.start < now < pass.span.end and lost_ids.has(pass.id))
+  var first_end = never_due
+  for at, pass in all {
+    invariant every done in all[..at] { done.span.end <= now or first_end <= done.span.end }
+
+    if now < pass.span.end { first_end = min(first_end, pass.span.end) }
+  }
+
+  Ahead {
+    long_enough: usable.filter(pass => pass.span.length() >= exchange_time),
+    usable,
+    lost: lost.sorted_by(pass => pass.id),
+    first_end,
+  }
+}
+
+pub fn Track.new(take all: List<Pass>, now: Moment, exchange_time: ExchangeTime) -> Track {
+  lost_ids = Set<PassId>()
+  Track { ahead: Ahead(all, lost_ids, now, exchange_time), all, exchange_time, now, lost_ids }
+}
+
+pub fn Track.advance(edit self, now: Moment) {
+  proved require @now <= now
+  claim identical(self, Track { ..old self, now, ahead: @ahead })
+
+  @now = now
+  if @ahead.first_end <= now { @ahead = Ahead(@all, @lost_ids, @now, @exchange_time) }
+}
+
+pub fn Track.set_lost(edit self, pass: PassId, is_lost: Bool, now: Moment) {
+  claim identical(self, Track { ..old self, now, lost_ids: @lost_ids, ahead: @ahead })
+  claim every id: PassId {
+    @lost_ids.has(id) == if id == pass { is_lost } else { (old @lost_ids).has(id) }
+  }
+
+  if is_lost { @lost_ids.add(pass) } else { _ = @lost_ids.swap_remove(pass) }
+  @now = now
+  @ahead = Ahead(@all, @lost_ids, @now, @exchange_time)
+}
