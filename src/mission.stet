@@ -5,8 +5,10 @@ part mission_terms
 import ./dish { Contact, Dish, Slot }
 import ./planner
 import ./priority { Need, Policy, rank, standings_of }
-import ./scenario { AntennaId, Count, ExchangeTime, Pass, SatelliteId, Scenario, UploadId }
-import ./spans { Span, is_in_any }
+import ./scenario {
+  AntennaId, Count, ExchangeTime, Pass, SatelliteId, Scenario, UploadId, start_in_order,
+}
+import ./spans { Span, have_same_moments, is_in_any, merged }
 import ./timetable { Booking, Timetable, bookings_never_clash }
 import ./track { Track }
 import ./transfer { Reply, Request, Transfer, upload_of }
@@ -145,17 +147,12 @@ fn Mission.is_waiting(self, upload: UploadId) -> Bool {
   @given.is_current(upload, @now) and not @is_active(upload)
 }
 
+// These are merged, since a satellite can have hundreds of active schedules, one after another.
 fn Mission.active_covers(self, satellite: SatelliteId) -> List<Span> {
-  claim result == @confirmed_cover(satellite)
+  claim have_same_moments(result, @confirmed_cover(satellite))
 
   active = @uploads_by_satellite[satellite].filter(id => @is_active(id))
-  active.map(id => @given.uploads[id].covers)
-}
-
-fn Mission.due(self, upload: UploadId) -> Moment {
-  claim @is_due_at(upload, result)
-
-  @given.due(upload, @now, @active_covers(@given.uploads[upload].satellite))
+  merged(active.map(id => @given.uploads[id].covers))
 }
 
 // Returns the satellite's waiting uploads, the one that's due first at the front.
@@ -214,6 +211,100 @@ fn Mission.advance_tracks(edit self) {
   for edit track in @tracks { track.advance(@now) }
 }
 
+// Returns what a waiting upload still needs, after a booking that's under way until `start`.
+fn Mission.need(self, upload: UploadId, start: Moment, track: Track, active: [Span]) -> Need? {
+  from track
+  proved require @given.uploads.get(upload) is some(waiting)
+    and @tracks.get(waiting.satellite) is some(own)
+    and identical(own, track)
+    and track.now == @now
+    and have_same_moments(active, @confirmed_cover(waiting.satellite))
+  claim if result is some(need) {
+    need.upload == upload and need.is_possible(@given) and @is_true_need(need)
+  }
+
+  exchange_time = @given.link.exchange_time
+  booked = (start - @now).round_up(exchange_time) / exchange_time
+  due = @given.due(upload, @now, active)
+  prove track.all == @given.passes_of(@given.uploads[upload].satellite)
+  prove start_in_order(track.all)
+  prove start_in_order(track.ahead.usable)
+  prove every pass in track.all {
+    track.lost_ids.has(pass.id) == (@tries_left.get(pass.id) == 0)
+  }
+
+  prove @is_due_at(upload, due)
+  Need {
+    upload,
+    exchanges: try Count.of(@exchanges_needed(upload) - booked),
+    passes: track.ahead.usable,
+    long_passes: track.ahead.long_enough,
+    window: try @window(upload, start),
+    due,
+    at_risk: @given.time_at_risk(upload, due, active),
+  }
+}
+
+// Returns the needs of those of the uploads that have any.
+fn Mission.needs_of(self, uploads: [UploadId], tracks: [Track]) -> List<Need> {
+  from tracks
+  proved require identical(tracks, @tracks) and every track in tracks { track.now == @now }
+  proved require are_rising(uploads)
+  claim planner.are_distinct(result)
+  claim every need in result {
+    need.is_possible(@given) and @is_true_need(need) and @given.may_send(need.upload, @now)
+  }
+
+  var booked_until = Map<UploadId, Moment>()
+  for antenna in 0..@stations.size {
+    booking = @booking_under_way(antenna) else continue
+
+    // No plan counts on a probe's being answered.
+    if not @is_lost(booking.pass) { booked_until[booking.upload] = booking.span.end }
+  }
+
+  var needs = List<Need>(), covers = Map<SatelliteId, List<Span>>()
+  for at, upload in uploads {
+    invariant planner.are_distinct(needs)
+    invariant every need in needs { at > 0 and need.upload <= uploads[at - 1] }
+    invariant every need in needs {
+      need.is_possible(@given) and @is_true_need(need) and @given.may_send(need.upload, @now)
+    }
+
+    invariant every satellite, active in covers {
+      have_same_moments(active, @confirmed_cover(satellite))
+    }
+
+    if not @is_waiting(upload) { continue }
+    satellite = @given.uploads[upload].satellite
+    active = covers.get_or_insert_by(satellite, () => @active_covers(satellite))
+    start = booked_until.get(upload) else @now
+    needs.push(@need(upload, start, tracks[satellite], active) else continue)
+  }
+
+  needs
+}
+
+// Returns a timetable with just each antenna's latest booking. One that's over is kept too, since
+// the antenna may still be turning from it.
+fn Mission.latest_bookings(self) -> Timetable {
+  claim result.given == @given
+  claim every booking: Booking { result.has(booking) == @has_taken_up(booking) }
+
+  var latest = @timetable.emptied()
+  proof bookings_never_clash(@timetable)
+  for antenna, station in @stations {
+    invariant latest.given == @given
+    invariant every booking: Booking {
+      latest.has(booking) == any done in @stations[..antenna] { done.booking == booking }
+    }
+
+    if station.booking is some(booking) { latest.add(booking) }
+  }
+
+  latest
+}
+
 // Books all the time from now on afresh. Bookings that are under way run to their end.
 fn Mission.plan(edit self) {
   claim not @is_plan_stale and @now == old @now and @next_arrival == old @next_arrival
@@ -222,46 +313,9 @@ fn Mission.plan(edit self) {
   }
 
   @advance_tracks()
-  exchange_time = @given.link.exchange_time
-  var fixed = @timetable.emptied(), booked_until = List.filled(@transfers.size, @now)
-  proof bookings_never_clash(@timetable)
-  for antenna, station in @stations {
-    invariant fixed.given == @given
-    invariant every booking: Booking {
-      fixed.has(booking) == any done in @stations[..antenna] { done.booking == booking }
-    }
-
-    // A booking that's over is kept too, since the antenna may still be turning from it.
-    booking = station.booking else continue
-    fixed.add(booking)
-    if @is_lost(booking.pass) { continue }  // No plan counts on a probe's being answered.
-    booked_until[booking.upload] = max(booked_until[booking.upload], booking.span.end)
-  }
-
-  var needs = List<Need>()
-  for upload in 0..@transfers.size {
-    invariant planner.are_distinct(needs)
-    invariant every need in needs { need.upload < upload and need.is_possible(@given) }
-    invariant every need in needs { @is_true_need(need) and @given.may_send(need.upload, @now) }
-
-    if not @is_waiting(upload) { continue }
-    booked = (booked_until[upload] - @now).round_up(exchange_time) / exchange_time
-    exchanges = Count.of(@exchanges_needed(upload) - booked) else continue
-    window = @window(upload, booked_until[upload]) else continue
-    (satellite, due) = (@given.uploads[upload].satellite, @due(upload))
-    needs.push(Need {
-      upload,
-      exchanges,
-      passes: @tracks[satellite].ahead.usable,
-      long_passes: @tracks[satellite].ahead.long_enough,
-      window,
-      due,
-      at_risk: @given.time_at_risk(upload, due, @active_covers(satellite)),
-    })
-  }
-
+  needs = @needs_of(List.filled_by(@transfers.size, upload => upload), @tracks)
   lost_passes = @lost_passes_in_rank(needs)
-  @timetable = planner.plan(fixed, needs, @policy, exchange_time)
+  @timetable = planner.plan(@latest_bookings(), needs, @policy, @given.link.exchange_time)
   @is_plan_stale = false
   for edit station in @stations { station.is_behind = false }
   for pass in lost_passes { @book_probe(pass) }

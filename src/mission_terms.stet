@@ -62,6 +62,10 @@ spec fn Mission.is_true_need(self, need: Need) -> Bool {
   }
 }
 
+spec fn are_rising(uploads: [UploadId]) -> Bool {
+  every at in 1..uploads.size { uploads[at - 1] < uploads[at] }
+}
+
 spec fn Mission.starts_now(self, booking: Booking) -> Bool {
   @timetable.has(booking) and booking.span.start == @now
 }

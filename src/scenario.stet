@@ -194,7 +194,7 @@ pub spec fn Scenario.is_due_at(
     if max(start, now) <= moment < min(due, upload.covers.end) { is_in_any(active, moment) }
   }
 
-  is_where_cover_ends = due == start or any cover in active { cover.end == due }
+  is_where_cover_ends = due == start or is_in_any(active, due - 1us)
   is_uncovered_from_then = every moment: Moment {
     if due <= moment <= max(due, now) { not is_in_any(active, moment) }
   }

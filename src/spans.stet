@@ -28,6 +28,32 @@ pub spec fn is_in_any(spans: [Span], moment: Moment) -> Bool {
   any span in spans { span.has(moment) }
 }
 
+pub spec fn have_same_moments(a: [Span], b: [Span]) -> Bool {
+  every moment: Moment { is_in_any(a, moment) == is_in_any(b, moment) }
+}
+
+// Joins the spans that overlap or touch.
+pub fn merged(spans: [Span]) -> List<Span> {
+  claim have_same_moments(result, spans)
+
+  in_order = spans.sorted_by(span => span.start)
+  var joined = List<Span>(), open = in_order.first() else return []
+  for at, span in in_order {
+    invariant every later in in_order[at..] { open.start <= later.start }
+    invariant every moment: Moment {
+      (is_in_any(joined, moment) or open.has(moment)) == is_in_any(in_order[..max(at, 1)], moment)
+    }
+
+    if span.start > open.end {
+      joined.push(replace(edit open, span))
+    } else {
+      open.end = max(open.end, span.end)
+    }
+  }
+
+  joined + [open]
+}
+
 // Returns the parts of `period` that none of `covers` has. Those may overlap, in any order.
 pub fn gaps(period: Span, covers: [Span]) -> List<Span> {
   claim every moment: Moment {

@@ -9,6 +9,10 @@ test "covers may be unsorted, nested or outside the period" {
   expect gaps(span(10, 20), covers) == [span(11, 13), span(17, 20)]
 }
 
+test "spans that overlap or touch are merged" {
+  expect merged([span(9, 10), span(4, 8), span(0, 4), span(1, 2)]) == [span(0, 8), span(9, 10)]
+}
+
 test "two spans overlap in the seconds that both have" (a: SmallSpan, b: SmallSpan) {
   common = a.span().overlap(b.span())
   for start in 0..90 {
