@@ -87,8 +87,19 @@
   contact, or while it stays on a pass.
 - A reported contact runs on through any pause that's no longer than its antenna's turn. The
   satellite may use another antenna in that pause, so two of its contacts can overlap in the report.
-- A new plan lets the bookings that are under way run to their end, unless their pass is lost. It
-  books the rest afresh, so an upload that's partly sent has no claim to its later passes.
+- A new plan lets the bookings that are under way run to their end, unless their pass is lost. A
+  whole plan books the rest afresh, so an upload that's partly sent has no claim to its later
+  passes.
+- A fleet has a backlog if its latest whole plan had more than 500 uploads due and on time, and more
+  than are now late or unbooked. Plans are whole, but for these two cases:
+  - An activation brings a new plan if it overlaps a waiting schedule of its satellite. With a
+    backlog, that's a partial plan for the schedules that it overlaps.
+  - With a backlog of more than eight uploads a satellite, on average, a contact that falls short
+    brings a partial plan for that satellite's uploads.
+- A partial plan also takes in each upload that the last plan left late, unbooked, never due or with
+  its satellite on a lost pass. The others keep their bookings, and aren't asked to move. If it
+  would leave an upload that's due more overdue than the last plan did, a whole plan is made
+  instead.
 - A lost pass is still tried while its antenna and satellite have nothing else booked, until its
   uploads are planned to be finished. If the satellite answers, the rest of the pass is booked
   again. Lost passes take turns at these tries, and each plan starts with the most urgent upload's.

@@ -1,5 +1,6 @@
 // Checks the spec's rules against a recording of the radio traffic. It's written from the spec, and
 // calls none of the code that it judges.
+import ./mission { Backlog }
 import ./mission_model { expect_right_choices, sharing }
 import ./scenario { Pass, Scenario }
 import ./spans { Span }
@@ -14,7 +15,7 @@ pub fn Transmission.upload(self) -> Size {
   }
 }
 
-pub fn expect_rules_hold(given: Scenario, traffic: [Transmission]) {
+pub fn expect_rules_hold(given: Scenario, traffic: [Transmission], backlog: Backlog = Backlog {}) {
   in_order = traffic.sorted_by(sent => sent.span.start)
   for position, sent in in_order {
     expect given.passes.has(sent.pass)
@@ -36,7 +37,7 @@ pub fn expect_rules_hold(given: Scenario, traffic: [Transmission]) {
     }
   }
 
-  expect_right_choices(given, traffic)
+  expect_right_choices(given, traffic, backlog)
 }
 
 fn expect_apart(given: Scenario, earlier: Transmission, later: Transmission) {

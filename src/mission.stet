@@ -6,7 +6,7 @@ import ./dish { Contact, Dish, Slot }
 import ./planner
 import ./priority { Need, Policy, rank, standings_of }
 import ./scenario {
-  AntennaId, Count, ExchangeTime, Pass, SatelliteId, Scenario, UploadId, start_in_order,
+  AntennaId, Count, ExchangeTime, Pass, SatelliteId, Scenario, UploadId, never_due, start_in_order,
 }
 import ./spans { Span, have_same_moments, is_in_any, merged }
 import ./timetable { Booking, Timetable, bookings_never_clash }
@@ -23,6 +23,9 @@ pub type Event =
   | lost(Pass)
   | regained(Pass)
   | fell_short(Booking)
+
+// How many uploads a whole plan has to have on time, for the plans after it to be partial.
+pub data Backlog { in_all: Size = 500, per_satellite: Size = 8 }
 
 type Station {
   dish: Dish,
@@ -42,7 +45,12 @@ pub type Mission {
   tries_left: List<Int>,  // For each pass, how many more silences in a row would lose it.
   next_arrival: Moment?,
   policy: Policy = :nearest_to_running_out,
-  is_plan_stale: Bool = false,
+  is_plan_stale: Bool = false,  // A whole plan is called for.
+  backlog: Backlog,
+  on_time: Int = 0,  // How many uploads the latest whole plan had due and on time.
+  upset: List<UploadId> = [],  // A partial plan is called for, for these.
+  unsettled: List<UploadId> = [],  // Every partial plan takes these in too.
+  lateness: Map<UploadId, Duration> = Map(),  // As the latest plan left it.
   events: List<Event> = [],
 }
   // Each upload has one transfer, whose blocks are its whole schedule.
@@ -94,7 +102,7 @@ pub type Mission {
     every antenna, station in old @stations { @stations.get(antenna)?.dish == station.dish }
   }
 
-pub fn Mission.new(take given: Scenario) -> Mission {
+pub fn Mission.new(take given: Scenario, backlog: Backlog = Backlog {}) -> Mission {
   require every id in 0..given.passes.size { given.passes[id].id == id }
   claim result.given == old given and result.policy is :nearest_to_running_out
   claim result.has_heard_all()
@@ -127,6 +135,7 @@ pub fn Mission.new(take given: Scenario) -> Mission {
     uploads_by_satellite,
     tries_left: List.filled(given.passes.size, given.link.tries),
     next_arrival: given.arrival_after(given.period.start),
+    backlog,
     given,
   }
 
@@ -281,6 +290,7 @@ pub fn Mission.advance<E>(edit self, moment: Moment, reply_at: fn(AntennaId) -> 
   }
 
   if @next_arrival == moment { @note_arrivals() }
+  if not @is_plan_stale and not @upset.is_empty() { @plan_in_part() }
   if @is_plan_stale { @plan() }
 }
 
@@ -332,7 +342,17 @@ fn Mission.end_exchange(edit self, antenna: AntennaId, reply: Reply?) {
   station.busy_until = none
   if is_lost { return }
   if @transfers[booking.upload].exchanges_left() >= left_before { station.is_behind = true }
-  if station.is_behind and booking.span.end == @now { @note_upset(:fell_short(booking)) }
+  if station.is_behind and booking.span.end == @now { @note_shortfall(booking) }
+}
+
+// A satellite with a long queue can make up the missing exchanges out of its own later bookings.
+fn Mission.note_shortfall(edit self, booking: Booking) {
+  @events.push(:fell_short(booking))
+  if @has_long_queues() {
+    @upset.extend(@uploads_by_satellite[booking.pass.satellite])
+  } else {
+    @is_plan_stale = true
+  }
 }
 
 // The link hasn't done what the plan expected, so the later contacts are reassigned.
@@ -374,7 +394,8 @@ fn Mission.note_activation(edit self, id: UploadId) {
   upload = @given.uploads[id]
   for other in @uploads_by_satellite[upload.satellite] {
     overlaps = @given.uploads[other].covers.overlap(upload.covers) is not none
-    if overlaps and @is_waiting(other) { @is_plan_stale = true }
+    if not overlaps or not @is_waiting(other) { continue }
+    if @has_backlog() { @upset.push(other) } else { @is_plan_stale = true }
   }
 }
 

@@ -1,6 +1,7 @@
 // Says who should have had each antenna. It follows NOTES.md a second at a time, and knows only the
 // scenario and the replies that were heard. It calls none of the code that it judges.
 import ./audit { Transmission }
+import ./mission { Backlog }
 import ./planner_model { Plan, Waiting, after_every_date }
 import ./scenario { Pass, Scenario }
 import ./spans { Span }
@@ -16,6 +17,12 @@ type Model {
   withdrawn: Set<Size> = Set(),
   plan: Plan = Plan {},
   has_lost_a_pass: Bool = false,
+  backlog: Backlog,
+  over: List<Booking> = [],           // What has left `latest` since the last whole plan.
+  on_time: Int = 0,                   // How many uploads that plan had due and on time.
+  late: Map<Size, Duration> = Map(),  // By how much the last plan, whole or not, had each late.
+  unsettled: Set<Size> = Set(),       // What that plan had late, never due or on a lost pass.
+  upset: Set<Size> = Set(),           // What calls for a partial plan at this second.
 }
 
 // For a patch, returns the upload that it names and how many leading blocks they share.
@@ -177,15 +184,48 @@ fn Model.queue(self) -> List<Waiting> {
 }
 
 fn Model.replan(edit self) {
-  @behind = Set()
-  @plan = Plan { kept: @latest.values() }
-  queue = @queue()
+  @over = []
+  @book(Set.of(List.filled_by(@given.uploads.size, id => Size(id))))
+  @on_time =
+    @queue().count(waiting => waiting.due != after_every_date and not @late.has(waiting.upload))
+}
+
+fn Model.replan_in_part(edit self) {
+  was_late = copy @late
+  @book(@upset.union(@unsettled))
+  if @late.any((id, lateness) => lateness > (was_late.get(id) else 0s)) { @replan() }
+}
+
+fn Model.book(edit self, ids: Set<Size>) {
+  @behind.retain(antenna => not ids.has(@latest[antenna].upload))
+  others = (@plan.kept + @plan.made).filter(
+    booking => @now <= booking.span.start and not ids.has(booking.upload)
+  )
+  @plan = Plan { kept: @over + @latest.values() + others }
+  queue = @queue().filter(waiting => ids.has(waiting.upload))
   @plan.book_all(@given, queue)
+  @note_unsettled(queue)
   var untried = @given.passes.filter(pass => @is_lost(pass))
   for waiting in queue {
     satellite = @given.uploads[waiting.upload].satellite
     while untried.find_where(pass => pass.satellite == satellite) is some(at) {
       @book_probe(untried.remove(at))
+    }
+  }
+}
+
+fn Model.note_unsettled(edit self, queue: [Waiting]) {
+  (@upset, @unsettled, @late) = (Set(), Set(), Map())
+  for waiting in queue {
+    (lateness, is_due) = (@plan.lateness(waiting), waiting.due != after_every_date)
+    if is_due and lateness == 0s { continue }
+    @unsettled.add(waiting.upload)
+    if is_due { @late[waiting.upload] = lateness }
+  }
+
+  for pass in @given.passes {
+    if @now < pass.span.end and @is_lost(pass) {
+      @unsettled.extend(@uploads(pass.satellite, are_active: false))
     }
   }
 }
@@ -218,8 +258,10 @@ fn Model.book_probe(edit self, pass: Pass) {
 
 // Returns the booking on which the antenna should begin an exchange now.
 fn Model.begin(edit self, antenna: Size) -> Booking? {
-  for next in @plan.made {
-    if next.pass.antenna == antenna and next.span.start == @now { @latest[antenna] = next }
+  for next in @plan.kept + @plan.made {
+    if next.pass.antenna != antenna or next.span.start != @now { continue }
+    if @latest.get(antenna) is some(previous) { @over.push(previous) }
+    @latest[antenna] = next
   }
 
   latest = try @latest.get(antenna)
@@ -227,7 +269,7 @@ fn Model.begin(edit self, antenna: Size) -> Booking? {
   if @now < latest.span.end and is_between_exchanges { latest } else { none }
 }
 
-// Takes in an exchange that ends now, and returns whether it calls for a new plan.
+// Takes in an exchange that ends now, and returns whether it calls for a whole plan.
 fn Model.hear(edit self, sent: Transmission) -> Bool {
   (id, antenna) = (sent.upload(), sent.pass.antenna)
   (was_lost, was_left) = (@is_lost(sent.pass), @exchanges_left(id))
@@ -243,20 +285,33 @@ fn Model.hear(edit self, sent: Transmission) -> Bool {
   }
 
   fell_short = @behind.has(antenna) and booking.span.end == @now
-  if was_lost != is_lost or fell_short { return true }
+  if was_lost != is_lost { return true }
 
+  has_backlog = @on_time > @backlog.in_all and @on_time > @late.size
+  if fell_short {
+    for other, upload in @given.uploads {
+      if upload.satellite == sent.pass.satellite { @upset.add(other) }
+    }
+
+    return not has_backlog or @on_time <= @backlog.per_satellite * @given.satellites.size
+  }
+
+  if left > 0 { return false }
   covers = @given.uploads[id].covers
-  left == 0 and @uploads(sent.pass.satellite, are_active: false).any(other => {
+  overlapping = @uploads(sent.pass.satellite, are_active: false).filter(other => {
     @given.uploads[other].covers.start < covers.end
       and covers.start < @given.uploads[other].covers.end
   })
+
+  @upset.extend(overlapping)
+  not has_backlog and not overlapping.is_empty()
 }
 
 // Expects each antenna to have served the right upload on the right pass at every second, and to
 // have stood idle only when it should.
-pub fn expect_right_choices(given: Scenario, traffic: [Transmission]) {
+pub fn expect_right_choices(given: Scenario, traffic: [Transmission], backlog: Backlog) {
   by_start = Map.of(traffic, sent => ((sent.span.start, sent.pass.antenna), sent))
-  var model = Model { given, now: given.period.start }
+  var model = Model { given, now: given.period.start, backlog }
   while model.now <= given.period.end {
     var needs_plan = false
     for antenna in 0..given.antennas.size {
@@ -265,6 +320,7 @@ pub fn expect_right_choices(given: Scenario, traffic: [Transmission]) {
     }
 
     if model.receive() or needs_plan { model.replan() }
+    if not model.upset.is_empty() { model.replan_in_part() }
     for antenna in 0..given.antennas.size {
       deserved = model.begin(antenna).map(booking => (model.now, booking.pass, booking.upload))
       got = by_start.get((model.now, antenna)).map(sent => (model.now, sent.pass, sent.upload()))

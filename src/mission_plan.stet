@@ -175,17 +175,86 @@ fn Mission.latest_bookings(self) -> Timetable {
 // Books all the time from now on afresh. Bookings that are under way run to their end.
 fn Mission.plan(edit self) {
   claim not @is_plan_stale and @now == old @now and @next_arrival == old @next_arrival
+  claim @has_same_exchanges(old self)
+
+  @timetable = @latest_bookings()
+  @is_plan_stale = false
+  @on_time = @book(List.filled_by(@transfers.size, upload => upload))
+}
+
+// Whether a partial plan would keep enough bookings to be worth making.
+fn Mission.has_backlog(self) -> Bool { @on_time > max(@backlog.in_all, @lateness.size) }
+
+fn Mission.has_long_queues(self) -> Bool {
+  @has_backlog() and @on_time > @backlog.per_satellite * @given.satellites.size
+}
+
+// Books just the upset and unsettled uploads afresh. The rest are all due and on time, and keep
+// their bookings. If that leaves any upload more overdue, it calls for a whole plan.
+fn Mission.plan_in_part(edit self) {
+  proved require @next_arrival != @now and not @is_plan_stale
+  claim @now == old @now and @next_arrival == old @next_arrival
+  claim @has_same_exchanges(old self)
+
+  var uploads = (@upset + @unsettled).sorted()
+  uploads.dedup()
+  @release(uploads)
+  before = replace(edit @lateness, Map())
+  _ = @book(uploads)
+  @is_plan_stale = @lateness.any((upload, lateness) => lateness > (before.get(upload) else 0s))
+}
+
+// Frees the uploads' bookings and probes that haven't begun.
+fn Mission.release(edit self, uploads: [UploadId]) {
+  claim identical(self, Mission { ..old self, timetable: @timetable })
+
+  released = Set.of(uploads)
+  for satellite in Set.of(uploads.map(upload => @given.uploads[upload].satellite)) {
+    ahead = @timetable.bookings_ahead(satellite, @now)
+    @timetable.remove_all(ahead.filter(booking => {
+      released.has(booking.upload) and @stations[booking.pass.antenna].booking != booking
+    }))
+  }
+}
+
+// Books the uploads around what's in the timetable, and returns how many are due and on time.
+fn Mission.book(edit self, uploads: [UploadId]) -> Int {
+  proved require are_rising(uploads)
+  claim @is_plan_stale == old @is_plan_stale
+    and @now == old @now
+    and @next_arrival == old @next_arrival
+  claim @has_same_exchanges(old self)
   claim before planner.plan(_, needs, policy, _) {
     policy == old @policy and every need in needs { (old self).is_true_need(need) }
   }
 
   @advance_tracks()
-  needs = @needs_of(List.filled_by(@transfers.size, upload => upload), @tracks)
+  needs = @needs_of(uploads, @tracks)
   lost_passes = @lost_passes_in_rank(needs)
-  @timetable = planner.plan(@latest_bookings(), needs, @policy, @given.link.exchange_time)
-  @is_plan_stale = false
-  for edit station in @stations { station.is_behind = false }
+  fixed = replace(edit @timetable, @timetable.emptied())
+  planner.Plan { timetable, lateness } =
+    planner.plan(fixed, needs, @policy, @given.link.exchange_time)
+  @timetable = timetable
+  @lateness = lateness
+
+  // A late upload may use any time that's freed, and spare schedules and probes have to give way.
+  spares = needs.filter(need => need.due == never_due).map(need => need.upload)
+  @unsettled = @lateness.keys() + spares + uploads.filter(upload => @is_cut_off(upload))
+  @upset.clear()
+  for edit station in @stations {
+    if station.is_behind and station.booking is some(booking) and uploads.has(booking.upload) {
+      station.is_behind = false
+    }
+  }
+
+  on_time = needs.size - spares.size - @lateness.size
   for pass in lost_passes { @book_probe(pass) }
+  on_time
+}
+
+// Whether the upload's satellite is on a lost pass.
+fn Mission.is_cut_off(self, upload: UploadId) -> Bool {
+  not @tracks[@given.uploads[upload].satellite].ahead.lost.is_empty()
 }
 
 // Returns the lost passes that could still serve one of the needs, the most urgent need's first.
@@ -193,10 +262,7 @@ fn Mission.lost_passes_in_rank(self, needs: [Need]) -> List<Pass> {
   proved require every need in needs { need.is_possible(@given) }
   claim every pass in result { @given.passes.has(pass) }
 
-  waiting = needs.filter(need => {
-    not @tracks[@given.uploads[need.upload].satellite].ahead.lost.is_empty()
-  })
-
+  waiting = needs.filter(need => @is_cut_off(need.upload))
   var in_rank = List<SatelliteId>()
   for standing in rank(standings_of(waiting, @given.link.exchange_time), @policy) {
     in_rank.push_unique(@given.uploads[waiting[standing.need].upload].satellite)

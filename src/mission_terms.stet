@@ -66,6 +66,13 @@ spec fn are_rising(uploads: [UploadId]) -> Bool {
   every at in 1..uploads.size { uploads[at - 1] < uploads[at] }
 }
 
+// Whether the same exchanges are under way.
+spec fn Mission.has_same_exchanges(self, other: Mission) -> Bool {
+  every antenna, station in @stations {
+    other.stations.get(antenna) is some(was) and was.busy_until == station.busy_until
+  }
+}
+
 spec fn Mission.starts_now(self, booking: Booking) -> Bool {
   @timetable.has(booking) and booking.span.start == @now
 }

@@ -379,23 +379,26 @@ spec fn Planner.has_booked_only(self, standings: [Standing]) -> Bool {
   }
 }
 
+// `lateness` has each upload that's due, and is late or unbooked.
+pub data Plan { timetable: Timetable, lateness: Map<UploadId, Duration> }
+
 // Adds bookings for the needs around those that are `fixed`.
 pub fn plan(
   take fixed: Timetable,
   needs: [Need],
   policy: Policy,
   exchange_time: ExchangeTime,
-) -> Timetable {
+) -> Plan {
   proved require exchange_time == fixed.given.link.exchange_time
   proved require every need in needs { need.is_possible(fixed.given) }
   proved require are_distinct(needs)
-  claim result.given == (old fixed).given
+  claim result.timetable.given == (old fixed).given
   claim every booking: Booking {
-    if (old fixed).has(booking) { result.has(booking) }
+    if (old fixed).has(booking) { result.timetable.has(booking) }
   }
 
   claim every booking: Booking {
-    if result.has(booking) {
+    if result.timetable.has(booking) {
       (old fixed).has(booking) or any need in needs { need.upload == booking.upload }
     }
   }
@@ -406,13 +409,13 @@ pub fn plan(
       if need.due != never_due
           and is_opening(
             stretch,
-            result,
+            result.timetable,
             need,
             need.window.start,
             exchange_time * need.exchanges,
             [],
           ) {
-        is_done_by(result, old fixed, need.upload, max(stretch.span.end, need.due))
+        is_done_by(result.timetable, old fixed, need.upload, max(stretch.span.end, need.due))
       }
     }
   }
@@ -501,5 +504,12 @@ pub fn plan(
   }
 
   proof bookings_give_lateness(planner)
-  planner.timetable
+  var lateness = Map<UploadId, Duration>()
+  for need in needs {
+    if need.due != never_due and planner.lateness(need) > 0s {
+      lateness[need.upload] = planner.lateness(need)
+    }
+  }
+
+  Plan { timetable: planner.timetable, lateness }
 }

@@ -24,7 +24,7 @@ fn bookings_for(given: Scenario, policy: Policy) -> List<Booking> {
     })
   }
 
-  planned = plan(Timetable(given), needs, policy, given.link.exchange_time)
+  planned = plan(Timetable(given), needs, policy, given.link.exchange_time).timetable
   var bookings = List<Booking>()
   for antenna in 0..given.antennas.size {
     var from = given.period.start

@@ -99,7 +99,7 @@ fn Plan.book(edit self, given: Scenario, waiting: Waiting) {
   if unbroken.lateness(waiting) < @lateness(waiting) { self = unbroken }
 }
 
-fn Plan.lateness(self, waiting: Waiting) -> Duration {
+pub fn Plan.lateness(self, waiting: Waiting) -> Duration {
   ends = @made.filter(booking => booking.upload == waiting.upload).map(booking => booking.span.end)
   if ends.max() is some(end) { max(end - waiting.due, 0s) } else { longer_than_any_delay }
 }

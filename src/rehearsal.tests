@@ -1,14 +1,14 @@
 // Runs missions for the tests, with no tasks or ports.
 import ./audit { Transmission, expect_rules_hold }
 import ./fleet { Faults, Fleet }
-import ./mission { Exchange, Mission }
+import ./mission { Backlog, Exchange, Mission }
 import ./scenario { Scenario }
 
 pub data Run { mission: Mission, fleet: Fleet, traffic: List<Transmission> }
 
 // Runs a whole mission in one task, and audits its traffic.
-pub fn run(given: Scenario, faults: Faults = Faults {}) -> Run {
-  var mission = Mission(given), fleet = Fleet(given.satellites.size, faults)
+pub fn run(given: Scenario, faults: Faults = Faults {}, backlog: Backlog = Backlog {}) -> Run {
+  var mission = Mission(given, backlog), fleet = Fleet(given.satellites.size, faults)
   var traffic = List<Transmission>()
   loop {
     for Exchange { slot, request } in mission.begin_exchanges() {
@@ -25,7 +25,7 @@ pub fn run(given: Scenario, faults: Faults = Faults {}) -> Run {
     )
   }
 
-  expect_rules_hold(given, traffic)
+  expect_rules_hold(given, traffic, backlog)
   Run { mission, fleet, traffic }
 }
 

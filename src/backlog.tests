@@ -1,0 +1,58 @@
+// Whole runs with partial plans. They lower the size of a backlog, so that a small fleet has one.
+import ./fleet { Faults, Outage }
+import ./helpers { add_satellite, ground, span }
+import ./mission { Backlog }
+import ./rehearsal { run }
+import ./scenario { Upload }
+import ./worlds { Few, LiveWorld, World }
+
+const any_size = Backlog { in_all: 0, per_satellite: 0 }
+
+fn first_block_dropped() -> Faults { Faults { outages: [Outage { span: span(0, 10) }] } }
+
+test "with long queues, a dropped block is made up without moving another satellite" {
+  (in_all, per_satellite, contacts) = each(
+    (1, 0, "wren 0-30, lark 50-80, wren 100-110"),
+    (2, 0, "wren 0-40, lark 60-90"),
+    (1, 1, "wren 0-40, lark 60-90"),
+  )
+  var given = ground()
+  add_satellite(edit given, "wren", 500, [(0, 0, 200)])
+  add_satellite(edit given, "lark", 600, [(0, 0, 200)])
+  expect run(given, first_block_dropped(), Backlog { in_all, per_satellite }).contacts() == contacts
+}
+
+test "the other does move if the upload would be a second late" {
+  var given = ground()
+  add_satellite(edit given, "wren", 109, [(0, 0, 200)])
+  add_satellite(edit given, "lark", 600, [(0, 0, 200)])
+  expect run(given, first_block_dropped(), any_size).contacts() == "wren 0-40, lark 60-90"
+}
+
+test "a spare schedule gives way in a partial plan too" {
+  var given = ground()
+  add_satellite(edit given, "wren", 500, [(0, 0, 200)])
+  add_satellite(edit given, "lark", 600, [(0, 0, 200)])
+  given.uploads[1].covers = span(0, 600)
+  expect run(given, first_block_dropped(), any_size).contacts() == "wren 0-40, lark 60-90"
+}
+
+test "a schedule that an activation makes less urgent gives up another's only pass" {
+  var given = ground()
+  add_satellite(edit given, "wren", 100, [(0, 0, 30), (0, 500, 530)])
+  add_satellite(edit given, "lark", 1030, [(0, 500, 530)])
+  given.uploads.push(Upload { ..given.uploads[0], covers: span(1000, 2000) })
+  given.uploads[0].covers = span(100, 1060)
+  expect run(given, backlog: any_size).contacts() == "wren 0-30, lark 500-530"
+}
+
+// The audit compares each of these runs with the slow model.
+test "partial plans keep the rules" (world: World, in_all: Few, has_queues: Bool) {
+  set_time_limit(120s)
+  _ = run(world.scenario(), world.faults(), Backlog { in_all, per_satellite: Int(has_queues) })
+}
+
+test "they keep them with arrivals, revisions and patches" (live: LiveWorld) {
+  set_time_limit(120s)
+  _ = run(live.scenario(), live.world.faults(), any_size)
+}
