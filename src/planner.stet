@@ -68,11 +68,11 @@ spec fn Planner.missed_no_stretch(self, need: Need, free: Timetable) -> Bool {
   }
 }
 
-// Returns what the need would choose, from the free time and its own.
-fn Planner.choice(edit self, need: Need) -> List<Booking> {
+// Returns what the need would choose, from the free time and that of the `freed` bookings.
+fn Planner.choice(edit self, need: Need, freed: [Booking]) -> List<Booking> {
   proved require @needs.has(need)
   claim identical(self, Planner { ..old self, timetable: @timetable })
-  claim can_add(result, @timetable, need, @bookings(need.upload))
+  claim can_add(result, @timetable, need, freed)
   claim result.size == 0 or exchanges_in(result, @exchange_time) == need.exchanges
   claim every stretch: Booking {
     if is_opening(
@@ -89,8 +89,7 @@ fn Planner.choice(edit self, need: Need) -> List<Booking> {
 
   @timetable.note_full_passes(need.passes, need.window.start, @activation(need))
   proof more_room_loses_no_opening(old @timetable, @timetable)
-  own = @booked.get(need.upload) else []
-  search = Search { timetable: @timetable, need, own, exchange_time: @exchange_time }
+  search = Search { timetable: @timetable, need, own: freed, exchange_time: @exchange_time }
   search.choose(search.earliest_opening(need.window.start, @exchange_time) else return [])
 }
 
@@ -99,7 +98,7 @@ fn Planner.book(edit self, need: Need) {
   claim @differs_only_in(old self, need.upload)
   claim @missed_no_stretch(need, old @timetable)
 
-  @assign(need, @choice(need))
+  @assign(need, @choice(need, []))
 }
 
 fn Planner.assign(edit self, need: Need, take bookings: List<Booking>) {
@@ -225,16 +224,20 @@ fn Planner.try_going_first(edit self, need: Need, rival: Need) {
 
   (lateness, rival_lateness) = (@lateness(need), @lateness(rival))
   (gap, rival_gap) = (@gap(need), @gap(rival))
-  bookings = @release(need)
-  rival_bookings = @release(rival)
-  @book(need)
-  if @lateness(need) < lateness {
-    @book(rival)
-    if @lateness(rival) <= rival_lateness { return }
-    if rival_lateness > 0s and @gap(rival) - rival_gap < gap - @gap(need) { return }
-    _ = @release(rival)
+  both = (@booked.get(need.upload) else []) + (@booked.get(rival.upload) else [])
+  sooner = @choice(need, both)
+  if lateness_of(sooner, need) >= lateness {
+    @refusals += 1
+    return
   }
 
+  bookings = @release(need)
+  rival_bookings = @release(rival)
+  @assign(need, sooner)
+  @book(rival)
+  if @lateness(rival) <= rival_lateness { return }
+  if rival_lateness > 0s and @gap(rival) - rival_gap < gap - @gap(need) { return }
+  _ = @release(rival)
   _ = @release(need)
   @restore(need, bookings, proof_only(old self))
   @restore(rival, rival_bookings, proof_only(old self))
@@ -291,7 +294,7 @@ fn Planner.choose_again(edit self, need: Need) -> Bool {
 
   lateness = @lateness(need)
   if lateness == 0s { return false }
-  bookings = @choice(need)
+  bookings = @choice(need, @booked.get(need.upload) else [])
   if lateness_of(bookings, need) >= lateness { return false }
   _ = @release(need)
   @assign(need, bookings)
