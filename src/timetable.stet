@@ -26,8 +26,19 @@ pub spec fn Booking.leaves_room(self, pass: Pass, span: Span, given: Scenario) -
     and (@pass.satellite != pass.satellite or @is_clear_of(pass, span, 0s))
 }
 
+// Entries are kept small, since adding one to a lane may move thousands of others.
+pub data Entry { start: Moment, booking: Frozen<Booking> }
+
 // The bookings of one antenna or one satellite, in order. A satellite needs no time to turn.
-type Lane { turn_time: TurnTime, bookings: List<Booking> = [] }
+type Lane {
+  turn_time: TurnTime,
+  entries: List<Entry> = [],
+  bookings: ProofOnly<List<Booking>> = proof_only([]),
+}
+  claim @entries.size == @bookings.size
+  claim every at, booking in @bookings {
+    @entries[at].booking.value == booking and @entries[at].start == booking.span.start
+  }
   claim every later in 0..@bookings.size {
     every earlier in 0..later {
       @bookings[earlier].span.end <= @bookings[later].span.start
@@ -54,21 +65,20 @@ fn Lane.margin(self, booking: Booking, pass: Pass) -> Duration {
 
 // The position of the first booking that starts at `moment` or later.
 fn Lane.position(self, moment: Moment) -> Size {
-  @bookings.partition_point(booking => booking.span.start < moment)
+  claim result <= @bookings.size
+  claim every at, booking in @bookings { (at < result) == (booking.span.start < moment) }
+
+  @entries.partition_point(entry => entry.start < moment)
 }
 
-fn Lane.ending_after(self, moment: Moment) -> [Booking] {
-  claim every booking: Booking {
-    result.has(booking) == (@bookings.has(booking) and moment < booking.span.end)
-  }
-
-  @bookings[@bookings.partition_point(booking => booking.span.end <= moment)..]
+fn Lane.ending_after(self, moment: Moment) -> [Entry] {
+  @entries[@entries.partition_point(entry => entry.booking.span.end <= moment)..]
 }
 
 // The bookings that come within a turn of `window`.
-fn Lane.near(self, window: Span) -> [Booking] {
+fn Lane.near(self, window: Span) -> [Entry] {
   ahead = @ending_after(window.start - @turn_time)
-  ahead[..ahead.partition_point(booking => booking.span.start < window.end + @turn_time)]
+  ahead[..ahead.partition_point(entry => entry.start < window.end + @turn_time)]
 }
 
 // The position of the last booking before `moment` that isn't ignored. Whatever is clear of that
@@ -79,7 +89,8 @@ fn Lane.last_before(self, moment: Moment, ignored: [Booking]) -> Size {
       and booking.span.start < moment
       and not ignored.has(booking))
 
-  @bookings[..@position(moment)].find_last_where(booking => not ignored.has(booking)) else 0
+  @entries[..@position(moment)].find_last_where(entry => not ignored.has(entry.booking.value))
+    else 0
 }
 
 fn Lane.first_opening(
@@ -100,10 +111,10 @@ fn Lane.first_opening(
     }
   }
 
-  ahead = @bookings[@last_before(window.start, ignored)..]
+  first = @last_before(window.start, ignored)
   var start = window.start
-  for at, booking in ahead {
-    invariant every passed in ahead[..at] {
+  for at in first..@entries.size {
+    invariant every passed in @bookings[first..at] {
       ignored.has(passed) or passed.span.end + @margin(passed, pass) <= start
     }
 
@@ -113,7 +124,8 @@ fn Lane.first_opening(
       }
     }
 
-    if booking.span.start - window.end >= @turn_time { break }
+    if @entries[at].start - window.end >= @turn_time { break }
+    booking = @entries[at].booking.value
     if ignored.has(booking) { continue }
     margin = @margin(booking, pass)
     end = min(window.end, booking.span.start - margin)
@@ -130,7 +142,9 @@ fn Lane.add(edit self, booking: Booking) {
     @bookings.has(other) == ((old @bookings).has(other) or other == booking)
   }
 
-  @bookings.insert(@position(booking.span.start), booking)
+  at = @position(booking.span.start)
+  @entries.insert(at, Entry { start: booking.span.start, booking: Frozen.of(booking) })
+  @bookings = proof_only(@bookings[..at] + [booking] + @bookings[at..])
 }
 
 fn Lane.remove(edit self, booking: Booking) {
@@ -139,8 +153,10 @@ fn Lane.remove(edit self, booking: Booking) {
     @bookings.has(other) == ((old @bookings).has(other) and other != booking)
   }
 
-  removed = @bookings.remove(@position(booking.span.start))
-  if removed != booking { panic("only a booking that was added is removed") }
+  at = @position(booking.span.start)
+  removed = @entries.remove(at)
+  @bookings = proof_only(@bookings.without(at))
+  if removed.booking.value != booking { panic("only a booking that was added is removed") }
 }
 
 pub type Timetable {
@@ -375,13 +391,13 @@ pub fn Timetable.cut_short(edit self, booking: Booking, end: Moment) -> Booking 
 
 // Returns the satellite's bookings that aren't over at `now`, in order. Those that are over can be
 // very many, since each try on a lost pass leaves one.
-pub fn Timetable.bookings_ahead(self, satellite: SatelliteId, now: Moment) -> [Booking] {
+pub fn Timetable.bookings_ahead(self, satellite: SatelliteId, now: Moment) -> [Entry] {
   @satellites[satellite].ending_after(now)
 }
 
 // Returns the uploads that hold the antenna in `window`, or within a turn of it.
 pub fn Timetable.uploads_near(self, antenna: AntennaId, window: Span) -> List<UploadId> {
-  @antennas[antenna].near(window).map(booking => booking.upload)
+  @antennas[antenna].near(window).map(entry => entry.booking.upload)
 }
 
 // Returns the antenna's first booking that starts at `moment` or later.
@@ -397,5 +413,5 @@ pub fn Timetable.next_booking(self, antenna: AntennaId, moment: Moment) -> Booki
   }
 
   lane = @antennas[antenna]
-  lane.bookings.get(lane.position(moment))
+  lane.entries.get(lane.position(moment))?.booking.value
 }

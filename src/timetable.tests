@@ -22,8 +22,8 @@ test "a booking holds its satellite, and its antenna for a turn on each side" {
   expect booked.next_booking(0, at(100)) == booking and booked.next_booking(0, at(101)) is none
 
   booked.remove(booking)
-  empty = Timetable(given)
-  expect booked.antennas == empty.antennas and booked.satellites == empty.satellites
+  expect (booked.antennas + booked.satellites).map(lane => (lane.turn_time, lane.entries.size))
+    == [(20s, 0), (20s, 0), (0s, 0), (0s, 0)]
 }
 
 test "a pass is known to be full only while the bookings in its way stay" {
