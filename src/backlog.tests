@@ -6,7 +6,7 @@ import ./rehearsal { run }
 import ./scenario { Upload }
 import ./worlds { Few, LiveWorld, World }
 
-const any_size = Backlog { in_all: 0, per_satellite: 0 }
+const any_size = Backlog { in_all: 0, per_late_upload: 0, per_satellite: 0 }
 
 fn first_block_dropped() -> Faults { Faults { outages: [Outage { span: span(0, 10) }] } }
 
@@ -47,9 +47,10 @@ test "a schedule that an activation makes less urgent gives up another's only pa
 }
 
 // The audit compares each of these runs with the slow model.
-test "partial plans keep the rules" (world: World, in_all: Few, has_queues: Bool) {
+test "partial plans keep the rules" (world: World, in_all: Few, factors: [Bool; 2]) {
   set_time_limit(120s)
-  _ = run(world.scenario(), world.faults(), Backlog { in_all, per_satellite: Int(has_queues) })
+  backlog = Backlog { in_all, per_late_upload: Int(factors[0]), per_satellite: Int(factors[1]) }
+  _ = run(world.scenario(), world.faults(), backlog)
 }
 
 test "they keep them with arrivals, revisions and patches" (live: LiveWorld) {

@@ -25,7 +25,7 @@ pub type Event =
   | fell_short(Booking)
 
 // How many uploads a whole plan has to have on time, for the plans after it to be partial.
-pub data Backlog { in_all: Size = 500, per_satellite: Size = 8 }
+pub data Backlog { in_all: Size = 500, per_late_upload: Size = 10, per_satellite: Size = 8 }
 
 type Station {
   dish: Dish,

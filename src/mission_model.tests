@@ -287,7 +287,7 @@ fn Model.hear(edit self, sent: Transmission) -> Bool {
   fell_short = @behind.has(antenna) and booking.span.end == @now
   if was_lost != is_lost { return true }
 
-  has_backlog = @on_time > @backlog.in_all and @on_time > @late.size
+  has_backlog = @on_time > @backlog.in_all and @on_time > @backlog.per_late_upload * @late.size
   if fell_short {
     for other, upload in @given.uploads {
       if upload.satellite == sent.pass.satellite { @upset.add(other) }

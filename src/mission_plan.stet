@@ -182,8 +182,11 @@ fn Mission.plan(edit self) {
   @on_time = @book(List.filled_by(@transfers.size, upload => upload))
 }
 
-// Whether a partial plan would keep enough bookings to be worth making.
-fn Mission.has_backlog(self) -> Bool { @on_time > max(@backlog.in_all, @lateness.size) }
+// Whether a partial plan is worth trying. If many uploads are late, it nearly always makes one
+// later.
+fn Mission.has_backlog(self) -> Bool {
+  @on_time > max(@backlog.in_all, @backlog.per_late_upload * @lateness.size)
+}
 
 fn Mission.has_long_queues(self) -> Bool {
   @has_backlog() and @on_time > @backlog.per_satellite * @given.satellites.size
