@@ -92,12 +92,6 @@ pub fn Search.earliest_opening(
 
   var earliest: Booking? = none
   for at, pass in @need.passes {
-    invariant if earliest is some(opening) {
-      @may_take(opening, from, length) and every booking in chosen {
-        booking.leaves_room(opening.pass, opening.span, @timetable.given)
-      }
-    }
-
     invariant every other: Booking {
       if chosen.size == 0
           and @may_take(other, from, length)

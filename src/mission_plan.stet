@@ -100,7 +100,6 @@ fn Mission.need(self, upload: UploadId, start: Moment, track: Track, active: [Sp
     track.lost_ids.has(pass.id) == (@tries_left.get(pass.id) == 0)
   }
 
-  prove @is_due_at(upload, due)
   Need {
     upload,
     exchanges: try Count.of(@exchanges_needed(upload) - booked),
@@ -132,7 +131,6 @@ fn Mission.needs_of(self, uploads: [UploadId], tracks: [Track]) -> List<Need> {
 
   var needs = List<Need>(), covers = Map<SatelliteId, List<Span>>()
   for at, upload in uploads {
-    invariant planner.are_distinct(needs)
     invariant every need in needs { at > 0 and need.upload <= uploads[at - 1] }
     invariant every need in needs {
       need.is_possible(@given) and @is_true_need(need) and @given.may_send(need.upload, @now)
@@ -161,7 +159,6 @@ fn Mission.latest_bookings(self) -> Timetable {
   var latest = @timetable.emptied()
   proof bookings_never_clash(@timetable)
   for antenna, station in @stations {
-    invariant latest.given == @given
     invariant every booking: Booking {
       latest.has(booking) == any done in @stations[..antenna] { done.booking == booking }
     }

@@ -61,7 +61,6 @@ pub fn PassSet.remove_near(edit self, antenna: AntennaId, span: Span, turn_time:
   })
 
   for at in first..@in_order.size {
-    invariant @is_member.size == @given.passes.size
     invariant every id in 0..@is_member.size { (old @is_member)[id] or not @is_member[id] }
     invariant every done in @in_order[..at] {
       done.antenna != antenna

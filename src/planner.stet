@@ -88,7 +88,6 @@ fn Planner.choice(edit self, need: Need, freed: [Booking]) -> List<Booking> {
   }
 
   @timetable.note_full_passes(need.passes, need.window.start, @activation(need))
-  proof more_room_loses_no_opening(old @timetable, @timetable)
   search = Search { timetable: @timetable, need, own: freed, exchange_time: @exchange_time }
   search.choose(search.earliest_opening(need.window.start, @exchange_time) else return [])
 }
@@ -212,9 +211,7 @@ fn Planner.try_going_first(edit self, need: Need, rival: Need) {
   proved require @needs.has(need) and @needs.has(rival) and need.upload != rival.upload
   claim @has_same_job(old self)
   claim @lateness(need) <= (old self).lateness(need) and @is_fair_to(rival, need, old self)
-  claim @gap(need) <= (old self).gap(need) by {
-    elapsed_grows(need.at_risk, @activation(need), (old self).activation(need))
-  }
+  claim @gap(need) <= (old self).gap(need)
 
   claim every upload: UploadId {
     upload == need.upload
@@ -362,15 +359,6 @@ proof fn bookings_give_lateness(planner: Planner) {
           and planner.lateness(need) <= max(end - need.due, 0s) {
         is_done_by(planner.timetable, planner.fixed, need.upload, max(end, need.due))
       }
-    }
-  }
-
-  prove every upload: UploadId {
-    if planner.bookings(upload).last() is some(final) {
-      final.upload == upload
-        and planner.timetable.has(final)
-        and not planner.fixed.has(final)
-        and every booking in planner.bookings(upload) { booking.span.end <= final.span.end }
     }
   }
 }

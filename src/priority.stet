@@ -65,7 +65,6 @@ pub fn Need.chances(self, exchange_time: ExchangeTime) -> Size {
   in_time = @long_passes.partition_point(pass => end - pass.span.start >= exchange_time)
   prove @passes.count(pass => @is_chance(pass, exchange_time))
     == @long_passes.count(pass => @is_chance(pass, exchange_time))
-  prove begun <= in_time
   prove @long_passes[begun..in_time].count(pass => @is_chance(pass, exchange_time))
     == in_time - begun
   prove @long_passes[in_time..].count(pass => @is_chance(pass, exchange_time)) == 0

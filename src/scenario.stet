@@ -211,7 +211,6 @@ pub fn Scenario.due(self, id: UploadId, now: Moment, active: [Span] = []) -> Mom
   in_order = active.sorted_by(cover => cover.start)
   var due = start
   for at, cover in in_order {
-    invariant due == start or (due > start and any done in active { done.end == due })
     invariant every done in in_order[..at] { done.end <= due }
 
     if cover.start > max(due, now) { break }

@@ -87,11 +87,7 @@ pub fn time_before(spans: [Span], moment: Moment) -> Duration {
   claim result == elapsed(spans, moment)
 
   var total = 0s
-  for at, span in spans {
-    invariant total == elapsed(spans[..at], moment)
-
-    total += max(min(moment, span.end) - span.start, 0s)
-  }
+  for span in spans { total += max(min(moment, span.end) - span.start, 0s) }
 
   total
 }

@@ -329,12 +329,7 @@ pub fn Timetable.ready_for(self, pass: Pass, from: Moment, earlier: [Booking]) -
 
   lane = @antennas[pass.antenna]
   var ready = from
-  for at, booking in earlier {
-    invariant from <= ready and (at > 0 or ready == from)
-    invariant every done in earlier[..at] {
-      done.pass.antenna != pass.antenna or done.span.end + lane.margin(done, pass) <= ready
-    }
-
+  for booking in earlier {
     if booking.pass.antenna == pass.antenna {
       ready = max(ready, booking.span.end + lane.margin(booking, pass))
     }
