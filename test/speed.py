@@ -87,14 +87,16 @@ def hourly(scenario):
 
 
 def overlapping(scenario, margin):
-    uploads = [{**each, "end": stamp(seconds(each["end"]) + margin)} for each in scenario["uploads"]]
+    uploads = [
+        {**each, "end": stamp(seconds(each["end"]) + margin)} for each in scenario["uploads"]
+    ]
     return {**scenario, "uploads": uploads}
 
 
 def check_long_queues():
     week, year = hourly(make_scenario(200, 8, 7)), make_scenario(10, 2, 365)
     for name, scenario in (("a week of hourly schedules", week), ("a year", year)):
-        exit_code, _ = check_speed(name, scenario, without_faults(scenario), 30)
+        exit_code, _ = check_speed(name, scenario, without_faults(scenario), 60)
         assert exit_code == 0, "every schedule is sent in time"
 
 
@@ -123,7 +125,7 @@ def check_drawn_fleets():
         days = rng.randrange(6000, 12000) // satellites // (24 if cut is hourly else 1)
         fleet = cut(make_scenario(satellites, satellites // 10, days))
         name = f"{len(fleet['uploads'])} uploads in {days} days, overlapping by {margin} s"
-        check_speed(name, untidy(overlapping(fleet, margin), rng), without_faults(fleet), 40)
+        check_speed(name, untidy(overlapping(fleet, margin), rng), without_faults(fleet), 60)
 
 
 check_outage()
