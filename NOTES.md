@@ -1,10 +1,9 @@
 # Notes
 
 ## Open questions
-- **Should a patch send the shared blocks that the satellite never confirmed?** It does. The ticket
-  has shared blocks take no exchange, but the upload that a patch names may have been sent only in
-  part, or not at all, and rule 2 comes first. So a patch that changes only a schedule's times can
-  take as long as a whole revision.
+- **Should time that's freed go back at once to the upload that gave it up?** It doesn't. Uploads
+  choose again only after all that are due have chosen, and ask nobody to move. So a less urgent one
+  can take the freed pass first, and keep it.
 
 ## Rules that must always hold
 1. An antenna serves one satellite at a time, and always gets its turning time between contacts.
@@ -46,6 +45,8 @@
   and is never outdated.
 - A patch reuses just those shared blocks that are confirmed for the upload that it names, counting
   those that that one reused. It doesn't look past a revision that isn't a patch.
+- A patch sends the shared blocks that the satellite never confirmed, since rule 2 comes first. So
+  one that changes only a schedule's times can take as long as a whole revision.
 - A shared block that's on its way when a patch arrives is reused if its reply confirms it. Plans
   count on that reply, unless the pass is lost. The report waits for the reply.
 - If the satellite refuses to activate an upload, that upload is sent again whole, even if it's a
@@ -59,7 +60,7 @@
 - A pass is lost after `tries` unanswered exchanges in a row, or if it ends in silence, with no room
   for another try. A contact that only falls short brings a new plan, and doesn't change the order.
 - A chance is one pass that isn't lost and has room for an exchange before the upload is due,
-  however many passes the upload needs.
+  however many passes the upload needs. A pass that's listed twice is two chances.
 - An upload's planned gap runs from when it's due until its planned activation, or until its own end
   if it isn't booked. Only time inside the scenario's period counts, and none that the satellite's
   current schedule or a confirmed active one covers, even a withdrawn one. Two waiting schedules for
@@ -90,8 +91,9 @@
 - A new plan lets the bookings that are under way run to their end, unless their pass is lost. A
   whole plan books the rest afresh, so an upload that's partly sent has no claim to its later
   passes.
-- A fleet has a backlog if its latest whole plan had more than 500 uploads due and on time, and more
-  than are now late or unbooked. Plans are whole, but for these two cases:
+- A fleet's backlog is the uploads that its latest whole plan had due and on time. It has one only
+  if they're more than 500, and more than ten for each due upload that's now late or unbooked. Plans
+  are whole, but for these two cases:
   - An activation brings a new plan if it overlaps a waiting schedule of its satellite. With a
     backlog, that's a partial plan for the schedules that it overlaps.
   - With a backlog of more than eight uploads a satellite, on average, a contact that falls short

@@ -80,7 +80,9 @@ only tested:
 - printing the report, and the exit code
 
 A *booking* is part of a pass that's set aside for one upload. A *plan* makes the bookings for the
-rest of the run, and is made afresh when something changes.
+rest of the run, and is made afresh when something changes. In a fleet with more than 500 uploads
+waiting, a dropped block or an overlap may bring only a *partial* plan, in which most of those that
+are on time keep their bookings. NOTES.md has the rule.
 
 **Antennas and passes** (src/dish.stet, src/timetable.stet, src/mission.stet)
 
@@ -121,12 +123,13 @@ These parts are only tested:
   upload's, and loses them only to a refusal
 - that plans book just the blocks that aren't reused, and the activation
 
-**Who gets a scarce antenna** (src/scenario.stet, src/priority.stet, src/planner.stet,
-src/mission.stet)
+**Who gets a scarce antenna** (src/scenario.stet, src/priority.stet, src/choice.stet,
+src/planner.stet, src/mission_plan.stet)
 
 An upload is *due* when its satellite would run out without it, counting every schedule that's
 confirmed as active. It's *late* if the plan doesn't have it active by then. A *chance* is a pass,
-not lost or over, with room for an exchange before it's due.
+not lost or over, with room for an exchange before it's due. These rules are about the uploads that
+a plan takes in.
 
 - In each plan, an upload chooses its time before any less urgent one is booked. The most urgent is
   the one that's due first. Once any pass has been lost, it's the one with the fewest chances.
@@ -149,6 +152,8 @@ These rules don't promise that a booking adds any cover. See Limits.
 These parts are only tested:
 
 - deciding that a pass is lost, when to plan again, and the tries on a lost pass
+- that a partial plan takes in every late, unbooked or spare upload, and gives way to a whole plan
+  if it would make one more overdue
 - which uploads a plan takes in, and how many exchanges each asks for, between what times
 - that each upload does take the earliest free time, or one stretch if it's late and that's sooner
 - which others are asked to move aside, and that they do move when they should
@@ -168,8 +173,9 @@ These parts are only tested:
 ## What's checked at run time
 
 No request is made for a schedule that's already active, no reply for an older version comes after a
-patch has had one of its own, only a booking that's in the timetable is removed from it, and each id
-is in range. These are tested but not proved. If one failed, the program would stop with no report.
+patch has had one of its own, only a booking that's in the timetable is removed from it, passes are
+numbered in order, and each id is in range. These are tested but not proved. If one failed, the
+program would stop with no report.
 
 ## What's only tested
 
@@ -179,7 +185,8 @@ seconds.
 
 - Their radio traffic is audited against the spec's rules (src/audit.tests).
 - At every second, each antenna has to serve the upload that a slow model chooses
-  (src/mission_model.tests, src/planner_model.tests).
+  (src/mission_model.tests, src/planner_model.tests). That includes partial plans, with the size
+  that calls for them lowered (src/backlog.tests).
 - Less urgent satellites may cost another cover only if it's late anyway and less time goes
   uncovered in all, in the first plan, after a dropped block or after a lost pass. It must not help
   a satellite to have its passes listed first (src/priority.tests).
@@ -199,11 +206,28 @@ seconds.
 The antennas' tasks are run in many orders, and with lost and late calls. Reading the scenario, the
 simulated satellites and the command line have example tests.
 
-test/large.py tries large fleets. A week of 500 satellites and 53,000 passes takes about 10 seconds,
-and two days of 2,000 satellites overloading five antennas take about 25. With each schedule
-arriving in the day before it starts, the week takes about 4 seconds, or 15 if it overloads one
-antenna, with patches or without. If the whole week's schedules arrive on its first day, that one
-antenna takes about 75.
+## Speed
+
+test/large.py checks the reports of large fleets, and test/speed.py checks that faults and overlaps
+don't make runs take minutes. These times were measured by hand. Unless a row says otherwise,
+schedules are daily, 3% of requests and of replies are lost, and each antenna is out for two hours.
+
+| Run | Seconds |
+|-|-:|
+| A week of 500 satellites on 20 antennas, with 53,000 passes | 7 |
+| The same, with each schedule arriving in the day before it starts | 2 |
+| The same arrivals, overloading one antenna | 30 |
+| That one antenna, with all of the week's schedules arriving on its first day | 110 |
+| Two days of 2,000 satellites, overloading five antennas | 40 |
+| A week of hourly schedules for 200 satellites on eight antennas | 9 |
+| The same, with each schedule arriving in the day before it starts | 105 |
+| A year of ten satellites on two antennas | 4 |
+| A faultless week of 2,000 satellites whose schedules overlap | 2 |
+| One satellite that loses 15 passes, with exchanges of 0.01 s | 2 |
+
+Each arrival, and each pass that's lost or regained, brings a whole plan. So very bad links are
+slow. The first row takes two minutes with 30% loss, or with 10% and `tries` at 1, and five if every
+link is dead all week. A fleet in which many uploads are late gains little from partial plans.
 
 ## Limits
 
@@ -231,3 +255,21 @@ The planner is greedy, so it may leave a gap that a perfect plan would avoid.
   can cost a badly overloaded, lossy fleet more than it saves.
 - A withdrawn upload that's unconfirmed isn't asked about again. It gives no cover in the report and
   is never outdated, though the satellite may be running it.
+- A patch doesn't look past an unsent revision, even to an active version with the very same bytes.
+- A pass that's listed twice counts as two chances, with no warning.
+- Chances take no account of size. After a lost pass, a satellite that needs both of its passes can
+  give way to one with a single pass and more time.
+- An urgent upload can be moved to its last pass for a less urgent one, and that pass may be lost.
+- A booking that can no longer finish, after a dropped exchange, still runs to its end, even through
+  another's only pass.
+- Nobody moves aside if two would have to.
+- A crowd on one antenna can use up a plan's 200 refusals, and then nobody moves on any other.
+- A whole plan isn't compared with the last one. So an unrelated arrival can replace a plan that
+  covers everyone with one that doesn't.
+- Tries on lost passes take turns, so those for a spare schedule can cost an urgent one its pass.
+- A satellite that runs out at the period's end has no planned gap, so a late one is never made
+  later for it.
+- An upload that chooses again asks nobody to move. So it doesn't get back a freed pass that a less
+  urgent one has taken by then.
+- A partial plan moves no other upload that's on time. So the exchanges that make up for a dropped
+  block may wait for a later pass, and have fewer to fall back on.
