@@ -2,7 +2,7 @@
 // scenario and the replies that were heard. It calls none of the code that it judges.
 import ./audit { Transmission }
 import ./mission { Backlog }
-import ./planner_model { Plan, Waiting, after_every_date }
+import ./planner_model { Plan, Waiting, after_every_date, is_covered }
 import ./scenario { Pass, Scenario }
 import ./spans { Span }
 import ./timetable { Booking }
@@ -124,13 +124,6 @@ fn Model.active_covers(self, satellite: Size) -> List<Span> {
   @uploads(satellite, are_active: true).map(id => @given.uploads[id].covers)
 }
 
-fn Model.uncovered(self, satellite: Size) -> List<Moment> {
-  (runs_out, covers) = (@given.satellites[satellite].covered_until, @active_covers(satellite))
-  List
-    .filled_by(@given.period.length().seconds(), count => @given.period.start + 1s * count)
-    .filter(second => runs_out <= second and not is_covered(covers, second))
-}
-
 fn Model.due(self, id: Size) -> Moment {
   upload = @given.uploads[id]
   covers = @active_covers(upload.satellite)
@@ -139,10 +132,6 @@ fn Model.due(self, id: Size) -> Moment {
   while is_covered(covers, due) { due += 1s }
   while due > start and not is_covered(covers, due - 1s) { due -= 1s }
   if due < upload.covers.end { due } else { after_every_date }
-}
-
-fn is_covered(covers: [Span], moment: Moment) -> Bool {
-  covers.any(cover => cover.start <= moment < cover.end)
 }
 
 // `from` is when the upload's booking that's under way ends, or else now.
@@ -157,7 +146,7 @@ fn Model.waiting(self, id: Size, from: Moment) -> Waiting {
     from,
     until: upload.covers.end - 1us,
     due: @due(id),
-    uncovered: @uncovered(upload.satellite),
+    covered: @active_covers(upload.satellite),
   }
 }
 

@@ -16,7 +16,7 @@ pub data Waiting {
   from: Moment,
   until: Moment,
   due: Moment,
-  uncovered: List<Moment>,  // The seconds of the period for which its satellite has no schedule.
+  covered: List<Span>,  // The times of its satellite's active schedules.
 }
 
 pub fn Waiting.chances(self, given: Scenario) -> Int {
@@ -107,7 +107,17 @@ pub fn Plan.lateness(self, waiting: Waiting) -> Duration {
 fn Plan.gap(self, given: Scenario, waiting: Waiting) -> Duration {
   ends = @made.filter(booking => booking.upload == waiting.upload).map(booking => booking.span.end)
   end = ends.max() else given.uploads[waiting.upload].covers.end
-  1s * waiting.uncovered.count(second => waiting.due <= second < end)
+  var gap = 0s, second = max(waiting.due, given.period.start)
+  while second < min(end, given.period.end) {
+    if not is_covered(waiting.covered, second) { gap += 1s }
+    second += 1s
+  }
+
+  gap
+}
+
+pub fn is_covered(covers: [Span], moment: Moment) -> Bool {
+  covers.any(cover => cover.start <= moment < cover.end)
 }
 
 // Returns the uploads that are in the way on the passes that start before this one's planned
