@@ -188,8 +188,9 @@ seconds.
   (src/mission_model.tests, src/planner_model.tests). That includes partial plans, with the size
   that calls for them lowered (src/backlog.tests).
 - Less urgent satellites may cost another cover only if it's late anyway and less time goes
-  uncovered in all, in the first plan, after a dropped block or after a lost pass. It must not help
-  a satellite to have its passes listed first (src/priority.tests).
+  uncovered in all, in the first plan, after a dropped block or after a lost pass. That leaves out
+  cover that it would have won only by choosing again. It must not help a satellite to have its
+  passes listed first (src/priority.tests).
 - Taking away the schedules that add no cover must not change how a plan books the others
   (src/planner.tests). The tries on a lost pass come afterward, in the time that's left.
 - Two satellites have to share whole passes with the least uncovered time that the rules allow

@@ -1,10 +1,27 @@
 import ./helpers { add_satellite, at, ground, span }
 import ./scenario { Scenario, Upload, never_due }
 import ./track { Track }
-import ./worlds { World }
+import ./worlds { CrowdedWorld, SmallLink, World }
+
+// Has each need choose in its turn, and never again.
+fn first_choices(given: Scenario, needs: [Need], policy: Policy) -> Timetable {
+  var planner = Planner {
+    timetable: Timetable(given),
+    fixed: proof_only(Timetable(given)),
+    exchange_time: given.link.exchange_time,
+    needs,
+    positions: Map.of(needs, need => (need.upload, need.upload)),
+  }
+
+  for standing in rank(standings_of(needs, given.link.exchange_time), policy) {
+    planner.place(needs[standing.need])
+  }
+
+  planner.timetable
+}
 
 // Plans three exchanges for each upload, and returns the bookings in order.
-fn bookings_for(given: Scenario, policy: Policy) -> List<Booking> {
+fn bookings_for(given: Scenario, policy: Policy, choose_again: Bool = true) -> List<Booking> {
   tracks = given.uploads.map(upload => {
     passes = given.passes_in_order().filter(pass => pass.satellite == upload.satellite)
     Track(passes, given.period.start, given.link.exchange_time)
@@ -24,7 +41,12 @@ fn bookings_for(given: Scenario, policy: Policy) -> List<Booking> {
     })
   }
 
-  planned = plan(Timetable(given), needs, policy, given.link.exchange_time).timetable
+  planned = if choose_again {
+    plan(Timetable(given), needs, policy, given.link.exchange_time).timetable
+  } else {
+    first_choices(given, needs, policy)
+  }
+
   var bookings = List<Booking>()
   for antenna in 0..given.antennas.size {
     var from = given.period.start
@@ -235,13 +257,14 @@ fn gap_seconds(given: Scenario, bookings: [Booking]) -> Int {
   seconds
 }
 
-test "the least urgent upload costs only a late one cover, and saves more" (world: World) {
+// It's judged by the others' first choices, since it chooses before any of them chooses again.
+fn expect_least_urgent_is_fair(world: World) {
   var with_it = world.scenario(), without_it = world.scenario()
   _ = without_it.uploads.pop() else return
   due = if world is :small(_) { 61 } else { 251 }
   with_it.uploads[without_it.uploads.size].covers = span(due, due + 29)
   planned_with = bookings_for(with_it, :nearest_to_running_out)
-  planned_without = bookings_for(without_it, :nearest_to_running_out)
+  planned_without = bookings_for(without_it, :nearest_to_running_out, choose_again: false)
   for upload in 0..without_it.uploads.size {
     // It's less urgent still.
     if with_it.due(upload, with_it.period.start) == never_due { continue }
@@ -250,6 +273,16 @@ test "the least urgent upload costs only a late one cover, and saves more" (worl
     expect alone > with_it.due(upload, with_it.period.start)
     expect gap_seconds(with_it, planned_with) < gap_seconds(with_it, planned_without)
   }
+}
+
+test "the least urgent upload costs only a late one cover, and saves more" (world: World) {
+  expect_least_urgent_is_fair(world)
+}
+
+test "it may take free time that another would have won by choosing again" {
+  link = SmallLink { block_bytes: 1, exchange_seconds: 3, tries: 1 }
+  world = CrowdedWorld { link, antenna_count: 1, satellite_count: 15, seed: 8 }
+  expect_least_urgent_is_fair(:crowded(world))
 }
 
 test "those that add cover are booked just as if there were no others" (

@@ -171,7 +171,7 @@ fn Plan.choose_again(edit self, given: Scenario, queue: [Waiting]) -> Bool {
 }
 
 // Each upload asks only others in the same queue to move.
-fn Plan.book_in_turn(edit self, given: Scenario, queue: [Waiting], edit refusals: Int) {
+pub fn Plan.book_in_turn(edit self, given: Scenario, queue: [Waiting], edit refusals: Int) {
   for waiting in queue {
     @book(given, waiting)
     if refusals >= 200 { continue }

@@ -1,8 +1,9 @@
 import ./fleet { Faults, Outage }
 import ./helpers { add_satellite, at, ground, span }
+import ./planner_model { Plan, Waiting }
 import ./rehearsal
 import ./scenario { Scenario, Upload, never_due }
-import ./worlds { Few, World }
+import ./worlds { CrowdedWorld, Few, SmallLink, World }
 
 test "a pass is no chance if it's over, too short or too late" {
   var given = ground()
@@ -71,12 +72,35 @@ fn total_uncovered(given: Scenario, covered: [Moment]) -> Duration {
   total
 }
 
+// Returns when each of these satellites' gaps would end, if they chose in turn and never again.
+fn first_choices(given: Scenario, in_order: [Size]) -> List<Moment> {
+  queue = in_order.map(id => Waiting {
+    upload: id,
+    exchanges: given.uploads[id].contents.size.ceil_div(given.link.block_bytes) + 1,
+    passes: given.passes_in_order().filter(pass => pass.satellite == id),
+    from: given.period.start,
+    until: given.uploads[id].covers.end - 1us,
+    due: given.uploads[id].covers.start,
+    covered: [],
+  })
+
+  var plan = Plan {}, refusals = 0
+  plan.book_in_turn(given, queue, edit refusals)
+  queue.map(one => min(one.due + plan.lateness(one), given.uploads[one.upload].covers.end))
+}
+
 // The first few of `in_order` that are on time alone have to be so with all the others in the sky.
-// The others may make a late one later, but only if less time goes uncovered in all.
+// The others may make a late one later, but only if less time goes uncovered in all. That's judged
+// by the few's first choices, since the others choose before any of the few chooses again.
 fn expect_no_harm(given: Scenario, faults: Faults, in_order: [Size], cut: u8) {
   count = 1 + Int(cut) % in_order.size
   with_all = covered_from(given, faults, absent: [])
-  with_few = covered_from(given, faults, absent: in_order[count..])
+  var with_few = covered_from(given, faults, absent: in_order[count..])
+  for place, first in first_choices(given, in_order[..count]) {
+    expect with_few[in_order[place]] <= first
+    with_few[in_order[place]] = first
+  }
+
   with_next = covered_from(given, faults, absent: in_order[min(count + 1, in_order.size)..])
   for with_more in [with_next, with_all] {
     for satellite in in_order[..count] {
@@ -116,6 +140,16 @@ test "nor does one after a silence that loses no pass" (world: World, cut: u8, d
   second = -100 + Int(dropped) % 6
   faults = Faults { outages: [Outage { span: span(second, second + 1) }] }
   expect_no_harm(given, faults, in_order, cut)
+}
+
+test "nor when a less urgent one takes the time that it would have won by choosing again" {
+  link = SmallLink { block_bytes: 2, exchange_seconds: 3, tries: 1 }
+  world = CrowdedWorld { link, antenna_count: 1, satellite_count: 43, seed: 3 }
+  given = with_one_upload_each(world.scenario())
+  in_order = prospects(given).sorted_by(one => (one.due, one.chances)).map(one => one.need)
+  expect_no_harm(given, Faults {}, in_order, 209)
+  expect covered_from(given, Faults {}, absent: in_order[38..])[8] == at(184)
+  expect covered_from(given, Faults {}, absent: [])[33] == at(184)
 }
 
 test "after a lost pass, none does to one with more chances" (world: World, cut: u8) {
