@@ -61,6 +61,10 @@ pub spec fn Search.may_take(self, booking: Booking, from: Moment, length: Exchan
   is_opening(booking, @timetable, @need, from, length, @own)
 }
 
+spec fn Search.leaves_room(self, chosen: [Booking], next: Booking) -> Bool {
+  every booking in chosen { booking.leaves_room(next.pass, next.span, @timetable.given) }
+}
+
 // How long after it's due these bookings finish the need. Having none is worse than any delay.
 pub fn lateness_of(bookings: [Booking], need: Need) -> Duration {
   final = bookings.last() else return eternity
@@ -79,13 +83,11 @@ pub fn Search.earliest_opening(
   proved require @is_possible() and every booking in chosen { booking.span.end <= from }
   proved require length >= @exchange_time
   claim if result is some(opening) {
-    @may_take(opening, from, length) and every booking in chosen {
-      booking.leaves_room(opening.pass, opening.span, @timetable.given)
-    }
+    @may_take(opening, from, length) and @leaves_room(chosen, opening)
   }
 
   claim every other: Booking {
-    if chosen.size == 0 and @may_take(other, from, length) {
+    if @leaves_room(chosen, other) and @may_take(other, from, length) {
       (result?.span.start else too_late) <= other.span.start
     }
   }
@@ -93,7 +95,7 @@ pub fn Search.earliest_opening(
   var earliest: Booking? = none
   for at, pass in @need.passes {
     invariant every other: Booking {
-      if chosen.size == 0
+      if @leaves_room(chosen, other)
           and @may_take(other, from, length)
           and @need.passes[..at].has(other.pass) {
         (earliest?.span.start else too_late) <= other.span.start

@@ -48,7 +48,7 @@ pub type Mission {
   is_plan_stale: Bool = false,  // A whole plan is called for.
   backlog: Backlog,
   on_time: Int = 0,  // How many uploads the latest whole plan had due and on time.
-  upset: List<UploadId> = [],  // A partial plan is called for, for these.
+  upset: List<UploadId> = [],  // These call for a partial plan.
   unsettled: List<UploadId> = [],  // Every partial plan takes these in too.
   lateness: Map<UploadId, Duration> = Map(),  // As the latest plan left it.
   events: List<Event> = [],

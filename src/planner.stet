@@ -81,7 +81,7 @@ fn Planner.choice(edit self, need: Need, freed: [Booking]) -> List<Booking> {
       need,
       need.window.start,
       @exchange_time * need.exchanges,
-      [],
+      freed,
     ) {
       result.size > 0 and lateness_of(result, need) <= max(stretch.span.end - need.due, 0s)
     }
@@ -435,11 +435,7 @@ pub fn plan(
 
   // An upload's time is taken back only while it chooses, or when it's asked to move.
   claim never uses Timetable.remove except [Planner.place, Planner.choose_again]
-  claim never uses Timetable.remove except [
-    Planner.book,
-    Planner.try_going_first,
-    Planner.choose_again,
-  ]
+  claim never uses Timetable.remove except [Planner.try_going_first, Planner.choose_again]
 
   standings = standings_of(needs, exchange_time)
   positions = Map.of(standings, standing => (needs[standing.need].upload, standing.need))

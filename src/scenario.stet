@@ -237,6 +237,9 @@ pub fn Scenario.time_at_risk(self, id: UploadId, due: Moment, active: [Span] = [
     is_in_any(result, moment) == (due <= moment and @is_needed_at(id, active, moment))
   }
 
+  // No time is counted twice.
+  claim every i in 1..result.size { result[i - 1].end < result[i].start }
+
   upload = @uploads[id]
   start = max(due, @satellites[upload.satellite].covered_until)
   rest = Span.between(max(start, @period.start), @period.end) else return []

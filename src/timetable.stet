@@ -320,10 +320,10 @@ pub fn Timetable.first_opening(
 // first.
 pub fn Timetable.ready_for(self, pass: Pass, from: Moment, earlier: [Booking]) -> Moment {
   proved require every booking in earlier { booking.span.end <= from }
-  claim from <= result and (earlier.size > 0 or result == from)
-  claim every booking in earlier {
-    every span: Span {
-      if result <= span.start { booking.leaves_room(pass, span, @given) }
+  claim from <= result
+  claim every span: Span {
+    if from <= span.start {
+      (result <= span.start) == every booking in earlier { booking.leaves_room(pass, span, @given) }
     }
   }
 
