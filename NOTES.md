@@ -3,7 +3,8 @@
 ## Open questions
 - **Should time that's freed go back at once to the upload that gave it up?** It doesn't. Uploads
   choose again only after all that are due have chosen, and ask nobody to move. So a less urgent one
-  can take the freed pass first, and keep it.
+  can take the freed pass first, and keep it, though the urgent one goes unsent. That's read as
+  within rule 4, since the move was allowed and the pass was free.
 
 ## Rules that must always hold
 1. An antenna serves one satellite at a time, and always gets its turning time between contacts.
