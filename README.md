@@ -209,9 +209,10 @@ simulated satellites and the command line have example tests.
 
 ## Speed
 
-test/large.py checks the reports of large fleets, and test/speed.py checks that faults and overlaps
-don't make runs take minutes. These times were measured by hand. Unless a row says otherwise,
-schedules are daily, 3% of requests and of replies are lost, and each antenna is out for two hours.
+test/large.py checks the reports of large fleets. test/speed.py and test/drawn_speed.py check that
+faults and overlaps don't make runs take minutes. These times were measured by hand. Unless a row
+says otherwise, schedules are daily, 3% of requests and of replies are lost, and each antenna is out
+for two hours.
 
 | Run | Seconds |
 |-|-:|

@@ -2,7 +2,6 @@
 """Checks that a small change to a scenario doesn't make $PROGRAM take minutes over it."""
 import itertools
 import os
-import random
 
 from large import DAY, ORBIT, make_scenario, run_program, seconds, stamp, times
 
@@ -105,31 +104,8 @@ def check_overlaps():
     assert check_speed("overlaps of a minute", overlapping(week, 60), week, 5) == run_program(week)
 
 
-def untidy(scenario, rng):
-    """Adds a satellite that's never in view and some spare schedules, and shuffles the uploads."""
-    unseen = {"name": "unseen", "covered_until": stamp(0)}
-    ends = {each["name"]: each["covered_until"] for each in rng.sample(scenario["satellites"], 5)}
-    uploads = scenario["uploads"] + [
-        {"name": "extra", "satellite": name, "instructions": "x", "start": stamp(0), "end": end}
-        for name, end in {**ends, "unseen": scenario["end"]}.items()
-    ]
-    rng.shuffle(uploads)
-    return {**scenario, "satellites": [*scenario["satellites"], unseen], "uploads": uploads}
-
-
-def check_drawn_fleets():
-    """With time to spare, thousands of dropped blocks and overlaps don't each cost a whole plan."""
-    rng = random.Random(3)
-    for margin, cut in itertools.product((0, 1800), (hourly, dict)):
-        satellites = rng.randrange(20, 100)
-        days = rng.randrange(6000, 12000) // satellites // (24 if cut is hourly else 1)
-        fleet = cut(make_scenario(satellites, satellites // 10, days))
-        name = f"{len(fleet['uploads'])} uploads in {days} days, overlapping by {margin} s"
-        check_speed(name, untidy(overlapping(fleet, margin), rng), without_faults(fleet), 60)
-
-
-check_outage()
-check_tries()
-check_long_queues()
-check_overlaps()
-check_drawn_fleets()
+if __name__ == "__main__":
+    check_outage()
+    check_tries()
+    check_long_queues()
+    check_overlaps()
