@@ -32,6 +32,9 @@ A withdrawn upload that's confirmed active is outdated from the latest of its st
 withdrawal. That lasts until the earliest of its end, the scenario's end, and the reported
 activation of any later version. Outdated periods don't affect the exit code.
 
+A schedule whose activation was never answered is reported as unconfirmed, and its time as
+uncovered, though the satellite may be running it.
+
 A log goes to standard error, unless you pass `--quiet`. Ctrl-C prints the report so far, in which
 a revision that hasn't yet arrived has withdrawn nothing. The exit code is 0 if nothing is uncovered
 and every schedule that wasn't withdrawn is active, 1 if not, 2 for bad input, and 3 if the report
@@ -44,7 +47,7 @@ It's a JSON file, or `-` for standard input. Times are in RFC 3339, and each nam
 | Field | What it holds |
 |-|-|
 | `start`, `end` | The period to run and to report on |
-| `link` | `block_bytes`; `exchange_seconds`, the time for one request and its reply; and `tries` (3 if left out), how many unanswered exchanges in a row lose a pass. One that ends in silence is lost too |
+| `link` | `block_bytes`; `exchange_seconds`, the time for one request and its reply; and `tries` (3 if left out), how many unanswered exchanges in a row lose a pass. One that ends in silence, with no room for another exchange, is lost too |
 | `antennas` | For each, `name` and `turn_seconds` |
 | `satellites` | For each, `name` and `covered_until`, the end of its current schedule |
 | `passes` | For each, `satellite`, `antenna`, `start` and `end` |
@@ -127,9 +130,9 @@ These parts are only tested:
 src/planner.stet, src/mission_plan.stet)
 
 An upload is *due* when its satellite would run out without it, counting every schedule that's
-confirmed as active. It's *late* if the plan doesn't have it active by then. A *chance* is a pass,
-not lost or over, with room for an exchange before it's due. These rules are about the uploads that
-a plan takes in.
+confirmed as active. It's *late* if the plan doesn't have it active by then, and *spare* if it adds
+no cover, and so is never due. A *chance* is a pass, not lost or over, with room for an exchange
+before it's due. These rules are about the uploads that a plan takes in.
 
 - In each plan, an upload chooses its time before any less urgent one is booked. The most urgent is
   the one that's due first. Once any pass has been lost, it's the one with the fewest chances.
@@ -237,8 +240,8 @@ The planner is greedy, so it may leave a gap that a perfect plan would avoid.
 
 - An upload tries just two ways to fit: the earliest free time, and one unbroken stretch of a single
   pass. If it would have to skip a scrap and then use several passes, it may be late or go unsent.
-- No part of an upload is booked unless the plan can finish it. So an antenna may stand idle, and
-  time that's freed later may then be too little.
+- No part of an upload is booked unless the plan can finish it before its own end. So an antenna may
+  stand idle, and time that's freed later may then be too little.
 - A try on a lost pass isn't a booking, and gets only the time that's left. So a schedule that adds
   no cover can take the rest of a lost pass, whose link may come back.
 - An upload that's due, but can't be sent until its satellite is covered again, still chooses in its

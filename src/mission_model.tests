@@ -1,5 +1,6 @@
-// Says who should have had each antenna. It follows NOTES.md a second at a time, and knows only the
-// scenario and the replies that were heard. It calls none of the code that it judges.
+// Says who should have had each antenna. It follows README.md and NOTES.md a second at a time, and
+// knows only the scenario and the replies that were heard. It calls none of the code that it
+// judges.
 import ./audit { Transmission }
 import ./mission { Backlog }
 import ./planner_model { Plan, Waiting, after_every_date, is_covered }

@@ -1,6 +1,6 @@
-// A slow, plain planner that follows NOTES.md. It keeps its bookings in one list and tries each
-// second in turn, so all its times have to be whole seconds. It calls none of the code that it
-// judges.
+// A slow, plain planner that follows README.md and NOTES.md. It keeps its bookings in one list and
+// tries each second in turn, so all its times have to be whole seconds. It calls none of the code
+// that it judges.
 import ./scenario { Pass, Scenario }
 import ./spans { Span }
 import ./timetable { Booking }
