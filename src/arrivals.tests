@@ -1,6 +1,5 @@
 // Whole runs in which uploads arrive after the start.
-import ./fleet { Faults, Outage }
-import ./helpers { add_satellite, at, ground, span }
+import ./helpers { add_satellite, at, ground, outage, span }
 import ./rehearsal { Run, run }
 import ./report { Report }
 import ./scenario { Pass, Scenario, Upload }
@@ -38,8 +37,7 @@ test "an arrival doesn't change the order, before a pass is lost or after" {
   add_satellite(edit given, "kite", 900, [(1, 0, 30)])
   given.uploads[0].ready = at(100)
   expect run(given).contacts() == "kite 0-30, lark 200-230, wren 250-280"
-  expect run(given, Faults { outages: [Outage { span: span(0, 30) }] }).contacts()
-    == "kite 0-30, wren 200-230, lark 250-280"
+  expect run(given, outage(0, 30)).contacts() == "kite 0-30, wren 200-230, lark 250-280"
 }
 
 test "a lost pass is tried for an upload only once it has arrived" {
@@ -47,8 +45,7 @@ test "a lost pass is tried for an upload only once it has arrived" {
   add_satellite(edit given, "wren", 0, [(0, 0, 300)])
   given.uploads.push(Upload { ..given.uploads[0], ready: at(150) })
   given.uploads[0].covers = span(0, 45)
-  expect run(given, Faults { outages: [Outage { span: span(0, 100) }] }).contacts()
-    == "wren 0-40, wren 150-180"
+  expect run(given, outage(0, 100)).contacts() == "wren 0-40, wren 150-180"
 }
 
 test "an upload that's ready at the end or later never arrives" {

@@ -1,6 +1,6 @@
 // Whole runs with partial plans. They lower the size of a backlog, so that a small fleet has one.
-import ./fleet { Faults, Outage }
-import ./helpers { add_satellite, ground, span }
+import ./fleet { Faults }
+import ./helpers { add_satellite, ground, outage, span }
 import ./mission { Backlog }
 import ./rehearsal { run }
 import ./scenario { Upload }
@@ -8,7 +8,7 @@ import ./worlds { Few, LiveWorld, World }
 
 const any_size = Backlog { in_all: 0, per_late_upload: 0, per_satellite: 0 }
 
-fn first_block_dropped() -> Faults { Faults { outages: [Outage { span: span(0, 10) }] } }
+fn first_block_dropped() -> Faults { outage(0, 10) }
 
 test "with long queues, a dropped block is made up without moving another satellite" {
   (in_all, per_satellite, contacts) = each(

@@ -1,4 +1,5 @@
 // What the tests share. They give times as seconds after midnight on 1970-01-01.
+import ./fleet { Direction, Faults, Outage }
 import ./scenario { Antenna, LinkSettings, Pass, Satellite, Scenario, Upload }
 import ./spans { Span }
 
@@ -55,4 +56,18 @@ pub fn add_patch(edit given: Scenario, older: Size, name: Str, ready: Int, instr
   edit patch = given.uploads[given.uploads.size - 1]
   patch.contents = instructions.bytes
   patch.is_patch = true
+}
+
+// Faults that are just one outage. It's on every antenna, unless it names one.
+pub fn outage(start: Int, end: Int, antenna: Size? = none, loses: Direction = :requests) -> Faults {
+  Faults { outages: [Outage { span: span(start, end), antenna, loses }] }
+}
+
+// Says who has each stretch of a pass, and when, as in "wren 0-30, lark 50-80".
+pub fn timeline(given: Scenario, stretches: [(Pass, Span)]) -> Text {
+  parts = stretches.map(((pass, time)) => {
+    "{given.satellites[pass.satellite].name} {time.start.seconds()}-{time.end.seconds()}"
+  })
+
+  parts.join(", ")
 }

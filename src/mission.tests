@@ -1,5 +1,4 @@
-import ./fleet { Faults, Outage }
-import ./helpers { add_satellite, at, ground, ground_for_a_day, span }
+import ./helpers { add_satellite, at, ground, ground_for_a_day, outage, span }
 import ./rehearsal { run }
 import ./scenario { Upload }
 import ./worlds { CrowdedWorld, SmallLink, World }
@@ -70,7 +69,7 @@ test "a gap that's over no longer makes a satellite urgent" {
   given.uploads.push(Upload { ..given.uploads[0], covers: span(0, 1000), contents: "abcd".bytes })
 
   // Wren's first pass comes back at 200, when it's covered to the end and lark isn't.
-  expect run(given, outage(0, 200)).fleet.active_since(1, 1) == at(260)
+  expect run(given, outage(0, 200, antenna: 0)).fleet.active_since(1, 1) == at(260)
 }
 
 test "a schedule that would be over by the time it arrives isn't sent" {
@@ -80,10 +79,6 @@ test "a schedule that would be over by the time it arrives isn't sent" {
   expect run(given).contacts() == ""
 }
 
-fn outage(start: Int, end: Int) -> Faults {
-  Faults { outages: [Outage { span: span(start, end), antenna: 0 }] }
-}
-
 test "after a lost pass, the fewest chances go first, though another runs out sooner" {
   var given = ground()
   add_satellite(edit given, "wren", 900, [(0, 0, 30), (0, 200, 230)])
@@ -91,7 +86,8 @@ test "after a lost pass, the fewest chances go first, though another runs out so
   expect run(given).contacts() == "wren 0-30, lark 200-230"
 
   // The block that was confirmed before the outage isn't sent again.
-  expect run(given, outage(10, 30)).contacts() == "wren 0-30, wren 200-220, lark 400-430"
+  expect run(given, outage(10, 30, antenna: 0)).contacts()
+    == "wren 0-30, wren 200-220, lark 400-430"
 }
 
 test "a schedule that adds no cover goes last after a lost pass too" {
@@ -99,14 +95,14 @@ test "a schedule that adds no cover goes last after a lost pass too" {
   add_satellite(edit given, "wren", 400, [(0, 0, 30), (0, 200, 220), (0, 300, 310)])
   add_satellite(edit given, "lark", 1900, [(0, 200, 230)])
   given.uploads[1].covers = span(0, 1000)
-  expect run(given, outage(0, 30)).contacts() == "wren 0-30, wren 200-220, wren 300-310"
+  expect run(given, outage(0, 30, antenna: 0)).contacts() == "wren 0-30, wren 200-220, wren 300-310"
 }
 
 test "the rest of a lost pass goes to another satellite, after a whole turn" {
   var given = ground()
   add_satellite(edit given, "wren", 500, [(0, 0, 70), (1, 300, 400)])
   add_satellite(edit given, "lark", 600, [(0, 0, 80)])
-  expect run(given, outage(0, 20)).contacts() == "wren 0-20, lark 40-70, wren 300-330"
+  expect run(given, outage(0, 20, antenna: 0)).contacts() == "wren 0-20, lark 40-70, wren 300-330"
 }
 
 test "a pass is lost after just as many silences as the link has tries" {
@@ -116,31 +112,33 @@ test "a pass is lost after just as many silences as the link has tries" {
   given.link.tries = tries
   add_satellite(edit given, "wren", 500, [(0, 0, 70), (1, 300, 400)])
   add_satellite(edit given, "lark", 600, [(0, 0, 80)])
-  expect run(given, outage(0, 30)).contacts() == contacts
+  expect run(given, outage(0, 30, antenna: 0)).contacts() == contacts
 }
 
 test "a pass that ends in silence is lost, though it had no room for every try" {
   var given = ground()
   add_satellite(edit given, "wren", 900, [(0, 0, 39), (0, 200, 260)])
   add_satellite(edit given, "lark", 600, [(0, 200, 260), (0, 400, 430)])
-  expect run(given, outage(20, 30)).contacts() == "wren 0-30, wren 200-210, lark 230-260"
+  expect run(given, outage(20, 30, antenna: 0)).contacts()
+    == "wren 0-30, wren 200-210, lark 230-260"
 
   // This one is answered at its end.
-  expect run(given, outage(10, 20)).contacts() == "wren 0-30, lark 200-230, wren 250-260"
+  expect run(given, outage(10, 20, antenna: 0)).contacts()
+    == "wren 0-30, lark 200-230, wren 250-260"
 }
 
 test "a contact on another antenna carries on through a new plan" {
   var given = ground()
   add_satellite(edit given, "wren", 500, [(0, 0, 30), (1, 20, 200)])
   add_satellite(edit given, "lark", 600, [(1, 15, 200), (1, 300, 400)])
-  expect run(given, outage(10, 30)).contacts() == "wren 0-30, lark 15-45, wren 65-85"
+  expect run(given, outage(10, 30, antenna: 0)).contacts() == "wren 0-30, lark 15-45, wren 65-85"
 }
 
 test "a dropped block is made up in the same contact, and the next one moves" {
   var given = ground()
   add_satellite(edit given, "wren", 500, [(0, 0, 100)])
   add_satellite(edit given, "lark", 600, [(0, 0, 100)])
-  expect run(given, outage(0, 10)).contacts() == "wren 0-40, lark 60-90"
+  expect run(given, outage(0, 10, antenna: 0)).contacts() == "wren 0-40, lark 60-90"
 }
 
 test "a dropped block doesn't take an antenna from the satellite that's nearest to running out" {
@@ -148,13 +146,13 @@ test "a dropped block doesn't take an antenna from the satellite that's nearest 
   add_satellite(edit given, "kite", 50, [(0, 0, 100)])
   add_satellite(edit given, "wren", 400, [(1, 200, 220), (1, 300, 310)])
   add_satellite(edit given, "lark", 1900, [(1, 200, 230)])
-  expect run(given, outage(0, 10)).contacts() == "kite 0-40, wren 200-220, wren 300-310"
+  expect run(given, outage(0, 10, antenna: 0)).contacts() == "kite 0-40, wren 200-220, wren 300-310"
 }
 
 test "an activation whose reply was lost is confirmed on a later pass, with its real time" {
   var given = ground()
   add_satellite(edit given, "wren", 100, [(0, 0, 39), (1, 300, 400)])
-  done = run(given, Faults { outages: [Outage { span: span(20, 30), loses: :replies }] })
+  done = run(given, outage(20, 30, loses: :replies))
   expect done.contacts() == "wren 0-30, wren 300-310"
   expect done.mission.transfers[0].stage == :active(at(30))
 }
@@ -162,22 +160,23 @@ test "an activation whose reply was lost is confirmed on a later pass, with its 
 test "an idle antenna keeps trying a lost pass, and uses it if the link comes back" {
   var given = ground()
   add_satellite(edit given, "wren", 500, [(0, 0, 200)])
-  expect run(given, outage(0, 100)).fleet.active_since(0, 0) == at(130)
-  expect run(given, outage(0, 999)).contacts() == "wren 0-200"
+  expect run(given, outage(0, 100, antenna: 0)).fleet.active_since(0, 0) == at(130)
+  expect run(given, outage(0, 999, antenna: 0)).contacts() == "wren 0-200"
 }
 
 test "a lost pass is tried only around the other satellites' bookings" {
   var given = ground()
   add_satellite(edit given, "wren", 500, [(0, 0, 300)])
   add_satellite(edit given, "lark", 600, [(0, 70, 100)])
-  expect run(given, outage(0, 60)).contacts() == "wren 0-50, lark 70-100, wren 120-150"
+  expect run(given, outage(0, 60, antenna: 0)).contacts() == "wren 0-50, lark 70-100, wren 120-150"
 }
 
 test "of two lost passes, the one whose satellite has fewer chances is tried first" {
   var given = ground()
   add_satellite(edit given, "lark", 900, [(0, 0, 130), (1, 500, 600), (1, 700, 800)])
   add_satellite(edit given, "wren", 400, [(0, 0, 110)])
-  expect run(given, outage(0, 60)).contacts() == "wren 0-20, lark 40-60, wren 80-110, lark 500-530"
+  expect run(given, outage(0, 60, antenna: 0)).contacts()
+    == "wren 0-20, lark 40-60, wren 80-110, lark 500-530"
 }
 
 test "a schedule whose time is over doesn't get its satellite's lost pass tried first" {
@@ -186,28 +185,29 @@ test "a schedule whose time is over doesn't get its satellite's lost pass tried 
   add_satellite(edit given, "wren", 400, [(0, 0, 110)])
   given.uploads[0].covers = span(900, 2000)
   given.uploads.push(Upload { ..given.uploads[0], covers: span(0, 10) })
-  expect run(given, outage(0, 60)).contacts() == "wren 0-20, lark 40-60, wren 80-110, lark 500-530"
+  expect run(given, outage(0, 60, antenna: 0)).contacts()
+    == "wren 0-20, lark 40-60, wren 80-110, lark 500-530"
 }
 
 test "a plan that's made during a probe still books the whole upload" {
   var given = ground()
   add_satellite(edit given, "wren", 500, [(0, 0, 60), (1, 300, 400)])
   add_satellite(edit given, "lark", 600, [(1, 15, 45)])
-  done = run(given, Faults { outages: [Outage { span: span(0, 100) }] })
+  done = run(given, outage(0, 100))
   expect done.contacts() == "wren 0-60, lark 15-45, wren 300-330"
 }
 
 test "a lost pass is left alone once another antenna has finished the upload" {
   var given = ground()
   add_satellite(edit given, "wren", 500, [(0, 0, 300), (1, 50, 100)])
-  expect run(given, outage(0, 999)).contacts() == "wren 0-50, wren 50-80"
+  expect run(given, outage(0, 999, antenna: 0)).contacts() == "wren 0-50, wren 50-80"
 }
 
 test "no time is held for trying an upload that will be finished by then" {
   var given = ground()
   add_satellite(edit given, "wren", 500, [(0, 0, 110), (1, 60, 90)])
   add_satellite(edit given, "lark", 600, [(0, 0, 140)])
-  expect run(given, outage(0, 70)).contacts() == "wren 0-20, lark 40-100, wren 60-90"
+  expect run(given, outage(0, 70, antenna: 0)).contacts() == "wren 0-20, lark 40-100, wren 60-90"
 }
 
 test "a late satellite gives up a pass that saves another its day" {
@@ -250,7 +250,7 @@ test "after a lost pass, a late satellite moves to save one second in all" {
   var given = ground_for_a_day()
   add_satellite(edit given, "wren", 100, [(0, 0, 30), (0, 200, 230), (0, 300, 330)])
   add_satellite(edit given, "lark", 500, [(0, 200, 230), (0, 571, 601)])
-  expect run(given, outage(0, 30)).contacts() == "wren 0-30, lark 200-230, wren 300-330"
+  expect run(given, outage(0, 30, antenna: 0)).contacts() == "wren 0-30, lark 200-230, wren 300-330"
 }
 
 test "time that's freed by choosing again goes to one that has already chosen again" {
@@ -285,7 +285,7 @@ test "a schedule that adds no cover doesn't cost another satellite its fallback"
   add_satellite(edit given, "lark", 1000, [(0, 0, 30)])
   given.satellites[1].covered_until = given.period.end
   given.uploads[1].covers = span(1000, 2000)
-  done = run(given, outage(100, 130))
+  done = run(given, outage(100, 130, antenna: 0))
   expect done.contacts() == "wren 0-30" and done.fleet.active_since(0, 0) == at(30)
 }
 

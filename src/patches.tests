@@ -1,7 +1,7 @@
 // Whole runs in which revisions are sent as patches.
 import random
-import ./fleet { Direction, Faults, Outage }
-import ./helpers { add_patch, add_satellite, at, ground, span }
+import ./fleet { Direction }
+import ./helpers { add_patch, add_satellite, at, ground, outage, span }
 import ./rehearsal { Run, run }
 import ./report { Report }
 import ./scenario { Scenario }
@@ -21,10 +21,6 @@ fn sent_for(done: Run, upload: Size) -> Text {
   requests
     .map(request => if request is :store(block) { block.bytes.utf8_lossy() } else { "!" })
     .join("")
-}
-
-fn outage(start: Int, end: Int, loses: Direction = :requests) -> Faults {
-  Faults { outages: [Outage { span: span(start, end), antenna: 0, loses }] }
 }
 
 test "a patch is sent from its first changed block" {
@@ -55,7 +51,7 @@ test "a shared block that's on its way is reused, and the plan counts on it" {
 test "it's sent again if it isn't confirmed, though the satellite may have it" {
   var given = wren_with([(0, 0, 300)])
   add_patch(edit given, 0, "v2", 25, "abcX")
-  done = run(given, outage(20, 30, each(Direction.all)))
+  done = run(given, outage(20, 30, antenna: 0, loses: each(Direction.all)))
   expect sent_for(done, 1) == "cX!" and done.fleet.active_since(0, 1) == at(60)
 }
 
@@ -70,14 +66,14 @@ test "it's passed down a chain only as far as each patch shares it" {
 test "a block that gets through on a lost pass is reused too" {
   var given = wren_with([(0, 0, 300)])
   add_patch(edit given, 0, "v2", 45, "abcX")
-  expect sent_for(run(given, outage(20, 40)), 1) == "X!"
-  expect sent_for(run(given, outage(20, 50)), 1) == "cX!"
+  expect sent_for(run(given, outage(20, 40, antenna: 0)), 1) == "X!"
+  expect sent_for(run(given, outage(20, 50, antenna: 0)), 1) == "cX!"
 }
 
 test "a lost pass isn't tried for a patch that a block on its way will let finish" {
   var given = wren_with([(0, 0, 300), (1, 20, 70)])
   add_patch(edit given, 0, "v2", 45, "abcX")
-  expect run(given, outage(0, 300)).contacts() == "wren 0-20, wren 20-70"
+  expect run(given, outage(0, 300, antenna: 0)).contacts() == "wren 0-20, wren 20-70"
 }
 
 test "a patch doesn't look past a whole revision that was never sent" {

@@ -1,10 +1,10 @@
-import ./helpers { add_satellite, at, ground, span }
+import ./helpers { add_satellite, at, ground, span, timeline }
 import ./scenario { Scenario, Upload, never_due }
 import ./track { Track }
 import ./worlds { CrowdedWorld, SmallLink, World }
 
 // Has each need choose in its turn, and never again.
-fn first_choices(given: Scenario, needs: [Need], policy: Policy) -> Timetable {
+fn book_once_each(given: Scenario, needs: [Need], policy: Policy) -> Timetable {
   var planner = Planner {
     timetable: Timetable(given),
     fixed: proof_only(Timetable(given)),
@@ -41,16 +41,16 @@ fn bookings_for(given: Scenario, policy: Policy, choose_again: Bool = true) -> L
     })
   }
 
-  planned = if choose_again {
+  booked = if choose_again {
     plan(Timetable(given), needs, policy, given.link.exchange_time).timetable
   } else {
-    first_choices(given, needs, policy)
+    book_once_each(given, needs, policy)
   }
 
   var bookings = List<Booking>()
   for antenna in 0..given.antennas.size {
     var from = given.period.start
-    while planned.next_booking(antenna, from) is some(booking) {
+    while booked.next_booking(antenna, from) is some(booking) {
       bookings.push(booking)
       from = booking.span.end
     }
@@ -59,88 +59,83 @@ fn bookings_for(given: Scenario, policy: Policy, choose_again: Bool = true) -> L
   bookings.sorted_by(booking => booking.span.start)
 }
 
-fn summary(given: Scenario, policy: Policy = :nearest_to_running_out) -> Text {
-  parts = bookings_for(given, policy).map(booking => {
-    name = given.satellites[booking.pass.satellite].name
-    "{name} {booking.span.start.seconds()}-{booking.span.end.seconds()}"
-  })
-
-  parts.join(", ")
+fn planned(given: Scenario, policy: Policy = :nearest_to_running_out) -> Text {
+  timeline(given, bookings_for(given, policy).map(booking => (booking.pass, booking.span)))
 }
 
 test "the satellite that runs out first goes first, and the next waits for the turn" {
   var given = ground()
   add_satellite(edit given, "wren", 900, [(0, 0, 80)])
   add_satellite(edit given, "lark", 800, [(0, 0, 80)])
-  expect summary(given) == "lark 0-30, wren 50-80"
+  expect planned(given) == "lark 0-30, wren 50-80"
 }
 
 test "when there's time for only one, the satellite that runs out first gets it" {
   var given = ground()
   add_satellite(edit given, "wren", 900, [(0, 0, 79)])
   add_satellite(edit given, "lark", 800, [(0, 0, 79)])
-  expect summary(given, each(Policy.all)) == "lark 0-30"
+  expect planned(given, each(Policy.all)) == "lark 0-30"
 }
 
 test "the policy decides between the nearest to running out and the fewest chances" {
   var given = ground()
   add_satellite(edit given, "wren", 900, [(0, 0, 80)])
   add_satellite(edit given, "lark", 800, [(0, 0, 80), (0, 300, 400)])
-  expect summary(given, :nearest_to_running_out) == "lark 0-30, wren 50-80"
-  expect summary(given, :fewest_chances) == "wren 0-30, lark 50-80"
+  expect planned(given, :nearest_to_running_out) == "lark 0-30, wren 50-80"
+  expect planned(given, :fewest_chances) == "wren 0-30, lark 50-80"
 }
 
 test "an upload is spread over passes, one antenna at a time" {
   var given = ground()
   add_satellite(edit given, "wren", 900, [(0, 0, 19), (1, 5, 25), (0, 50, 59), (0, 70, 99)])
-  expect summary(given) == "wren 0-10, wren 10-20, wren 70-80"
+  expect planned(given) == "wren 0-10, wren 10-20, wren 70-80"
 }
 
 test "a pass that starts later is used if its antenna is free sooner" {
   var given = ground()
   add_satellite(edit given, "lark", 800, [(0, 0, 200)])
   add_satellite(edit given, "wren", 900, [(0, 0, 200), (1, 15, 200)])
-  expect summary(given) == "lark 0-30, wren 15-45"
+  expect planned(given) == "lark 0-30, wren 15-45"
 }
 
 test "an upload that can't be finished takes no time from the others" {
   var given = ground()
   add_satellite(edit given, "lark", 800, [(0, 0, 29)])
   add_satellite(edit given, "wren", 900, [(0, 0, 30)])
-  expect summary(given) == "wren 0-30"
+  expect planned(given) == "wren 0-30"
 }
 
 test "an upload that will be late is still booked" {
   var given = ground()
   add_satellite(edit given, "lark", 50, [(0, 100, 200)])
-  expect summary(given) == "lark 100-130"
+  expect planned(given) == "lark 100-130"
 }
 
 test "an antenna turns between two passes of the same satellite too" {
   var given = ground()
   add_satellite(edit given, "lark", 800, [(0, 0, 20), (0, 20, 100)])
-  expect summary(given) == "lark 0-20, lark 40-50"
+  expect planned(given) == "lark 0-20, lark 40-50"
 }
 
 test "a more urgent satellite gives up another's only pass, if it's still on time itself" {
   var given = ground()
   add_satellite(edit given, "lark", 330, [(0, 0, 30), (0, 300, 330)])
   add_satellite(edit given, "wren", 900, [(0, 0, 30)])
-  expect summary(given) == "wren 0-30, lark 300-330"
+  expect planned(given) == "wren 0-30, lark 300-330"
 }
 
 test "a more urgent satellite doesn't go uncovered for a second to help another" {
   var given = ground()
   add_satellite(edit given, "lark", 329, [(0, 0, 30), (0, 300, 330)])
   add_satellite(edit given, "wren", 900, [(0, 0, 30), (0, 1000, 1030)])
-  expect summary(given) == "lark 0-30, wren 1000-1030"
+  expect planned(given) == "lark 0-30, wren 1000-1030"
 }
 
 test "a satellite that ran out decades ago doesn't give up its only pass" {
   var given = ground()
   add_satellite(edit given, "lark", -1_800_000_000, [(0, 0, 30)])
   add_satellite(edit given, "wren", 900, [(0, 0, 30)])
-  expect summary(given) == "lark 0-30"
+  expect planned(given) == "lark 0-30"
 }
 
 test "a late satellite gives up its only pass, if its own schedule would cover less" {
@@ -149,14 +144,14 @@ test "a late satellite gives up its only pass, if its own schedule would cover l
   add_satellite(edit given, "lark", 0, [(0, 0, 30)])
   add_satellite(edit given, "wren", 900, [(0, 0, 30)])
   given.uploads[0].covers = span(0, end)
-  expect summary(given, each(Policy.all)) == expected
+  expect planned(given, each(Policy.all)) == expected
 }
 
 test "a late upload takes an unbroken stretch only if that finishes it strictly sooner" {
   (start, expected) = each((19, "wren 19-49"), (20, "wren 0-10, wren 30-50"))
   var given = ground()
   add_satellite(edit given, "wren", 0, [(0, 0, 10), (0, start, 130)])
-  expect summary(given) == expected
+  expect planned(given) == expected
 }
 
 test "of two unbroken stretches that start together, the pass that's listed first is taken" {
@@ -169,14 +164,14 @@ test "an upload that moves aside passes over a scrap too" {
   var given = ground()
   add_satellite(edit given, "lark", 500, [(0, 0, 30), (0, 100, 110), (0, 112, 142)])
   add_satellite(edit given, "wren", 900, [(0, 0, 30)])
-  expect summary(given) == "wren 0-30, lark 112-142"
+  expect planned(given) == "wren 0-30, lark 112-142"
 }
 
 test "a late upload asks on a pass that starts after it's due, and before its activation" {
   var given = ground()
   add_satellite(edit given, "lark", 0, [(0, 100, 130), (1, 110, 140)])
   add_satellite(edit given, "wren", 50, [(0, 100, 130), (0, 500, 530)])
-  expect summary(given) == "wren 100-130, lark 110-140"
+  expect planned(given) == "wren 100-130, lark 110-140"
 }
 
 test "a late upload doesn't ask on a pass that starts at its planned activation" {
@@ -192,7 +187,7 @@ test "a late upload doesn't ask on a pass that starts at its planned activation"
   add_satellite(edit given, "owl", 50, [(2, 100, 130), (1, start, start + 30)])
   add_satellite(edit given, "lark", 330, [(0, 0, 30), (0, 300, 330)])
   add_satellite(edit given, "wren", 900, [(0, 0, 30), (0, 1000, 1030)])
-  expect summary(given).replace("owl 100-130, kite {start}-{start + 30}, ", "") == expected
+  expect planned(given).replace("owl 100-130, kite {start}-{start + 30}, ", "") == expected
 }
 
 test "a late upload asks eight rivals to move, and not a ninth" {
@@ -205,7 +200,7 @@ test "a late upload asks eight rivals to move, and not a ninth" {
   end = 50 * immovable + 30
   add_satellite(edit given, "lark", 800, [(0, end - 30, end), (1, 600, 630)])
   add_satellite(edit given, "wren", 900, [(0, 0, end)])
-  expect summary(given).contains("wren") == (immovable == 7)
+  expect planned(given).contains("wren") == (immovable == 7)
 }
 
 test "an upload that's never due asks another like it, past eight that are due" {
@@ -217,7 +212,7 @@ test "an upload that's never due asks another like it, past eight that are due" 
     add_satellite(edit given, "kite", 700, [(0, 50 * place, 50 * place + 30)])
   }
 
-  expect summary(given).ends_with("kite 350-380, wren 400-430, lark 600-630")
+  expect planned(given).ends_with("kite 350-380, wren 400-430, lark 600-630")
 }
 
 test "a plan stops asking after 200 refusals, and still books the time that's free" {
@@ -234,7 +229,7 @@ test "a plan stops asking after 200 refusals, and still books the time that's fr
     "lark 0-30, kite 5-35, wren 1000-1030"
   }
 
-  expect summary(given) == expected
+  expect planned(given) == expected
 }
 
 // When the bookings have the upload's schedule take over.

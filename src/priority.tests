@@ -1,5 +1,5 @@
-import ./fleet { Faults, Outage }
-import ./helpers { add_satellite, at, ground, span }
+import ./fleet { Faults }
+import ./helpers { add_satellite, at, ground, outage, span }
 import ./planner_model { Plan, Waiting }
 import ./rehearsal
 import ./scenario { Scenario, Upload, never_due }
@@ -34,7 +34,8 @@ test "a full tie keeps its order" {
   expect rank(tied, each(Policy.all)) == tied
 }
 
-// The tests below ask what rule 4 is for, in whole runs, and use no model of the planner.
+// The tests below ask what rule 4 is for, in whole runs. Those that call `expect_no_harm` take
+// their baseline from the slow model, since a run doesn't show the uploads' first choices.
 
 // Gives each satellite one upload, which takes over when it runs out.
 fn with_one_upload_each(take given: Scenario) -> Scenario {
@@ -72,8 +73,8 @@ fn total_uncovered(given: Scenario, covered: [Moment]) -> Duration {
   total
 }
 
-// Returns when each of these satellites' gaps would end, if they chose in turn and never again.
-fn first_choices(given: Scenario, in_order: [Size]) -> List<Moment> {
+// Returns when the slow model ends each of these satellites' gaps, if none chooses again.
+fn modeled_first_choices(given: Scenario, in_order: [Size]) -> List<Moment> {
   queue = in_order.map(id => Waiting {
     upload: id,
     exchanges: given.uploads[id].contents.size.ceil_div(given.link.block_bytes) + 1,
@@ -96,7 +97,7 @@ fn expect_no_harm(given: Scenario, faults: Faults, in_order: [Size], cut: u8) {
   count = 1 + Int(cut) % in_order.size
   with_all = covered_from(given, faults, absent: [])
   var with_few = covered_from(given, faults, absent: in_order[count..])
-  for place, first in first_choices(given, in_order[..count]) {
+  for place, first in modeled_first_choices(given, in_order[..count]) {
     expect with_few[in_order[place]] <= first
     with_few[in_order[place]] = first
   }
@@ -138,7 +139,7 @@ test "nor does one after a silence that loses no pass" (world: World, cut: u8, d
   given.link.tries += 1
   add_satellite(edit given, "unlucky", 0, [(0, -100, -50)])
   second = -100 + Int(dropped) % 6
-  faults = Faults { outages: [Outage { span: span(second, second + 1) }] }
+  faults = outage(second, second + 1)
   expect_no_harm(given, faults, in_order, cut)
 }
 
@@ -159,7 +160,7 @@ test "after a lost pass, none does to one with more chances" (world: World, cut:
   // One more satellite loses its only pass, before any of the others comes into view.
   given.period.start = at(-100)
   add_satellite(edit given, "unlucky", 0, [(0, -100, -50)])
-  expect_no_harm(given, Faults { outages: [Outage { span: span(-100, -50) }] }, in_order, cut)
+  expect_no_harm(given, outage(-100, -50), in_order, cut)
 }
 
 test "no satellite gains or loses by where its passes are listed" (world: World) {

@@ -1,6 +1,7 @@
 // Runs missions for the tests, with no tasks or ports.
 import ./audit { Transmission, expect_rules_hold }
 import ./fleet { Faults, Fleet }
+import ./helpers { timeline }
 import ./mission { Backlog, Exchange, Mission }
 import ./scenario { Scenario }
 
@@ -39,10 +40,5 @@ pub fn expect_intact(given: Scenario, fleet: Fleet, satellite: Size) {
 }
 
 pub fn Run.contacts(self) -> Text {
-  parts = @mission.contacts().map(contact => {
-    name = @mission.given.satellites[contact.pass.satellite].name
-    "{name} {contact.span.start.seconds()}-{contact.span.end.seconds()}"
-  })
-
-  parts.join(", ")
+  timeline(@mission.given, @mission.contacts().map(contact => (contact.pass, contact.span)))
 }

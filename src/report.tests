@@ -1,6 +1,6 @@
 import time
-import ./fleet { Faults, Outage }
-import ./helpers { add_satellite, at, ground, span }
+import ./fleet { Faults }
+import ./helpers { add_satellite, at, ground, outage, span }
 import ./rehearsal
 import ./worlds { LiveWorld, World }
 
@@ -9,7 +9,7 @@ test "a late, an unconfirmed and an unsent schedule each leave a gap" {
   add_satellite(edit given, "wren", 60, [(0, 60, 90)])
   add_satellite(edit given, "lark", 600, [(1, 0, 30)])
   add_satellite(edit given, "osprey", 1200, [])
-  faults = Faults { outages: [Outage { span: span(20, 30), loses: :replies }] }
+  faults = outage(20, 30, loses: :replies)
   text = """
     Contacts: 2
     south  lark  1970-01-01T00:00:00Z to 1970-01-01T00:00:30Z  30s

@@ -1,6 +1,5 @@
 // Whole runs in which uploads are replaced.
-import ./fleet { Faults, Outage }
-import ./helpers { add_revision, add_satellite, at, ground, span }
+import ./helpers { add_revision, add_satellite, at, ground, outage, span }
 import ./rehearsal { Run, run }
 import ./report { Report }
 import ./scenario { Scenario }
@@ -65,7 +64,7 @@ test "a lost pass isn't tried again for a withdrawn upload, though it's unconfir
   var given = ground()
   add_satellite(edit given, "wren", 500, [(0, 0, 100)])
   add_revision(edit given, 0, "v2", 45)
-  done = run(given, Faults { outages: [Outage { span: span(20, 50), loses: :replies }] })
+  done = run(given, outage(20, 50, loses: :replies))
   expect done.contacts() == "wren 0-80" and Report(done.mission).is_success
   expect outdated(done) == "Outdated periods: 0"
   expect schedules(done) == """
@@ -80,7 +79,7 @@ test "a revision that never arrives withdraws nothing, though an exchange ends a
   add_satellite(edit given, "wren", 500, [(0, 1970, 2000)])
   given.uploads[0].covers = span(2000, 3000)
   add_revision(edit given, 0, "v2", 2000)
-  done = run(given, Faults { outages: [Outage { span: span(1980, 2000) }] })
+  done = run(given, outage(1980, 2000))
   expect done.mission.now == at(2000)
   expect schedules(done).contains("wren  next  not activated: 1 of 2 blocks confirmed")
 }
