@@ -22,7 +22,7 @@ test "with long queues, a dropped block is made up without moving another satell
   expect run(given, first_block_dropped(), Backlog { in_all, per_satellite }).contacts() == contacts
 }
 
-test "the other does move if the upload would be a second late" {
+test "a partial plan that would make an upload a second late gives way to a whole plan" {
   var given = ground()
   add_satellite(edit given, "wren", 109, [(0, 0, 200)])
   add_satellite(edit given, "lark", 600, [(0, 0, 200)])
@@ -53,7 +53,7 @@ test "partial plans keep the rules" (world: World, in_all: Few, factors: [Bool; 
   _ = run(world.scenario(), world.faults(), backlog)
 }
 
-test "they keep them with arrivals, revisions and patches" (live: LiveWorld) {
+test "partial plans keep the rules with arrivals, revisions and patches" (live: LiveWorld) {
   set_time_limit(120s)
   _ = run(live.scenario(), live.world.faults(), any_size)
 }

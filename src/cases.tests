@@ -342,7 +342,7 @@ test "a revision that can't add cover gives up another's only pass" with scenari
   expect_report(day_ground.json(satellites, passes, uploads), 1, expected)
 }
 
-test "it keeps the pass if it would add just as much cover as the other" with scenarios {
+test "a late revision keeps a pass if it would add just as much cover as its rival" with scenarios {
   satellites = """
     wren 06:40
     lark 16:40
@@ -377,7 +377,7 @@ test "it keeps the pass if it would add just as much cover as the other" with sc
   expect_report(day_ground.json(satellites, passes, uploads), 1, expected)
 }
 
-test "it gives up the pass if it would add a second less" with scenarios {
+test "a late revision gives up a pass if it would add a second less than its rival" with scenarios {
   satellites = """
     wren 06:40
     lark 16:40
@@ -446,7 +446,7 @@ test "a satellite takes back the pass that it gave up, if nobody uses it" with s
   expect_report(day_ground.json(satellites, passes, uploads), 1, expected)
 }
 
-test "one that can be on time takes a freed pass before a spare schedule does" with scenarios {
+test "an upload that can be on time takes a freed pass before a spare one does" with scenarios {
   satellites = """
     lark 00:00
     wren 16:40
@@ -483,7 +483,7 @@ test "one that can be on time takes a freed pass before a spare schedule does" w
   expect_report(day_ground.json(satellites, passes, uploads), 1, expected)
 }
 
-test "one that moved to a later pass comes back to the earlier" with scenarios {
+test "an upload that moved to a later pass comes back if the earlier is freed" with scenarios {
   satellites = """
     wren 00:00
     lark 00:00

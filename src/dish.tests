@@ -10,7 +10,7 @@ test "an exchange may end with its pass, but not after it" {
   expect dish.begin(wren, at(190), 10s)?.span == span(190, 200)
 }
 
-test "another satellite waits for the whole turn" {
+test "an antenna takes its whole turn before it serves another satellite" {
   var dish = Dish(0, 30s)
   expect dish.begin(wren, at(100), 10s) is not none
   expect dish.begin(lark, at(each(100, 110, 139)), 10s) is none

@@ -217,7 +217,7 @@ test "a late satellite gives up a pass that saves another its day" {
   expect run(given).contacts() == "lark 0-30, wren 100-130"
 }
 
-test "it does so too if both have run out when the pass starts" {
+test "a late satellite gives up a pass to save another's day, though both have run out" {
   var given = ground_for_a_day()
   add_satellite(edit given, "wren", 0, [(0, 0, 30), (0, 100, 130)])
   add_satellite(edit given, "lark", 0, [(0, 0, 30)])

@@ -48,14 +48,14 @@ test "a shared block that's on its way is reused, and the plan counts on it" {
   expect sent_for(done, 2) == "X!" and done.contacts() == "wren 0-30, wren 30-50, lark 70-100"
 }
 
-test "it's sent again if it isn't confirmed, though the satellite may have it" {
+test "a shared block on its way is sent again if unconfirmed, though the satellite may have it" {
   var given = wren_with([(0, 0, 300)])
   add_patch(edit given, 0, "v2", 25, "abcX")
   done = run(given, outage(20, 30, antenna: 0, loses: each(Direction.all)))
   expect sent_for(done, 1) == "cX!" and done.fleet.active_since(0, 1) == at(60)
 }
 
-test "it's passed down a chain only as far as each patch shares it" {
+test "a shared block on its way is passed down a chain only as far as each patch shares it" {
   (middle, sent) = each(("abcY", "X!"), ("abYY", "cX!"), ("aYcX", "bcX!"))
   var given = wren_with([(0, 0, 300)])
   add_patch(edit given, 0, "v2", each(22, 25), middle)
@@ -63,7 +63,7 @@ test "it's passed down a chain only as far as each patch shares it" {
   expect sent_for(run(given), 2) == sent
 }
 
-test "a block that gets through on a lost pass is reused too" {
+test "a patch reuses a block that gets through on a lost pass" {
   var given = wren_with([(0, 0, 300)])
   add_patch(edit given, 0, "v2", 45, "abcX")
   expect sent_for(run(given, outage(20, 40, antenna: 0)), 1) == "X!"

@@ -274,13 +274,13 @@ test "the least urgent upload costs only a late one cover, and saves more" (worl
   expect_least_urgent_is_fair(world)
 }
 
-test "it may take free time that another would have won by choosing again" {
+test "the least urgent upload may take free time that another would have won by choosing again" {
   link = SmallLink { block_bytes: 1, exchange_seconds: 3, tries: 1 }
   world = CrowdedWorld { link, antenna_count: 1, satellite_count: 15, seed: 8 }
   expect_least_urgent_is_fair(:crowded(world))
 }
 
-test "those that add cover are booked just as if there were no others" (
+test "uploads that are due are booked just as if there were no spare ones" (
   world: World,
   policy: Policy,
 ) {

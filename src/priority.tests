@@ -29,7 +29,7 @@ test "a pass is no chance if it's over, too short or too late" {
   expect Need { ..need, due: at(50) }.chances(10s) == 0
 }
 
-test "a full tie keeps its order" {
+test "uploads that tie in due time and chances keep their order" {
   tied = [2, 0, 1].map(need => Standing { need, due: at(5), chances: 1 })
   expect rank(tied, each(Policy.all)) == tied
 }
@@ -130,7 +130,11 @@ test "no satellite gives way unfairly to one that runs out later" (world: World,
   expect_no_harm(given, Faults {}, in_order, cut)
 }
 
-test "nor does one after a silence that loses no pass" (world: World, cut: u8, dropped: u8) {
+test "after a dropped block, no satellite gives way unfairly to one that runs out later" (
+  world: World,
+  cut: u8,
+  dropped: u8,
+) {
   var given = with_one_upload_each(world.scenario())
   in_order = prospects(given).sorted_by(one => (one.due, one.chances)).map(one => one.need)
 
@@ -143,7 +147,7 @@ test "nor does one after a silence that loses no pass" (world: World, cut: u8, d
   expect_no_harm(given, faults, in_order, cut)
 }
 
-test "nor when a less urgent one takes the time that it would have won by choosing again" {
+test "a satellite isn't harmed unfairly when another takes time it would win by choosing again" {
   link = SmallLink { block_bytes: 2, exchange_seconds: 3, tries: 1 }
   world = CrowdedWorld { link, antenna_count: 1, satellite_count: 43, seed: 3 }
   given = with_one_upload_each(world.scenario())
@@ -153,7 +157,10 @@ test "nor when a less urgent one takes the time that it would have won by choosi
   expect covered_from(given, Faults {}, absent: [])[33] == at(184)
 }
 
-test "after a lost pass, none does to one with more chances" (world: World, cut: u8) {
+test "after a lost pass, no satellite gives way unfairly to one with more chances" (
+  world: World,
+  cut: u8,
+) {
   var given = with_one_upload_each(world.scenario())
   in_order = prospects(given).sorted_by(one => (one.chances, one.due)).map(one => one.need)
 

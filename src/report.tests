@@ -78,7 +78,9 @@ test "a satellite that the printed report calls covered really has instructions"
   expect_real_cover(world.scenario(), world.faults())
 }
 
-test "so does one whose schedules arrive and are revised" (live: LiveWorld) {
+test "with arrivals and revisions, a satellite that's reported as covered has instructions" (
+  live: LiveWorld,
+) {
   set_time_limit(120s)
   expect_real_cover(live.scenario(), live.world.faults())
 }

@@ -29,7 +29,7 @@ test "a withdrawn upload finishes its exchange, and its revision takes the rest 
     """
 }
 
-test "the time that's freed can go to another satellite, after a whole turn" {
+test "a withdrawn upload's time can go to another satellite, after a whole turn" {
   var given = ground()
   add_satellite(edit given, "wren", 500, [(0, 0, 30), (1, 300, 330)])
   add_satellite(edit given, "lark", 600, [(0, 0, 60)])

@@ -39,7 +39,7 @@ fn revised() -> Scenario {
   given
 }
 
-// So do two patches, and a patch of one of them.
+// Two patches, and a patch of one of them, arrive while both antennas are sending.
 fn patched() -> Scenario {
   var given = crowded()
   for older in [0, 1] { add_patch(edit given, older, "v2", 15, "abc") }
