@@ -3,81 +3,12 @@
 
 The arguments, which are optional, are the numbers of satellites, antennas and days.
 """
-import json
-import os
-import random
-import subprocess
 import sys
 import time
 from collections import defaultdict
-from datetime import datetime, timedelta
 
-START = datetime(2027, 1, 8)
-TIME_FORMAT = "%Y-%m-%dT%H:%M:%SZ"
-DAY, ORBIT, TURN = 86400, 5700, 45
-
-
-def stamp(second):
-    return (START + timedelta(seconds=second)).strftime(TIME_FORMAT)
-
-
-def seconds(text):
-    return int((datetime.strptime(text, TIME_FORMAT) - START).total_seconds())
-
-
-def times(start, length):
-    return {"start": stamp(start), "end": stamp(start + length)}
-
-
-def make_scenario(satellite_count, antenna_count, days):
-    end = days * DAY
-    rng = random.Random(1)
-    antennas = [f"a{n}" for n in range(antenna_count)]
-    satellites, passes, uploads = [], [], []
-    for name in (f"s{n}" for n in range(satellite_count)):
-        runs_out = rng.randrange(ORBIT, DAY)
-        satellites.append({"name": name, "covered_until": stamp(runs_out)})
-        for start in range(rng.randrange(ORBIT), end, ORBIT):
-            window = times(start, rng.randrange(120, 600))
-            passes.append({"satellite": name, "antenna": rng.choice(antennas), **window})
-        for day in range(days):
-            covers = times(runs_out + day * DAY, DAY)
-            text = "x" * rng.randrange(1000, 4000)
-            uploads.append({"name": f"day{day}", "satellite": name, "instructions": text, **covers})
-    outages = [{"antenna": name, **times(rng.randrange(end), 7200)} for name in antennas]
-    return {
-        **times(0, end),
-        "link": {"block_bytes": 64, "exchange_seconds": 3},
-        "antennas": [{"name": name, "turn_seconds": TURN} for name in antennas],
-        "satellites": satellites,
-        "passes": passes,
-        "uploads": uploads,
-        "faults": {"loss_percent": 3, "outages": outages},
-    }
-
-
-def with_arrivals(scenario):
-    """Has each schedule arrive in the day before it starts, and revises one in four."""
-    rng = random.Random(2)
-    uploads = []
-    for upload in scenario["uploads"]:
-        ready = seconds(upload["start"]) - rng.randrange(ORBIT, DAY)
-        uploads.append({**upload, "ready": stamp(ready)})
-        if rng.randrange(4) == 0:
-            revision = {"name": upload["name"] + "b", "replaces": upload["name"]}
-            uploads.append({**upload, **revision, "ready": stamp(ready + rng.randrange(DAY))})
-    return {**scenario, "uploads": uploads}
-
-
-def with_patches(scenario):
-    """Makes each revision a patch that changes the end of its schedule."""
-    uploads = [
-        {**upload, "patch": True, "instructions": upload["instructions"][:-200] + "y" * 100}
-        if "replaces" in upload
-        else upload
-        for upload in scenario["uploads"]
-    ]
-    return {**scenario, "uploads": uploads}
+from fleets import TURN, make_scenario, seconds, stamp, with_arrivals, with_patches
+from program import run_program
 
 
 def check_contacts(scenario, rows):
@@ -135,17 +66,6 @@ def check_outdated(scenario, schedule_rows, outdated_rows):
     assert outdated_rows == expected
 
 
-def run_program(scenario, timeout=None):
-    """Returns the exit code, and the rows of each of the report's sections."""
-    command = [os.environ["PROGRAM"], "--quiet", "-"]
-    text = json.dumps(scenario)
-    run = subprocess.run(command, input=text, capture_output=True, text=True, timeout=timeout)
-    assert run.stderr == "", run.stderr
-    return run.returncode, [
-        [line.split() for line in section.splitlines()[1:]] for section in run.stdout.split("\n\n")
-    ]
-
-
 def check_run(scenario):
     """Returns the share of the schedules that were activated, leaving out the withdrawn ones."""
     exit_code, (contacts, schedules, gaps, *outdated) = run_program(scenario)
@@ -173,8 +93,7 @@ def check_usual_fleets():
         assert time.monotonic() - started < 60, "a week of arrivals should run within a minute"
 
 
-if __name__ == "__main__":
-    if sys.argv[1:]:
-        check_run(make_scenario(*map(int, sys.argv[1:])))
-    else:
-        check_usual_fleets()
+if sys.argv[1:]:
+    check_run(make_scenario(*map(int, sys.argv[1:])))
+else:
+    check_usual_fleets()
