@@ -1,15 +1,15 @@
 // How one upload chooses its time. A search only reads the timetable, since in a crowded fleet most
 // choices are turned down, and adding and removing their bookings would cost more than the search.
 import ./priority { Need }
-import ./scenario { ExchangeTime, never_due }
+import ./scenario { ExchangeTime }
 import ./spans { Span, eternity }
 import ./timetable { Booking, Timetable }
 
-// A search for the need's time. Its `own` bookings count as free.
+// A search for the need's time. The time of the `ignored` bookings counts as free.
 pub data Search {
   timetable: read Timetable,
   need: read Need,
-  own: [Booking],
+  ignored: [Booking],
   exchange_time: ExchangeTime,
 }
 
@@ -27,12 +27,17 @@ pub spec fn are_in_order(bookings: [Booking]) -> Bool {
   }
 }
 
-// Whether these bookings for the need could all be added, once `own` are removed.
-pub spec fn can_add(bookings: [Booking], timetable: Timetable, need: Need, own: [Booking]) -> Bool {
+// Whether these bookings for the need could all be added, once `ignored` are removed.
+pub spec fn can_add(
+  bookings: [Booking],
+  timetable: Timetable,
+  need: Need,
+  ignored: [Booking],
+) -> Bool {
   are_free = every booking in bookings {
     booking.upload == need.upload
       and booking.is_possible(timetable.given)
-      and timetable.is_free(booking.pass, booking.span, own)
+      and timetable.is_free(booking.pass, booking.span, ignored)
   }
 
   are_free and are_in_order(bookings) and every later in 0..bookings.size {
@@ -49,16 +54,16 @@ pub spec fn is_opening(
   need: Need,
   from: Moment,
   length: ExchangeTime,
-  own: [Booking],
+  ignored: [Booking],
 ) -> Bool {
   window = Span.between(from, need.window.end) else return false
   booking.upload == need.upload
     and need.passes.has(booking.pass)
-    and timetable.has_room(booking.pass, booking.span, window, length, own)
+    and timetable.has_room(booking.pass, booking.span, window, length, ignored)
 }
 
 pub spec fn Search.may_take(self, booking: Booking, from: Moment, length: ExchangeTime) -> Bool {
-  is_opening(booking, @timetable, @need, from, length, @own)
+  is_opening(booking, @timetable, @need, from, length, @ignored)
 }
 
 spec fn Search.leaves_room(self, chosen: [Booking], next: Booking) -> Bool {
@@ -72,13 +77,13 @@ pub fn lateness_of(bookings: [Booking], need: Need) -> Duration {
 }
 
 // Returns the opening that starts first, on any of the need's passes, at `from` or later and before
-// `too_late`. It leaves each antenna time to turn from what's been `chosen` so far.
+// `too_late` if there is one. It leaves each antenna time to turn from what's been `chosen` so far.
 pub fn Search.earliest_opening(
   self,
   from: Moment,
   length: ExchangeTime,
   chosen: [Booking] = [],
-  too_late: Moment = never_due,
+  too_late: Moment? = none,
 ) -> Booking? {
   proved require @is_possible() and every booking in chosen { booking.span.end <= from }
   proved require length >= @exchange_time
@@ -88,7 +93,7 @@ pub fn Search.earliest_opening(
 
   claim every other: Booking {
     if @leaves_room(chosen, other) and @may_take(other, from, length) {
-      (result?.span.start else too_late) <= other.span.start
+      (result?.span.start else too_late) is some(limit) and limit <= other.span.start
     }
   }
 
@@ -98,16 +103,17 @@ pub fn Search.earliest_opening(
       if @leaves_room(chosen, other)
           and @may_take(other, from, length)
           and @need.passes[..at].has(other.pass) {
-        (earliest?.span.start else too_late) <= other.span.start
+        (earliest?.span.start else too_late) is some(limit) and limit <= other.span.start
       }
     }
 
     if pass.span.end <= from { continue }
-    to_beat = earliest?.span.start else min(too_late, @need.window.end)
+    to_beat = earliest?.span.start else too_late else @need.window.end
     if pass.span.start >= to_beat { break }
-    if @timetable.is_known_full(pass, @own) { continue }
+    if @timetable.is_known_full(pass, @ignored) { continue }
     window = Span.between(@timetable.ready_for(pass, from, chosen), @need.window.end) else continue
-    if @timetable.first_opening(pass, window, length, @own) is some(span) and span.start < to_beat {
+    if @timetable.first_opening(pass, window, length, @ignored) is some(span)
+        and span.start < to_beat {
       earliest = Booking { pass, span, upload: @need.upload }
     }
   }
@@ -119,12 +125,12 @@ pub fn Search.earliest_opening(
 // can't be finished, since part of a schedule is no use and the time may save another satellite.
 fn Search.take_earliest(self, first: Booking) -> List<Booking> {
   proved require @is_possible() and @may_take(first, @need.window.start, @exchange_time)
-  claim can_add(result, @timetable, @need, @own)
+  claim can_add(result, @timetable, @need, @ignored)
   claim result.size == 0 or exchanges_in(result, @exchange_time) == @need.exchanges
 
   var chosen = List<Booking>(), left: Int = @need.exchanges, opening = first
   loop {
-    invariant can_add(chosen, @timetable, @need, @own)
+    invariant can_add(chosen, @timetable, @need, @ignored)
     invariant left > 0 and exchanges_in(chosen, @exchange_time) + left == @need.exchanges
     invariant @may_take(opening, opening.span.start, @exchange_time)
     invariant every booking in chosen {
@@ -159,7 +165,7 @@ fn Search.start_of(self, opening: Booking, exchanges: Int) -> Booking {
 // finishes it sooner.
 pub fn Search.choose(self, first: Booking) -> List<Booking> {
   proved require @is_possible() and @may_take(first, @need.window.start, @exchange_time)
-  claim can_add(result, @timetable, @need, @own)
+  claim can_add(result, @timetable, @need, @ignored)
   claim result.size == 0 or exchanges_in(result, @exchange_time) == @need.exchanges
   claim every stretch: Booking {
     if @may_take(stretch, first.span.start, @exchange_time * @need.exchanges) {
@@ -170,7 +176,7 @@ pub fn Search.choose(self, first: Booking) -> List<Booking> {
   earliest = @take_earliest(first)
   if lateness_of(earliest, @need) == 0s { return earliest }
   length = @exchange_time * @need.exchanges
-  too_late = if earliest.last() is some(final) { final.span.end - length } else { never_due }
+  too_late = earliest.last().map(final => final.span.end - length)
   stretch = @earliest_opening(first.span.start, length, too_late: too_late) else return earliest
   [@start_of(stretch, @need.exchanges)]
 }

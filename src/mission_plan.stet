@@ -95,7 +95,7 @@ fn Mission.need(self, upload: UploadId, start: Moment, track: Track, active: [Sp
   due = @given.due(upload, @now, active)
   prove track.all == @given.passes_of(@given.uploads[upload].satellite)
   prove start_in_order(track.all)
-  prove start_in_order(track.ahead.usable)
+  prove start_in_order(track.ahead.passes)
   prove every pass in track.all {
     track.lost_ids.has(pass.id) == (@tries_left.get(pass.id) == 0)
   }
@@ -103,8 +103,8 @@ fn Mission.need(self, upload: UploadId, start: Moment, track: Track, active: [Sp
   Need {
     upload,
     exchanges: try Count.of(@exchanges_needed(upload) - booked),
-    passes: track.ahead.usable,
-    long_passes: track.ahead.long_enough,
+    passes: track.ahead.passes,
+    long_passes: track.ahead.long_passes,
     window: try @window(upload, start),
     due,
     at_risk: @given.time_at_risk(upload, due, active),
@@ -254,7 +254,7 @@ fn Mission.book(edit self, uploads: [UploadId]) -> Int {
 
 // Whether the upload's satellite is on a lost pass.
 fn Mission.is_cut_off(self, upload: UploadId) -> Bool {
-  not @tracks[@given.uploads[upload].satellite].ahead.lost.is_empty()
+  not @tracks[@given.uploads[upload].satellite].ahead.lost_passes.is_empty()
 }
 
 // Returns the lost passes that could still serve one of the needs, the most urgent need's first.
@@ -268,7 +268,7 @@ fn Mission.lost_passes_in_rank(self, needs: [Need]) -> List<Pass> {
     in_rank.push_unique(@given.uploads[waiting[standing.need].upload].satellite)
   }
 
-  in_rank.flat_map(satellite => @tracks[satellite].ahead.lost)
+  in_rank.flat_map(satellite => @tracks[satellite].ahead.lost_passes)
 }
 
 // Whether the plan has the upload active by `moment`. If it falls behind, there will be a new plan.

@@ -52,11 +52,11 @@ spec fn Mission.is_due_at(self, id: UploadId, due: Moment) -> Bool {
 // passes that aren't over or lost.
 spec fn Mission.is_true_need(self, need: Need) -> Bool {
   upload = @given.uploads.get(need.upload) else return false
-  usable = @given.passes_of(upload.satellite)
+  passes = @given.passes_of(upload.satellite)
     .filter(pass => { @now < pass.span.end and @tries_left.get(pass.id) != 0 })
 
   active = @confirmed_cover(upload.satellite)
-  @is_due_at(need.upload, need.due) and need.passes == usable and every moment: Moment {
+  @is_due_at(need.upload, need.due) and need.passes == passes and every moment: Moment {
     is_in_any(need.at_risk, moment)
       == (need.due <= moment and @given.is_needed_at(need.upload, active, moment))
   }

@@ -5,13 +5,16 @@
 import ./choice { Search, are_in_order, can_add, exchanges_in, is_opening, lateness_of }
 import ./priority { Need, Policy, Standing, rank, standings_of }
 import ./scenario { ExchangeTime, Pass, UploadId, never_due }
-import ./spans { Span, elapsed, elapsed_grows, time_before }
+import ./spans { Span, elapsed, elapsed_grows, end_of_time, time_before }
 import ./timetable { Booking, Timetable, bookings_never_clash }
 
 // In an overloaded fleet nearly every upload is late and nearly none can move, so the search is cut
 // short. These limit how many others one upload asks to move, and how many refusals a plan takes.
 const max_rivals = 8
 const max_refusals = 200
+
+// The planned activation of an upload that's unbooked.
+const never_activated = end_of_time
 
 type Planner {
   timetable: Timetable,
@@ -68,11 +71,11 @@ spec fn Planner.missed_no_stretch(self, need: Need, free: Timetable) -> Bool {
   }
 }
 
-// Returns what the need would choose, from the free time and that of the `freed` bookings.
-fn Planner.choice(edit self, need: Need, freed: [Booking]) -> List<Booking> {
+// Returns what the need would choose, from the free time and that of the `ignored` bookings.
+fn Planner.choice(edit self, need: Need, ignored: [Booking]) -> List<Booking> {
   proved require @needs.has(need)
   claim identical(self, Planner { ..old self, timetable: @timetable })
-  claim can_add(result, @timetable, need, freed)
+  claim can_add(result, @timetable, need, ignored)
   claim result.size == 0 or exchanges_in(result, @exchange_time) == need.exchanges
   claim every stretch: Booking {
     if is_opening(
@@ -81,14 +84,14 @@ fn Planner.choice(edit self, need: Need, freed: [Booking]) -> List<Booking> {
       need,
       need.window.start,
       @exchange_time * need.exchanges,
-      freed,
+      ignored,
     ) {
       result.size > 0 and lateness_of(result, need) <= max(stretch.span.end - need.due, 0s)
     }
   }
 
   @timetable.note_full_passes(need.passes, need.window.start, @activation(need))
-  search = Search { timetable: @timetable, need, own: freed, exchange_time: @exchange_time }
+  search = Search { timetable: @timetable, need, ignored, exchange_time: @exchange_time }
   search.choose(search.earliest_opening(need.window.start, @exchange_time) else return [])
 }
 
@@ -158,11 +161,11 @@ fn Planner.lateness(self, need: Need) -> Duration {
   lateness_of(@booked.get(need.upload) else [], need)
 }
 
-// When the plan has the upload active, or else a time after every other.
+// When the plan has the upload active.
 fn Planner.activation(self, need: Need) -> Moment {
-  claim result == (@bookings(need.upload).last()?.span.end else never_due)
+  claim result == (@bookings(need.upload).last()?.span.end else never_activated)
 
-  @booked.get(need.upload)?.last()?.span.end else never_due
+  @booked.get(need.upload)?.last()?.span.end else never_activated
 }
 
 // How much of the need's time at risk goes by before its planned activation.
@@ -267,7 +270,7 @@ fn Planner.place(edit self, need: Need) {
   }
 
   @book(need)
-  proof elapsed_grows(need.at_risk, @activation(need), never_due)
+  proof elapsed_grows(need.at_risk, @activation(need), never_activated)
   if @lateness(need) == 0s or @refusals >= max_refusals { return }
   rivals = @rivals(need)
   for at, rival in rivals {

@@ -33,8 +33,8 @@ fn bookings_for(given: Scenario, policy: Policy, choose_again: Bool = true) -> L
     needs.push(Need {
       upload,
       exchanges: 3,
-      passes: tracks[upload].ahead.usable,
-      long_passes: tracks[upload].ahead.long_enough,
+      passes: tracks[upload].ahead.passes,
+      long_passes: tracks[upload].ahead.long_passes,
       window: given.period,
       due,
       at_risk: given.time_at_risk(upload, due),

@@ -2,7 +2,8 @@ import ./fleet { Faults }
 import ./helpers { add_satellite, at, ground, outage, span }
 import ./planner_model { Plan, Waiting }
 import ./rehearsal
-import ./scenario { Scenario, Upload, never_due }
+import ./scenario { Scenario, Upload }
+import ./spans { end_of_time }
 import ./worlds { CrowdedWorld, Few, SmallLink, World }
 
 test "a pass is no chance if it's over, too short or too late" {
@@ -188,6 +189,7 @@ data Contender { runs_out: Few, ends_early: Steps }
 
 // Each of these passes holds one upload, and leaves time to turn before the next.
 const pass_starts: List<List<Int>> = [[0], [50], [0, 50], [0, 100], [50, 100]]
+const never_activated = end_of_time
 
 test "two satellites go uncovered for the least time that rule 4 allows" (
   pair: [Contender; 2],
@@ -199,7 +201,7 @@ test "two satellites go uncovered for the least time that rule 4 allows" (
     (due, starts) = (20 * contender.runs_out - 30, pass_starts[each(0..pass_starts.size)])
     add_satellite(edit given, "s{id}", due, starts.map(start => (0, start, start + 30)))
     given.uploads[id].covers = span(due, due + 310 - 10 * contender.ends_early)
-    activations.push(starts.map(start => at(start + 30)) + [never_due])
+    activations.push(starts.map(start => at(start + 30)) + [never_activated])
   }
 
   in_order = prospects(given).sorted_by(one => (one.due, one.chances)).map(one => one.need)
@@ -212,7 +214,7 @@ test "two satellites go uncovered for the least time that rule 4 allows" (
   var totals = List<Duration>()
   for one in activations[first.satellite] {
     if is_protected and one > max(soonest, first.covers.start) { continue }
-    for other in activations[second.satellite].filter(end => end != one or end == never_due) {
+    for other in activations[second.satellite].filter(end => end != one or end == never_activated) {
       totals.push(uncovered_time(given, first, one) + uncovered_time(given, second, other))
     }
   }

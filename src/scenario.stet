@@ -1,5 +1,5 @@
 // What a run is given: the fleet, the antennas, the passes and the schedules to upload.
-import ./spans { Span, eternity, gaps, is_in_any }
+import ./spans { Span, end_of_time, gaps, is_in_any }
 
 // Each id is a position in one of the Scenario's lists.
 pub type AntennaId = Size
@@ -175,8 +175,8 @@ pub spec fn Scenario.uploads_of(self, satellite: Int) -> [Int] {
   range_list(0, @uploads.size).filter(id => @uploads[id].satellite == satellite)
 }
 
-// An upload that would add no cover is due after every other.
-pub const never_due = Moment.epoch() + eternity
+// The due time of a spare upload, which is one that would add no cover. It's after every other.
+pub const never_due = end_of_time
 
 // Whether `due` is when the satellite runs out without this upload, if it has been given others
 // that cover the times in `active`. If it's uncovered at `now`, that's when the present gap began.

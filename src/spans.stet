@@ -3,6 +3,9 @@
 // No two moments are further apart than this. The prelude's `forever` is only 32 years.
 pub const eternity = Duration.from_seconds(Int.max_value())
 
+// This is after every moment that a scenario can name.
+pub const end_of_time = Moment.epoch() + eternity
+
 // A span includes its start and not its end, so two that touch don't overlap.
 pub data Span { start: Moment, end: Moment } where start < end
 

@@ -1,6 +1,6 @@
 // One satellite's passes, as a plan needs them. They're kept from one plan to the next, and gone
 // through again only when a pass ends, or is lost or regained.
-import ./scenario { ExchangeTime, Pass, PassId, never_due }
+import ./scenario { ExchangeTime, Pass, PassId }
 
 pub type Track {
   pub readonly all: List<Pass>,
@@ -13,10 +13,10 @@ pub type Track {
 
 // The passes that aren't over.
 pub data Ahead {
-  usable: List<Pass>,
-  long_enough: List<Pass>,  // Those of `usable` that are as long as an exchange.
-  lost: List<Pass>,         // These are in the order that they're listed.
-  first_end: Moment,        // When the first of them all ends.
+  passes: List<Pass>,       // Those that aren't lost.
+  long_passes: List<Pass>,  // Those of `passes` that are as long as an exchange.
+  lost_passes: List<Pass>,  // These are in the order that they're listed.
+  first_end: Moment?,       // When the first of them all ends, if any is left.
 }
 
 pub spec fn Ahead.is_right(
@@ -26,10 +26,10 @@ pub spec fn Ahead.is_right(
   now: Moment,
   exchange_time: ExchangeTime,
 ) -> Bool {
-  @usable == all.filter(pass => now < pass.span.end and not lost_ids.has(pass.id))
-    and @long_enough == @usable.filter(pass => pass.span.length() >= exchange_time)
-    and every pass in @usable { @first_end <= pass.span.end }
-    and every pass in @lost { all.has(pass) }
+  @passes == all.filter(pass => now < pass.span.end and not lost_ids.has(pass.id))
+    and @long_passes == @passes.filter(pass => pass.span.length() >= exchange_time)
+    and every pass in @passes { @first_end is some(end) and end <= pass.span.end }
+    and every pass in @lost_passes { all.has(pass) }
 }
 
 fn Ahead.new(
@@ -40,19 +40,17 @@ fn Ahead.new(
 ) -> Ahead {
   claim result.is_right(all, lost_ids, now, exchange_time)
 
-  usable = all.filter(pass => now < pass.span.end and not lost_ids.has(pass.id))
+  passes = all.filter(pass => now < pass.span.end and not lost_ids.has(pass.id))
   lost = all.filter(pass => pass.span.start < now < pass.span.end and lost_ids.has(pass.id))
-  var first_end = never_due
-  for at, pass in all {
-    invariant every done in all[..at] { done.span.end <= now or first_end <= done.span.end }
-
-    if now < pass.span.end { first_end = min(first_end, pass.span.end) }
+  var first_end: Moment? = none
+  for pass in all {
+    if now < pass.span.end { first_end = min(pass.span.end, first_end else pass.span.end) }
   }
 
   Ahead {
-    long_enough: usable.filter(pass => pass.span.length() >= exchange_time),
-    usable,
-    lost: lost.sorted_by(pass => pass.id),
+    long_passes: passes.filter(pass => pass.span.length() >= exchange_time),
+    passes,
+    lost_passes: lost.sorted_by(pass => pass.id),
     first_end,
   }
 }
@@ -67,7 +65,9 @@ pub fn Track.advance(edit self, now: Moment) {
   claim identical(self, Track { ..old self, now, ahead: @ahead })
 
   @now = now
-  if @ahead.first_end <= now { @ahead = Ahead(@all, @lost_ids, @now, @exchange_time) }
+  if @ahead.first_end is some(end) and end <= now {
+    @ahead = Ahead(@all, @lost_ids, @now, @exchange_time)
+  }
 }
 
 pub fn Track.set_lost(edit self, pass: PassId, is_lost: Bool, now: Moment) {
