@@ -16,8 +16,7 @@ limits. Comments in the code cite the rules below by their numbers.
 5. The report never calls a satellite covered at a moment when it has no instructions.
 6. Within a plan, a spare upload never changes the bookings of one that's due. It chooses last,
    however few chances it has, and asks only other spare uploads to move.
-7. No exchange begins for an upload before it arrives or once it's withdrawn, not even a try on a
-   lost pass.
+7. No exchange begins for an upload before it arrives or once it's withdrawn, not even a probe.
 8. A satellite never activates an older version after a newer one.
 9. Until an upload arrives, everything is sent just as it would be without it.
 10. An activated patch gives the satellite exactly that revision's instructions.
@@ -75,10 +74,9 @@ limits. Comments in the code cite the rules below by their numbers.
 - A partial plan also takes in each upload that the last plan left late, unbooked, spare or with its
   satellite on a lost pass. The others keep their bookings, and aren't asked to move. If it would
   leave an upload that's due more overdue than the last plan did, a whole plan is made instead.
-- A lost pass is still tried while its antenna and satellite have nothing else booked, until its
-  uploads are planned to be finished. If the satellite answers, the pass is regained. Lost passes
-  take turns at these tries, and each plan starts with the most urgent upload's. Rule 6 doesn't
-  cover them.
+- A lost pass is probed while its antenna and satellite have nothing else booked, until its uploads
+  are planned to be finished. If the satellite answers, the pass is regained. Lost passes take turns
+  at probes, and each plan starts with the most urgent upload's. Rule 6 doesn't cover probes.
 
 ### Revisions and patches
 - A revision's `ready` is compared with that of the upload that it names after any that's before the

@@ -85,7 +85,8 @@ only tested:
 A *booking* is part of a pass that's set aside for one upload. A *plan* makes the bookings for the
 rest of the run, and is made afresh when something changes. In a fleet with more than 500 uploads
 waiting, a dropped block or an overlap may bring only a *partial* plan, in which most of those that
-are on time keep their bookings. NOTES.md has the rule.
+are on time keep their bookings. NOTES.md has the rule. A *probe* is one exchange on a lost pass, to
+see whether its link has come back.
 
 **Antennas and passes** (src/dish.stet, src/timetable.stet, src/mission.stet)
 
@@ -105,8 +106,7 @@ are on time keep their bookings. NOTES.md has the rule.
 
 **Arrivals and revisions** (src/scenario.stet, src/mission.stet)
 
-- No exchange begins for an upload before it arrives or once it's withdrawn, not even a try on a
-  lost pass.
+- No exchange begins for an upload before it arrives or once it's withdrawn, not even a probe.
 - No arrival is skipped.
 - Once a version has arrived, no exchange begins for an older one. This relies on the scenario's
   being refused if a revision is ready earlier than the upload that it replaces.
@@ -154,7 +154,7 @@ These rules don't promise that a booking adds any cover. See Limits.
 
 These parts are only tested:
 
-- deciding that a pass is lost, when to plan again, and the tries on a lost pass
+- deciding that a pass is lost, when to plan again, and the probes
 - that a partial plan takes in every late, unbooked or spare upload, and gives way to a whole plan
   if it would make one more overdue
 - which uploads a plan takes in, and how many exchanges each asks for, between what times
@@ -195,7 +195,7 @@ seconds.
   cover that it would have won only by choosing again. It must not help a satellite to have its
   passes listed first (src/priority.tests).
 - Taking away the schedules that add no cover must not change how a plan books the others
-  (src/planner.tests). The tries on a lost pass come afterward, in the time that's left.
+  (src/planner.tests). The probes come afterward, in the time that's left.
 - Two satellites have to share whole passes with the least uncovered time that the rules allow
   (src/priority.tests).
 - With arrivals, revisions and patches added, all that's sent before an arrival has to be the same
@@ -242,7 +242,7 @@ The planner is greedy, so it may leave a gap that a perfect plan would avoid.
   pass. If it would have to skip a scrap and then use several passes, it may be late or go unsent.
 - No part of an upload is booked unless the plan can finish it before its own end. So an antenna may
   stand idle, and time that's freed later may then be too little.
-- A try on a lost pass isn't a booking, and gets only the time that's left. So a schedule that adds
+- A probe gets only the time that's left once the uploads are booked. So a schedule that adds
   no cover can take the rest of a lost pass, whose link may come back.
 - An upload that's due, but can't be sent until its satellite is covered again, still chooses in its
   turn. It gives way only as any late upload does: if it's asked, and the asker's planned gap
@@ -271,7 +271,7 @@ The planner is greedy, so it may leave a gap that a perfect plan would avoid.
 - A crowd on one antenna can use up a plan's 200 refusals, and then nobody moves on any other.
 - A whole plan isn't compared with the last one. So an unrelated arrival can replace a plan that
   covers everyone with one that doesn't.
-- Tries on lost passes take turns, so those for a spare schedule can cost an urgent one its pass.
+- Lost passes take turns at probes, so those for a spare schedule can cost an urgent one its pass.
 - A satellite that runs out at the period's end has no planned gap, so a late one is never made
   later for it.
 - An upload that chooses again asks nobody to move. So it doesn't get back a freed pass that a less

@@ -40,7 +40,7 @@ test "an arrival doesn't change the order, before a pass is lost or after" {
   expect run(given, outage(0, 30)).contacts() == "kite 0-30, wren 200-230, lark 250-280"
 }
 
-test "a lost pass is tried for an upload only once it has arrived" {
+test "a lost pass is probed for an upload only once it has arrived" {
   var given = ground()
   add_satellite(edit given, "wren", 0, [(0, 0, 300)])
   given.uploads.push(Upload { ..given.uploads[0], ready: at(150) })

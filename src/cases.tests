@@ -600,7 +600,7 @@ test "an unanswered activation is confirmed later, with its real time" with scen
   expect_report(ground.json("wren 01:40", passes, uploads, "00:20 00:30 - - replies"), 0, expected)
 }
 
-test "a lost pass is tried around another's booking, and regained" with scenarios {
+test "a lost pass is probed around another's booking, and regained" with scenarios {
   satellites = "wren 08:20\nlark 10:00"
   passes = "wren a 00:00 05:00\nlark a 01:10 01:40"
   uploads = "wren v1 08:20 33:20 xx\nlark v1 10:00 33:20 xx"

@@ -157,21 +157,21 @@ test "an activation whose reply was lost is confirmed on a later pass, with its 
   expect done.mission.transfers[0].stage == :active(at(30))
 }
 
-test "an idle antenna keeps trying a lost pass, and uses it if the link comes back" {
+test "an idle antenna keeps probing a lost pass, and uses it if the link comes back" {
   var given = ground()
   add_satellite(edit given, "wren", 500, [(0, 0, 200)])
   expect run(given, outage(0, 100, antenna: 0)).fleet.active_since(0, 0) == at(130)
   expect run(given, outage(0, 999, antenna: 0)).contacts() == "wren 0-200"
 }
 
-test "a lost pass is tried only around the other satellites' bookings" {
+test "a lost pass is probed only around the other satellites' bookings" {
   var given = ground()
   add_satellite(edit given, "wren", 500, [(0, 0, 300)])
   add_satellite(edit given, "lark", 600, [(0, 70, 100)])
   expect run(given, outage(0, 60, antenna: 0)).contacts() == "wren 0-50, lark 70-100, wren 120-150"
 }
 
-test "of two lost passes, the one whose satellite has fewer chances is tried first" {
+test "of two lost passes, the one whose satellite has fewer chances is probed first" {
   var given = ground()
   add_satellite(edit given, "lark", 900, [(0, 0, 130), (1, 500, 600), (1, 700, 800)])
   add_satellite(edit given, "wren", 400, [(0, 0, 110)])
@@ -179,7 +179,7 @@ test "of two lost passes, the one whose satellite has fewer chances is tried fir
     == "wren 0-20, lark 40-60, wren 80-110, lark 500-530"
 }
 
-test "a schedule whose time is over doesn't get its satellite's lost pass tried first" {
+test "a schedule whose time is over doesn't get its satellite's lost pass probed first" {
   var given = ground()
   add_satellite(edit given, "lark", 0, [(0, 0, 130), (1, 500, 600), (1, 700, 800)])
   add_satellite(edit given, "wren", 400, [(0, 0, 110)])
@@ -203,7 +203,7 @@ test "a lost pass is left alone once another antenna has finished the upload" {
   expect run(given, outage(0, 999, antenna: 0)).contacts() == "wren 0-50, wren 50-80"
 }
 
-test "no time is held for trying an upload that will be finished by then" {
+test "no time is held for a probe of an upload that will be finished by then" {
   var given = ground()
   add_satellite(edit given, "wren", 500, [(0, 0, 110), (1, 60, 90)])
   add_satellite(edit given, "lark", 600, [(0, 0, 140)])

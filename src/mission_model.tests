@@ -195,11 +195,11 @@ fn Model.book(edit self, ids: Set<Size>) {
   queue = @queue().filter(waiting => ids.has(waiting.upload))
   @plan.book_all(@given, queue)
   @note_unsettled(queue)
-  var untried = @given.passes.filter(pass => @is_lost(pass))
+  var unprobed = @given.passes.filter(pass => @is_lost(pass))
   for waiting in queue {
     satellite = @given.uploads[waiting.upload].satellite
-    while untried.find_where(pass => pass.satellite == satellite) is some(at) {
-      @book_probe(untried.remove(at))
+    while unprobed.find_where(pass => pass.satellite == satellite) is some(at) {
+      @book_probe(unprobed.remove(at))
     }
   }
 }

@@ -1,4 +1,4 @@
-// How the mission makes a plan: what each upload needs, and the tries on lost passes.
+// How the mission makes a plan: what each upload needs, and the probes of lost passes.
 part of mission
 
 // The time from `start` in which the upload is worth working on. A schedule that's activated at
@@ -285,7 +285,7 @@ fn Mission.is_finished_by(self, upload: UploadId, moment: Moment) -> Bool {
   booked.round_up(exchange_time) / exchange_time >= @exchanges_needed(upload)
 }
 
-// The link may come back, so a lost pass is still tried in time that nobody else has booked. A
+// The link may come back, so a lost pass is still probed in time that nobody else has booked. A
 // probe is a booking of one exchange, and each that goes unanswered books the next.
 fn Mission.book_probe(edit self, pass: Pass) {
   proved require @given.passes.has(pass)

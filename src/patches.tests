@@ -70,7 +70,7 @@ test "a patch reuses a block that gets through on a lost pass" {
   expect sent_for(run(given, outage(20, 50, antenna: 0)), 1) == "cX!"
 }
 
-test "a lost pass isn't tried for a patch that a block on its way will let finish" {
+test "a lost pass isn't probed for a patch that a block on its way will let finish" {
   var given = wren_with([(0, 0, 300), (1, 20, 70)])
   add_patch(edit given, 0, "v2", 45, "abcX")
   expect run(given, outage(0, 300, antenna: 0)).contacts() == "wren 0-20, wren 20-70"

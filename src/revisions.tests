@@ -60,7 +60,7 @@ test "of versions that arrive together, only the last is sent" {
     """
 }
 
-test "a lost pass isn't tried again for a withdrawn upload, though it's unconfirmed" {
+test "a lost pass isn't probed again for a withdrawn upload, though it's unconfirmed" {
   var given = ground()
   add_satellite(edit given, "wren", 500, [(0, 0, 100)])
   add_revision(edit given, 0, "v2", 45)

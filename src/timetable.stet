@@ -385,7 +385,7 @@ pub fn Timetable.cut_short(edit self, booking: Booking, end: Moment) -> Booking 
 }
 
 // Returns the satellite's bookings that aren't over at `now`, in order. Those that are over can be
-// very many, since each try on a lost pass leaves one.
+// very many, since each probe of a lost pass leaves one.
 pub fn Timetable.bookings_ahead(self, satellite: SatelliteId, now: Moment) -> [Entry] {
   @satellites[satellite].ending_after(now)
 }

@@ -131,6 +131,6 @@ def fast_link(satellites, lost_passes, schedule_starts):
 
 
 def never_lost(scenario):
-    """Fills the same passes with ordinary exchanges, in place of tries on a lost pass."""
+    """Fills the same passes with ordinary exchanges, in place of probes of a lost pass."""
     upload = {**scenario["uploads"][0], "instructions": "x" * 59_000}
     return {**scenario, "link": {**scenario["link"], "tries": 1_000_000}, "uploads": [upload]}

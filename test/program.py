@@ -7,10 +7,10 @@ import subprocess
 # what was measured, since the plain runs are short and noisy. The bugs that these guard against
 # made runs from 50 to over 1,000 times as long.
 
-# Measured at 2. A try on a lost pass is booked by itself, which an ordinary exchange isn't.
+# Measured at 2. Each probe of a lost pass is booked by itself, which an ordinary exchange isn't.
 OUTAGE_FACTOR = 4
 # Measured at up to 3, in runs of a fraction of a second.
-TRIES_FACTOR = 10
+PROBE_FACTOR = 10
 # Measured at 1.5. Each activation that overlaps another schedule brings a partial plan.
 OVERLAP_FACTOR = 5
 # Measured at up to 23. Each pass that's lost or regained still brings a whole plan.

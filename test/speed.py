@@ -4,7 +4,7 @@ import itertools
 
 from fleets import DAY, fast_link, hourly, make_scenario, never_lost, overlapping, without_faults
 from program import (
-    LOSS_FACTOR, OUTAGE_FACTOR, OVERLAP_FACTOR, TRIES_FACTOR, check_speed, run_program,
+    LOSS_FACTOR, OUTAGE_FACTOR, OVERLAP_FACTOR, PROBE_FACTOR, check_speed, run_program,
 )
 
 
@@ -18,13 +18,13 @@ def check_outage():
     assert outcome == (0, report)
 
 
-def check_tries():
-    """A try costs about what any exchange does, however many came before it and whoever waits."""
+def check_probes():
+    """A probe costs about what any exchange does, however many came before and whoever waits."""
     for satellites, days in itertools.product((["wren"], ["wren", "lark"]), (1, 50)):
         scenario = fast_link(satellites, 2, [(2 + day) * DAY for day in reversed(range(days))])
         scenario["antennas"][0]["turn_seconds"] = 0
-        name = f"tries for {days} days of {satellites}"
-        check_speed(name, scenario, never_lost(scenario), TRIES_FACTOR)
+        name = f"probes for {days} days of {satellites}"
+        check_speed(name, scenario, never_lost(scenario), PROBE_FACTOR)
 
 
 def check_long_queues():
@@ -41,6 +41,6 @@ def check_overlaps():
 
 
 check_outage()
-check_tries()
+check_probes()
 check_long_queues()
 check_overlaps()
