@@ -42,7 +42,6 @@ pub type Mission {
   timetable: Timetable,
   tracks: List<Track>,  // One for each satellite.
   uploads_by_satellite: List<List<UploadId>>,
-  tries_left: List<Int>,  // For each pass, how many more silences in a row would lose it.
   next_arrival: Moment?,
   policy: Policy = :nearest_to_running_out,
   is_plan_stale: Bool = false,  // A whole plan is called for.
@@ -78,24 +77,17 @@ pub type Mission {
   // Each satellite's lists have all of its own passes and uploads, and no others.
   claim every satellite, track in @tracks { track.all == @given.passes_of(satellite) }
   claim every satellite, ids in @uploads_by_satellite { ids == @given.uploads_of(satellite) }
-  claim every track in @tracks {
-    track.now <= @now and track.exchange_time == @given.link.exchange_time
-  }
-  // Each track knows which of its passes are lost.
+  claim every track in @tracks { track.now <= @now and track.link == @given.link }
+  // A pass's id is its position, so no two have the same one.
   claim every id, pass in @given.passes { pass.id == id }
-  claim every pass in @given.passes {
-    if @tracks.get(pass.satellite) is some(track) {
-      track.lost_ids.has(pass.id) == (@tries_left.get(pass.id) == 0)
-    }
-  }
   // Once a pass is lost, every plan goes by the fewest chances.
-  claim @policy is :fewest_chances or not @tries_left.has(0)
+  claim @policy is :fewest_chances or not @has_a_lost_pass()
   claim every method {
     old @policy is :nearest_to_running_out or @policy is :fewest_chances
   }
   // Nothing but a lost pass ends the priority of those nearest to running out. `advance` is
   // covered by each of its steps.
-  claim every method except [advance] { @policy == old @policy or @tries_left.has(0) }
+  claim every method except [advance] { @policy == old @policy or @has_a_lost_pass() }
   // The scenario never changes, and a dish changes only when an exchange begins.
   claim every method { @given == old @given }
   claim every method except [begin_exchanges] {
@@ -129,11 +121,8 @@ pub fn Mission.new(take given: Scenario, backlog: Backlog = Backlog {}) -> Missi
       Station { dish: Dish(antenna, given.antennas[antenna].turn_time) }
     }),
     timetable: Timetable(given),
-    tracks: passes_by_satellite.map(
-      passes => Track(passes, given.period.start, given.link.exchange_time)
-    ),
+    tracks: passes_by_satellite.map(passes => Track(passes, given.period.start, given.link)),
     uploads_by_satellite,
-    tries_left: List.filled(given.passes.size, given.link.tries),
     next_arrival: given.arrival_after(given.period.start),
     backlog,
     given,
@@ -364,12 +353,10 @@ fn Mission.note_upset(edit self, event: Event) {
 fn Mission.note_reply(edit self, booking: Booking, reply: Reply) {
   proved require @given.passes.has(booking.pass)
 
-  if @is_lost(booking.pass) {
+  if @tracks[booking.pass.satellite].note_reply(booking.pass, @now) {
     @note_upset(:regained(booking.pass))
-    @tracks[booking.pass.satellite].set_lost(booking.pass.id, false, @now)
   }
 
-  @tries_left[booking.pass.id] = @given.link.tries
   @transfers[booking.upload].hear(reply)
   @update_patches(booking.upload)
   if @is_active(booking.upload) { @note_activation(booking.upload) }
@@ -407,16 +394,11 @@ fn Mission.note_silence(edit self, booking: Booking) {
   claim @now == old @now and @stations[booking.pass.antenna].busy_until == @now
 
   if @is_lost(booking.pass) { return @book_probe(booking.pass) }
-  has_room = booking.pass.span.end - @now >= @given.link.exchange_time
-  tries_left = if has_room { @tries_left[booking.pass.id] - 1 } else { 0 }
-  if tries_left == 0 {
+  if @tracks[booking.pass.satellite].note_silence(booking.pass, @now) {
+    @policy = :fewest_chances
     @stations[booking.pass.antenna].booking = @timetable.cut_short(booking, @now)
     @note_upset(:lost(booking.pass))
-    @policy = :fewest_chances
-    @tracks[booking.pass.satellite].set_lost(booking.pass.id, true, @now)
   }
-
-  @tries_left[booking.pass.id] = tries_left
 }
 
 // Returns what has happened since the last call.

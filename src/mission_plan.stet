@@ -41,7 +41,7 @@ fn Mission.waiting_by_due(self, satellite: SatelliteId) -> List<UploadId> {
   waiting.sorted().map(entry => entry.1)
 }
 
-fn Mission.is_lost(self, pass: Pass) -> Bool { @tries_left[pass.id] == 0 }
+fn Mission.is_lost(self, pass: Pass) -> Bool { @tracks[pass.satellite].is_lost(pass) }
 
 // How many exchanges a waiting upload needs. Plans count on the exchanges that are under way, so a
 // patch needs none for a shared block that an older version is just sending. If that one achieves
@@ -96,10 +96,6 @@ fn Mission.need(self, upload: UploadId, start: Moment, track: Track, active: [Sp
   prove track.all == @given.passes_of(@given.uploads[upload].satellite)
   prove start_in_order(track.all)
   prove start_in_order(track.ahead.passes)
-  prove every pass in track.all {
-    track.lost_ids.has(pass.id) == (@tries_left.get(pass.id) == 0)
-  }
-
   Need {
     upload,
     exchanges: try Count.of(@exchanges_needed(upload) - booked),

@@ -52,13 +52,20 @@ spec fn Mission.is_due_at(self, id: UploadId, due: Moment) -> Bool {
 // passes that aren't over or lost.
 spec fn Mission.is_true_need(self, need: Need) -> Bool {
   upload = @given.uploads.get(need.upload) else return false
+  track = @tracks.get(upload.satellite) else return false
   passes = @given.passes_of(upload.satellite)
-    .filter(pass => { @now < pass.span.end and @tries_left.get(pass.id) != 0 })
+    .filter(pass => { @now < pass.span.end and not track.is_lost(pass) })
 
   active = @confirmed_cover(upload.satellite)
   @is_due_at(need.upload, need.due) and need.passes == passes and every moment: Moment {
     is_in_any(need.at_risk, moment)
       == (need.due <= moment and @given.is_needed_at(need.upload, active, moment))
+  }
+}
+
+spec fn Mission.has_a_lost_pass(self) -> Bool {
+  any pass in @given.passes {
+    @tracks.get(pass.satellite) is some(track) and track.is_lost(pass)
   }
 }
 

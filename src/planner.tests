@@ -24,7 +24,7 @@ fn book_once_each(given: Scenario, needs: [Need], policy: Policy) -> Timetable {
 fn bookings_for(given: Scenario, policy: Policy, choose_again: Bool = true) -> List<Booking> {
   tracks = given.uploads.map(upload => {
     passes = given.passes_in_order().filter(pass => pass.satellite == upload.satellite)
-    Track(passes, given.period.start, given.link.exchange_time)
+    Track(passes, given.period.start, given.link)
   })
 
   var needs = List<Need>()
