@@ -9,7 +9,7 @@ import ./scenario {
   AntennaId, Count, ExchangeTime, Pass, SatelliteId, Scenario, UploadId, never_due, start_in_order,
 }
 import ./spans { Span, have_same_moments, is_in_any, merged }
-import ./timetable { Booking, Entry, Timetable, bookings_never_clash }
+import ./timetable { Booking, Timetable, bookings_never_clash }
 import ./track { Track }
 import ./transfer { Reply, Request, Transfer, upload_of }
 

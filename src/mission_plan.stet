@@ -207,7 +207,7 @@ fn Mission.release(edit self, uploads: [UploadId]) {
   released = Set.of(uploads)
   for satellite in Set.of(uploads.map(upload => @given.uploads[upload].satellite)) {
     ahead = @timetable.bookings_ahead(satellite, @now)
-    @timetable.remove_all(ahead.map(entry => entry.booking.value).filter(booking => {
+    @timetable.remove_all(ahead.filter(booking => {
       released.has(booking.upload) and @stations[booking.pass.antenna].booking != booking
     }))
   }
@@ -271,7 +271,7 @@ fn Mission.lost_passes_in_rank(self, needs: [Need]) -> List<Pass> {
 fn Mission.is_finished_by(self, upload: UploadId, moment: Moment) -> Bool {
   exchange_time = @given.link.exchange_time
   var booked = 0s
-  for Entry { booking, .. } in @timetable.bookings_ahead(@given.uploads[upload].satellite, @now) {
+  for booking in @timetable.bookings_ahead(@given.uploads[upload].satellite, @now) {
     if booking.span.end > moment { break }
     if booking.upload == upload and not @is_lost(booking.pass) {
       booked += booking.span.end - max(booking.span.start, @now)

@@ -27,7 +27,18 @@ pub spec fn Booking.leaves_room(self, pass: Pass, span: Span, given: Scenario) -
 }
 
 // Entries are kept small, since adding one to a lane may move thousands of others.
-pub data Entry { start: Moment, booking: Frozen<Booking> }
+type Entry { start: Moment, booking: Frozen<Booking> }
+
+// Goes through some of a lane's bookings in order, without making a list of them.
+pub type Bookings { rest: [Entry] }
+
+pub Bookings is Iterator {
+  fn next(edit self) -> Booking? {
+    entry = try @rest.first()
+    @rest = @rest[1..]
+    entry.booking.value
+  }
+}
 
 // The bookings of one antenna or one satellite, in order. A satellite needs no time to turn.
 type Lane {
@@ -386,8 +397,8 @@ pub fn Timetable.cut_short(edit self, booking: Booking, end: Moment) -> Booking 
 
 // Returns the satellite's bookings that aren't over at `now`, in order. Those that are over can be
 // very many, since each probe of a lost pass leaves one.
-pub fn Timetable.bookings_ahead(self, satellite: SatelliteId, now: Moment) -> [Entry] {
-  @satellites[satellite].ending_after(now)
+pub fn Timetable.bookings_ahead(self, satellite: SatelliteId, now: Moment) -> Bookings {
+  Bookings { rest: @satellites[satellite].ending_after(now) }
 }
 
 // Returns the uploads that hold the antenna in `window`, or within a turn of it.

@@ -26,6 +26,19 @@ test "a booking holds its satellite, and its antenna for a turn on each side" {
     == [(20s, 0), (20s, 0), (0s, 0), (0s, 0)]
 }
 
+test "the bookings ahead are the satellite's own that aren't over, in order" {
+  given = crossing()
+  var booked = Timetable(given)
+  for (pass, start) in [(1, 200), (0, 0), (0, 100), (3, 100)] {
+    upload = given.passes[pass].satellite
+    booked.add(Booking { pass: given.passes[pass], span: span(start, start + 30), upload })
+  }
+
+  (now, starts) = each((29, "0 100 200"), (30, "100 200"), (230, ""))
+  ahead = booked.bookings_ahead(0, at(now))
+  expect ahead.map(booking => "{booking.span.start.seconds()}").join(" ") == starts
+}
+
 test "a pass is known to be full only while the bookings in its way stay" {
   var given = crossing()
   add_satellite(edit given, "kite", 500, [(0, 71, 81), (0, 149, 159), (0, 150, 160)])
