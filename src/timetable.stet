@@ -88,6 +88,12 @@ fn Lane.ending_after(self, moment: Moment) -> [Entry] {
 
 // The bookings that come within a turn of `window`.
 fn Lane.near(self, window: Span) -> [Entry] {
+  // It misses none of them.
+  claim every booking in @bookings {
+    booking.span.distance(window) >= @turn_time
+      or any entry in result { entry.booking.value == booking }
+  }
+
   ahead = @ending_after(window.start - @turn_time)
   ahead[..ahead.partition_point(entry => entry.start < window.end + @turn_time)]
 }
@@ -403,6 +409,14 @@ pub fn Timetable.bookings_ahead(self, satellite: SatelliteId, now: Moment) -> Bo
 
 // Returns the uploads that hold the antenna in `window`, or within a turn of it.
 pub fn Timetable.uploads_near(self, antenna: AntennaId, window: Span) -> List<UploadId> {
+  claim every booking: Booking {
+    if @has(booking)
+        and booking.pass.antenna == antenna
+        and booking.span.distance(window) < @given.antennas[antenna].turn_time {
+      result.has(booking.upload)
+    }
+  }
+
   @antennas[antenna].near(window).map(entry => entry.booking.upload)
 }
 

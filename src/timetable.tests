@@ -26,6 +26,15 @@ test "a booking holds its satellite, and its antenna for a turn on each side" {
     == [(20s, 0), (20s, 0), (0s, 0), (0s, 0)]
 }
 
+test "an upload is near a window only if it's booked less than a turn away" {
+  given = crossing()
+  var booked = Timetable(given)
+  booked.add(Booking { pass: given.passes[0], span: span(100, 130), upload: 0 })
+  expect booked.uploads_near(0, each(span(0, 81), span(149, 200))) == [0]
+  expect booked.uploads_near(0, each(span(0, 80), span(150, 200))) == []
+  expect booked.uploads_near(1, span(0, 200)) == []
+}
+
 test "the bookings ahead are the satellite's own that aren't over, in order" {
   given = crossing()
   var booked = Timetable(given)
