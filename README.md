@@ -189,7 +189,7 @@ seconds.
 - Their radio traffic is audited against the spec's rules (src/audit.tests).
 - At every second, each antenna has to serve the upload that a slow model chooses
   (src/mission_model.tests, src/planner_model.tests). That includes partial plans, with the size
-  that calls for them lowered (src/backlog.tests).
+  that calls for them lowered (src/replanning.tests).
 - Less urgent satellites may cost another cover only if it's late anyway and less time goes
   uncovered in all, in the first plan, after a dropped block or after a lost pass. That leaves out
   cover that it would have won only by choosing again. It must not help a satellite to have its

@@ -1,7 +1,7 @@
 // Checks the spec's rules against a recording of the radio traffic. It's written from the spec, and
 // calls none of the code that it judges.
-import ./mission { Backlog }
 import ./mission_model { expect_right_choices, sharing }
+import ./replanning { Thresholds }
 import ./scenario { Pass, Scenario }
 import ./spans { Span }
 import ./transfer { Reply, Request }
@@ -15,7 +15,11 @@ pub fn Transmission.upload(self) -> Size {
   }
 }
 
-pub fn expect_rules_hold(given: Scenario, traffic: [Transmission], backlog: Backlog = Backlog {}) {
+pub fn expect_rules_hold(
+  given: Scenario,
+  traffic: [Transmission],
+  thresholds: Thresholds = Thresholds {},
+) {
   in_order = traffic.sorted_by(sent => sent.span.start)
   for position, sent in in_order {
     expect given.passes.has(sent.pass)
@@ -37,7 +41,7 @@ pub fn expect_rules_hold(given: Scenario, traffic: [Transmission], backlog: Back
     }
   }
 
-  expect_right_choices(given, traffic, backlog)
+  expect_right_choices(given, traffic, thresholds)
 }
 
 fn expect_apart(given: Scenario, earlier: Transmission, later: Transmission) {

@@ -5,6 +5,7 @@ part mission_plan, mission_terms
 import ./dish { Contact, Dish, Slot }
 import ./planner
 import ./priority { Need, Policy, rank, standings_of }
+import ./replanning { Outcome, Replanning, Thresholds }
 import ./scenario {
   AntennaId, Count, ExchangeTime, Pass, SatelliteId, Scenario, UploadId, never_due, start_in_order,
 }
@@ -24,9 +25,6 @@ pub type Event =
   | regained(Pass)
   | fell_short(Booking)
 
-// How many uploads a whole plan has to have on time, for the plans after it to be partial.
-pub data Backlog { in_all: Size = 500, per_late_upload: Size = 10, per_satellite: Size = 8 }
-
 type Station {
   dish: Dish,
   booking: Booking? = none,    // The one that's under way, or else the latest.
@@ -44,12 +42,7 @@ pub type Mission {
   uploads_by_satellite: List<List<UploadId>>,
   next_arrival: Moment?,
   policy: Policy = :nearest_to_running_out,
-  is_plan_stale: Bool = false,  // A whole plan is called for.
-  backlog: Backlog,
-  on_time: Int = 0,  // How many uploads the latest whole plan had due and on time.
-  upset: List<UploadId> = [],  // These call for a partial plan.
-  unsettled: List<UploadId> = [],  // Every partial plan takes these in too.
-  lateness: Map<UploadId, Duration> = Map(),  // As the latest plan left it.
+  replanning: Replanning,
   events: List<Event> = [],
 }
   // Each upload has one transfer, whose blocks are its whole schedule.
@@ -73,7 +66,7 @@ pub type Mission {
     if station.booking is some(booking) { @next_arrival != booking.span.start }
   }
   claim @next_arrival == @now or every station in @stations { station.may_go_on(@given, @now) }
-  claim @next_arrival == @now or @is_plan_stale or @may_send_all_that_is_booked()
+  claim @next_arrival == @now or @replanning.needs_whole_plan() or @may_send_all_that_is_booked()
   // Each satellite's lists have all of its own passes and uploads, and no others.
   claim every satellite, track in @tracks { track.all == @given.passes_of(satellite) }
   claim every satellite, ids in @uploads_by_satellite { ids == @given.uploads_of(satellite) }
@@ -94,7 +87,7 @@ pub type Mission {
     every antenna, station in old @stations { @stations.get(antenna)?.dish == station.dish }
   }
 
-pub fn Mission.new(take given: Scenario, backlog: Backlog = Backlog {}) -> Mission {
+pub fn Mission.new(take given: Scenario, thresholds: Thresholds = Thresholds {}) -> Mission {
   require every id in 0..given.passes.size { given.passes[id].id == id }
   claim result.given == old given and result.policy is :nearest_to_running_out
   claim result.has_heard_all()
@@ -124,11 +117,11 @@ pub fn Mission.new(take given: Scenario, backlog: Backlog = Backlog {}) -> Missi
     tracks: passes_by_satellite.map(passes => Track(passes, given.period.start, given.link)),
     uploads_by_satellite,
     next_arrival: given.arrival_after(given.period.start),
-    backlog,
+    replanning: Replanning(thresholds, given.satellites.size),
     given,
   }
 
-  mission.plan()
+  mission.make_whole_plan()
   mission
 }
 
@@ -140,8 +133,8 @@ fn Mission.booking_under_way(self, antenna: AntennaId) -> Booking? {
 // Returns the booking that the antenna should be working on now, and takes it up if it's new.
 fn Mission.current_booking(edit self, antenna: AntennaId) -> Booking? {
   proved require @stations.get(antenna) is some(station) and station.busy_until is none
-  proved require @next_arrival != @now and not @is_plan_stale
-  claim @next_arrival == old @next_arrival and not @is_plan_stale
+  proved require @next_arrival != @now and not @replanning.needs_whole_plan()
+  claim @next_arrival == old @next_arrival and not @replanning.needs_whole_plan()
   claim @now == old @now and @transfers == old @transfers and identical(@timetable, old @timetable)
   claim every other, station in old @stations { other == antenna or @stations[other] == station }
   claim @stations[antenna].busy_until is none
@@ -279,8 +272,10 @@ pub fn Mission.advance<E>(edit self, moment: Moment, reply_at: fn(AntennaId) -> 
   }
 
   if @next_arrival == moment { @note_arrivals() }
-  if not @is_plan_stale and not @upset.is_empty() { @plan_in_part() }
-  if @is_plan_stale { @plan() }
+
+  // A partial plan may call for a whole one.
+  if @replanning.uploads_for_partial_plan() is some(uploads) { @make_partial_plan(uploads) }
+  if @replanning.needs_whole_plan() { @make_whole_plan() }
 }
 
 fn Mission.note_arrivals(edit self) {
@@ -301,7 +296,7 @@ fn Mission.note_arrivals(edit self) {
   for antenna in 0..@stations.size { @end_booking_if_withdrawn(antenna) }
 
   @next_arrival = @given.arrival_after(@now)
-  @is_plan_stale = true
+  @replanning.note(:arrival)
 }
 
 // A withdrawn upload's exchange that's under way finishes, and its booking ends there.
@@ -331,30 +326,18 @@ fn Mission.end_exchange(edit self, antenna: AntennaId, reply: Reply?) {
   station.busy_until = none
   if is_lost { return }
   if @transfers[booking.upload].exchanges_left() >= left_before { station.is_behind = true }
-  if station.is_behind and booking.span.end == @now { @note_shortfall(booking) }
-}
-
-// A satellite with a long queue can make up the missing exchanges out of its own later bookings.
-fn Mission.note_shortfall(edit self, booking: Booking) {
-  @events.push(:fell_short(booking))
-  if @has_long_queues() {
-    @upset.extend(@uploads_by_satellite[booking.pass.satellite])
-  } else {
-    @is_plan_stale = true
+  if station.is_behind and booking.span.end == @now {
+    @events.push(:fell_short(booking))
+    @replanning.note(:shortfall(@uploads_by_satellite[booking.pass.satellite]))
   }
-}
-
-// The link hasn't done what the plan expected, so the later contacts are reassigned.
-fn Mission.note_upset(edit self, event: Event) {
-  @events.push(event)
-  @is_plan_stale = true
 }
 
 fn Mission.note_reply(edit self, booking: Booking, reply: Reply) {
   proved require @given.passes.has(booking.pass)
 
   if @tracks[booking.pass.satellite].note_reply(booking.pass, @now) {
-    @note_upset(:regained(booking.pass))
+    @events.push(:regained(booking.pass))
+    @replanning.note(:pass_regained)
   }
 
   @transfers[booking.upload].hear(reply)
@@ -377,12 +360,10 @@ fn Mission.update_patches(edit self, upload: UploadId) {
 fn Mission.note_activation(edit self, id: UploadId) {
   @events.push(:activated(id))
 
-  // A waiting schedule that overlaps this one may now be less urgent than the plan took it to be.
   upload = @given.uploads[id]
   for other in @uploads_by_satellite[upload.satellite] {
     overlaps = @given.uploads[other].covers.overlap(upload.covers) is not none
-    if not overlaps or not @is_waiting(other) { continue }
-    if @has_backlog() { @upset.push(other) } else { @is_plan_stale = true }
+    if overlaps and @is_waiting(other) { @replanning.note(:overlap(other)) }
   }
 }
 
@@ -397,7 +378,8 @@ fn Mission.note_silence(edit self, booking: Booking) {
   if @tracks[booking.pass.satellite].note_silence(booking.pass, @now) {
     @policy = :fewest_chances
     @stations[booking.pass.antenna].booking = @timetable.cut_short(booking, @now)
-    @note_upset(:lost(booking.pass))
+    @events.push(:lost(booking.pass))
+    @replanning.note(:pass_lost)
   }
 }
 

@@ -2,8 +2,8 @@
 // knows only the scenario and the replies that were heard. It calls none of the code that it
 // judges.
 import ./audit { Transmission }
-import ./mission { Backlog }
 import ./planner_model { Plan, Waiting, after_every_date, is_covered }
+import ./replanning { Thresholds }
 import ./scenario { Pass, Scenario }
 import ./spans { Span }
 import ./timetable { Booking }
@@ -18,12 +18,12 @@ type Model {
   withdrawn: Set<Size> = Set(),
   plan: Plan = Plan {},
   has_lost_a_pass: Bool = false,
-  backlog: Backlog,
+  thresholds: Thresholds,
   over: List<Booking> = [],           // What has left `latest` since the last whole plan.
   on_time: Int = 0,                   // How many uploads that plan had due and on time.
   late: Map<Size, Duration> = Map(),  // By how much the last plan, whole or not, had each late.
   unsettled: Set<Size> = Set(),       // What that plan had late, never due or on a lost pass.
-  upset: Set<Size> = Set(),           // What calls for a partial plan at this second.
+  to_redo: Set<Size> = Set(),         // What calls for a partial plan at this second.
 }
 
 // For a patch, returns the upload that it names and how many leading blocks they share.
@@ -182,7 +182,7 @@ fn Model.replan(edit self) {
 
 fn Model.replan_in_part(edit self) {
   was_late = copy @late
-  @book(@upset.union(@unsettled))
+  @book(@to_redo.union(@unsettled))
   if @late.any((id, lateness) => lateness > (was_late.get(id) else 0s)) { @replan() }
 }
 
@@ -205,7 +205,7 @@ fn Model.book(edit self, ids: Set<Size>) {
 }
 
 fn Model.note_unsettled(edit self, queue: [Waiting]) {
-  (@upset, @unsettled, @late) = (Set(), Set(), Map())
+  (@to_redo, @unsettled, @late) = (Set(), Set(), Map())
   for waiting in queue {
     (lateness, is_due) = (@plan.lateness(waiting), waiting.due != after_every_date)
     if is_due and lateness == 0s { continue }
@@ -277,13 +277,14 @@ fn Model.hear(edit self, sent: Transmission) -> Bool {
   fell_short = @behind.has(antenna) and booking.span.end == @now
   if was_lost != is_lost { return true }
 
-  has_backlog = @on_time > @backlog.in_all and @on_time > @backlog.per_late_upload * @late.size
+  has_backlog =
+    @on_time > @thresholds.in_all and @on_time > @thresholds.per_late_upload * @late.size
   if fell_short {
     for other, upload in @given.uploads {
-      if upload.satellite == sent.pass.satellite { @upset.add(other) }
+      if upload.satellite == sent.pass.satellite { @to_redo.add(other) }
     }
 
-    return not has_backlog or @on_time <= @backlog.per_satellite * @given.satellites.size
+    return not has_backlog or @on_time <= @thresholds.per_satellite * @given.satellites.size
   }
 
   if left > 0 { return false }
@@ -293,15 +294,15 @@ fn Model.hear(edit self, sent: Transmission) -> Bool {
       and covers.start < @given.uploads[other].covers.end
   })
 
-  @upset.extend(overlapping)
+  @to_redo.extend(overlapping)
   not has_backlog and not overlapping.is_empty()
 }
 
 // Expects each antenna to have served the right upload on the right pass at every second, and to
 // have stood idle only when it should.
-pub fn expect_right_choices(given: Scenario, traffic: [Transmission], backlog: Backlog) {
+pub fn expect_right_choices(given: Scenario, traffic: [Transmission], thresholds: Thresholds) {
   by_start = Map.of(traffic, sent => ((sent.span.start, sent.pass.antenna), sent))
-  var model = Model { given, now: given.period.start, backlog }
+  var model = Model { given, now: given.period.start, thresholds }
   while model.now <= given.period.end {
     var needs_plan = false
     for antenna in 0..given.antennas.size {
@@ -310,7 +311,7 @@ pub fn expect_right_choices(given: Scenario, traffic: [Transmission], backlog: B
     }
 
     if model.receive() or needs_plan { model.replan() }
-    if not model.upset.is_empty() { model.replan_in_part() }
+    if not model.to_redo.is_empty() { model.replan_in_part() }
     for antenna in 0..given.antennas.size {
       deserved = model.begin(antenna).map(booking => (model.now, booking.pass, booking.upload))
       got = by_start.get((model.now, antenna)).map(sent => (model.now, sent.pass, sent.upload()))

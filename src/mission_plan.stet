@@ -1,4 +1,5 @@
 // How the mission makes a plan: what each upload needs, and the probes of lost passes.
+// replanning.stet decides when.
 part of mission
 
 // The time from `start` in which the upload is worth working on. A schedule that's activated at
@@ -166,38 +167,25 @@ fn Mission.latest_bookings(self) -> Timetable {
 }
 
 // Books all the time from now on afresh. Bookings that are under way run to their end.
-fn Mission.plan(edit self) {
-  claim not @is_plan_stale and @now == old @now and @next_arrival == old @next_arrival
-  claim @has_same_exchanges(old self)
+fn Mission.make_whole_plan(edit self) {
+  claim not @replanning.needs_whole_plan() and @now == old @now
+  claim @next_arrival == old @next_arrival and @has_same_exchanges(old self)
 
   @timetable = @latest_bookings()
-  @is_plan_stale = false
-  @on_time = @book(List.filled_by(@transfers.size, upload => upload))
+  outcome = @plan(List.filled_by(@transfers.size, upload => upload))
+  @replanning.note_whole_plan(outcome)
 }
 
-// Whether a partial plan is worth trying. If many uploads are late, it nearly always makes one
-// later.
-fn Mission.has_backlog(self) -> Bool {
-  @on_time > max(@backlog.in_all, @backlog.per_late_upload * @lateness.size)
-}
-
-fn Mission.has_long_queues(self) -> Bool {
-  @has_backlog() and @on_time > @backlog.per_satellite * @given.satellites.size
-}
-
-// Books just the upset and unsettled uploads afresh. The rest are all due and on time, and keep
-// their bookings. If that leaves any upload more overdue, it calls for a whole plan.
-fn Mission.plan_in_part(edit self) {
-  proved require @next_arrival != @now and not @is_plan_stale
+// Books just these uploads afresh. The rest are all due and on time, and keep their bookings.
+fn Mission.make_partial_plan(edit self, uploads: [UploadId]) {
+  proved require @next_arrival != @now and not @replanning.needs_whole_plan()
+  proved require are_rising(uploads)
   claim @now == old @now and @next_arrival == old @next_arrival
   claim @has_same_exchanges(old self)
 
-  var uploads = (@upset + @unsettled).sorted()
-  uploads.dedup()
   @release(uploads)
-  before = replace(edit @lateness, Map())
-  _ = @book(uploads)
-  @is_plan_stale = @lateness.any((upload, lateness) => lateness > (before.get(upload) else 0s))
+  outcome = @plan(uploads)
+  @replanning.note_partial_plan(outcome)
 }
 
 // Frees the uploads' bookings and probes that haven't begun.
@@ -213,39 +201,53 @@ fn Mission.release(edit self, uploads: [UploadId]) {
   }
 }
 
-// Books the uploads around what's in the timetable, and returns how many are due and on time.
-fn Mission.book(edit self, uploads: [UploadId]) -> Int {
-  proved require are_rising(uploads)
-  claim @is_plan_stale == old @is_plan_stale
-    and @now == old @now
-    and @next_arrival == old @next_arrival
+// The steps that both kinds of plan take, once the uploads' time has been freed.
+fn Mission.plan(edit self, uploads: [UploadId]) -> Outcome {
+  proved require are_rising(uploads) and @may_send_all_that_is_booked()
+  claim @may_send_all_that_is_booked()
+  claim @now == old @now and @next_arrival == old @next_arrival
   claim @has_same_exchanges(old self)
+
+  @advance_tracks()
+  outcome = @book(uploads)
+  @note_caught_up(uploads)
+  @book_probes(outcome.cut_off)
+  outcome
+}
+
+// Books the uploads around what's in the timetable.
+fn Mission.book(edit self, uploads: [UploadId]) -> Outcome {
+  proved require are_rising(uploads) and every track in @tracks { track.now == @now }
+  claim identical(self, Mission { ..old self, timetable: @timetable })
+  claim if (old self).may_send_all_that_is_booked() { @may_send_all_that_is_booked() }
+  claim are_rising(result.cut_off)
   claim before planner.plan(_, needs, policy, _) {
     policy == old @policy and every need in needs { (old self).is_true_need(need) }
   }
 
-  @advance_tracks()
   needs = @needs_of(uploads, @tracks)
-  lost_passes = @lost_passes_in_rank(needs)
   fixed = replace(edit @timetable, @timetable.emptied())
   planner.Plan { timetable, lateness } =
     planner.plan(fixed, needs, @policy, @given.link.exchange_time)
   @timetable = timetable
-  @lateness = lateness
 
-  // A late upload may use any time that's freed, and spare schedules and probes have to give way.
-  spares = needs.filter(need => need.due == never_due).map(need => need.upload)
-  @unsettled = @lateness.keys() + spares + uploads.filter(upload => @is_cut_off(upload))
-  @upset.clear()
+  spare = needs.filter(need => need.due == never_due).map(need => need.upload)
+  cut_off = uploads.filter(upload => @is_cut_off(upload))
+  Outcome { on_time: needs.size - spare.size - lateness.size, lateness, spare, cut_off }
+}
+
+// These uploads have just been booked for all that they still need, so none of them is behind.
+fn Mission.note_caught_up(edit self, uploads: [UploadId]) {
+  claim identical(self, Mission { ..old self, stations: @stations })
+  claim every antenna, station in @stations {
+    station == Station { ..(old @stations)[antenna], is_behind: station.is_behind }
+  }
+
   for edit station in @stations {
     if station.is_behind and station.booking is some(booking) and uploads.has(booking.upload) {
       station.is_behind = false
     }
   }
-
-  on_time = needs.size - spares.size - @lateness.size
-  for pass in lost_passes { @book_probe(pass) }
-  on_time
 }
 
 // Whether the upload's satellite is on a lost pass.
@@ -253,15 +255,24 @@ fn Mission.is_cut_off(self, upload: UploadId) -> Bool {
   not @tracks[@given.uploads[upload].satellite].ahead.lost_passes.is_empty()
 }
 
-// Returns the lost passes that could still serve one of the needs, the most urgent need's first.
+// Books a probe on each lost pass that could still serve one of these uploads, the most urgent
+// upload's first.
+fn Mission.book_probes(edit self, cut_off: [UploadId]) {
+  proved require are_rising(cut_off) and every track in @tracks { track.now == @now }
+  claim identical(self, Mission { ..old self, timetable: @timetable })
+  claim if (old self).may_send_all_that_is_booked() { @may_send_all_that_is_booked() }
+
+  for pass in @lost_passes_in_rank(@needs_of(cut_off, @tracks)) { @book_probe(pass) }
+}
+
+// Returns the lost passes of the needs' satellites, the most urgent need's first.
 fn Mission.lost_passes_in_rank(self, needs: [Need]) -> List<Pass> {
   proved require every need in needs { need.is_possible(@given) }
   claim every pass in result { @given.passes.has(pass) }
 
-  waiting = needs.filter(need => @is_cut_off(need.upload))
   var in_rank = List<SatelliteId>()
-  for standing in rank(standings_of(waiting, @given.link.exchange_time), @policy) {
-    in_rank.push_unique(@given.uploads[waiting[standing.need].upload].satellite)
+  for standing in rank(standings_of(needs, @given.link.exchange_time), @policy) {
+    in_rank.push_unique(@given.uploads[needs[standing.need].upload].satellite)
   }
 
   in_rank.flat_map(satellite => @tracks[satellite].ahead.lost_passes)
@@ -286,6 +297,7 @@ fn Mission.is_finished_by(self, upload: UploadId, moment: Moment) -> Bool {
 fn Mission.book_probe(edit self, pass: Pass) {
   proved require @given.passes.has(pass)
   claim identical(self, Mission { ..old self, timetable: @timetable })
+  claim if (old self).may_send_all_that_is_booked() { @may_send_all_that_is_booked() }
 
   if @booking_under_way(pass.antenna)?.pass == pass { return }
   for id in @waiting_by_due(pass.satellite) {

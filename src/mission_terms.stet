@@ -91,7 +91,7 @@ spec fn Mission.has_taken_up(self, booking: Booking) -> Bool {
 // Whether all the results and arrivals at this moment have been taken in, and planned for.
 pub spec fn Mission.has_heard_all(self) -> Bool {
   @next_arrival != @now
-    and not @is_plan_stale
+    and not @replanning.needs_whole_plan()
     and every station in @stations { station.busy_until != @now }
 }
 

@@ -2,14 +2,19 @@
 import ./audit { Transmission, expect_rules_hold }
 import ./fleet { Faults, Fleet }
 import ./helpers { timeline }
-import ./mission { Backlog, Exchange, Mission }
+import ./mission { Exchange, Mission }
+import ./replanning { Thresholds }
 import ./scenario { Scenario }
 
 pub data Run { mission: Mission, fleet: Fleet, traffic: List<Transmission> }
 
 // Runs a whole mission in one task, and audits its traffic.
-pub fn run(given: Scenario, faults: Faults = Faults {}, backlog: Backlog = Backlog {}) -> Run {
-  var mission = Mission(given, backlog), fleet = Fleet(given.satellites.size, faults)
+pub fn run(
+  given: Scenario,
+  faults: Faults = Faults {},
+  thresholds: Thresholds = Thresholds {},
+) -> Run {
+  var mission = Mission(given, thresholds), fleet = Fleet(given.satellites.size, faults)
   var traffic = List<Transmission>()
   loop {
     for Exchange { slot, request } in mission.begin_exchanges() {
@@ -26,7 +31,7 @@ pub fn run(given: Scenario, faults: Faults = Faults {}, backlog: Backlog = Backl
     )
   }
 
-  expect_rules_hold(given, traffic, backlog)
+  expect_rules_hold(given, traffic, thresholds)
   Run { mission, fleet, traffic }
 }
 

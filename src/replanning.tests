@@ -1,12 +1,11 @@
-// Whole runs with partial plans. They lower the size of a backlog, so that a small fleet has one.
+// Whole runs with partial plans. They lower the thresholds, so that a small fleet has a backlog.
 import ./fleet { Faults }
 import ./helpers { add_satellite, ground, outage, span }
-import ./mission { Backlog }
 import ./rehearsal { run }
 import ./scenario { Upload }
 import ./worlds { Few, LiveWorld, World }
 
-const any_size = Backlog { in_all: 0, per_late_upload: 0, per_satellite: 0 }
+const any_size = Thresholds { in_all: 0, per_late_upload: 0, per_satellite: 0 }
 
 fn first_block_dropped() -> Faults { outage(0, 10) }
 
@@ -19,7 +18,8 @@ test "with long queues, a dropped block is made up without moving another satell
   var given = ground()
   add_satellite(edit given, "wren", 500, [(0, 0, 200)])
   add_satellite(edit given, "lark", 600, [(0, 0, 200)])
-  expect run(given, first_block_dropped(), Backlog { in_all, per_satellite }).contacts() == contacts
+  expect run(given, first_block_dropped(), Thresholds { in_all, per_satellite }).contacts()
+    == contacts
 }
 
 test "a partial plan that would make an upload a second late gives way to a whole plan" {
@@ -43,14 +43,30 @@ test "a schedule that an activation makes less urgent gives up another's only pa
   add_satellite(edit given, "lark", 1030, [(0, 500, 530)])
   given.uploads.push(Upload { ..given.uploads[0], covers: span(1000, 2000) })
   given.uploads[0].covers = span(100, 1060)
-  expect run(given, backlog: any_size).contacts() == "wren 0-30, lark 500-530"
+  expect run(given, thresholds: any_size).contacts() == "wren 0-30, lark 500-530"
+}
+
+test "a whole plan that's called for stays called for, whatever else happens at that moment" {
+  var replanning = Replanning(any_size, 1)
+  replanning.note_whole_plan(Outcome { on_time: 1 })
+  replanning.note(:overlap(0))
+  expect replanning.uploads_for_partial_plan() == [0] and not replanning.needs_whole_plan()
+
+  replanning.note(:pass_lost)
+  replanning.note(:shortfall([0]))
+  expect replanning.uploads_for_partial_plan() is none and replanning.needs_whole_plan()
 }
 
 // The audit compares each of these runs with the slow model.
 test "partial plans keep the rules" (world: World, in_all: Few, factors: [Bool; 2]) {
   set_time_limit(120s)
-  backlog = Backlog { in_all, per_late_upload: Int(factors[0]), per_satellite: Int(factors[1]) }
-  _ = run(world.scenario(), world.faults(), backlog)
+  thresholds = Thresholds {
+    in_all,
+    per_late_upload: Int(factors[0]),
+    per_satellite: Int(factors[1]),
+  }
+
+  _ = run(world.scenario(), world.faults(), thresholds)
 }
 
 test "partial plans keep the rules with arrivals, revisions and patches" (live: LiveWorld) {
