@@ -194,7 +194,7 @@ fn Mission.release(edit self, uploads: [UploadId]) {
 
   released = Set.of(uploads)
   for satellite in Set.of(uploads.map(upload => @given.uploads[upload].satellite)) {
-    ahead = @timetable.bookings_ahead(satellite, @now)
+    ahead = @timetable.bookings_ahead(satellite, @now).list()
     @timetable.remove_all(ahead.filter(booking => {
       released.has(booking.upload) and @stations[booking.pass.antenna].booking != booking
     }))

@@ -42,7 +42,11 @@ fn Ahead.new(all: [Pass], tries_left: TriesLeft, now: Moment, link: LinkSettings
   passes = all.filter(pass => now < pass.span.end and tries_left.get(pass.id) != 0)
   lost = all.filter(pass => pass.span.start < now < pass.span.end and tries_left.get(pass.id) == 0)
   var first_end: Moment? = none
-  for pass in all {
+  for at, pass in all {
+    invariant every done in all[..at] {
+      done.span.end <= now or (first_end is some(end) and end <= done.span.end)
+    }
+
     if now < pass.span.end { first_end = min(pass.span.end, first_end else pass.span.end) }
   }
 
