@@ -2,6 +2,8 @@
 // free, which leaves it the most passes to fall back on. If that makes it late, a more urgent
 // one may move aside. That costs it no cover, unless it's late too and the move saves more. Moves
 // can free time, so those that end up late then choose again.
+part planner_terms
+
 import ./choice { Search, are_in_order, can_add, exchanges_in, is_opening, lateness_of }
 import ./priority { Need, Policy, Standing, rank, standings_of }
 import ./scenario { ExchangeTime, Pass, UploadId, never_due }
@@ -44,35 +46,24 @@ type Planner {
       or exchanges_in(@bookings(need.upload), @exchange_time) == need.exchanges
   }
 
-spec fn Planner.bookings(self, upload: UploadId) -> [Booking] { @booked.get(upload) else [] }
+fn Planner.new(take fixed: Timetable, needs: [Need], exchange_time: ExchangeTime) -> Planner {
+  proved require exchange_time == fixed.given.link.exchange_time
+  proved require are_distinct(needs) and every need in needs { need.is_possible(fixed.given) }
+  claim identical(result.fixed, proof_only(old fixed)) and result.needs == needs
+  claim result.exchange_time == exchange_time
+  claim every upload: UploadId { result.bookings(upload).size == 0 }
 
-pub spec fn are_distinct(needs: [Need]) -> Bool {
-  every later in 0..needs.size {
-    every earlier in 0..later { needs[earlier].upload != needs[later].upload }
-  }
+  var positions = Map<UploadId, Size>()
+  positions.reserve(needs.size)
+  for at, need in needs { positions[need.upload] = at }
+
+  Planner { fixed: proof_only(fixed), timetable: fixed, exchange_time, needs, positions }
 }
 
-spec fn Planner.has_same_job(self, other: Planner) -> Bool {
-  identical(@fixed, other.fixed) and @needs == other.needs
-}
-
-spec fn Planner.differs_only_in(self, other: Planner, changed: UploadId) -> Bool {
-  @has_same_job(other) and every upload: UploadId {
-    upload == changed or @bookings(upload) == other.bookings(upload)
-  }
-}
-
-// Whether the need has done as well as it would in any one `free` stretch that holds all of it.
-spec fn Planner.missed_no_stretch(self, need: Need, free: Timetable) -> Bool {
-  every stretch: Booking {
-    if is_opening(stretch, free, need, need.window.start, @exchange_time * need.exchanges, []) {
-      @bookings(need.upload).size > 0 and @lateness(need) <= max(stretch.span.end - need.due, 0s)
-    }
-  }
-}
-
-// Returns what the need would choose, from the free time and that of the `ignored` bookings.
-fn Planner.choice(edit self, need: Need, ignored: [Booking]) -> List<Booking> {
+// Searches the free time, and that of the `ignored` bookings, and returns what the need would
+// choose. It books nothing. It edits the timetable only to note which passes are full, so that this
+// search and later ones can skip them.
+fn Planner.run_search(edit self, need: Need, ignored: [Booking]) -> List<Booking> {
   proved require @needs.has(need)
   claim identical(self, Planner { ..old self, timetable: @timetable })
   claim can_add(result, @timetable, need, ignored)
@@ -100,7 +91,7 @@ fn Planner.book(edit self, need: Need) {
   claim @differs_only_in(old self, need.upload)
   claim @missed_no_stretch(need, old @timetable)
 
-  @assign(need, @choice(need, []))
+  @assign(need, @run_search(need, []))
 }
 
 fn Planner.assign(edit self, need: Need, take bookings: List<Booking>) {
@@ -175,13 +166,6 @@ fn Planner.gap(self, need: Need) -> Duration {
   time_before(need.at_risk, @activation(need))
 }
 
-// Rule 4's exception: whether `other` is no later than it `was`, or else was late already and has
-// lost less cover than `need` has gained.
-spec fn Planner.is_fair_to(self, other: Need, need: Need, was: Planner) -> Bool {
-  @lateness(other) <= was.lateness(other)
-    or (was.lateness(other) > 0s and @gap(other) - was.gap(other) < was.gap(need) - @gap(need))
-}
-
 // Returns the first few uploads that this plan has put on the need's passes, up to its planned
 // activation if it has one. One that's never due leaves out those that are due, since a move could
 // cost them a fallback.
@@ -225,7 +209,7 @@ fn Planner.try_going_first(edit self, need: Need, rival: Need) {
   (lateness, rival_lateness) = (@lateness(need), @lateness(rival))
   (gap, rival_gap) = (@gap(need), @gap(rival))
   both = (@booked.get(need.upload) else []) + (@booked.get(rival.upload) else [])
-  sooner = @choice(need, both)
+  sooner = @run_search(need, both)
   if lateness_of(sooner, need) >= lateness {
     @refusals += 1
     return
@@ -294,20 +278,11 @@ fn Planner.choose_again(edit self, need: Need) -> Bool {
 
   lateness = @lateness(need)
   if lateness == 0s { return false }
-  bookings = @choice(need, @booked.get(need.upload) else [])
+  bookings = @run_search(need, @booked.get(need.upload) else [])
   if lateness_of(bookings, need) >= lateness { return false }
   _ = @release(need)
   @assign(need, bookings)
   true
-}
-
-proof fn more_room_loses_no_opening(fuller: Timetable, emptier: Timetable) {
-  claim if fuller.given == emptier.given
-      and every booking: Booking { fuller.has(booking) or not emptier.has(booking) } {
-    every pass: Pass, span: Span {
-      if fuller.is_free(pass, span, []) { emptier.is_free(pass, span, []) }
-    }
-  }
 }
 
 // Has each of these needs choose again, and returns whether any gained.
@@ -337,46 +312,61 @@ fn Planner.all_choose_again(edit self, ranked: [Standing]) -> Bool {
   has_gained
 }
 
-// Whether the upload has been booked since the timetable was `fixed`, and is done by `deadline`.
-spec fn is_done_by(
-  planned: Timetable,
-  fixed: Timetable,
-  upload: UploadId,
-  deadline: Moment,
-) -> Bool {
-  is_booked = any booking: Booking {
-    booking.upload == upload and planned.has(booking) and not fixed.has(booking)
+// Has the needs from `start` to `end` of the ranking choose their time, one after another.
+fn Planner.place_in_turn(edit self, ranked: [Standing], start: Size, end: Size) {
+  proved require start <= end <= ranked.size and are_ranked_once(ranked, @needs)
+  proved require @has_booked_only(ranked[..start])
+  claim @has_same_job(old self) and @has_booked_only(ranked[..end])
+  claim every at in start..end {
+    any Planner.place(_, placed) returned _ { placed == @needs[ranked[at].need] }
   }
 
-  is_booked and every booking: Booking {
-    if booking.upload == upload and planned.has(booking) and not fixed.has(booking) {
-      booking.span.end <= deadline
+  claim if every at in start..end { @needs[ranked[at].need].due == never_due } {
+    @has_same_due_bookings(old self)
+  }
+
+  for at in start..end {
+    invariant @has_same_job(old self) and @has_booked_only(ranked[..at])
+    invariant every done in start..at {
+      any Planner.place(_, placed) returned _ { placed == @needs[ranked[done].need] }
     }
+
+    invariant if every done in start..at { @needs[ranked[done].need].due == never_due } {
+      @has_same_due_bookings(old self)
+    }
+
+    @place(@needs[ranked[at].need])
   }
 }
 
-proof fn bookings_give_lateness(planner: Planner) {
-  claim every need in planner.needs {
-    every end: Moment {
-      if planner.bookings(need.upload).size > 0
-          and planner.lateness(need) <= max(end - need.due, 0s) {
-        is_done_by(planner.timetable, planner.fixed, need.upload, max(end, need.due))
-      }
-    }
+// Has these needs choose again and again, until none gains.
+fn Planner.settle(edit self, ranked: [Standing]) {
+  proved require every standing in ranked { standing.need < @needs.size }
+  proved require @has_booked_only(ranked)
+  claim @has_same_job(old self) and @has_booked_only(ranked)
+  claim every standing in ranked { @missed_no_stretch(@needs[standing.need], @timetable) }
+
+  while @all_choose_again(ranked) {
+    invariant @has_same_job(old self) and @has_booked_only(ranked)
   }
 }
 
-spec fn Planner.has_booked_only(self, standings: [Standing]) -> Bool {
-  every upload: UploadId {
-    @bookings(upload).size == 0
-      or any standing in standings { @needs.get(standing.need)?.upload == upload }
+// Returns the lateness of each upload that's due, and is late or unbooked.
+fn Planner.lateness_by_upload(self) -> Map<UploadId, Duration> {
+  var late = Map<UploadId, Duration>()
+  for need in @needs {
+    if need.due != never_due and @lateness(need) > 0s { late[need.upload] = @lateness(need) }
   }
+
+  late
 }
 
 // `lateness` has each upload that's due, and is late or unbooked.
 pub data Plan { timetable: Timetable, lateness: Map<UploadId, Duration> }
 
-// Adds bookings for the needs around those that are `fixed`.
+// Adds bookings for the needs around those that are `fixed`, in three steps. The uploads that are
+// due choose in turn, then those of them that are late choose again, and then the spare ones
+// choose.
 pub fn plan(
   take fixed: Timetable,
   needs: [Need],
@@ -436,70 +426,20 @@ pub fn plan(
     any Planner.place(_, placed) returned _ { placed == need }
   }
 
-  // An upload's time is taken back only while it chooses, or when it's asked to move.
-  claim never uses Timetable.remove except [Planner.place, Planner.choose_again]
+  // An upload's time is taken back only when it chooses again, or in a move.
   claim never uses Timetable.remove except [Planner.try_going_first, Planner.choose_again]
 
-  standings = standings_of(needs, exchange_time)
-  positions = Map.of(standings, standing => (needs[standing.need].upload, standing.need))
-  var planner = Planner {
-    fixed: proof_only(fixed),
-    timetable: fixed,
-    exchange_time,
-    needs,
-    positions,
-  }
+  // Every move is made by `place`, so its claims about fairness cover them all.
+  claim never uses Planner.try_going_first except [Planner.place]
 
-  ranked = rank(standings, policy)
+  ranked = rank(standings_of(needs, exchange_time), policy)
   due_count = ranked.partition_point(standing => standing.due != never_due)
-  for at in 0..due_count {
-    invariant every done in ranked[..at] {
-      any Planner.place(_, placed) returned _ { placed == needs[done.need] }
-    }
-
-    invariant planner.has_booked_only(ranked[..at])
-
-    planner.place(needs[ranked[at].need])
-  }
-
-  while planner.all_choose_again(ranked[..due_count]) {
-    invariant planner.has_booked_only(ranked[..due_count])
-  }
-
+  var planner = Planner(fixed, needs, exchange_time)
+  planner.place_in_turn(ranked, 0, due_count)
+  planner.settle(ranked[..due_count])
   spec settled = planner
-  for at in due_count..ranked.size {
-    invariant every done in ranked[..at] {
-      any Planner.place(_, placed) returned _ { placed == needs[done.need] }
-    }
-
-    invariant planner.has_booked_only(ranked[..at])
-    invariant every need in needs {
-      need.due == never_due or planner.bookings(need.upload) == settled.bookings(need.upload)
-    }
-
-    planner.place(needs[ranked[at].need])
-  }
-
-  prove every upload: UploadId {
-    settled.bookings(upload).size == 0 or planner.bookings(upload) == settled.bookings(upload)
-  }
-
-  proof more_room_loses_no_opening(planner.timetable, settled.timetable)
-  prove every need in needs {
-    need.due == never_due or settled.missed_no_stretch(need, settled.timetable)
-  }
-
-  prove every need in needs {
-    need.due == never_due or planner.missed_no_stretch(need, planner.timetable)
-  }
-
+  planner.place_in_turn(ranked, due_count, ranked.size)
+  proof spares_spoil_nothing(settled, planner)
   proof bookings_give_lateness(planner)
-  var lateness = Map<UploadId, Duration>()
-  for need in needs {
-    if need.due != never_due and planner.lateness(need) > 0s {
-      lateness[need.upload] = planner.lateness(need)
-    }
-  }
-
-  Plan { timetable: planner.timetable, lateness }
+  Plan { lateness: planner.lateness_by_upload(), timetable: planner.timetable }
 }

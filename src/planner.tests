@@ -5,18 +5,8 @@ import ./worlds { CrowdedWorld, SmallLink, World }
 
 // Has each need choose in its turn, and never again.
 fn book_once_each(given: Scenario, needs: [Need], policy: Policy) -> Timetable {
-  var planner = Planner {
-    timetable: Timetable(given),
-    fixed: proof_only(Timetable(given)),
-    exchange_time: given.link.exchange_time,
-    needs,
-    positions: Map.of(needs, need => (need.upload, need.upload)),
-  }
-
-  for standing in rank(standings_of(needs, given.link.exchange_time), policy) {
-    planner.place(needs[standing.need])
-  }
-
+  var planner = Planner(Timetable(given), needs, given.link.exchange_time)
+  planner.place_in_turn(rank(standings_of(needs, given.link.exchange_time), policy), 0, needs.size)
   planner.timetable
 }
 
