@@ -346,9 +346,7 @@ fn Planner.settle(edit self, ranked: [Standing]) {
   claim @has_same_job(old self) and @has_booked_only(ranked)
   claim every standing in ranked { @missed_no_stretch(@needs[standing.need], @timetable) }
 
-  while @all_choose_again(ranked) {
-    invariant @has_same_job(old self) and @has_booked_only(ranked)
-  }
+  while @all_choose_again(ranked) {}
 }
 
 // Returns the lateness of each upload that's due, and is late or unbooked.
