@@ -236,7 +236,7 @@ fn Mission.book(edit self, uploads: [UploadId]) -> Outcome {
   Outcome { on_time: needs.size - spare.size - lateness.size, lateness, spare, cut_off }
 }
 
-// These uploads have just been booked for all that they still need, so none of them is behind.
+// The plan has just counted what these uploads still need, so none of them is behind it.
 fn Mission.note_caught_up(edit self, uploads: [UploadId]) {
   claim identical(self, Mission { ..old self, stations: @stations })
   claim every antenna, station in @stations {

@@ -387,19 +387,7 @@ pub fn plan(
 
   // No upload that's due is left late or unbooked if one free stretch would finish it sooner.
   claim every need in needs {
-    every stretch: Booking {
-      if need.due != never_due
-          and is_opening(
-            stretch,
-            result.timetable,
-            need,
-            need.window.start,
-            exchange_time * need.exchanges,
-            [],
-          ) {
-        is_done_by(result.timetable, old fixed, need.upload, max(stretch.span.end, need.due))
-      }
-    }
+    need.due == never_due or has_no_better_stretch(result.timetable, old fixed, need)
   }
 
   // When an upload chooses its time, none that's less urgent has been given any.
@@ -420,6 +408,7 @@ pub fn plan(
     }
   }
 
+  // Every upload gets its turn.
   claim every need in needs {
     any Planner.place(_, placed) returned _ { placed == need }
   }

@@ -53,6 +53,16 @@ spec fn is_done_by(
   }
 }
 
+// Whether the need is on time, or done no later than any one free stretch would finish it.
+spec fn has_no_better_stretch(planned: Timetable, fixed: Timetable, need: Need) -> Bool {
+  length = fixed.given.link.exchange_time * need.exchanges
+  every stretch: Booking {
+    if is_opening(stretch, planned, need, need.window.start, length, []) {
+      is_done_by(planned, fixed, need.upload, max(stretch.span.end, need.due))
+    }
+  }
+}
+
 spec fn Planner.has_booked_only(self, standings: [Standing]) -> Bool {
   every upload: UploadId {
     @bookings(upload).size == 0
