@@ -1,48 +1,89 @@
 # Constellation schedule upload
 
-`uplink` loads new schedules onto simulated satellites during their passes over ground antennas. It
-books the antennas, works them all at once, and reassigns later contacts when a pass is lost. Then
-it reports which schedules were activated and which periods were left uncovered.
+Each satellite in a fleet needs its next schedule of instructions before its current one ends. But
+it can be reached only during short passes over ground antennas, and an antenna serves one satellite
+at a time.
+
+`uplink` tries out a fleet's uploads on simulated satellites. You give it the passes and the new
+schedules. It books the antennas, works them all at once, and reassigns later contacts when a pass
+is lost. Then it reports which schedules were activated, and when any satellite was left without
+instructions.
+
+This page has [an example](#running-it), [the input](#the-scenario) and [the report](#the-report).
+It then says [what's proved](#whats-proved), [what's only tested](#whats-only-tested), and where the
+planner has [limits](#limits). NOTES.md has the finer rules.
 
 ## Running it
 
-    stet build                                     # writes tmp/main
-    tmp/main examples/lost-pass.json               # runs as fast as it can
-    tmp/main --speed 1000 examples/lost-pass.json  # runs at 1,000 times real time
+Save this scenario as fleet.json. Two satellites share one antenna, and the link is down for the
+first half hour.
 
-In that example wren loses its first pass. That leaves it one chance, so it takes the next pass from
-lark, which has two. Kite can't be finished before it runs out. The report lists the contacts, and
-then:
+```json
+{
+  "start": "2027-01-08T00:00:00Z",
+  "end": "2027-01-08T06:00:00Z",
+  "link": { "block_bytes": 16, "exchange_seconds": 30 },
+  "antennas": [{ "name": "troll", "turn_seconds": 90 }],
+  "satellites": [
+    { "name": "wren", "covered_until": "2027-01-08T04:00:00Z" },
+    { "name": "lark", "covered_until": "2027-01-08T03:00:00Z" }
+  ],
+  "passes": [
+    { "satellite": "wren", "antenna": "troll",
+      "start": "2027-01-08T00:10:00Z", "end": "2027-01-08T00:12:00Z" },
+    { "satellite": "wren", "antenna": "troll",
+      "start": "2027-01-08T01:45:00Z", "end": "2027-01-08T01:47:00Z" },
+    { "satellite": "lark", "antenna": "troll",
+      "start": "2027-01-08T01:45:00Z", "end": "2027-01-08T01:47:00Z" },
+    { "satellite": "lark", "antenna": "troll",
+      "start": "2027-01-08T02:35:00Z", "end": "2027-01-08T02:37:00Z" }
+  ],
+  "uploads": [
+    { "name": "day-8", "satellite": "wren", "instructions": "04:20 image Oslo",
+      "start": "2027-01-08T04:00:00Z", "end": "2027-01-08T12:00:00Z" },
+    { "name": "day-8", "satellite": "lark", "instructions": "05:00 calibrate; 07:40 charge",
+      "start": "2027-01-08T03:00:00Z", "end": "2027-01-08T12:00:00Z" }
+  ],
+  "faults": {
+    "outages": [{ "start": "2027-01-08T00:00:00Z", "end": "2027-01-08T00:30:00Z" }]
+  }
+}
+```
 
-    Schedules activated: 3 of 3
-    wren  day-8  activated at 2027-01-08T01:47:00Z
-    lark  day-8  activated at 2027-01-08T02:36:30Z
-    kite  day-8  activated at 2027-01-08T01:47:00Z
+Build the program, which writes it to tmp/main, and run it:
 
-    Uncovered periods: 1
-    kite  2027-01-08T01:00:00Z to 2027-01-08T01:47:00Z  2820s
+```sh
+stet build
+tmp/main --quiet fleet.json
+```
 
-If any upload is a revision, a last section gives the time that satellites spent on withdrawn
-schedules. For examples/revisions.json, that's:
+It prints this report:
 
-    Outdated periods: 1
-    wren  v1  2027-01-08T00:03:20Z to 2027-01-08T00:10:30Z  430s
+```text
+Contacts: 3
+troll  wren  2027-01-08T00:10:00Z to 2027-01-08T00:12:00Z  120s
+troll  wren  2027-01-08T01:45:00Z to 2027-01-08T01:46:00Z  60s
+troll  lark  2027-01-08T02:35:00Z to 2027-01-08T02:36:30Z  90s
 
-A withdrawn upload that's confirmed active is outdated from the latest of its start, activation and
-withdrawal. That lasts until the earliest of its end, the scenario's end, and the reported
-activation of any later version. Outdated periods don't affect the exit code.
+Schedules activated: 2 of 2
+wren  day-8  activated at 2027-01-08T01:46:00Z
+lark  day-8  activated at 2027-01-08T02:36:30Z
 
-A schedule whose activation was never answered is reported as unconfirmed, and its time as
-uncovered, though the satellite may be running it.
+Uncovered periods: 0
+```
 
-A log goes to standard error, unless you pass `--quiet`. Ctrl-C prints the report so far, in which
-a revision that hasn't yet arrived has withdrawn nothing. The exit code is 0 if nothing is uncovered
-and every schedule that wasn't withdrawn is active, 1 if not, 2 for bad input, and 3 if the report
-couldn't be written.
+Wren loses its first pass to the outage, which leaves it just one more. So it gets the antenna at
+01:45, though lark runs out sooner, and lark uses its own second pass. Both are activated in time.
+
+Without `--quiet`, a log of the run goes to standard error. A run goes as fast as it can, unless you
+set its pace: `--speed 1000` is 1,000 times real time. There are two more scenarios to try.
+examples/lost-pass.json leaves a satellite uncovered, and examples/revisions.json replaces a
+schedule during the run.
 
 ## The scenario
 
-It's a JSON file, or `-` for standard input. Times are in RFC 3339, and each name is one word.
+A scenario is a JSON file, or `-` for standard input. Times are in RFC 3339, and each name is one
+word.
 
 | Field | What it holds |
 |-|-|
@@ -72,21 +113,46 @@ bytes or its length. That upload needn't be active, and may be a patch itself. T
 the shared blocks that it has confirmed, so the patch takes one exchange for each of the rest, and
 one to activate. The report counts the reused blocks as confirmed from the patch's arrival.
 
+## The report
+
+The report has up to four sections.
+
+- **Contacts** lists each stretch of time that an antenna spent on a pass.
+- **Schedules activated** gives each upload's outcome. It's *activated*, *not activated*,
+  *withdrawn* or *unconfirmed*. The last means that its activation was never answered, so its time
+  counts as uncovered, though the satellite may be running it.
+- **Uncovered periods** lists the times when a satellite had no confirmed instructions.
+- **Outdated periods** is there only if some upload is a revision, and lists the times when a
+  satellite followed a withdrawn schedule. A withdrawn upload that's confirmed active is outdated
+  from the latest of its start, activation and withdrawal. That lasts until the earliest of its end,
+  the scenario's end, and the reported activation of any later version.
+
+The exit code is 0 if nothing is uncovered and every schedule that wasn't withdrawn is active, and 1
+if not. Outdated periods don't affect it. It's 2 for bad input, and 3 if the report couldn't be
+written.
+
+Ctrl-C prints the report so far, in which a revision that hasn't yet arrived has withdrawn nothing.
+
+## Terms
+
+- An *exchange* is one request to a satellite, and the wait for its reply.
+- A *booking* is part of a pass that's set aside for one upload.
+- A *plan* makes the bookings for the rest of the run, and is made again when something changes. A
+  *whole* plan books every upload afresh. In a fleet with more than 500 uploads on time, a dropped
+  block or an overlap may bring only a *partial* plan, in which most of them keep their bookings.
+- An upload is *due* when its satellite would run out without it, counting every schedule that's
+  confirmed as active. It's *late* if the plan doesn't have it active by then.
+- An upload is *spare* if all of its remaining time is already covered, so that it's never due.
+- A *chance* is a pass, not lost or over, with room for an exchange before the upload is due.
+- A *planned gap* runs from when an upload is due to its planned activation, or to its own end if it
+  isn't booked. It counts just the time in the scenario's period that neither the satellite's
+  current schedule nor a confirmed active one covers.
+- A *probe* is one exchange on a lost pass, to see whether its link has come back.
+
 ## What's proved
 
-The proofs cover what the ground decides, and the periods in its report. The steps around that are
-only tested:
-
-- reading the scenario, and refusing a bad one
-- keeping the run going to its end, and bringing each reply from the radio to its upload
-- the simulated satellites and their checksum, but for the one rule about them under Patches
-- printing the report, and the exit code
-
-A *booking* is part of a pass that's set aside for one upload. A *plan* makes the bookings for the
-rest of the run, and is made afresh when something changes. In a fleet with more than 500 uploads
-waiting, a dropped block or an overlap may bring only a *partial* plan, in which most of those that
-are on time keep their bookings. NOTES.md has the rule. A *probe* is one exchange on a lost pass, to
-see whether its link has come back.
+The proofs cover what the ground decides, and the periods in its report. `stet prove` checks them.
+The steps around them are [only tested](#whats-only-tested).
 
 **Antennas and passes** (src/dish.stet, src/timetable.stet, src/mission.stet)
 
@@ -119,30 +185,19 @@ see whether its link has come back.
 - On a simulated satellite, sending or activating one upload changes no other, so a patch leaves the
   running schedule intact.
 
-These parts are only tested:
-
-- that an activated patch gives the satellite exactly the revision's instructions
-- that a patch is told of each block that's confirmed for the upload that it names, and of no other
-  upload's, and loses them only to a refusal
-- that plans book just the blocks that aren't reused, and the activation
-
 **Who gets a scarce antenna** (src/scenario.stet, src/priority.stet, src/choice.stet,
-src/planner.stet, src/mission_plan.stet)
+src/planner.stet, src/timetable.stet, src/mission_plan.stet)
 
-An upload is *due* when its satellite would run out without it, counting every schedule that's
-confirmed as active. It's *late* if the plan doesn't have it active by then, and *spare* if it adds
-no cover, and so is never due. A *chance* is a pass, not lost or over, with room for an exchange
-before it's due. These rules are about the uploads that a plan takes in.
+These rules are about the uploads that a plan takes in.
 
 - In each plan, an upload chooses its time before any less urgent one is booked. The most urgent is
   the one that's due first. Once any pass has been lost, it's the one with the fewest chances.
-- A schedule whose remaining time is all covered when the plan is made chooses last, and changes no
-  booking of one that's due.
+- A spare upload chooses last, and changes no booking of one that's due.
 - An upload that's on time is never made late by a later choice in the same plan.
 - A late upload is made later, or loses its bookings, only if another's planned gap shrinks by more
-  than its own grows. A *planned gap* runs from when the upload is due to its planned activation, or
-  to its own end if it isn't booked. It counts just the time in the scenario's period that neither
-  the satellite's current schedule nor a confirmed active one covers.
+  than its own grows.
+- When a late upload looks up who holds the antenna during one of its passes, the list leaves out no
+  upload that's booked within a turn of that time.
 - An upload is booked for all the exchanges that it asks for, or none.
 - A search for free time finds the earliest. An upload's choice never leaves it unbooked, or later
   past its due time, where one free stretch of a pass would do better.
@@ -150,37 +205,46 @@ before it's due. These rules are about the uploads that a plan takes in.
   pass would finish it sooner. To that end the late and unbooked ones choose again, which makes no
   upload later.
 
-These rules don't promise that a booking adds any cover. See Limits.
-
-These parts are only tested:
-
-- deciding that a pass is lost, when to plan again, and the probes
-- that a partial plan takes in every late, unbooked or spare upload, and gives way to a whole plan
-  if it would make one more overdue
-- which uploads a plan takes in, and how many exchanges each asks for, between what times
-- that each upload does take the earliest free time, or one stretch if it's late and that's sooner
-- which others are asked to move aside, and that they do move when they should
-- that uploads choose again in the order of their first choices
-- that the finished plan is the one that's carried out
+These rules don't promise that a booking adds any cover. See [Limits](#limits).
 
 **The report** (src/report.stet)
 
 - A satellite's uncovered periods are exactly the times in the scenario's period when neither its
   current schedule nor one that it has confirmed as active applies.
 - An upload's outdated period is exactly the part of its time, inside the scenario's period, when
-  it's withdrawn and confirmed as active, and no later version is confirmed as active. Finding the
-  later versions is only tested.
+  it's withdrawn and confirmed as active, and no later version is confirmed as active.
 - A run counts as a success only if every schedule is active or withdrawn, and no satellite runs
   out.
 
-## What's checked at run time
-
-No request is made for a schedule that's already active, no reply for an older version comes after a
-patch has had one of its own, only a booking that's in the timetable is removed from it, passes are
-numbered in order, and each id is in range. These are tested but not proved. If one failed, the
-program would stop with no report.
-
 ## What's only tested
+
+`stet test --scripts` runs the tests. They cover these jobs, which no proof does.
+
+- **Input and output.** Reading the scenario, refusing a bad one, printing the report and choosing
+  the exit code are only tested. So is finding an upload's later versions, for its outdated period.
+- **The run.** Only tests show that a run keeps going to its end, that each reply gets from the
+  radio to its upload, and that the finished plan is the one that's carried out.
+- **The simulated satellites.** They and their checksum are only tested, but for the one rule about
+  them under Patches above.
+- **Patches.** Only tests show that an activated patch gives the satellite exactly the revision's
+  instructions, and that plans book just the blocks that aren't reused, and the activation. They
+  also show that a patch is told of each block that's confirmed for the upload that it names, and of
+  no other upload's, and loses them only to a refusal.
+- **Planning again.** Deciding that a pass is lost, when to plan again, and the probes are only
+  tested. So are which uploads a plan takes in, and how many exchanges each asks for, between what
+  times. That includes the rules that a partial plan takes in every late, unbooked or spare upload,
+  and gives way to a whole plan if it would make one more overdue.
+- **Choosing time.** Only tests show that each upload does take the earliest free time, or one
+  stretch if it's late and that's sooner. The same goes for which others are asked to move aside,
+  that they do move when they should, and that uploads choose again in the order of their first
+  choices.
+
+A few more facts are tested, and also checked as the program runs. No request is made for a schedule
+that's already active. No reply for an older version comes after a patch has had one of its own.
+Only a booking that's in the timetable is removed from it. Passes are numbered in order, and each id
+is in range. If one of these checks failed, the program would stop with no report.
+
+### How it's tested
 
 Generated fleets of 1 to 60 satellites are run with varied links, noise and outages
 (src/worlds.tests). The largest reach both limits on asking others to move. Their times are whole
@@ -188,14 +252,14 @@ seconds.
 
 - Their radio traffic is audited against the spec's rules (src/audit.tests).
 - At every second, each antenna has to serve the upload that a slow model chooses
-  (src/mission_model.tests, src/planner_model.tests). That includes partial plans, with the size
-  that calls for them lowered (src/replanning.tests).
+  (src/mission_model.tests, src/planner_model.tests). That includes partial plans, with the
+  thresholds for them lowered (src/replanning.tests).
 - Less urgent satellites may cost another cover only if it's late anyway and less time goes
   uncovered in all, in the first plan, after a dropped block or after a lost pass. That leaves out
   cover that it would have won only by choosing again. It must not help a satellite to have its
   passes listed first (src/priority.tests).
-- Taking away the schedules that add no cover must not change how a plan books the others
-  (src/planner.tests). The probes come afterward, in the time that's left.
+- Taking away the spare uploads must not change how a plan books the others (src/planner.tests).
+  The probes come afterward, in the time that's left.
 - Two satellites have to share whole passes with the least uncovered time that the rules allow
   (src/priority.tests).
 - With arrivals, revisions and patches added, all that's sent before an arrival has to be the same
@@ -208,7 +272,78 @@ seconds.
   (src/report.tests).
 
 The antennas' tasks are run in many orders, and with lost and late calls. Reading the scenario, the
-simulated satellites and the command line have example tests.
+simulated satellites and the command line have example tests, and src/cases.tests has the owner's
+scenarios with their whole reports.
+
+## Limits
+
+The planner is greedy, so it may leave a gap that a perfect plan would avoid. The limits in the
+first five groups can each cost a satellite its cover. Those on patches cost antenna time, which
+matters if a pass is short, and the last affects only the report.
+
+### Finding time for an upload
+
+- An upload tries just two ways to fit: the earliest free time, and one unbroken stretch of a single
+  pass. If it would have to skip a scrap of free time and then use several passes, it may be late or
+  go unsent.
+- No part of an upload is booked unless the plan can finish it before its own end. So an antenna may
+  stand idle, and time that's freed later may then be too little.
+
+### Who goes first
+
+- An upload that's due, but can't be sent until its satellite is covered again, still chooses in its
+  turn. It gives way only as any late upload does: if it's asked, and the asker's planned gap
+  shrinks. So it can keep the only pass of a schedule that starts after the period's end.
+- Two schedules for the same time, neither replacing the other, both keep their planned gaps. So the
+  second can take a late satellite's only pass, though its own satellite is already planned to be
+  covered. If one is a revision of the other, say so with `replaces`.
+- Chances take no account of size. After a lost pass, a satellite that needs both of its passes can
+  give way to one with a single pass and more time.
+- A pass that's listed twice counts as two chances, with no warning.
+
+### Moving aside
+
+- An urgent upload can be moved to its last pass for a less urgent one, and that pass may be lost.
+- Nobody moves aside if two would have to.
+- A plan stops asking uploads to move after 200 refusals. A crowd on one antenna can use those up,
+  and then nobody moves on any other.
+- An upload that chooses again asks nobody to move. So it doesn't get back a freed pass that a less
+  urgent one has taken by then.
+- A satellite that runs out at the period's end has no planned gap, so a late one is never made
+  later for it.
+- A late upload asks others to move on all its passes that start before its planned activation. That
+  can cost a badly overloaded, lossy fleet more than it saves.
+
+### Lost passes and dropped blocks
+
+- A booking that can no longer finish, after a dropped exchange, still runs to its end, even through
+  another's only pass.
+- A probe gets only the time that's left once the uploads are booked. So a spare upload can take the
+  rest of a lost pass, whose link may come back.
+- Lost passes take turns at probes, so those for a spare upload can cost an urgent one its pass.
+- A partial plan moves no other upload that's on time. So the exchanges that make up for a dropped
+  block may wait for a later pass, and have fewer to fall back on.
+
+### Arrivals and revisions
+
+- An upload is withdrawn when its revision arrives, even if the revision can't be sent. So a
+  revision can leave a satellite uncovered that the older version would have covered.
+- An arrival doesn't cut short another upload's booking that's under way, however urgent the arrival
+  is, and even if that booking is for a spare upload.
+- A whole plan isn't compared with the last one. So an unrelated arrival can replace a plan that
+  covers everyone with one that doesn't.
+
+### Patches
+
+- A patch has to send any shared blocks that the satellite hasn't confirmed for the upload that it
+  names. So a patch of a whole revision that was never sent saves nothing.
+- A patch doesn't look past an unsent revision, even to an active version with the very same bytes.
+  It can reuse only the blocks that the revision reused, which is none unless that was a patch too.
+
+### The report
+
+- A withdrawn upload that's unconfirmed isn't asked about again. It gives no cover in the report and
+  is never outdated, though the satellite may be running it.
 
 ## Speed
 
@@ -233,48 +368,3 @@ for two hours.
 Each arrival, and each pass that's lost or regained, brings a whole plan. So very bad links are
 slow. The first row takes two minutes with 30% loss, or with 10% and `tries` at 1, and five if every
 link is dead all week. A fleet in which many uploads are late gains little from partial plans.
-
-## Limits
-
-The planner is greedy, so it may leave a gap that a perfect plan would avoid.
-
-- An upload tries just two ways to fit: the earliest free time, and one unbroken stretch of a single
-  pass. If it would have to skip a scrap and then use several passes, it may be late or go unsent.
-- No part of an upload is booked unless the plan can finish it before its own end. So an antenna may
-  stand idle, and time that's freed later may then be too little.
-- A probe gets only the time that's left once the uploads are booked. So a schedule that adds
-  no cover can take the rest of a lost pass, whose link may come back.
-- An upload that's due, but can't be sent until its satellite is covered again, still chooses in its
-  turn. It gives way only as any late upload does: if it's asked, and the asker's planned gap
-  shrinks. So it can keep the only pass of a schedule that starts after the period's end.
-- Two schedules for the same time, neither replacing the other, both keep their planned gaps. So the
-  second can take a late satellite's only pass, though its own satellite is already planned to be
-  covered. If one is a revision of the other, say so with `replaces`.
-- An upload is withdrawn when its revision arrives, even if the revision can't be sent. So a
-  revision can leave a satellite uncovered that the older version would have covered.
-- A patch has to send any shared blocks that the satellite hasn't confirmed for the upload that it
-  names. So a patch of a whole revision that was never sent saves nothing.
-- An arrival doesn't cut short another upload's booking that's under way, however urgent it is,
-  and even if that booking adds no cover.
-- A late upload asks others to move on all its passes that start before its planned activation. That
-  can cost a badly overloaded, lossy fleet more than it saves.
-- A withdrawn upload that's unconfirmed isn't asked about again. It gives no cover in the report and
-  is never outdated, though the satellite may be running it.
-- A patch doesn't look past an unsent revision, even to an active version with the very same bytes.
-- A pass that's listed twice counts as two chances, with no warning.
-- Chances take no account of size. After a lost pass, a satellite that needs both of its passes can
-  give way to one with a single pass and more time.
-- An urgent upload can be moved to its last pass for a less urgent one, and that pass may be lost.
-- A booking that can no longer finish, after a dropped exchange, still runs to its end, even through
-  another's only pass.
-- Nobody moves aside if two would have to.
-- A crowd on one antenna can use up a plan's 200 refusals, and then nobody moves on any other.
-- A whole plan isn't compared with the last one. So an unrelated arrival can replace a plan that
-  covers everyone with one that doesn't.
-- Lost passes take turns at probes, so those for a spare schedule can cost an urgent one its pass.
-- A satellite that runs out at the period's end has no planned gap, so a late one is never made
-  later for it.
-- An upload that chooses again asks nobody to move. So it doesn't get back a freed pass that a less
-  urgent one has taken by then.
-- A partial plan moves no other upload that's on time. So the exchanges that make up for a dropped
-  block may wait for a later pass, and have fewer to fall back on.

@@ -2,6 +2,7 @@
 import server/scenarios { CommandResult, run_command, start_command, wait, write_file }
 
 const sample: Str = embed "../test/one-pass.json"
+const readme: Str = embed "../README.md"
 const lost_pass: Str = embed "../examples/lost-pass.json"
 const revisions: Str = embed "../examples/revisions.json"
 
@@ -74,7 +75,21 @@ test "a gap ends the run with 1" with scenarios {
   })
 }
 
-test "the README's example" with scenarios {
+// Returns what's in the README's first code block of that language.
+fn readme_block(language: Str) -> Text {
+  rest = readme.cut_text("```{language}\n").1 else panic("the README has such a block")
+  rest.cut_text("```").0
+}
+
+test "the README's example runs as shown" with scenarios {
+  with_tool(() => {
+    write_file("fleet.json", readme_block("json"))
+    expect readme_block("sh").ends_with("tmp/main --quiet fleet.json\n")
+    expect run_command("--quiet fleet.json") == CommandResult { stdout: readme_block("text") }
+  })
+}
+
+test "examples/lost-pass.json leaves one satellite uncovered" with scenarios {
   ending = """
     Schedules activated: 3 of 3
     wren  day-8  activated at 2027-01-08T01:47:00Z
@@ -90,7 +105,7 @@ test "the README's example" with scenarios {
   })
 }
 
-test "the README's example of revisions" with scenarios {
+test "examples/revisions.json logs its withdrawals, and reports an outdated period" with scenarios {
   stdout = """
     Contacts: 3
     a  wren  2027-01-08T00:00:00Z to 2027-01-08T00:00:30Z  30s
